@@ -28,10 +28,51 @@ pub data SessionStart {
   credit: Credit,
 }
 
+pub type FileName = Text where it.size <= 26
+pub type DateStamp = Int where 0 <= it <= 9999_99_99     // CCYYMMDD
+pub type TimeStamp = Int where 0 <= it <= 99_99_99_9999  // HHMMSS, and a counter
+
+// Tells a file from all the others that one sender has for one receiver.
+pub data FileId { name: FileName, date: DateStamp, time: TimeStamp }
+pub FileId is Ordered
+
+pub table Format | letter: Str {
+  fixed          | "F"
+  variable       | "V"
+  unstructured   | "U"
+  text           | "T"
+}
+
+// A file's size and its restart position are counted in blocks of this many bytes.
+pub const block_size = 1024
+
+pub data FileStart {
+  id: FileId,
+  destination: Code,
+  origin: Code,
+  format: Format = :unstructured,
+  blocks: Size,      // This is only an estimate.
+  restart: Int = 0,  // The latest position that the sender is willing to start from.
+  is_encrypted: Bool = false,
+  is_signed: Bool = false,
+  is_compressed: Bool = false,
+  is_enveloped: Bool = false,
+  wants_signed_receipt: Bool = false,
+  description: Text = "",
+}
+
 pub type Command =
-  | start_session(SessionStart)           // SSID
-  | end_session(code: Int, detail: Text)  // ESID
-  | change_direction                      // CD
+  | start_session(SessionStart)                             // SSID
+  | end_session(code: Int, detail: Text)                    // ESID
+  | change_direction                                        // CD
+  | start_file(FileStart)                                   // SFID
+  | accept_start(position: Int)                             // SFPA
+  | refuse_start(code: Int, may_retry: Bool, detail: Text)  // SFNA
+  | subrecords(List<u8>)                                    // DATA
+  | set_credit                                              // CDT
+  | end_file(size: Int)                                     // EFID
+  | accept_end(wants_turn: Bool)                            // EFPA
+  | refuse_end(code: Int, detail: Text)                     // EFNA
 
 pub fn encode(command: Command) -> List<u8> {
   match command {
@@ -40,6 +81,16 @@ pub fn encode(command: Command) -> List<u8> {
       concat(["F", fields.number(code, 2), fields.counted_text(detail), "\r"])
     }
     :change_direction => ['R']
+    :start_file(start) => encode_file_start(start)
+    :accept_start(position) => concat(["2", fields.number(position, 17)])
+    :refuse_start(code, may_retry, detail) => {
+      concat(["3", fields.number(code, 2), fields.flag(may_retry), fields.counted_text(detail)])
+    }
+    :subrecords(bytes) => concat(["D", bytes])
+    :set_credit => copy "C  ".bytes
+    :end_file(size) => concat(["T", fields.number(0, 17), fields.number(size, 17)])
+    :accept_end(wants_turn) => concat(["4", fields.flag(wants_turn)])
+    :refuse_end(code, detail) => concat(["5", fields.number(code, 2), fields.counted_text(detail)])
   }
 }
 
@@ -49,6 +100,20 @@ pub fn decode(buffer: [u8]) -> Command fails Abort {
     'X' => :start_session(read_session_start(edit reader))
     'F' => read_session_end(edit reader)
     'R' => :change_direction
+    'H' => :start_file(read_file_start(edit reader))
+    '2' => :accept_start(reader.number(17))
+    '3' => :refuse_start(reader.number(2), reader.flag(), reader.counted_text())
+    'D' => :subrecords(reader.bytes(reader.rest.size))
+    'C' => {
+      reader.skip(2)
+      :set_credit
+    }
+    'T' => {
+      _ = reader.number(17)  // Only the formats that we refuse have a count of records.
+      :end_file(reader.number(17))
+    }
+    '4' => :accept_end(reader.flag())
+    '5' => :refuse_end(reader.number(2), reader.counted_text())
     'I' | 'J' | 'A' | 'S' => fail Abort { code: :violation, detail: "that command isn't in use" }
     else => fail Abort { code: :unknown_command, detail: "that isn't a command" }
   }
@@ -108,4 +173,69 @@ fn read_session_end(edit reader: Reader) -> Command {
   detail = reader.counted_text()
   reader.carriage_return()
   :end_session(code, detail)
+}
+
+// ## Files
+
+fn encode_file_id(id: FileId, reserved: Size) -> Text {
+  fields.text(id.name, 26 + reserved) + fields.number(id.date, 8) + fields.number(id.time, 10)
+}
+
+fn read_file_id(edit reader: Reader, reserved: Size) -> FileId {
+  name = reader.text(26)
+  reader.skip(reserved)
+  FileId { name, date: reader.number(8), time: reader.number(10) }
+}
+
+fn encode_file_start(start: FileStart) -> List<u8> {
+  security = (if start.is_encrypted { 1 } else { 0 }) + (if start.is_signed { 2 } else { 0 })
+  concat([
+    "H",
+    encode_file_id(start.id, reserved: 3),
+    fields.text("", 8),  // user data
+    fields.text(start.destination, 25),
+    fields.text(start.origin, 25),
+    start.format.letter,
+    fields.number(0, 5),  // the longest record
+    fields.number(start.blocks, 13),
+    fields.number(start.blocks, 13),  // the size before compression or encryption
+    fields.number(start.restart, 17),
+    fields.number(security, 2),
+    "00",  // cipher suite
+    if start.is_compressed { "1" } else { "0" },
+    if start.is_enveloped { "1" } else { "0" },
+    fields.flag(start.wants_signed_receipt),
+    fields.counted_text(start.description),
+  ])
+}
+
+fn read_file_start(edit reader: Reader) -> FileStart {
+  id = read_file_id(edit reader, reserved: 3)
+  reader.skip(8)  // user data
+  destination = reader.text(25)
+  origin = reader.text(25)
+  letter = reader.text(1)
+  format = Format.all.first_where(each => each.letter == letter)
+    else fail fields.invalid("the format isn't F, V, U or T")
+  _ = reader.number(5)  // the longest record
+  blocks = reader.number(13)
+  _ = reader.number(13)  // the size before compression or encryption
+  restart = reader.number(17)
+  security = reader.number(2)
+  if security > 3 { fail fields.invalid("the security level isn't 0 to 3") }
+  _ = reader.number(2)  // The cipher suite means nothing unless something is signed or encrypted.
+  FileStart {
+    id,
+    destination,
+    origin,
+    format,
+    blocks,
+    restart,
+    is_encrypted: security is 1 | 3,
+    is_signed: security is 2 | 3,
+    is_compressed: reader.number(1) != 0,
+    is_enveloped: reader.number(1) != 0,
+    wants_signed_receipt: reader.flag(),
+    description: reader.counted_text(),
+  }
 }

@@ -1,7 +1,7 @@
 // Carries commands over TCP, each behind a stream transmission header (RFC 5024, section 8).
 import server/listener { Connection }
 import ./abort { Abort }
-import ./commands { BufferSize, Command }
+import ./commands { Command }
 
 const header_size = 4
 const version_and_flags = 0x10
