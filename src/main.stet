@@ -1,4 +1,4 @@
-// dock-notices --listen HOST:PORT --config FILE
+// dock-notices --listen HOST:PORT --config FILE --data FOLDER
 //
 // An OFTP2 server that takes suppliers' shipping notices, and answers each with a dock slot.
 import cli
@@ -7,30 +7,40 @@ import settings
 import system
 import tasks
 import server/listener
+import server/saved_state
+import ./archive
+import ./receiving { Site }
 import ./session
+import ./state { database }
 import ./warehouse { Warehouse }
 
 data Options is cli.Cli {
   listen: net.Address,  // where suppliers connect
   config: cli.File,     // the warehouse's partners and docks, as JSON
+  data: cli.File,       // the folder for all that the server saves
 }
 
-fn serve(address: net.Address, warehouse: Warehouse) {
+fn serve(address: net.Address, site: Site) {
   has_listened = listener.serve(
     address.host,
     address.port,
     session.options,
     port => Console.line("listening on {address.line_with_port(port)}"),
-    connection => session.handle_connection(edit connection, warehouse),
+    connection => session.handle_connection(edit connection, site),
     session.send_goodbye,
   )
   if not has_listened { tasks.quit(1) }
 }
 
-// The exit code is 2 for a bad option or config, and 1 for any other failure.
+// The exit code is 2 for a bad option or config, 3 if the data is in use, 4 if it's damaged, and
+// 1 for any other failure.
 fn main() {
   system.private_file_modes()  // so that this machine's other users can't read what it saves
   options = cli.read<Options>("dock-notices")
   warehouse = settings.json_file<Warehouse>(options.config.path())
-  serve(options.listen, warehouse)
+  folder = options.data.path()
+  with saved_state.Store = database.open_in(folder) {
+    site = Site { warehouse, archive: archive.open("{folder}/notices") }
+    database.upkeep().run(() => serve(options.listen, site))
+  }
 }

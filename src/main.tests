@@ -1,13 +1,15 @@
 // These tests run the real main on a simulated network, disk and clock.
-import server/scenarios { checkpoint, send_sigterm, wait, write_bytes }
-import ./supplier { framed, is_one, signed_in, ssid, Supplier }
+import codec
+import sha256
+import server/scenarios { checkpoint, power_loss, send_sigterm, start, wait, write_bytes }
+import ./supplier { data_buffer, efid, File, framed, is_one, sfpa, signed_in, ssid, Supplier }
 
 with scenarios
 
 fn with_server(scene: fn()) {
   scenarios.run(
     main,
-    settings: ["--listen", "127.0.0.1:8090", "--config", "warehouse.json"],
+    settings: ["--listen", "127.0.0.1:8090", "--config", "warehouse.json", "--data", "data"],
     files: [("warehouse.json", supplier.config)],
     scene,
   )
@@ -80,5 +82,97 @@ test "a silent partner is timed out, and a shutdown doesn't wait for one" {
     expect since.exit_codes() == [0]
     expect checkpoint().at - since.at < 1000
     expect idle.write([]) == ["F05000\r"]
+  })
+}
+
+// ## Receiving files
+
+// A file in which no two blocks are alike.
+fn long_file(name: Str, size: Size) -> File {
+  File { name, content: List.filled_by(size, n => "{n},").join("").first_bytes(size) }
+}
+
+fn sha256_of(file: File) -> Text { codec.hex(sha256.sha256(file.content)) }
+
+fn is_archived(file: File) -> Bool {
+  scenarios.read_file("data/notices/{sha256_of(file)}") == file.content
+}
+
+test "a file of any size is stored as it was sent, and outlasts a power failure" {
+  with_server(() => {
+    files = [0, 1, 3000, 7001].map(size => long_file("F{size}", size))
+    acme = signed_in("acme")
+    for file in files { expect is_one(acme.send_file(file), "4") }
+
+    power_loss()
+    start([])
+    for file in files {
+      expect is_archived(file)
+      expect is_one(signed_in("again {file.name}").send_file(file), "313N")
+    }
+  })
+}
+
+test "credit is granted only once it's used up" {
+  with_server(() => {
+    acme = signed_in("acme", "00128BNNN002N")
+    expect acme.say(acme.sfid(long_file("F", 4))) == [sfpa(0)]
+    for _ in 0..2 {
+      expect acme.say(data_buffer("a")) == []
+      expect acme.say(data_buffer("b")) == ["C  "]
+    }
+  })
+}
+
+test "a file that can't be taken is refused with its own code, and the session goes on" {
+  with_server(() => {
+    acme = signed_in("acme")
+    file = long_file("F", 10)
+    good = acme.sfid(file)
+    cases = [
+      (acme.sfid(long_file("", 10)), "301N"),
+      (good.replace("DEPOT", "OTHER"), "302N"),
+      (good.replace("ACME", "BOLT"), "303N"),
+      (good.replace(" U0", " F0"), "304N"),
+      (good.replace(" U0", " V0"), "304N"),
+      (good.replace("U000000000000000001", "U000000000000008193"), "306N"),
+      (acme.sfid(file, services: "010101N"), "316N"),
+      (acme.sfid(file, services: "000011N"), "318N"),
+      (acme.sfid(file, services: "020101N"), "319N"),
+      (acme.sfid(file, services: "000001N"), "399N"),
+      (acme.sfid(file, services: "000100Y"), "399N"),
+    ]
+    for (sfid, answer) in cases { expect is_one(acme.say(sfid), answer) }
+    expect is_one(signed_in("collector", "02000RNYN003N").say(good), "314Y")
+    expect is_one(acme.send_file(file), "4")
+  })
+}
+
+test "a file with the wrong size or digest isn't stored, and can be sent again" {
+  with_server(() => {
+    acme = signed_in("acme")
+    file = long_file("F", 10)
+    expect acme.say(acme.sfid(file)) == [sfpa(0)]
+    expect acme.send_data(file.content.bytes[..9])
+    expect is_one(acme.say(efid(10)), "511")
+
+    described = File { ..file, description: "sha256:{sha256_of(file).upper_ascii()}" }
+    expect is_one(acme.send_file(File { ..described, content: "0123456789" }), "599")
+    expect is_one(acme.send_file(described), "4")
+  })
+}
+
+test "a buffer that's too large or out of turn ends the session" {
+  with_server(() => {
+    expect is_one(signed_in("early").say(data_buffer("a")), "F02")
+
+    small = signed_in("small", "00128BNNN009N")
+    expect small.say(small.sfid(long_file("F", 999))) == [sfpa(0)]
+    expect small.say(data_buffer("a".repeat(125))) == []
+    expect is_one(small.say(data_buffer("a".repeat(126))), "F07")
+
+    rude = signed_in("rude")
+    expect rude.say(rude.sfid(long_file("F", 999))) == [sfpa(0)]
+    expect is_one(rude.say("R"), "F02")
   })
 }

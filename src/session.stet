@@ -1,20 +1,24 @@
 // Runs one session, from its greeting to its End Session.
+import error
+import io
 import net
 import server/listener { Connection, EndReason }
-import ./abort { Abort }
+import ./abort { Abort, EndCode }
 import ./commands
+import ./incoming
 import ./link { PartnerLeft }
-import ./sign_in
-import ./warehouse { Warehouse }
+import ./receiving { Site }
+import ./sign_in { Session }
 
 pub const options: listener.Options = listener.Options {
   idle_timeout: 2m,
   request_read_timeout: 2m,
   shutdown_timeout: 8s,
+  memory_per_connection: 3 * incoming.max_file_size,  // A session holds a whole file.
 }
 
-pub fn handle_connection(edit connection: Connection, warehouse: Warehouse) {
-  converse(edit connection, warehouse) catch e {
+pub fn handle_connection(edit connection: Connection, site: Site) {
+  converse(edit connection, site) catch e {
     match e {
       Abort(abort) => {
         Log.line("ended a session with code {abort.code.number}: {abort.detail}")
@@ -23,22 +27,42 @@ pub fn handle_connection(edit connection: Connection, warehouse: Warehouse) {
       PartnerLeft(left) => if left.code != 0 {
         Log.line("a caller ended its session with code {left.code}: {left.detail}")
       }
+      io.Error(cause) => end_without_storage(edit connection, "{cause}")
+      error.Error(cause) => end_without_storage(edit connection, "{cause}")
       EndReason(reason) => fail reason
     }
   }
 }
 
-fn converse(edit connection: Connection, warehouse: Warehouse) {
-  _ = sign_in.sign_in(edit connection, warehouse)
-  :change_direction = link.receive(edit connection) else fail link.out_of_turn("CD")
+fn converse(edit connection: Connection, site: Site) {
+  session = sign_in.sign_in(edit connection, site.warehouse)
+  listen(edit connection, site, session)
 
   // A side that's given the turn and has nothing to say ends the session.
-  link.send(edit connection, :end_session(abort.EndCode.normal.number, ""))
+  link.send(edit connection, :end_session(EndCode.normal.number, ""))
+}
+
+// Answers the partner's commands until it hands over the turn.
+fn listen(edit connection: Connection, site: Site, session: Session) {
+  loop {
+    match link.receive(edit connection) {
+      :start_file(start) => receiving.receive_file(edit connection, site, session, start)
+      :change_direction => return
+      else => fail link.out_of_turn("SFID or CD")
+    }
+  }
+}
+
+// A write that failed may still have been saved, so the partner gets neither a yes nor a no. It
+// finds out by offering the file again.
+fn end_without_storage(edit connection: Connection, cause: LogLine) {
+  Log.line("can't save: {cause}")
+  link.send(edit connection, :end_session(EndCode.no_resources.number, "can't save, try later"))
 }
 
 // The listener calls this whenever a connection ends, unless handle_connection returned normally.
 pub fn send_goodbye(socket: net.Conn, reason: EndReason) {
-  code: abort.EndCode = match reason {
+  code: EndCode = match reason {
     :full | :too_long => :no_resources
     :idle => :time_out
     :draining => :closing_down

@@ -59,3 +59,44 @@ pub fn signed_in(name: Str, terms: Str = "02000BNYN003N") -> Supplier {
 
 // Returns whether the server said one thing, which begins like this.
 pub fn is_one(buffers: [Text], start: Str) -> Bool { buffers is [only] and only.starts_with(start) }
+
+// ## Sending files
+
+pub data File { name: Text, content: Text, description: Text = "" }
+
+// `services` is the security level, cipher suite, compression, envelope and signed receipt.
+pub fn Supplier.sfid(self, file: File, restart: Int = 0, services: Str = "000000N") -> Text {
+  blocks = file.content.size.ceil_div(1024).zero_pad(13)
+  "H{file.name.pad_end(29)}202703010900000001{" ".repeat(8)}{"DEPOT".pad_end(25)}"
+    + "{@code.pad_end(25)}U00000{blocks}{blocks}{restart.zero_pad(17)}{services}"
+    + "{file.description.size.zero_pad(3)}{file.description}"
+}
+
+pub fn sfpa(position: Int) -> Text { "2{position.zero_pad(17)}" }
+
+pub fn efid(size: Int) -> Text { "T{"0".repeat(17)}{size.zero_pad(17)}" }
+
+pub fn data_buffer(content: [u8]) -> List<u8> {
+  concat(["D", content.chunks(63).list().flat_map(piece => concat([[u8(piece.size)], piece]))])
+}
+
+// Sends bytes in buffers of 1,000, three at a time. Returns false if credit stops coming.
+pub fn Supplier.send_data(self, content: [u8]) -> Bool {
+  for window in content.chunks(3000) {
+    buffers = window.chunks(1000).map(part => framed(data_buffer(part)))
+    expected: List<Text> = if buffers.size == 3 { ["C  "] } else { [] }
+    if @write(buffers.flat_map(buffer => buffer)) != expected { return false }
+  }
+
+  true
+}
+
+// Sends a file from wherever the server asks, and returns the server's last answer.
+pub fn Supplier.send_file(self, file: File, restart: Int = 0) -> List<Text> {
+  answer = @say(@sfid(file, restart))
+  if not is_one(answer, "2") { return answer }
+  position = answer[0][1..].to_int() else panic("SFPA has a count")
+  expect position <= restart
+  if not @send_data(file.content.bytes[position * 1024..]) { return [] }
+  @say(efid(file.content.size))
+}

@@ -1,0 +1,27 @@
+// Keeps each received file as a plain file, named by its SHA-256. So a partner never chooses a
+// path, and no save can replace one file's bytes with another's.
+import codec
+import io
+import sha256
+
+pub data Archive { folder: Path }
+
+// Only `Archive.save` can make one, so it shows that a file is on disk.
+pub type Saved { pub readonly digest: Text }
+
+pub fn digest_of(content: [u8]) -> Text { codec.hex(sha256.sha256(content)) }
+
+pub fn open(folder: Path) -> Archive {
+  io.make_folders(folder)
+  Archive { folder }
+}
+
+pub fn Archive.save(self, content: [u8]) -> Saved {
+  claim if succeeds {
+    any io.save(_, bytes, durable) returned _ { bytes == content and durable }
+  }
+
+  digest = digest_of(content)
+  io.save("{@folder}/{digest}", content)
+  Saved { digest }
+}
