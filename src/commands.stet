@@ -61,6 +61,9 @@ pub data FileStart {
   description: Text = "",
 }
 
+// A receipt goes back the way that its file came, so its destination is the file's origin.
+pub data Receipt { id: FileId, destination: Code, origin: Code }
+
 pub type Command =
   | start_session(SessionStart)                             // SSID
   | end_session(code: Int, detail: Text)                    // ESID
@@ -73,6 +76,9 @@ pub type Command =
   | end_file(size: Int)                                     // EFID
   | accept_end(wants_turn: Bool)                            // EFPA
   | refuse_end(code: Int, detail: Text)                     // EFNA
+  | receipt(Receipt)                                        // EERP
+  | negative_receipt(Receipt, code: Int, detail: Text)      // NERP
+  | ready_to_receive                                        // RTR
 
 pub fn encode(command: Command) -> List<u8> {
   match command {
@@ -91,6 +97,9 @@ pub fn encode(command: Command) -> List<u8> {
     :end_file(size) => concat(["T", fields.number(0, 17), fields.number(size, 17)])
     :accept_end(wants_turn) => concat(["4", fields.flag(wants_turn)])
     :refuse_end(code, detail) => concat(["5", fields.number(code, 2), fields.counted_text(detail)])
+    :receipt(receipt) => encode_receipt(receipt)
+    :negative_receipt(receipt, code, detail) => encode_negative_receipt(receipt, code, detail)
+    :ready_to_receive => ['P']
   }
 }
 
@@ -114,6 +123,9 @@ pub fn decode(buffer: [u8]) -> Command fails Abort {
     }
     '4' => :accept_end(reader.flag())
     '5' => :refuse_end(reader.number(2), reader.counted_text())
+    'E' => :receipt(read_receipt(edit reader))
+    'N' => read_negative_receipt(edit reader)
+    'P' => :ready_to_receive
     'I' | 'J' | 'A' | 'S' => fail Abort { code: :violation, detail: "that command isn't in use" }
     else => fail Abort { code: :unknown_command, detail: "that isn't a command" }
   }
@@ -238,4 +250,55 @@ fn read_file_start(edit reader: Reader) -> FileStart {
     wants_signed_receipt: reader.flag(),
     description: reader.counted_text(),
   }
+}
+
+// ## Receipts
+
+// A receipt ends with a hash and a signature, each behind a length of two bytes.
+const unsigned: [u8; 4] = [0; 4]
+
+fn skip_signature(edit reader: Reader) {
+  for _ in 0..2 { reader.skip(256 * Int(reader.byte()) + Int(reader.byte())) }
+}
+
+fn encode_receipt(receipt: Receipt) -> List<u8> {
+  concat([
+    "E",
+    encode_file_id(receipt.id, reserved: 3),
+    fields.text("", 8),  // user data
+    fields.text(receipt.destination, 25),
+    fields.text(receipt.origin, 25),
+    unsigned,
+  ])
+}
+
+fn read_receipt(edit reader: Reader) -> Receipt {
+  id = read_file_id(edit reader, reserved: 3)
+  reader.skip(8)  // user data
+  receipt = Receipt { id, destination: reader.text(25), origin: reader.text(25) }
+  skip_signature(edit reader)
+  receipt
+}
+
+fn encode_negative_receipt(receipt: Receipt, code: Int, detail: Str) -> List<u8> {
+  concat([
+    "N",
+    encode_file_id(receipt.id, reserved: 6),
+    fields.text(receipt.destination, 25),
+    fields.text(receipt.origin, 25),
+    fields.text(receipt.origin, 25),  // the site that made this receipt
+    fields.number(code, 2),
+    fields.counted_text(detail),
+    unsigned,
+  ])
+}
+
+fn read_negative_receipt(edit reader: Reader) -> Command {
+  id = read_file_id(edit reader, reserved: 6)
+  receipt = Receipt { id, destination: reader.text(25), origin: reader.text(25) }
+  reader.skip(25)  // the site that made this receipt
+  code = reader.number(2)
+  detail = reader.counted_text()
+  skip_signature(edit reader)
+  :negative_receipt(receipt, code, detail)
 }

@@ -55,6 +55,19 @@ test "the short commands have the RFC's layouts" {
   expect is_laid_out(:refuse_end(11, ""), "511000")
 }
 
+test "receipts have the RFC's layouts, and a signature is passed over" {
+  receipt = Receipt { id: sample_id, destination: "ACME", origin: "DEPOT" }
+  (name, stamp) = ("ASN 1".pad_end(26), "202703010930000001")
+  (acme, depot) = ("ACME".pad_end(25), "DEPOT".pad_end(25))
+  positive = "E{name}   {stamp}        {acme}{depot}"
+  expect is_laid_out(:receipt(receipt), "{positive}\0\0\0\0")
+  expect decode(concat([positive, [0, 2, 7, 7, 1, 0], [9; 256]])) == :receipt(receipt)
+
+  negative = "N{name}      {stamp}{acme}{depot}{depot}34002no\0\0\0\0"
+  expect is_laid_out(:negative_receipt(receipt, 34, "no"), negative)
+  expect is_laid_out(:ready_to_receive, "P")
+}
+
 test "a command that's cut short anywhere is refused" {
   expect decode(sample_start.bytes[..each(0..170)]) fails Abort { code: :buffer_size, .. }
 }

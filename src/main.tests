@@ -1,7 +1,9 @@
 // These tests run the real main on a simulated network, disk and clock.
 import codec
 import sha256
-import server/scenarios { checkpoint, power_loss, send_sigterm, start, wait, write_bytes }
+import server/scenarios {
+  checkpoint, close, power_loss, send_sigterm, set_disk_fault, start, wait, write_bytes,
+}
 import ./supplier { data_buffer, efid, File, framed, is_one, sfpa, signed_in, ssid, Supplier }
 
 with scenarios
@@ -174,5 +176,62 @@ test "a buffer that's too large or out of turn ends the session" {
     rude = signed_in("rude")
     expect rude.say(rude.sfid(long_file("F", 999))) == [sfpa(0)]
     expect is_one(rude.say("R"), "F02")
+  })
+}
+
+// ## Receipts
+
+// A supplier that only sends, and so is given receipts and no files.
+fn sender(name: Str) -> Supplier { signed_in(name, "02000SNYN003N") }
+
+test "the server asks for the turn, sends the receipt, and hands the turn back" {
+  with_server(() => {
+    acme = sender("acme")
+    for file in [long_file("F", 10), long_file("G", 20)] {
+      expect acme.send_file(file) == ["4Y"]
+      expect acme.say("R") == [acme.eerp_for(file)]
+      expect acme.say("P") == ["R"]
+    }
+
+    expect acme.say("R") == ["F00000\r"]
+    expect sender("later").say("R") == ["F00000\r"]
+  })
+}
+
+test "a receipt is owed until its partner takes it, whatever is dropped" {
+  with_server(() => {
+    file = long_file("F", 10)
+    expect sender("first").send_file(file) == ["4Y"]
+    close("first")
+
+    bolt = Supplier { name: "bolt", code: "BOLT", password: "NUT" }
+    _ = bolt.open()
+    expect bolt.say("R") == ["F00000\r"]
+
+    second = sender("second")
+    expect second.say("R") == [second.eerp_for(file)]
+    expect is_one(second.say("R"), "F02")
+    power_loss()
+    start([])
+
+    third = sender("third")
+    expect third.say("R") == [third.eerp_for(file)]
+    expect third.say("P") == ["R"]
+  })
+}
+
+test "a file that's unfinished, or that couldn't be saved, gets no receipt" {
+  with_server(() => {
+    file = long_file("F", 10)
+    unfinished = sender("unfinished")
+    expect unfinished.say(unfinished.sfid(file)) == [sfpa(0)]
+    expect unfinished.send_data(file.content)
+    expect sender("during").say("R") == ["F00000\r"]
+
+    set_disk_fault(:full)
+    expect is_one(unfinished.say(efid(10)), "F08")
+    set_disk_fault(:ok)
+    expect sender("after").say("R") == ["F00000\r"]
+    expect sender("again").send_file(file) == ["4Y"]
   })
 }

@@ -28,7 +28,8 @@ pub fn receive_file(edit connection: Connection, site: Site, session: Session, s
     return link.send(edit connection, :refuse_end(refusal.number, refusal.detail))
   }
 
-  link.send(edit connection, :accept_end(wants_turn: false))
+  // We now owe a receipt, and a partner that keeps the turn may end the session without it.
+  link.send(edit connection, :accept_end(wants_turn: true))
 }
 
 fn refusal_to_start(site: Site, session: Session, start: FileStart) -> Refusal? {

@@ -8,6 +8,7 @@ import ./commands
 import ./incoming
 import ./link { PartnerLeft }
 import ./receiving { Site }
+import ./sending
 import ./sign_in { Session }
 
 pub const options: listener.Options = listener.Options {
@@ -36,7 +37,11 @@ pub fn handle_connection(edit connection: Connection, site: Site) {
 
 fn converse(edit connection: Connection, site: Site) {
   session = sign_in.sign_in(edit connection, site.warehouse)
-  listen(edit connection, site, session)
+  loop {
+    listen(edit connection, site, session)
+    if not sending.take_turn(edit connection, site.warehouse.code, session) { break }
+    link.send(edit connection, :change_direction)
+  }
 
   // A side that's given the turn and has nothing to say ends the session.
   link.send(edit connection, :end_session(EndCode.normal.number, ""))

@@ -100,3 +100,10 @@ pub fn Supplier.send_file(self, file: File, restart: Int = 0) -> List<Text> {
   if not @send_data(file.content.bytes[position * 1024..]) { return [] }
   @say(efid(file.content.size))
 }
+
+// ## Collecting
+
+pub fn Supplier.eerp_for(self, file: File) -> Text {
+  "E{file.name.pad_end(29)}202703010900000001{" ".repeat(8)}{@code.pad_end(25)}"
+    + "{"DEPOT".pad_end(25)}\0\0\0\0"
+}
