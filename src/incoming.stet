@@ -39,9 +39,11 @@ pub fn refusal_to_start(start: FileStart, partner: Code, our_code: Code) -> Refu
 }
 
 // A file that's arriving. Start File only estimates its size, so it may turn out to be too big.
-pub type Incoming { pub readonly content: List<u8> = [], pub readonly is_too_big: Bool = false }
+pub type Incoming { pub readonly content: List<u8>, pub readonly is_too_big: Bool = false }
 
-pub fn Incoming.new() -> Incoming { Incoming {} }
+pub fn Incoming.resume(take held: List<u8>) -> Incoming { Incoming { content: held } }
+
+pub fn Incoming.whole_blocks(self) -> Size { @content.size / block_size }
 
 pub fn Incoming.add(edit self, bytes: [u8]) {
   // Nothing is left out of a file, unless it's marked to be refused.

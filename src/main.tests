@@ -2,7 +2,8 @@
 import codec
 import sha256
 import server/scenarios {
-  checkpoint, close, power_loss, send_sigterm, set_disk_fault, start, wait, write_bytes,
+  checkpoint, close, power_loss, send_sigterm, set_disk_fault, start, stored_rows, wait,
+  write_bytes,
 }
 import ./supplier { data_buffer, efid, File, framed, is_one, sfpa, signed_in, ssid, Supplier }
 
@@ -35,7 +36,7 @@ test "the server greets a partner, and ends the session when neither has anythin
 test "the answer takes the smaller limits, mirrors the direction and declines what's left out" {
   with_server(() => {
     expect Supplier { name: "a" }.open("99999SYNY999N") == [ssid("DEPOT", "HELLO", "16384RNNN064N")]
-    expect Supplier { name: "b" }.open("00128RNNN001N") == [ssid("DEPOT", "HELLO", "00128SNNN001N")]
+    expect Supplier { name: "b" }.open("00128RNYN001N") == [ssid("DEPOT", "HELLO", "00128SNYN001N")]
   })
 }
 
@@ -233,5 +234,88 @@ test "a file that's unfinished, or that couldn't be saved, gets no receipt" {
     set_disk_fault(:ok)
     expect sender("after").say("R") == ["F00000\r"]
     expect sender("again").send_file(file) == ["4Y"]
+  })
+}
+
+// ## Restarts
+
+// Opens a session, and leaves it after the first `size` bytes of a file.
+fn send_part(name: Str, file: File, size: Size) -> Supplier {
+  acme = sender(name)
+  expect acme.say(acme.sfid(file)) == [sfpa(0)]
+  expect acme.send_data(file.content.bytes[..size])
+  acme
+}
+
+fn restart_answer(name: Str, file: File, restart: Int) -> List<Text> {
+  acme = sender(name)
+  acme.say(acme.sfid(file, restart))
+}
+
+test "a dropped file resumes from the last whole block that both sides have" {
+  with_server(() => {
+    file = long_file("F", 9000)
+    _ = send_part("first", file, 5000).write(framed(data_buffer("cut off"))[..9])
+    close("first")
+    wait(1s)
+
+    expect restart_answer("ahead", file, 8) == [sfpa(4)]
+    expect restart_answer("behind", file, 3) == [sfpa(3)]
+    expect sender("last").send_file(file, restart: 8) == ["4Y"]
+    expect is_archived(file)
+    expect stored_rows("uploads.blocks").is_empty()
+  })
+}
+
+test "what was given credit outlasts a power failure, and the rest outlasts a shutdown" {
+  with_server(() => {
+    file = long_file("F", 9000)
+    _ = send_part("first", file, 5000)
+    power_loss()
+    start([])
+    expect stored_rows("uploads.blocks").size == 2
+    expect restart_answer("second", file, 8) == [sfpa(2)]
+
+    expect Supplier { name: "second" }.send_data(file.content.bytes[2048..4048])
+    send_sigterm()
+    start([])
+    expect restart_answer("third", file, 8) == [sfpa(3)]
+  })
+}
+
+test "a file starts again if it has changed, or if restarts weren't agreed" {
+  with_server(() => {
+    _ = send_part("first", long_file("F", 9000), 3000)
+    expect restart_answer("longer", long_file("F", 12_000), 2) == [sfpa(0)]
+
+    file = long_file("G", 9000)
+    _ = send_part("second", file, 3000)
+    plain = signed_in("plain", "02000SNNN003N")
+    expect plain.say(plain.sfid(file, restart: 2)) == [sfpa(0)]
+  })
+}
+
+test "a digest catches a resumed file whose start has changed, and then it starts again" {
+  with_server(() => {
+    original = long_file("F", 9000)
+    file = File { ..original, description: "sha256:{sha256_of(original)}" }
+    _ = send_part("first", File { ..file, content: "x".repeat(9000) }, 3000)
+
+    acme = sender("second")
+    expect is_one(acme.send_file(file, restart: 2), "599")
+    expect acme.send_file(file, restart: 8) == ["4Y"]
+    expect is_archived(file)
+  })
+}
+
+test "a session that lingers can't add to a file that another has taken over" {
+  with_server(() => {
+    file = long_file("F", 9000)
+    lingering = send_part("lingering", file, 3000)
+    expect restart_answer("second", file, 2) == [sfpa(2)]
+    expect lingering.send_data("x".repeat(3000))
+
+    expect sender("third").send_file(file, restart: 8) == ["4Y"]
+    expect is_archived(file)
   })
 }

@@ -28,7 +28,7 @@ pub fn sign_in(edit connection: Connection, warehouse: Warehouse) -> Session {
     password: partner.our_password,
     buffer_size: min(offer.buffer_size, max_buffer_size),
     direction: offer.direction.mirror,
-    can_restart: false,
+    can_restart: offer.can_restart,
     credit: min(offer.credit, max_credit),
   }
 

@@ -4,6 +4,7 @@ import server/store
 import ./archive { Saved }
 import ./commands { Code, FileId }
 import ./incoming { Refusal }
+import ./uploads { Uploads }
 
 // A file that's whole, and is in the archive under this digest.
 pub data StoredFile { digest: Text }
@@ -13,6 +14,7 @@ pub type FileNumber = Int
 
 pub type State {
   pub readonly files: store.Table<(Code, FileId), StoredFile> = store.Table(),
+  pub uploads: Uploads = Uploads(),
   // The receipts that are still owed.
   receipts: store.Table<(Code, FileNumber), FileId> = store.Table(),
 }
@@ -39,6 +41,7 @@ pub State is saved_state.Stored {
 pub fn State.add_file(edit self, partner: Code, id: FileId, saved: Saved) fails Refusal {
   if @files.has((partner, id)) { fail Refusal.duplicate }
   @files.insert((partner, id), StoredFile { digest: saved.digest })
+  @uploads.forget(partner, id)
   @receipts.insert((partner, @files.count_under(partner)), id)
 }
 

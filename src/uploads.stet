@@ -1,0 +1,82 @@
+// Keeps the start of each unfinished file, so that its transfer can resume.
+//
+// A session holds its whole file in memory, and only copies blocks to here. So forgetting an upload
+// is always safe: at worst, its file is sent again from the start.
+import server/store
+import ./commands { block_size, Code, FileId, FileStart, Format }
+
+const max_per_partner = 8
+
+// What the sender said about a file. If that changes, the blocks may be from another version.
+data Outline { format: Format, blocks: Size, description: Text }
+
+// Only the latest attempt may add blocks, since the session of an earlier one may still be open.
+data Upload { outline: Outline, attempt: Int, held: Size }
+
+pub type Uploads {
+  unfinished: store.Table<(Code, FileId), Upload> = store.Table(),
+  blocks: store.Table<(Code, FileId, Int), List<u8>> = store.Table(),
+  attempts: Int = 0,
+}
+
+pub Uploads is store.Tables
+
+pub fn Uploads.new() -> Uploads { Uploads {} }
+
+// One session's try at sending a file.
+pub type Attempt { partner: Code, id: FileId, number: Int }
+
+// Returns a new attempt, and the blocks that it starts from, which are `limit` at most.
+pub fn Uploads.begin(
+  edit self,
+  partner: Code,
+  start: FileStart,
+  limit: Int,
+) -> (Attempt, List<u8>) {
+  require limit >= 0
+
+  outline = Outline { format: start.format, blocks: start.blocks, description: start.description }
+  held = match @unfinished.get((partner, start.id)) {
+    some(upload) if upload.outline == outline => min(upload.held, limit)
+    else => 0
+  }
+
+  _ = @blocks.remove_range(
+    :between((partner, start.id, held), (partner, start.id, Int.max_value()))
+  )
+
+  @attempts += 1
+  @unfinished.put((partner, start.id), Upload { outline, attempt: @attempts, held })
+  if @unfinished.count_under(partner) > max_per_partner { @forget_oldest(partner) }
+
+  var content = List<u8>()
+  for index in 0..held {
+    content.extend(@blocks.get((partner, start.id, index)) else panic("a held block is stored"))
+  }
+
+  (Attempt { partner, id: start.id, number: @attempts }, content)
+}
+
+// `content` is the file so far, from its first byte. Only its whole blocks are kept.
+pub fn Uploads.keep(edit self, attempt: Attempt, content: [u8]) {
+  var upload = @unfinished.get((attempt.partner, attempt.id)) else return
+  if upload.attempt != attempt.number { return }
+  while (upload.held + 1) * block_size <= content.size {
+    block = content[upload.held * block_size..(upload.held + 1) * block_size]
+    @blocks.insert((attempt.partner, attempt.id, upload.held), copy block)
+    upload.held += 1
+  }
+
+  @unfinished.put((attempt.partner, attempt.id), upload)
+}
+
+pub fn Uploads.forget(edit self, partner: Code, id: FileId) {
+  @unfinished.remove((partner, id))
+  _ = @blocks.remove_range(:under((partner, id)))
+}
+
+fn Uploads.forget_oldest(edit self, partner: Code) {
+  uploads = @unfinished.all().under(partner).to_list()
+  (key, _) = uploads.min_by(((_, upload)) => upload.attempt) else panic("the partner has uploads")
+  @forget(partner, key.1)
+}
