@@ -7,6 +7,14 @@ pub const config = `
     "partners": [
       {"code": "ACME", "password": "ANVIL", "our_password": "HELLO"},
       {"code": "BOLT", "password": "NUT", "our_password": "HOWDY"}
+    ],
+    "time_zone": "Europe/Berlin",
+    "minutes_per_truck": 10,
+    "minutes_per_pallet": 2,
+    "days_ahead": 14,
+    "docks": [
+      {"name": "Van", "max_pallets": 5, "hours": [{"days": ["tue"], "from": "08:00", "to": "09:00"}]},
+      {"name": "Main", "max_pallets": 33, "hours": [{"days": ["tue", "thu"], "from": "08:00", "to": "12:00"}]}
     ]
   }
   `

@@ -1,7 +1,10 @@
 // What the warehouse supplies in its config file.
 import json { Json }
 import sha256
+import tzdata
+import zone { Zone }
 import ./commands { Code, Password }
+import ./hours { Shift }
 
 // A field is padded with spaces, so a value that had one might never match what's received.
 fn is_word(text: Str) -> Bool {
@@ -17,14 +20,42 @@ pub data Partner {
   our_password: GivenPassword,  // what we send the partner
 }
 
-pub data Warehouse { code: GivenCode, partners: List<Partner> }
-  where Set.of(partners.map(partner => partner.code)).size == partners.size,
-    "two partners have the same code"
+pub type Pallets = Int where 1 <= it <= 1000
+
+type DockName = Text where 1 <= it.size <= 64
+type ZoneName = Text where tzdata.load(it) is not none, "must be a zone such as Europe/Berlin"
+type Minutes = Int where 0 <= it <= 1440
+type Days = Int where 1 <= it <= 366
+
+pub data Dock { name: DockName, max_pallets: Pallets, hours: List<Shift> }
+
+pub data Warehouse {
+  code: GivenCode,
+  partners: List<Partner>,
+  time_zone: ZoneName,
+  docks: List<Dock>,
+  minutes_per_truck: Minutes,
+  minutes_per_pallet: Minutes,
+  days_ahead: Days = 90,  // how far ahead a slot may be booked
+}
+  where are_distinct(partners.map(partner => partner.code)), "two partners have the same code",
+    are_distinct(docks.map(dock => dock.name)), "two docks have the same name",
+    minutes_per_truck + minutes_per_pallet > 0, "unloading has to take some time"
+
+fn are_distinct(names: [Text]) -> Bool { Set.of(names).size == names.size }
 
 pub Warehouse is Json
 
 pub fn Warehouse.partner(self, code: Str) -> Partner? {
   @partners.first_where(partner => partner.code == code)
+}
+
+pub fn Warehouse.local_zone(self) -> Zone {
+  tzdata.load(@time_zone) else panic("the zone was checked when the config was read")
+}
+
+pub fn Warehouse.minutes_to_unload(self, pallets: Pallets) -> Int {
+  @minutes_per_truck + pallets * @minutes_per_pallet
 }
 
 pub fn Partner.has_password(self, given: Str) -> Bool {
