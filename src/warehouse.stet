@@ -7,7 +7,7 @@ import ./commands { Code, Password }
 import ./hours { Shift }
 
 // A field is padded with spaces, so a value that had one might never match what's received.
-fn is_word(text: Str) -> Bool {
+pub fn is_word(text: Str) -> Bool {
   not text.is_empty() and text.bytes.all(byte => byte is '!'..='~')
 }
 

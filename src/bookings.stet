@@ -1,0 +1,100 @@
+// Gives each shipment one slot, for good.
+import system
+import server/store
+import ./commands { Code }
+import ./hours
+import ./notice { Notice, Shipment }
+import ./slots { Diary, Slot, Span, Truck }
+import ./warehouse { Pallets, Warehouse }
+
+const minutes_per_day = 1440
+
+// A slot, and the arrival and load that it was booked for.
+pub data Booking { arrival: Moment, pallets: Pallets, slot: Slot }
+
+pub data BookingIndexes { dock_and_end: store.Index<(Text, Int)> }
+
+pub BookingIndexes is store.Indexes<(Code, Shipment), Booking> {
+  fn add_keys(edit self, _key: (Code, Shipment), booking: Booking) {
+    @dock_and_end.add((booking.slot.dock, booking.slot.span.end))
+  }
+}
+
+pub type Bookings {
+  pub readonly shipments: store.Table<(Code, Shipment), Booking, store.InMemory, BookingIndexes> =
+    store.Table(),
+}
+
+pub Bookings is store.Tables
+
+pub fn Bookings.new() -> Bookings { Bookings {} }
+
+// A conflict is a notice whose shipment already has this slot, for another arrival or load.
+pub type Outcome = booked(Slot) | conflict(Slot) | no_slot
+
+pub fn Bookings.book(
+  edit self,
+  warehouse: Warehouse,
+  partner: Code,
+  notice: Notice,
+  now: Moment,
+) -> Outcome {
+  // A notice for a shipment that has a slot changes nothing, and is told of that slot.
+  claim if (old @shipments).row((partner, notice.shipment)) is some(earlier) {
+    identical(self, old self) and result is :booked(slot) | :conflict(slot) and slot == earlier.slot
+  }
+
+  // The slot that a notice is told of is the one that's recorded, and no other shipment is touched.
+  claim if result is :booked(slot) { @shipments.row((partner, notice.shipment))?.slot == slot }
+  claim if result is :no_slot { identical(self, old self) }
+  claim @shipments.differs_only_at(old @shipments, (partner, notice.shipment))
+
+  if @shipments.get((partner, notice.shipment)) is some(earlier) {
+    is_repeat = earlier.arrival == notice.arrival and earlier.pallets == notice.pallets
+    return if is_repeat { :booked(earlier.slot) } else { :conflict(earlier.slot) }
+  }
+
+  slot = @find_slot(warehouse, notice, now) else return :no_slot
+  @shipments.insert((partner, notice.shipment), Booking {
+    arrival: notice.arrival,
+    pallets: notice.pallets,
+    slot,
+  })
+
+  :booked(slot)
+}
+
+fn Bookings.find_slot(self, warehouse: Warehouse, notice: Notice, now: Moment) -> Slot? {
+  ready = hours.minute_at(if notice.arrival > now { notice.arrival } else { now })
+  horizon = hours.minute_at(now) + warehouse.days_ahead * minutes_per_day
+  if ready >= horizon { return none }
+
+  local = warehouse.local_zone()
+  diaries = warehouse.docks.map(dock => Diary {
+    dock: dock.name,
+    max_pallets: dock.max_pallets,
+    openings: hours.openings(dock.hours, local, Span { start: ready, end: horizon }),
+    booked: @spans_ending_after(dock.name, ready),
+  })
+
+  minutes = warehouse.minutes_to_unload(notice.pallets)
+  slots.earliest(diaries, Truck { ready, pallets: notice.pallets, minutes })
+}
+
+// Returns the first `limit` of them.
+fn Bookings.spans_ending_after(
+  self,
+  dock: Str,
+  minute: Int,
+  limit: Int = system.no_limit,
+) -> List<Span> {
+  later = @shipments.all_by(it => it.dock_and_end).under(dock).after((dock, minute))
+  later.limit(limit).values().map(booking => booking.slot.span)
+}
+
+// Returns whether a slot that was just booked is alone at its dock. The earlier ones don't overlap
+// each other, so if any overlaps this one, the first that ends after its start does.
+pub fn Bookings.is_alone(self, slot: Slot) -> Bool {
+  nearest = @spans_ending_after(slot.dock, slot.span.start, limit: 2)
+  nearest.count(span => span.start < slot.span.end) == 1
+}
