@@ -1,11 +1,15 @@
 // These tests run the real main on a simulated network, disk and clock.
 import codec
+import json
 import sha256
 import server/scenarios {
   checkpoint, close, power_loss, send_sigterm, set_disk_fault, start, stored_rows, wait,
   write_bytes,
 }
-import ./supplier { data_buffer, efid, File, framed, is_one, sfpa, signed_in, ssid, Supplier }
+import ./supplier {
+  Collected, data_buffer, eerp, efid, File, framed, is_one, notice_file, sfpa, signed_in, ssid,
+  Supplier,
+}
 
 with scenarios
 
@@ -317,5 +321,148 @@ test "a session that lingers can't add to a file that another has taken over" {
 
     expect sender("third").send_file(file, restart: 8) == ["4Y"]
     expect is_archived(file)
+  })
+}
+
+// ## Slots and replies
+
+// Returns a reply's status, and its dock and times if it has them, as in "booked Main 07:00-07:30".
+fn gist(reply: Str) -> Text {
+  fields = json.parse(reply)
+  status = fields.at("status").text()
+  dock = fields.at("dock").opt_text() else return status
+  "{status} {dock} {fields.at("start").text()[11..16]}-{fields.at("end").text()[11..16]}"
+}
+
+fn answer_to(file: File) -> Text {
+  acme = signed_in("sending {file.name}")
+  expect acme.send_file(file) == ["4Y"]
+  collected = acme.collect()
+  expect collected.receipts == [file.name] and collected.replies.size == 1
+  collected.replies[0]
+}
+
+test "a notice is answered with a receipt and a slot, and then nothing is owed" {
+  with_server(() => {
+    file = notice_file("N1", "S1")
+    expect answer_to(file)
+      == json.object()
+          .put("file", "N1")
+          .put("sha256", sha256_of(file))
+          .put("status", "booked")
+          .put("shipment", "S1")
+          .put("dock", "Main")
+          .put("start", "2027-03-02T07:00:00.000Z")
+          .put("end", "2027-03-02T07:30:00.000Z")
+          .finish()
+        + "\n"
+    expect signed_in("later").say("R") == ["F00000\r"]
+  })
+}
+
+test "a shipment keeps its first slot however it's resent, and a file with no slot says why" {
+  with_server(() => {
+    expect gist(answer_to(notice_file("N1", "S1"))) == "booked Main 07:00-07:30"
+    power_loss()
+    start([])
+    expect is_one(signed_in("same").send_file(notice_file("N1", "S1")), "313N")
+    expect gist(answer_to(notice_file("N2", "S1"))) == "booked Main 07:00-07:30"
+    expect gist(answer_to(notice_file("N3", "S1", pallets: 2))) == "conflict Main 07:00-07:30"
+    expect gist(answer_to(notice_file("N4", "S2", pallets: 34))) == "no_slot"
+    expect gist(answer_to(notice_file("N5", "S2"))) == "booked Main 07:30-08:00"
+    expect gist(answer_to(notice_file("N6", "S3", pallets: 5))) == "booked Van 07:00-07:20"
+
+    invalid = answer_to(notice_file("N7", "S4", pallets: 0))
+    expect gist(invalid) == "invalid" and invalid.contains("pallets")
+  })
+}
+
+// Leaves one reply owed, and no receipt.
+fn owe_reply(name: Str) {
+  acme = sender("sending {name}")
+  expect acme.send_file(notice_file(name, name)) == ["4Y"]
+  expect acme.collect() == Collected { receipts: [name] }
+}
+
+// Returns a session in which a reply has just been offered, and that offer.
+fn offered(name: Str, terms: Str = "02000BNYN003N") -> (Supplier, Text) {
+  acme = signed_in(name, terms)
+  heard = acme.say("R")
+  expect is_one(heard, "HSLOT-")
+  (acme, heard[0])
+}
+
+test "a reply is sent within the credit and the buffer size that were agreed" {
+  with_server(() => {
+    owe_reply("N1")
+    (acme, sfid) = offered("acme", "00128BNYN002N")
+    expect sfid[30..41] == "20270301090"
+      and sfid[56..107] == "{"ACME".pad_end(25)}{"DEPOT".pad_end(25)}U"
+
+    (first, second, end) = (acme.say(sfpa(0)), acme.say("C  "), acme.say("C  "))
+    expect first.size == 2 and second.size == 2
+    expect (first + second).all(buffer => buffer.starts_with("D") and buffer.size < 128)
+    content = (first + second).map(buffer => buffer[1..]).join("")
+    expect end == [efid(content.size)]
+    expect sfid.ends_with("071sha256:{codec.hex(sha256.sha256(content))}")
+  })
+}
+
+test "a reply is offered once in each session until its receipt arrives" {
+  with_server(() => {
+    owe_reply("N1")
+    (_, sfid) = offered("dropped")
+    close("dropped")
+
+    (put_off, _) = offered("put off")
+    expect put_off.say("312Y000") == ["R"]
+    expect put_off.say("R") == ["F00000\r"]
+    for answer in ["511000", "4N"] {
+      (acme, again) = offered(answer)
+      expect again == sfid and acme.read_reply() is not none
+      expect acme.say(answer) == ["R"]
+      expect acme.say(eerp(sfid).replace("20270301", "20270302")) == ["P"]
+      expect acme.say(eerp(sfid).replace("DEPOT", "OTHER")) == ["P"]
+    }
+
+    bolt = Supplier { name: "bolt", code: "BOLT", password: "NUT" }
+    _ = bolt.open()
+    for forged in [eerp(sfid), eerp(sfid).replace("ACME", "BOLT")] {
+      expect bolt.say(forged) == ["P"]
+    }
+
+    expect bolt.collect() == Collected {}
+
+    power_loss()
+    start([])
+    expect offered("after").1 == sfid
+    last = signed_in("last")
+    expect last.say(eerp(sfid)) == ["P"]
+    expect last.say("R") == ["F00000\r"]
+  })
+}
+
+test "a reply that's refused for good, or gets a negative receipt, is no longer owed" {
+  with_server(() => {
+    for name in ["N1", "N2", "N3"] { owe_reply(name) }
+    (acme, _) = offered("acme")
+    expect is_one(acme.say("313N000"), "HSLOT-2")
+    third = acme.say("399N002no")[0]
+    expect acme.read_reply() is not none
+    expect acme.say("4N") == ["R"]
+    (us, them) = (third[56..81], third[81..106])
+    expect acme.say("N{third[1..30]}   {third[30..48]}{them}{us}{us}34000\0\0\0\0") == ["P"]
+    expect signed_in("later").collect() == Collected {}
+  })
+}
+
+test "a partner that asks for the turn gets it at once, and the other replies follow" {
+  with_server(() => {
+    for name in ["N1", "N2"] { owe_reply(name) }
+    (acme, _) = offered("acme")
+    expect acme.read_reply() is not none
+    expect acme.say("4Y") == ["R"]
+    expect is_one(acme.say("R"), "HSLOT-2")
+    expect is_one(acme.say(sfpa(1)), "F02")
   })
 }

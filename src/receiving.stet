@@ -1,4 +1,5 @@
 // Receives one file from the partner.
+import json
 import server/listener { Connection, EndReason }
 import server/rules
 import ./abort { Abort }
@@ -6,8 +7,9 @@ import ./archive { Archive }
 import ./commands { FileStart }
 import ./incoming { Incoming, Refusal }
 import ./link
+import ./notice
 import ./sign_in { Session }
-import ./state { database }
+import ./state { database, Delivery }
 import ./subrecords
 import ./uploads { Attempt }
 import ./warehouse { Warehouse }
@@ -34,7 +36,7 @@ pub fn receive_file(edit connection: Connection, site: Site, session: Session, s
     return link.send(edit connection, :refuse_end(refusal.number, refusal.detail))
   }
 
-  // We now owe a receipt, and a partner that keeps the turn may end the session without it.
+  // We now owe a receipt and a reply, and a partner that keeps the turn may leave without them.
   link.send(edit connection, :accept_end(wants_turn: true))
 }
 
@@ -100,6 +102,16 @@ fn keep_new_blocks(attempt: Attempt, file: Incoming, kept: Size) {
 fn store_file(site: Site, session: Session, start: FileStart, file: Incoming, size: Int) {
   if file.refusal_to_end(size, start.description) is some(refusal) { fail refusal }
   saved = site.archive.save(file.content)
-  database.change(rules.no_caller(), (state, _) => state.add_file(session.partner, start.id, saved))
-  Log.line("stored file {start.id.name} from {session.partner} as {saved.digest}")
+  delivery = Delivery {
+    partner: session.partner,
+    id: start.id,
+    saved,
+    reading: notice.read(file.content),
+  }
+
+  reply = database.change(
+    rules.no_caller(),
+    (state, tx) => state.accept(site.warehouse, delivery, tx.now),
+  )
+  Log.line("stored a file from {session.partner}: {json.encode(reply)}")
 }

@@ -1,25 +1,127 @@
-// Uses our turn to send the partner what it's owed.
+// Sends the partner what it's owed, and notes what it has taken.
 import server/listener { Connection }
 import server/rules
-import ./commands { Code, Receipt }
+import ./archive
+import ./commands { block_size, Code, FileId, FileStart, Receipt }
+import ./incoming { Refusal }
 import ./link
+import ./reply { ReplyFile }
 import ./sign_in { Session }
-import ./state { database }
+import ./state { database, FileNumber }
+import ./subrecords
 
-// Returns false if there was nothing to send.
-pub fn take_turn(edit connection: Connection, our_code: Code, session: Session) -> Bool {
-  var has_spoken = false
-  while database.state().next_receipt(session.partner) is some((number, id)) {
-    send_receipt(edit connection, Receipt { id, destination: session.partner, origin: our_code })
-    database.change(rules.no_caller(), (state, _) => state.settle_receipt(session.partner, number))
-    has_spoken = true
+// Returns false if there was nothing to send. `last_offered` keeps a session from offering any
+// reply twice.
+pub fn take_turn(
+  edit connection: Connection,
+  our_code: Code,
+  session: Session,
+  edit last_offered: FileNumber,
+) -> Bool {
+  has_sent_receipts = send_receipts(edit connection, our_code, session.partner)
+  if session.our_direction is :receive_only { return has_sent_receipts }
+
+  offered_before = last_offered
+  while database.state().next_reply(session.partner, last_offered) is some((number, file)) {
+    last_offered = number
+    match offer_reply(edit connection, our_code, session, file) {
+      :accepted(wants_turn) => if wants_turn { break }
+      :put_off => {}
+      :unwanted => settle_reply(session.partner, file.id)
+    }
   }
 
-  has_spoken
+  has_sent_receipts or last_offered != offered_before
+}
+
+// ## Receipts
+
+// Returns false if none was owed.
+fn send_receipts(edit connection: Connection, our_code: Code, partner: Code) -> Bool {
+  var has_sent = false
+  while database.state().next_receipt(partner) is some((number, id)) {
+    send_receipt(edit connection, Receipt { id, destination: partner, origin: our_code })
+    database.change(rules.no_caller(), (state, _) => state.settle_receipt(partner, number))
+    has_sent = true
+  }
+
+  has_sent
 }
 
 // Returns only once the partner says that it has the receipt.
 fn send_receipt(edit connection: Connection, receipt: Receipt) {
   link.send(edit connection, :receipt(receipt))
   if link.receive(edit connection) is not :ready_to_receive { fail link.out_of_turn("RTR") }
+}
+
+// Answers the partner's receipt for a reply. One that matches nothing is answered too, since it may
+// be a repeat.
+pub fn take_receipt(
+  edit connection: Connection,
+  our_code: Code,
+  session: Session,
+  receipt: Receipt,
+) {
+  if receipt.destination == our_code and receipt.origin == session.partner {
+    settle_reply(session.partner, receipt.id)
+  }
+
+  link.send(edit connection, :ready_to_receive)
+}
+
+// ## Replies
+
+// An accepted reply is still owed until the partner's receipt for it arrives.
+type Answer = accepted(wants_turn: Bool) | put_off | unwanted
+
+fn offer_reply(
+  edit connection: Connection,
+  our_code: Code,
+  session: Session,
+  file: ReplyFile,
+) -> Answer {
+  // A reply is only a few hundred bytes, so it always starts from its first.
+  start = FileStart {
+    id: file.id,
+    destination: session.partner,
+    origin: our_code,
+    blocks: file.content.size.ceil_div(block_size),
+    description: "sha256:{archive.digest_of(file.content)}",
+  }
+
+  link.send(edit connection, :start_file(start))
+  match link.receive(edit connection) {
+    :accept_start(0) => {}
+    :refuse_start(code, may_retry, detail) => {
+      if code == Refusal.duplicate.number { return :unwanted }
+      Log.line("{session.partner} refused {file.id.name} with code {code}: {detail}")
+      return if may_retry { :put_off } else { :unwanted }
+    }
+    else => fail link.out_of_turn("SFPA from position 0, or SFNA")
+  }
+
+  send_data(edit connection, session, file.content)
+  link.send(edit connection, :end_file(file.content.size))
+  match link.receive(edit connection) {
+    :accept_end(wants_turn) => :accepted(wants_turn)
+    :refuse_end(code, detail) => {
+      Log.line("{session.partner} didn't keep {file.id.name}, with code {code}: {detail}")
+      :put_off
+    }
+    else => fail link.out_of_turn("EFPA or EFNA")
+  }
+}
+
+// A listener grants credit as soon as it's used up, so that's awaited even after the last buffer.
+fn send_data(edit connection: Connection, session: Session, content: [u8]) {
+  for index, buffer in subrecords.pack(content, session.buffer_size) {
+    link.send(edit connection, :subrecords(buffer))
+    if (index + 1) % session.credit == 0 and link.receive(edit connection) is not :set_credit {
+      fail link.out_of_turn("CDT")
+    }
+  }
+}
+
+fn settle_reply(partner: Code, id: FileId) {
+  database.change(rules.no_caller(), (state, _) => state.settle_reply(partner, id))
 }

@@ -37,9 +37,13 @@ pub fn handle_connection(edit connection: Connection, site: Site) {
 
 fn converse(edit connection: Connection, site: Site) {
   session = sign_in.sign_in(edit connection, site.warehouse)
+  var last_offered = 0
   loop {
     listen(edit connection, site, session)
-    if not sending.take_turn(edit connection, site.warehouse.code, session) { break }
+    if not sending.take_turn(edit connection, site.warehouse.code, session, edit last_offered) {
+      break
+    }
+
     link.send(edit connection, :change_direction)
   }
 
@@ -52,8 +56,14 @@ fn listen(edit connection: Connection, site: Site, session: Session) {
   loop {
     match link.receive(edit connection) {
       :start_file(start) => receiving.receive_file(edit connection, site, session, start)
+      :receipt(receipt) =>
+        sending.take_receipt(edit connection, site.warehouse.code, session, receipt)
+      :negative_receipt(receipt, code, detail) => {
+        Log.line("{session.partner} couldn't use {receipt.id.name}, with code {code}: {detail}")
+        sending.take_receipt(edit connection, site.warehouse.code, session, receipt)
+      }
       :change_direction => return
-      else => fail link.out_of_turn("SFID or CD")
+      else => fail link.out_of_turn("SFID, EERP, NERP or CD")
     }
   }
 }

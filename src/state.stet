@@ -2,9 +2,13 @@
 import server/saved_state
 import server/store
 import ./archive { Saved }
+import ./bookings { Bookings }
 import ./commands { Code, FileId }
 import ./incoming { Refusal }
+import ./notice { Reading }
+import ./reply { Reply, ReplyFile }
 import ./uploads { Uploads }
+import ./warehouse { Warehouse }
 
 // A file that's whole, and is in the archive under this digest.
 pub data StoredFile { digest: Text }
@@ -15,8 +19,11 @@ pub type FileNumber = Int
 pub type State {
   pub readonly files: store.Table<(Code, FileId), StoredFile> = store.Table(),
   pub uploads: Uploads = Uploads(),
-  // The receipts that are still owed.
+  bookings: Bookings = Bookings(),
+
+  // These two hold what's still owed for each file.
   receipts: store.Table<(Code, FileNumber), FileId> = store.Table(),
+  replies: store.Table<(Code, FileNumber), ReplyFile> = store.Table(),
 }
 
 pub State is store.Tables
@@ -34,15 +41,41 @@ pub State is saved_state.Stored {
     })
 
     tx.guard_rule("a receipt is owed only for a stored file", receipts_are_true)
+
+    (earlier, later) = (before.bookings.shipments, after.bookings.shipments)
+    bookings_are_fixed = later.all_old_rows(earlier, _ => false)
+    tx.guard_rule("a shipment's slot is never moved or dropped", bookings_are_fixed)
+
+    slots_are_apart =
+      later.all_new_values(earlier, booking => booking.slot, slot => after.bookings.is_alone(slot))
+    tx.guard_rule("no two trucks are at one dock at once", slots_are_apart)
   }
 }
 
-// It fails if another session finished the same file first.
-pub fn State.add_file(edit self, partner: Code, id: FileId, saved: Saved) fails Refusal {
+// A file that has arrived whole.
+pub data Delivery { partner: Code, id: FileId, saved: Saved, reading: Reading }
+
+// Records a file along with its slot, its receipt and its reply, so that a crash keeps all of them
+// or none. It fails if another session finished the same file first.
+pub fn State.accept(edit self, warehouse: Warehouse, delivery: Delivery, now: Moment) -> Reply
+    fails Refusal {
+  Delivery { partner, id, saved, reading } = delivery
   if @files.has((partner, id)) { fail Refusal.duplicate }
   @files.insert((partner, id), StoredFile { digest: saved.digest })
   @uploads.forget(partner, id)
-  @receipts.insert((partner, @files.count_under(partner)), id)
+
+  answer = match reading {
+    :invalid(reason) => reply.to_invalid_file(id.name, saved.digest, reason)
+    :notice(notice) => {
+      outcome = @bookings.book(warehouse, partner, notice, now)
+      reply.to_notice(id.name, saved.digest, notice.shipment, outcome)
+    }
+  }
+
+  number = @files.count_under(partner)
+  @receipts.insert((partner, number), id)
+  @replies.insert((partner, number), answer.to_file(number, now))
+  answer
 }
 
 // ## What's owed
@@ -55,4 +88,15 @@ pub fn State.next_receipt(self, partner: Code) -> (FileNumber, FileId)? {
 
 pub fn State.settle_receipt(edit self, partner: Code, number: FileNumber) {
   @receipts.remove((partner, number))
+}
+
+pub fn State.next_reply(self, partner: Code, after: FileNumber) -> (FileNumber, ReplyFile)? {
+  var owed = @replies.all().under(partner).after((partner, after))
+  row = try owed.next()
+  (row.key().1, row.value())
+}
+
+pub fn State.settle_reply(edit self, partner: Code, id: FileId) {
+  number = reply.number_of(id) else return
+  if @replies.get((partner, number))?.id == id { @replies.remove((partner, number)) }
 }

@@ -27,13 +27,21 @@ pub fn framed(buffer: [u8]) -> List<u8> {
   concat([[0x10, u8(size >> 16), u8.wrap(size >> 8), u8.wrap(size)], buffer])
 }
 
-// Splits what arrived into exchange buffers, and leaves out one that was cut short.
+fn unpacked(subrecords: [u8]) -> Text {
+  header = subrecords.first() else return ""
+  end = 1 + Int(header & 0x3f)
+  subrecords[1..end].utf8_lossy() + unpacked(subrecords[end..])
+}
+
+// Splits what arrived into exchange buffers, and leaves out one that was cut short. A data buffer
+// is given without its subrecords' headers.
 fn unframed(stream: [u8]) -> List<Text> {
   var buffers = List<Text>(), rest = stream
   while rest.be32(0) is some(header) and Int(header & 0xff_ffff) <= rest.size {
     expect (header >> 24) == 0x10
     size = Int(header & 0xff_ffff)
-    buffers.push(rest[4..size].utf8_lossy())
+    buffer = rest[4..size]
+    buffers.push(if buffer[0] == 'D' { "D" + unpacked(buffer[1..]) } else { buffer.utf8_lossy() })
     rest = rest[size..]
   }
 
@@ -71,6 +79,12 @@ pub fn is_one(buffers: [Text], start: Str) -> Bool { buffers is [only] and only.
 // ## Sending files
 
 pub data File { name: Text, content: Text, description: Text = "" }
+
+// A notice for a truck that arrives on Tuesday 2 March at 07:00 UTC, when the docks open.
+pub fn notice_file(name: Str, shipment: Str, pallets: Int = 10) -> File {
+  rest = `"arrival":"2027-03-02T08:00:00+01:00","items":[{"sku":"ANVIL","quantity":3}]}`
+  File { name, content: "\{\"shipment\":\"{shipment}\",\"pallets\":{pallets},{rest}" }
+}
 
 // `services` is the security level, cipher suite, compression, envelope and signed receipt.
 pub fn Supplier.sfid(self, file: File, restart: Int = 0, services: Str = "000000N") -> Text {
@@ -114,4 +128,43 @@ pub fn Supplier.send_file(self, file: File, restart: Int = 0) -> List<Text> {
 pub fn Supplier.eerp_for(self, file: File) -> Text {
   "E{file.name.pad_end(29)}202703010900000001{" ".repeat(8)}{@code.pad_end(25)}"
     + "{"DEPOT".pad_end(25)}\0\0\0\0"
+}
+
+// The receipt for the file that this SFID offered.
+pub fn eerp(sfid: Str) -> Text { "E{sfid[1..56]}{sfid[81..106]}{sfid[56..81]}\0\0\0\0" }
+
+// Receives the reply that was just offered, up to its EFID. It has to fit in one buffer.
+pub fn Supplier.read_reply(self) -> Text? {
+  [content, end] = @say(sfpa(0)) else return none
+  expect content.starts_with("D") and end == efid(content.size - 1)
+  content[1..]
+}
+
+// The names of the files that got receipts, and the contents of the replies.
+pub data Collected { receipts: List<Text> = [], replies: List<Text> = [] }
+
+// Hands over the turn, and takes all that's owed until the session ends, however it does.
+pub fn Supplier.collect(self) -> Collected {
+  var collected = Collected {}, unconfirmed = List<Text>(), heard = @say("R")
+  while heard is [buffer] {
+    match buffer[0] {
+      'E' => {
+        collected.receipts.push(buffer[1..27].trim_end())
+        heard = @say("P")
+      }
+      'H' => {
+        collected.replies.push(@read_reply() else break)
+        unconfirmed.push(buffer)
+        heard = @say("4N")
+      }
+      'R' => {
+        if not unconfirmed.all(sfid => @say(eerp(sfid)) == ["P"]) { break }
+        unconfirmed.clear()
+        heard = @say("R")
+      }
+      else => break
+    }
+  }
+
+  collected
 }

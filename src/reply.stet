@@ -1,0 +1,60 @@
+// The file that answers a notice.
+import json { Json }
+import time
+import ./bookings { Outcome }
+import ./commands { FileId }
+import ./hours
+import ./slots { Slot }
+
+pub type Status = booked | conflict | no_slot | invalid
+
+pub data Reply {
+  file: Text,    // the name of the file that's answered
+  sha256: Text,  // the digest of that file, as it was stored
+  status: Status,
+  shipment: Text? = none,
+  dock: Text? = none,
+  start: Moment? = none,
+  end: Moment? = none,
+  reason: Text? = none,
+}
+
+pub Reply is Json
+
+pub fn to_invalid_file(file: Str, sha256: Str, reason: Str) -> Reply {
+  Reply { file, sha256, status: :invalid, reason }
+}
+
+pub fn to_notice(file: Str, sha256: Str, shipment: Str, outcome: Outcome) -> Reply {
+  reply = Reply { file, sha256, status: :no_slot, shipment }
+  match outcome {
+    :booked(slot) => reply.with_slot(:booked, slot)
+    :conflict(slot) => reply.with_slot(:conflict, slot)
+    :no_slot => reply
+  }
+}
+
+fn Reply.with_slot(self, status: Status, slot: Slot) -> Reply {
+  (start, end) = (hours.moment_at(slot.span.start), hours.moment_at(slot.span.end))
+  Reply { ..self, status, dock: slot.dock, start, end }
+}
+
+// A reply is saved as the bytes that are sent, so that it's the same each time that it's offered.
+pub data ReplyFile { id: FileId, content: Text }
+
+const name_prefix = "SLOT-"
+
+// `number` makes the name unique among one partner's replies.
+pub fn Reply.to_file(self, number: Int, now: Moment) -> ReplyFile {
+  (date, clock) = (time.date(now), time.time_of_day(now))
+  id = FileId {
+    name: "{name_prefix}{number}",
+    date: (date.year * 100 + date.month) * 100 + date.day,
+    time: ((clock.hour * 100 + clock.minute) * 100 + clock.second) * 10_000 + 1,
+  }
+
+  ReplyFile { id, content: json.encode(self) + "\n" }
+}
+
+// Returns the number that `to_file` was given.
+pub fn number_of(id: FileId) -> Int? { (try id.name.strip_prefix(name_prefix)).to_int() }
