@@ -2,6 +2,7 @@
 import codec
 import json
 import sha256
+import tasks
 import server/scenarios {
   checkpoint, close, power_loss, send_sigterm, set_disk_fault, start, stored_rows, wait,
   write_bytes,
@@ -464,5 +465,86 @@ test "a partner that asks for the turn gets it at once, and the other replies fo
     expect acme.say("4Y") == ["R"]
     expect is_one(acme.say("R"), "HSLOT-2")
     expect is_one(acme.say(sfpa(1)), "F02")
+  })
+}
+
+// ## Races and faults
+
+// Signs in and sends a file, as far as the server lets it. Returns the server's last answer.
+fn try_to_send(name: Str, file: File, restart: Int = 0) -> List<Text> {
+  acme = Supplier { name }
+  answer = acme.open()
+  if is_one(answer, "X") { acme.send_file(file, restart) } else { answer }
+}
+
+test "trucks that are announced at once get slots one after another" {
+  with_server(() => {
+    answers = simulate(
+      only: [],
+      () => tasks.map_index(3, i => try_to_send("{i}", notice_file("N{i}", "S{i}"))),
+    )
+    expect answers == [["4Y"], ["4Y"], ["4Y"]]
+    expect signed_in("collector").collect().replies.map(reply => gist(reply))
+      == ["booked Main 07:00-07:30", "booked Main 07:30-08:00", "booked Main 08:00-08:30"]
+  })
+}
+
+test "a notice that several sessions send at once books one slot, and a file is stored once" {
+  with_server(() => {
+    files = [notice_file("N1", "S1"), notice_file("N1", "S1"), notice_file("N2", "S1")]
+    answers = simulate(only: [], () => tasks.map_index(3, i => try_to_send("{i}", files[i])))
+    expect answers[2] == ["4Y"] and answers.count(answer => answer == ["4Y"]) == 2
+    expect answers.count(answer => is_one(answer, "313N") or is_one(answer, "513")) == 1
+
+    collected = signed_in("collector").collect()
+    expect collected.receipts.sorted() == ["N1", "N2"]
+    expect collected.replies.map(reply => gist(reply)) == List.filled(2, "booked Main 07:00-07:30")
+  })
+}
+
+test "sessions that collect at once lose nothing between them" {
+  with_server(() => {
+    for name in ["N1", "N2"] { expect try_to_send(name, notice_file(name, name)) == ["4Y"] }
+    both = simulate(only: [], () => tasks.map_index(2, i => signed_in("{i}").collect()))
+    expect Set.of(both[0].receipts + both[1].receipts) == Set.of(["N1", "N2"])
+    expect Set.of(both[0].replies + both[1].replies).size == 2
+    expect signed_in("later").collect() == Collected {}
+  })
+}
+
+// This runs many times, each with a crash, a power failure or a bad disk at a different point.
+test "whatever fails while a file is sent, it ends up whole, with one receipt and one slot" {
+  with_server(() => {
+    short = notice_file("N1", "S1")
+    file = File { ..short, content: short.content.replace("ANVIL", long_file("", 7000).content) }
+    first = simulate(() => try_to_send("first", file))
+
+    // A receipt is owed just if the file is stored, and then the file is whole.
+    early = sender("early").collect().receipts
+    if first == ["4Y"] { expect early == ["N1"] }
+    if early != [] { expect is_archived(file) }
+    expect is_one(try_to_send("second", file, restart: 6), if early == [] { "4Y" } else { "313N" })
+
+    power_loss()
+    start([])
+    expect is_archived(file)
+    collected = signed_in("collector").collect()
+    expect early + collected.receipts == ["N1"]
+    expect collected.replies.map(reply => gist(reply)) == ["booked Main 07:00-07:30"]
+    expect gist(answer_to(notice_file("N2", "S2"))) == "booked Main 07:30-08:00"
+  })
+}
+
+test "whatever fails while a partner collects, it gets its receipt and its reply in the end" {
+  with_server(() => {
+    expect try_to_send("sender", notice_file("N1", "S1")) == ["4Y"]
+    acme = signed_in("first")
+    first = simulate(() => acme.collect())
+
+    second = signed_in("second").collect()
+    expect Set.of(first.receipts + second.receipts) == Set.of(["N1"])
+    expect Set.of(first.replies + second.replies).keys() is [only]
+      and gist(only) == "booked Main 07:00-07:30"
+    expect signed_in("third").collect() == Collected {}
   })
 }
