@@ -2,6 +2,7 @@
 import json
 import server/listener { Connection, EndReason }
 import server/rules
+import server/saved_state
 import ./abort { Abort }
 import ./archive { Archive }
 import ./commands { FileStart }
@@ -100,6 +101,10 @@ fn keep_new_blocks(attempt: Attempt, file: Incoming, kept: Size) {
 
 // The file is saved before it's recorded, so a crash between the two only means that it's resent.
 fn store_file(site: Site, session: Session, start: FileStart, file: Incoming, size: Int) {
+  // Only a file of the size that its sender gave is saved, and it's recorded only after that.
+  claim before Archive.save(_, content) { content == file.content and content.size == size }
+  claim before saved_state.Database.change(_, _, _) { Archive.save returned _ }
+
   if file.refusal_to_end(size, start.description) is some(refusal) { fail refusal }
   saved = site.archive.save(file.content)
   delivery = Delivery {

@@ -38,10 +38,13 @@ pub fn take_turn(
 
 // Returns false if none was owed.
 fn send_receipts(edit connection: Connection, our_code: Code, partner: Code) -> Bool {
+  // A receipt is owed until the partner has answered it.
+  claim before settle_receipt(_, _) { last send_receipt returned _ }
+
   var has_sent = false
   while database.state().next_receipt(partner) is some((number, id)) {
     send_receipt(edit connection, Receipt { id, destination: partner, origin: our_code })
-    database.change(rules.no_caller(), (state, _) => state.settle_receipt(partner, number))
+    settle_receipt(partner, number)
     has_sent = true
   }
 
@@ -50,8 +53,14 @@ fn send_receipts(edit connection: Connection, our_code: Code, partner: Code) -> 
 
 // Returns only once the partner says that it has the receipt.
 fn send_receipt(edit connection: Connection, receipt: Receipt) {
+  claim if succeeds { last link.receive returned :ready_to_receive }
+
   link.send(edit connection, :receipt(receipt))
   if link.receive(edit connection) is not :ready_to_receive { fail link.out_of_turn("RTR") }
+}
+
+fn settle_receipt(partner: Code, number: FileNumber) {
+  database.change(rules.no_caller(), (state, _) => state.settle_receipt(partner, number))
 }
 
 // Answers the partner's receipt for a reply. One that matches nothing is answered too, since it may

@@ -34,17 +34,23 @@ pub State is saved_state.Stored {
   // This runs after every change, and nothing is saved if a rule is broken.
   fn rules(before: State, after: State, edit tx: saved_state.Tx) {
     files_are_fixed = after.files.all_old_rows(before.files, _ => false)
-    tx.guard_rule("a stored file is never replaced or forgotten", files_are_fixed)
+    kept_files_are_fixed =
+      tx.keeps_rule("a stored file is never replaced or forgotten", files_are_fixed)
+    proved require kept_files_are_fixed
 
     receipts_are_true = after.receipts.all_changes(before.receipts, (key, _, receipt) => {
       if receipt is some(id) { after.files.has((key.0, id)) } else { true }
     })
 
-    tx.guard_rule("a receipt is owed only for a stored file", receipts_are_true)
+    kept_receipts_are_true =
+      tx.keeps_rule("a receipt is owed only for a stored file", receipts_are_true)
+    proved require kept_receipts_are_true
 
     (earlier, later) = (before.bookings.shipments, after.bookings.shipments)
     bookings_are_fixed = later.all_old_rows(earlier, _ => false)
-    tx.guard_rule("a shipment's slot is never moved or dropped", bookings_are_fixed)
+    kept_bookings_are_fixed =
+      tx.keeps_rule("a shipment's slot is never moved or dropped", bookings_are_fixed)
+    proved require kept_bookings_are_fixed
 
     slots_are_apart =
       later.all_new_values(earlier, booking => booking.slot, slot => after.bookings.is_alone(slot))
@@ -59,6 +65,8 @@ pub data Delivery { partner: Code, id: FileId, saved: Saved, reading: Reading }
 // or none. It fails if another session finished the same file first.
 pub fn State.accept(edit self, warehouse: Warehouse, delivery: Delivery, now: Moment) -> Reply
     fails Refusal {
+  claim fails == ((old @files).row((delivery.partner, delivery.id)) is not none)
+
   Delivery { partner, id, saved, reading } = delivery
   if @files.has((partner, id)) { fail Refusal.duplicate }
   @files.insert((partner, id), StoredFile { digest: saved.digest })

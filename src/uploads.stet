@@ -7,6 +7,8 @@ import ./commands { block_size, Code, FileId, FileStart, Format }
 
 const max_per_partner = 8
 
+type Block = List<u8> where it.size == block_size
+
 // What the sender said about a file. If that changes, the blocks may be from another version.
 data Outline { format: Format, blocks: Size, description: Text }
 
@@ -15,13 +17,21 @@ data Upload { outline: Outline, attempt: Int, held: Size }
 
 pub type Uploads {
   unfinished: store.Table<(Code, FileId), Upload> = store.Table(),
-  blocks: store.Table<(Code, FileId, Int), List<u8>> = store.Table(),
+  blocks: store.Table<(Code, FileId, Int), Block> = store.Table(),
   attempts: Int = 0,
 }
 
 pub Uploads is store.Tables
 
 pub fn Uploads.new() -> Uploads { Uploads {} }
+
+// Whether each byte of `content` is kept, at its own position in this file.
+spec fn Uploads.holds(self, partner: Code, id: FileId, content: [u8]) -> Bool {
+  every at in 0..content.size {
+    @blocks.row((partner, id, at / block_size)) is some(block)
+      and block[at % block_size] == content[at]
+  }
+}
 
 // One session's try at sending a file.
 pub type Attempt { partner: Code, id: FileId, number: Int }
@@ -35,12 +45,17 @@ pub fn Uploads.begin(
 ) -> (Attempt, List<u8>) {
   require limit >= 0
 
+  // It starts from this partner's kept blocks of this file, in order, and no later than was asked.
+  claim result.1.size % block_size == 0 and result.1.size <= limit * block_size
+  claim (old self).holds(partner, start.id, result.1)
+
   outline = Outline { format: start.format, blocks: start.blocks, description: start.description }
   held = match @unfinished.get((partner, start.id)) {
     some(upload) if upload.outline == outline => min(upload.held, limit)
     else => 0
   }
 
+  content = @first_blocks(partner, start.id, held)
   _ = @blocks.remove_range(
     :between((partner, start.id, held), (partner, start.id, Int.max_value()))
   )
@@ -48,17 +63,39 @@ pub fn Uploads.begin(
   @attempts += 1
   @unfinished.put((partner, start.id), Upload { outline, attempt: @attempts, held })
   if @unfinished.count_under(partner) > max_per_partner { @forget_oldest(partner) }
+  (Attempt { partner, id: start.id, number: @attempts }, content)
+}
+
+fn Uploads.first_blocks(self, partner: Code, id: FileId, count: Size) -> List<u8> {
+  claim result.size == count * block_size and @holds(partner, id, result)
 
   var content = List<u8>()
-  for index in 0..held {
-    content.extend(@blocks.get((partner, start.id, index)) else panic("a held block is stored"))
+  for index in 0..count {
+    invariant content.size == index * block_size and @holds(partner, id, content)
+
+    content.extend(@blocks.get((partner, id, index)) else panic("a held block is stored"))
   }
 
-  (Attempt { partner, id: start.id, number: @attempts }, content)
+  content
 }
 
 // `content` is the file so far, from its first byte. Only its whole blocks are kept.
 pub fn Uploads.keep(edit self, attempt: Attempt, content: [u8]) {
+  // A block that's kept is never changed, and a new one is the file's own bytes at that position.
+  claim every key: (Code, FileId, Int) {
+    @blocks.row(key) == (old @blocks).row(key)
+      or ((old @blocks).row(key) is none
+        and key.0 == attempt.partner
+        and key.1 == attempt.id
+        and @blocks.row(key) is some(block)
+        and content.slice(key.2 * block_size, (key.2 + 1) * block_size) == block)
+  }
+
+  // An attempt that another has taken over from changes nothing.
+  claim if (old @unfinished).row((attempt.partner, attempt.id))?.attempt != attempt.number {
+    identical(self, old self)
+  }
+
   var upload = @unfinished.get((attempt.partner, attempt.id)) else return
   if upload.attempt != attempt.number { return }
   while (upload.held + 1) * block_size <= content.size {
