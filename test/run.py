@@ -1,0 +1,137 @@
+#!/usr/bin/env python3
+"""Runs the built server on real sockets, with the largest files and many suppliers at once."""
+import hashlib
+import json
+import os
+import subprocess
+import sys
+import time
+from concurrent.futures import ThreadPoolExecutor
+from pathlib import Path
+
+DEMO = Path(__file__).resolve().parent.parent / "demo"
+sys.dont_write_bytecode = True
+sys.path.insert(0, str(DEMO))
+from supplier import Refused, Session
+
+PORT = int(os.environ["PORT"])
+MAX_SIZE = 8 << 20
+STAMP = "202701060900000001"
+SUPPLIERS, NOTICES_EACH = 20, 25
+
+config = json.loads((DEMO / "warehouse.json").read_text())
+config["days_ahead"] = 366
+config["partners"] += [{"code": f"S{n}", "password": "P", "our_password": "Q"} for n in range(SUPPLIERS)]
+Path("warehouse.json").write_text(json.dumps(config))
+
+
+def start():
+    flags = ["--listen", f"127.0.0.1:{PORT}", "--config", "warehouse.json", "--data", "data"]
+    process = subprocess.Popen([os.environ["PROGRAM"], *flags], stdout=subprocess.PIPE)
+    assert process.stdout.readline().startswith(b"listening"), "the server didn't start"
+    return process
+
+
+def connect(number=0):
+    return Session("127.0.0.1", PORT, f"S{number}", "P")
+
+
+def notice(shipment, items=1):
+    return json.dumps({
+        "shipment": shipment,
+        "arrival": "2020-01-01T00:00:00Z",
+        "pallets": 10,
+        "items": [{"sku": f"{n:06}", "quantity": 1} for n in range(items)],
+    }).encode()
+
+
+def replies(owed):
+    return [json.loads(text) for kind, text in owed if kind == "reply"]
+
+
+def check_demo():
+    command = [sys.executable, DEMO / "supplier.py", f"127.0.0.1:{PORT}", "O0013ACME", "ANVIL"]
+    output = subprocess.check_output([*command, DEMO / "notice.json"], text=True)
+    assert output.startswith("receipt NOTICE.JSON\nreply {") and '"booked"' in output, output
+
+
+def check_largest_file_resumes_after_a_kill():
+    global server
+    content = notice("LARGE", items=240_000).ljust(MAX_SIZE)
+    assert len(content) == MAX_SIZE
+    session = connect()
+    assert session.start_file("LARGE", STAMP, content) == 0
+    session.send_data(content[: 5 << 20])
+    server.kill()
+    server.wait()
+    server = start()
+
+    session = connect()
+    held = session.start_file("LARGE", STAMP, content)
+    assert 4 << 20 < held <= 5 << 20, held
+    session.send_data(content[held:])
+    session.end_file(len(content))
+    [reply] = replies(session.finish())
+    assert reply["status"] == "booked" and reply["sha256"] == hashlib.sha256(content).hexdigest()
+    assert Path("data/notices", reply["sha256"]).read_bytes() == content
+
+
+def check_file_that_outgrows_its_estimate():
+    session = connect()
+    session.start_file("HUGE", STAMP, b"small")
+    session.send_data(bytes(MAX_SIZE + 1))
+    try:
+        session.end_file(MAX_SIZE + 1)
+        raise AssertionError("a file over the limit was accepted")
+    except Refused as refusal:
+        assert str(refusal).startswith("506"), refusal
+    assert list(session.finish()) == []
+
+
+def check_largest_files_that_are_not_notices():
+    session = connect()
+    for name, content in [("DEEP", b'{"x":'.ljust(MAX_SIZE, b"[")), ("NOISE", os.urandom(MAX_SIZE))]:
+        session.send_file(name, STAMP, content)
+        [reply] = replies(session.collect())
+        assert reply["status"] == "invalid", reply
+    assert list(session.finish()) == []
+
+
+def send_each_notice_twice(number):
+    session, slots = connect(number), []
+    for count in range(NOTICES_EACH):
+        answers = []
+        for name in ["FIRST", "AGAIN"]:
+            session.send_file(f"{name}{count}", STAMP, notice(f"T{count}"))
+            [reply] = replies(session.collect())
+            answers.append((reply["dock"], reply["start"], reply["end"]))
+        assert answers[0] == answers[1], answers
+        slots.append(answers[0])
+    assert list(session.finish()) == []
+    return slots
+
+
+def check_many_suppliers():
+    with ThreadPoolExecutor(SUPPLIERS) as pool:
+        slots = sorted(sum(pool.map(send_each_notice_twice, range(SUPPLIERS)), []))
+    assert len(slots) == SUPPLIERS * NOTICES_EACH
+    for (dock, _, end), (next_dock, next_start, _) in zip(slots, slots[1:]):
+        assert dock != next_dock or end <= next_start, "two slots overlap"
+
+
+server = start()
+try:
+    for check in [
+        check_demo,
+        check_largest_file_resumes_after_a_kill,
+        check_file_that_outgrows_its_estimate,
+        check_largest_files_that_are_not_notices,
+        check_many_suppliers,
+    ]:
+        began = time.monotonic()
+        check()
+        print(f"{check.__name__}: {time.monotonic() - began:.1f} s")
+    server.terminate()
+    assert server.wait(20) == 0, "the server didn't stop cleanly"
+finally:
+    server.kill()
