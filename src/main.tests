@@ -288,6 +288,14 @@ test "what was given credit outlasts a power failure, and the rest outlasts a sh
   })
 }
 
+test "a partner that ends its session in the middle of a file can resume it" {
+  with_server(() => {
+    file = long_file("F", 9000)
+    expect send_part("first", file, 5000).say("F05000\r") == []
+    expect restart_answer("second", file, 8) == [sfpa(4)]
+  })
+}
+
 test "a file starts again if it has changed, or if restarts weren't agreed" {
   with_server(() => {
     _ = send_part("first", long_file("F", 9000), 3000)
@@ -346,6 +354,7 @@ fn answer_to(file: File) -> Text {
 test "a notice is answered with a receipt and a slot, and then nothing is owed" {
   with_server(() => {
     file = notice_file("N1", "S1")
+    since = checkpoint()
     expect answer_to(file)
       == json.object()
           .put("file", "N1")
@@ -358,6 +367,9 @@ test "a notice is answered with a receipt and a slot, and then nothing is owed" 
           .finish()
         + "\n"
     expect signed_in("later").say("R") == ["F00000\r"]
+    expect since.was_logged(
+      "SHA-256 \"{sha256_of(file)}\", shipment S1: booked at Main from 2027-03-02T07:00"
+    )
   })
 }
 

@@ -1,6 +1,5 @@
 // Receives one file from the partner.
-import json
-import server/listener { Connection, EndReason }
+import server/listener { Connection }
 import server/rules
 import server/saved_state
 import ./abort { Abort }
@@ -55,7 +54,7 @@ fn begin_upload(site: Site, session: Session, start: FileStart) -> (Attempt, Lis
 }
 
 // Reads up to End File, and returns the size that it gives. What has arrived is kept before more
-// credit is granted, and when the connection drops.
+// credit is granted, and when the session ends.
 fn receive_data(
   edit connection: Connection,
   session: Session,
@@ -64,9 +63,9 @@ fn receive_data(
 ) -> Int {
   loop {
     kept = file.whole_blocks()
-    end = receive_window(edit connection, session, edit file) catch EndReason(reason) {
+    end = receive_window(edit connection, session, edit file) catch e {
       as_cleanup(() => keep_new_blocks(attempt, file, kept))  // A shutdown cancels this task.
-      fail reason
+      fail e
     }
 
     if end is some(size) { return size }
@@ -118,5 +117,5 @@ fn store_file(site: Site, session: Session, start: FileStart, file: Incoming, si
     rules.no_caller(),
     (state, tx) => state.accept(site.warehouse, delivery, tx.now),
   )
-  Log.line("stored a file from {session.partner}: {json.encode(reply)}")
+  Log.line("stored a file from {session.partner}: {reply}")
 }

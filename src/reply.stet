@@ -21,6 +21,19 @@ pub data Reply {
 
 pub Reply is Json
 
+// The log is where the warehouse sees what was booked.
+pub Reply is Shown {
+  fn text(self) -> LogLine {
+    about: LogLine = "{@file} with SHA-256 {@sha256}"
+    match (@shipment, @dock, @start, @end) {
+      (some(shipment), some(dock), some(start), some(end)) =>
+        "{about}, shipment {shipment}: {@status} at {dock} from {start} to {end}"
+      (some(shipment), _, _, _) => "{about}, shipment {shipment}: {@status}"
+      else => "{about}: {@status}"
+    }
+  }
+}
+
 pub fn to_invalid_file(file: Str, sha256: Str, reason: Str) -> Reply {
   Reply { file, sha256, status: :invalid, reason }
 }
