@@ -12,3 +12,18 @@
 5. Resending a notice never books another slot, and never moves the one that I have.
 6. A receipt or a reply that I'm owed survives a dropped connection or a crash.
 7. Nobody else can send a notice in my name, or collect what I'm owed.
+
+## Other rules that a user would notice
+- A file is known by its sender, name, date and time. Offering a stored one again is refused as a duplicate (13), and whatever is owed for it is still sent.
+- A shipment is known by its sender and its number, which is case-sensitive and has 1 to 64 ASCII characters with no spaces.
+- A slot starts on a whole minute, and never in the past. Of the docks that tie, the first in the config wins. It may span shifts that meet, but never a break.
+- A shipment that got `no_slot` is tried afresh when it's resent.
+- Changing the config moves no booking. Bookings know a dock by its name, so a renamed dock looks empty.
+- When the clocks change, a shift starts or ends as soon as they first show its time or a later one.
+- A restart is from the last whole 1 KiB block that both sides have. It's from the start if the file's format, size in blocks or description has changed, or if its last try was refused at its end.
+- The server keeps each partner's 8 latest unfinished files. An older one starts again.
+- A partner may have several sessions, and each may be offered the same receipt or reply. A receipt is also repeated if its answer was lost.
+- The server asks for the turn after each file that it stores. A partner that says that it only sends gets its receipts, and its replies wait for a session in which it receives.
+- A reply is no longer owed once the partner sends a receipt for it, positive or negative, or refuses its start as a duplicate or with no retry. An interrupted reply is sent again from its start.
+- Buffers are agreed at 16,384 bytes at most, and credit at 64. End File's count of records is ignored.
+- A session ends with code 09 after two minutes of silence, and with 08 if the server is full or can't save. The server allows 24 MiB of its memory limit for each session, so 512 MB holds about ten.
