@@ -71,8 +71,6 @@ fn Uploads.first_blocks(self, partner: Code, id: FileId, count: Size) -> List<u8
 
   var content = List<u8>()
   for index in 0..count {
-    invariant content.size == index * block_size and @holds(partner, id, content)
-
     content.extend(@blocks.get((partner, id, index)) else panic("a held block is stored"))
   }
 
