@@ -48,7 +48,7 @@ Proved, taking the store's library and the file system at their word:
 - A shipment's slot is never moved or dropped. Booking it again changes nothing, and gives the same slot. Writing that slot into the reply is only tested.
 - A receipt is only ever owed for a file that's recorded, and that record never changes. Receiving a file records it only after it's saved durably, with as many bytes as its sender said.
 - The blocks that are kept of an unfinished file are its session's own bytes, at their positions. A session that another has taken over from adds none, and a restart begins with the kept blocks in order. That these add up to the original file is only tested, and is checked on every file that has a digest.
-- When receipts are sent, each is struck off only after the partner has answered it.
+- When receipts are sent, none is struck off unless the partner has answered the last one sent. That the right one is struck off is only tested.
 
 Checked on every change, which isn't saved if it fails: no two trucks are at one dock at once.
 
