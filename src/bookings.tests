@@ -10,20 +10,71 @@ fn at(text: Str) -> Moment { time.parse(text) else panic("that's a time") }
 
 fn monday() -> Moment { at("2027-03-01T00:00:00Z") }
 
-fn first_start(arrival: Str, now: Str) -> Moment? {
+// The depot, with one part of its config replaced.
+fn depot_with(usual: Str, other: Str) -> Warehouse {
+  json.decode<Warehouse>(supplier.config.replace(usual, other))
+}
+
+fn first_start(arrival: Str, now: Str, warehouse: Warehouse) -> Moment? {
   var bookings = Bookings()
   notice = Notice { shipment: "S", arrival: at(arrival), pallets: 20, items: [] }
-  :booked(slot) = bookings.book(depot(), "ACME", notice, at(now)) else return none
+  :booked(slot) = bookings.book(warehouse, "ACME", notice, at(now)) else return none
   hours.moment_at(slot.span.start)
 }
 
 test "a slot is never before the arrival, in the past, or too far ahead" {
   now = "2027-03-02T08:00:30Z"
-  expect first_start("2027-03-02T09:00:01Z", now) == at("2027-03-02T09:01:00Z")
-  expect first_start("0000-01-01T00:00:00Z", now) == at("2027-03-02T08:01:00Z")
-  expect first_start("2027-03-16T07:11:00Z", now) == at("2027-03-16T07:11:00Z")
-  expect first_start("2027-03-16T07:12:00Z", now) is none
-  expect first_start("9999-12-31T23:59:59Z", now) is none
+  expect first_start("2027-03-02T09:00:01Z", now, depot()) == at("2027-03-02T09:01:00Z")
+  expect first_start("0000-01-01T00:00:00Z", now, depot()) == at("2027-03-02T08:01:00Z")
+  expect first_start("2027-03-16T07:11:00Z", now, depot()) == at("2027-03-16T07:11:00Z")
+  expect first_start("2027-03-16T07:12:00Z", now, depot()) is none
+  expect first_start("9999-12-31T23:59:59Z", now, depot()) is none
+}
+
+test "dock hours are in the config's zone" {
+  (zone, opening) = each(
+    ("Europe/Berlin", "2027-03-02T07:00:00Z"),
+    ("America/Los_Angeles", "2027-03-02T16:00:00Z"),
+    ("Asia/Kathmandu", "2027-03-02T02:15:00Z"),
+    ("Pacific/Kiritimati", "2027-03-01T18:00:00Z"),
+  )
+  now = "2027-03-01T00:00:00Z"
+  expect first_start(now, now, depot_with("Europe/Berlin", zone)) == at(opening)
+}
+
+// The truck takes 50 minutes, and each last slot ends as the last day does.
+test "a slot may end as late as days_ahead allows, and no later" {
+  (days, now, last_start) = each(
+    (1, "2027-03-01T09:00:00Z", "2027-03-02T08:10:00Z"),
+    (92, "2027-03-01T09:00:00Z", "2027-06-01T08:10:00Z"),
+    (366, "2027-03-02T09:00:00Z", "2028-03-02T08:10:00Z"),
+  )
+  warehouse = depot_with(`"days_ahead": 14`, "\"days_ahead\": {days}")
+  expect first_start(last_start, now, warehouse) == at(last_start)
+  expect first_start("{at(last_start) + 1m}", now, warehouse) is none
+}
+
+// Dock Main is open for 240 minutes on each of its days.
+test "a truck is booked after all the others, however many there are" {
+  warehouse = depot_with(`"days_ahead": 14`, `"days_ahead": 366`)
+  period = Span { start: hours.minute_at(monday()), end: hours.minute_at(monday() + 24h * 100) }
+  days = hours.openings(warehouse.docks[1].hours, warehouse.local_zone(), period)
+  var bookings = Bookings()
+  for day in days[..20] {
+    for start in day.start..day.end {
+      slot = Slot { dock: "Main", span: Span { start, end: start + 1 } }
+      bookings.shipments.insert(("BOLT", "S{start}"), Booking {
+        arrival: monday(),
+        pallets: 1,
+        slot,
+      })
+    }
+  }
+
+  expect bookings.shipments.size() == 4800
+  notice = Notice { shipment: "S", arrival: monday(), pallets: 20, items: [] }
+  expect bookings.book(warehouse, "ACME", notice, monday()) is :booked(slot)
+    and hours.moment_at(slot.span.start) == at("2027-05-11T06:00:00Z")
 }
 
 type Load = Int where 1 <= it <= 35

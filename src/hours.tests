@@ -56,3 +56,48 @@ test "an hour is in an opening just when some shift covers it" (given: List<Hour
     expect spans.any(span => span.start <= week.start + 60 * hour < span.end) == is_covered
   }
 }
+
+// The zones differ in when their clocks change, and by how much. Each date is a day before that.
+const clock_changes = [
+  ("Europe/Berlin", "03-27"),
+  ("Europe/Berlin", "10-30"),
+  ("America/Santiago", "04-03"),
+  ("America/Santiago", "09-04"),
+  ("Australia/Lord_Howe", "04-03"),
+  ("Australia/Lord_Howe", "10-02"),
+]
+
+type Quarter = Int where 0 <= it < 96
+data WeekendShift { is_sunday: Bool, from: Quarter, to: Quarter }
+
+fn clock_text(quarter: Quarter) -> Text {
+  "{(quarter / 4).zero_pad(2)}:{(quarter % 4 * 15).zero_pad(2)}"
+}
+
+// This only ever asks what the clocks show, where `openings` asks when they show a given time.
+test "when the clocks change, a dock is open just if the latest time they've shown is in a shift" (
+  given: WeekendShift,
+) {
+  shifts = [
+    shift(
+      [if given.is_sunday { :sun } else { :sat }],
+      clock_text(given.from),
+      clock_text(given.to),
+    ),
+  ]
+  opens = (if given.is_sunday { 6 } else { 5 }) * 96 + given.from
+  length = 1 + (given.to - given.from - 1).floor_mod(96)
+  for (name, day) in clock_changes {
+    local = tzdata.load(name) else panic("that's a zone")
+    start = utc("{day}T00:00")
+    spans = openings(shifts, local, Span { start, end: start + 2 * 1440 })
+    var latest = 0  // in quarters of an hour since Monday began
+    for minute in start..start + 2 * 1440 by 15 {
+      shown = local.to_local(moment_at(minute))
+      days = if shown.date.weekday() == 1 { 7 } else { shown.date.weekday() - 1 }
+      latest = max(latest, days * 96 + shown.time.hour * 4 + shown.time.minute / 15)
+      is_open = spans.any(span => span.start <= minute < span.end)
+      expect is_open == (opens <= latest < opens + length)
+    }
+  }
+}
