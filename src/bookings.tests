@@ -25,6 +25,7 @@ fn first_start(arrival: Str, now: Str, warehouse: Warehouse) -> Moment? {
 test "a slot is never before the arrival, in the past, or too far ahead" {
   now = "2027-03-02T08:00:30Z"
   expect first_start("2027-03-02T09:00:01Z", now, depot()) == at("2027-03-02T09:01:00Z")
+  expect first_start("2027-03-02T09:00:00.000001Z", now, depot()) == at("2027-03-02T09:01:00Z")
   expect first_start("0000-01-01T00:00:00Z", now, depot()) == at("2027-03-02T08:01:00Z")
   expect first_start("2027-03-16T07:11:00Z", now, depot()) == at("2027-03-16T07:11:00Z")
   expect first_start("2027-03-16T07:12:00Z", now, depot()) is none

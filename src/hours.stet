@@ -4,6 +4,7 @@ import zone { LocalTime, Zone }
 import ./slots { Span }
 
 const ms_per_minute = 60_000
+const micros_per_minute = 60_000_000
 
 pub type Weekday = mon | tue | wed | thu | fri | sat | sun
 
@@ -13,9 +14,17 @@ type WholeMinute = time.TimeOfDay where it.second == 0 and it.ms == 0, "must be 
 pub data Shift { days: List<Weekday>, from: WholeMinute, to: WholeMinute }
 
 // Rounds up, so that a slot never begins before the moment that it was asked for.
-pub fn minute_at(moment: Moment) -> Int { moment.ms().ceil_div(ms_per_minute) }
+pub fn minute_at(moment: Moment) -> Int {
+  claim (result - 1) * 60_000_000 < moment.micros() <= result * 60_000_000
 
-pub fn moment_at(minute: Int) -> Moment { Moment.from_ms(minute * ms_per_minute) }
+  moment.micros().ceil_div(micros_per_minute)
+}
+
+pub fn moment_at(minute: Int) -> Moment {
+  claim result.micros() == minute * 60_000_000
+
+  Moment.from_ms(minute * ms_per_minute)
+}
 
 // Returns when the dock is open within `period`, in order. Shifts that meet become one span, so
 // that a truck can be unloaded across them.
