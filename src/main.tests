@@ -8,8 +8,8 @@ import server/scenarios {
   write_bytes,
 }
 import ./supplier {
-  Collected, data_buffer, eerp, efid, File, framed, is_one, notice_file, sfpa, signed_in, ssid,
-  Supplier,
+  bolt_signed_in, Collected, data_buffer, eerp, efid, File, framed, is_one, notice_file, sfpa,
+  signed_in, ssid, Supplier,
 }
 
 with scenarios
@@ -59,7 +59,9 @@ test "a bad start is refused with its own code, and gives no password away" {
       (good.replace("X5", "X4"), "F10"),
       (good + " ", "F07"),
       (good.trim_end(), "F07"),
+      (good.replace("\r", "\n"), "F06"),
       ("R", "F02"),
+      ("J", "F02"),
       ("?", "F01"),
     ]
     for index, (buffer, answer) in cases {
@@ -67,6 +69,21 @@ test "a bad start is refused with its own code, and gives no password away" {
       _ = caller.write([])
       expect is_one(caller.say(buffer), answer)
     }
+  })
+}
+
+test "only the partner's own password lets it in, letter for letter" {
+  with_server(() => {
+    for password in ["ANVILS", "ANVIL  X", "ANVI", " ANVIL", "anvil", "HELLO", "NUT"] {
+      expect is_one(Supplier { name: "with {password}", password }.open(), "F04")
+    }
+
+    for code in ["ACME2", "ACM", "acme", "DEPOT", ""] {
+      expect is_one(Supplier { name: "as {code}", code }.open(), "F03")
+    }
+
+    expect Supplier { name: "bolt", code: "BOLT", password: "NUT" }.open()
+      == [ssid("DEPOT", "HOWDY", "02000BNYN003N")]
   })
 }
 
@@ -210,8 +227,7 @@ test "a receipt is owed until its partner takes it, whatever is dropped" {
     expect sender("first").send_file(file) == ["4Y"]
     close("first")
 
-    bolt = Supplier { name: "bolt", code: "BOLT", password: "NUT" }
-    _ = bolt.open()
+    bolt = bolt_signed_in("bolt")
     expect bolt.say("R") == ["F00000\r"]
 
     second = sender("second")
@@ -305,6 +321,31 @@ test "a file starts again if it has changed, or if restarts weren't agreed" {
     _ = send_part("second", file, 3000)
     plain = signed_in("plain", "02000SNNN003N")
     expect plain.say(plain.sfid(file, restart: 2)) == [sfpa(0)]
+  })
+}
+
+test "a file starts again if its format has changed" {
+  with_server(() => {
+    file = long_file("F", 9000)
+    _ = send_part("first", file, 3000)
+    expect restart_answer("same", file, 2) == [sfpa(2)]
+    acme = sender("text")
+    expect acme.say(acme.sfid(file, restart: 2).replace(" U0", " T0")) == [sfpa(0)]
+  })
+}
+
+test "a file doesn't resume from the blocks of another partner, name, date or time" {
+  with_server(() => {
+    file = long_file("F", 9000)
+    _ = send_part("first", file, 3000)
+    sfid = Supplier { name: "" }.sfid(file, restart: 2)
+    for (usual, other) in [("HF ", "HF2"), ("20270301", "20270302"), ("0900000001", "0900000002")] {
+      expect sender(other).say(sfid.replace(usual, other)) == [sfpa(0)]
+    }
+
+    bolt = bolt_signed_in("bolt")
+    expect bolt.say(bolt.sfid(file, restart: 2)) == [sfpa(0)]
+    expect restart_answer("same", file, 2) == [sfpa(2)]
   })
 }
 
@@ -436,10 +477,12 @@ test "a reply is offered once in each session until its receipt arrives" {
       expect acme.say(answer) == ["R"]
       expect acme.say(eerp(sfid).replace("20270301", "20270302")) == ["P"]
       expect acme.say(eerp(sfid).replace("DEPOT", "OTHER")) == ["P"]
+      expect acme.say(eerp(sfid).replace("ACME", "BOLT")) == ["P"]
+      expect acme.say(eerp(sfid).replace("SLOT-1 ", "SLOT-01")) == ["P"]
+      expect acme.say(eerp(sfid).replace("SLOT", "SPOT")) == ["P"]
     }
 
-    bolt = Supplier { name: "bolt", code: "BOLT", password: "NUT" }
-    _ = bolt.open()
+    bolt = bolt_signed_in("bolt")
     for forged in [eerp(sfid), eerp(sfid).replace("ACME", "BOLT")] {
       expect bolt.say(forged) == ["P"]
     }
@@ -477,6 +520,67 @@ test "a partner that asks for the turn gets it at once, and the other replies fo
     expect acme.say("4Y") == ["R"]
     expect is_one(acme.say("R"), "HSLOT-2")
     expect is_one(acme.say(sfpa(1)), "F02")
+  })
+}
+
+test "a reply is still owed to a partner that answers it out of turn" {
+  with_server(() => {
+    owe_reply("N1")
+    (no_credit, sfid) = offered("no credit", "00128BNYN001N")
+    expect is_one(no_credit.say(sfpa(0)), "D")
+    expect is_one(no_credit.say("4N"), "F02")
+
+    (no_end, _) = offered("no end")
+    expect no_end.read_reply() is not none
+    expect is_one(no_end.say(eerp(sfid)), "F02")
+    expect offered("later").1 == sfid
+  })
+}
+
+// Returns all that BOLT hears as it sends a file, and tries to get at ACME's. Its truck goes to
+// the other dock, since a slot can't help showing when a dock is taken.
+fn heard_by_bolt() -> List<Text> {
+  bolt = bolt_signed_in("bolt")
+  heard = bolt.say(bolt.sfid(long_file("PART", 9000), restart: 2))
+    + bolt.say(efid(2048))
+    + bolt.say(bolt.sfid(notice_file("N1", "S1")).replace("BOLT", "ACME"))
+    + bolt.send_file(notice_file("N1", "S1", pallets: 5))
+  collected = bolt.collect()
+  heard + collected.receipts + collected.replies
+}
+
+test "a partner hears the same whatever another has sent, and takes nothing that's owed to it" {
+  with_server(() => {
+    has_acme_sent = each(false, true)
+    if has_acme_sent {
+      _ = send_part("part", long_file("PART", 9000), 3000)
+      expect sender("whole").send_file(notice_file("N1", "S1")) == ["4Y"]
+    }
+
+    reply = json.object()
+      .put("file", "N1")
+      .put("sha256", sha256_of(notice_file("N1", "S1", pallets: 5)))
+      .put("status", "booked")
+      .put("shipment", "S1")
+      .put("dock", "Van")
+      .put("start", "2027-03-02T07:00:00.000Z")
+      .put("end", "2027-03-02T07:20:00.000Z")
+      .finish()
+    expect heard_by_bolt() == [
+      sfpa(0),
+      "511033that isn't how many bytes arrived",
+      "303N037a partner can only send its own files",
+      "4Y",
+      "N1",
+      "{reply}\n",
+    ]
+
+    if has_acme_sent {
+      collected = signed_in("acme").collect()
+      expect collected.receipts == ["N1"]
+      expect collected.replies.map(each => gist(each)) == ["booked Main 07:00-07:30"]
+      expect restart_answer("resumed", long_file("PART", 9000), 2) == [sfpa(2)]
+    }
   })
 }
 

@@ -73,6 +73,13 @@ pub fn signed_in(name: Str, terms: Str = "02000BNYN003N") -> Supplier {
   supplier
 }
 
+// The other partner.
+pub fn bolt_signed_in(name: Str) -> Supplier {
+  supplier = Supplier { name, code: "BOLT", password: "NUT" }
+  expect is_one(supplier.open(), "X5DEPOT")
+  supplier
+}
+
 // Returns whether the server said one thing, which begins like this.
 pub fn is_one(buffers: [Text], start: Str) -> Bool { buffers is [only] and only.starts_with(start) }
 

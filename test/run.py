@@ -25,9 +25,9 @@ config["partners"] += [{"code": f"S{n}", "password": "P", "our_password": "Q"} f
 Path("warehouse.json").write_text(json.dumps(config))
 
 
-def start():
+def start(**settings):
     flags = ["--listen", f"127.0.0.1:{PORT}", "--config", "warehouse.json", "--data", "data"]
-    process = subprocess.Popen([os.environ["PROGRAM"], *flags], stdout=subprocess.PIPE)
+    process = subprocess.Popen([os.environ["PROGRAM"], *flags], stdout=subprocess.PIPE, env=os.environ | settings)
     assert process.stdout.readline().startswith(b"listening"), "the server didn't start"
     return process
 
@@ -119,6 +119,23 @@ def check_many_suppliers():
         assert dock != next_dock or end <= next_start, "two slots overlap"
 
 
+def check_full_server():
+    global server
+    server.terminate()
+    assert server.wait(20) == 0, "the server didn't stop cleanly"
+    server = start(STET_MEMORY="512M")
+    sessions = []
+    try:
+        while len(sessions) < 20:
+            sessions.append(connect())
+        raise AssertionError("the server never filled up")
+    except Refused as refusal:
+        assert str(refusal) == "F08000", refusal
+    assert len(sessions) == 10, len(sessions)
+    for session in sessions:
+        assert list(session.finish()) == []
+
+
 server = start()
 try:
     for check in [
@@ -127,6 +144,7 @@ try:
         check_file_that_outgrows_its_estimate,
         check_largest_files_that_are_not_notices,
         check_many_suppliers,
+        check_full_server,
     ]:
         began = time.monotonic()
         check()
