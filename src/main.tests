@@ -87,6 +87,29 @@ test "only the partner's own password lets it in, letter for letter" {
   })
 }
 
+// Makes that many calls at once as ACME, and returns the first three characters of each answer.
+fn try_at_once(batch: Str, count: Size, password: Str) -> List<Text> {
+  tasks.map_index(count, i => Supplier { name: "{batch} {i}", password }.open()[0][..3])
+}
+
+test "after 30 wrong passwords even the right one is refused, until a try comes back in 2 s" {
+  with_server(() => {
+    for round in 0..8 {
+      expect try_at_once("right {round}", 5, "ANVIL") == List.filled(5, "X5D")
+    }
+
+    guesses = try_at_once("guess", 40, "GUESS")
+    expect guesses.sorted() == List<Text>.filled(30, "F04") + List<Text>.filled(10, "F08")
+    expect try_at_once("too soon", 1, "ANVIL") == ["F08"]
+    _ = bolt_signed_in("bolt")
+
+    wait(2s)
+    expect try_at_once("next", 2, "GUESS").sorted() == ["F04", "F08"]
+    wait(2s)
+    expect try_at_once("in time", 1, "ANVIL") == ["X5D"]
+  })
+}
+
 test "a bad stream header ends the session" {
   with_server(() => {
     expect is_one(signed_in("version").write([0x20, 0, 0, 5, 'R']), "F02")

@@ -1,6 +1,7 @@
 // Starts a session: finds out which partner is calling, and agrees on its terms.
-import server/auth_throttle
+import net
 import server/listener { Connection }
+import server/rate
 import ./abort { Abort }
 import ./commands { BufferSize, Code, Credit, Direction, SessionStart }
 import ./link
@@ -9,6 +10,10 @@ import ./warehouse { Partner, Warehouse }
 // Together these let a partner send 1 MiB before it has to wait for us.
 const max_buffer_size = 16_384
 const max_credit = 64
+
+// A password has only 8 characters, so guesses are limited on private networks too, which
+// server/auth_throttle leaves out.
+const wrong_passwords = rate.Rate { name: "wrong passwords", burst: 30, n: 1, per: 2s }
 
 // Only `sign_in` can make one, so code that has a Session knows who the partner is.
 pub type Session {
@@ -45,13 +50,25 @@ pub fn sign_in(edit connection: Connection, warehouse: Warehouse) -> Session {
 fn identify(connection: Connection, warehouse: Warehouse, offer: SessionStart) -> Partner {
   partner = warehouse.partner(offer.code)
     else fail Abort { code: :unknown_partner, detail: "that code isn't known here" }
-  outcome = auth_throttle.attempt(
-    auth_throttle.from_conn(connection.socket),
-    () => if partner.has_password(offer.password) { some(true) } else { none },
-  )
-  match outcome {
-    :valid(_) => partner
-    :invalid => fail Abort { code: :wrong_password, detail: "that isn't the password" }
-    :try_later => fail Abort { code: :no_resources, detail: "too many wrong passwords" }
+
+  // A try is counted before it's checked, so that a right guess is refused like any other.
+  key = guesser(Net.peer_key(connection.socket), partner.code)
+  charge = rate.try_charge(wrong_passwords, key, 1)
+    else fail Abort { code: :no_resources, detail: "too many wrong passwords" }
+  if not partner.has_password(offer.password) {
+    rate.commit(charge)
+    fail Abort { code: :wrong_password, detail: "that isn't the password" }
+  }
+
+  rate.refund(wrong_passwords, charge)
+  partner
+}
+
+// Returns whose wrong passwords are counted together. A private address may be a VPN's or a
+// proxy's that all partners share, so there one partner's mistakes don't lock out the others.
+fn guesser(peer: net.PeerKey?, code: Code) -> Text {
+  match peer {
+    some(address) if address.is_public => "{address.network}"
+    else => "{peer?.network else 0} {code}"
   }
 }
