@@ -24,7 +24,29 @@ pub type Session {
   pub readonly can_restart: Bool,
 }
 
+// Whether the caller has given this partner's code and password.
+spec fn has_identified_as(partner: Partner) -> Bool {
+  any link.receive(_) returned command {
+    command is :start_session(offer)
+      and offer.code == partner.code
+      and offer.password == partner.password
+  }
+}
+
 pub fn sign_in(edit connection: Connection, warehouse: Warehouse) -> Session {
+  claim if succeeds {
+    any partner in warehouse.partners {
+      has_identified_as(partner) and result.partner == partner.code
+    }
+  }
+
+  // The password that we keep for a partner is only sent to that partner.
+  claim before link.send(_, command) {
+    command is :start_session(answer) and any partner in warehouse.partners {
+      has_identified_as(partner) and answer.password == partner.our_password
+    }
+  }
+
   connection.send(link.frame(commands.ready_message))
   :start_session(offer) = link.receive(edit connection) else fail link.out_of_turn("SSID")
   partner = identify(connection, warehouse, offer)
@@ -48,6 +70,15 @@ pub fn sign_in(edit connection: Connection, warehouse: Warehouse) -> Session {
 }
 
 fn identify(connection: Connection, warehouse: Warehouse, offer: SessionStart) -> Partner {
+  claim if succeeds {
+    warehouse.partners.has(result)
+      and result.code == offer.code
+      and result.password == offer.password
+  }
+
+  // No password is checked unless the try was within the limit.
+  claim before Partner.has_password(_, _) { rate.try_charge returned some(_) }
+
   partner = warehouse.partner(offer.code)
     else fail Abort { code: :unknown_partner, detail: "that code isn't known here" }
 

@@ -59,5 +59,8 @@ pub fn Warehouse.minutes_to_unload(self, pallets: Pallets) -> Int {
 }
 
 pub fn Partner.has_password(self, given: Str) -> Bool {
-  sha256.constant_time_eq(sha256.sha256(given), sha256.sha256(@password))
+  claim result == (given == @password)
+
+  // The digests come first, so that the time this takes says nothing about a wrong guess.
+  sha256.constant_time_eq(sha256.sha256(given), sha256.sha256(@password)) and given == @password
 }
