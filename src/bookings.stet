@@ -1,11 +1,12 @@
 // Gives each shipment one slot, for good.
 import system
+import tzdata
 import server/store
 import ./commands { Code }
 import ./hours
 import ./notice { Notice, Shipment }
 import ./slots { Diary, Slot, Span, Truck }
-import ./warehouse { Pallets, Warehouse }
+import ./warehouse { Dock, Pallets, Warehouse }
 
 const minutes_per_day = 1440
 
@@ -32,6 +33,67 @@ pub fn Bookings.new() -> Bookings { Bookings {} }
 // A conflict is a notice whose shipment already has this slot, for another arrival or load.
 pub type Outcome = booked(Slot) | conflict(Slot) | no_slot
 
+// Whether no booking at this dock has any of the minutes from `start` up to `end`.
+pub spec fn Bookings.is_free(self, dock: Str, start: Int, end: Int) -> Bool {
+  every key: (Code, Shipment) {
+    if @shipments.row(key) is some(other) and other.slot.dock == dock {
+      other.slot.span.end <= start or end <= other.slot.span.start
+    }
+  }
+}
+
+spec fn unloading_minutes(warehouse: Warehouse, notice: Notice) -> Int {
+  warehouse.minutes_per_truck + notice.pallets * warehouse.minutes_per_pallet
+}
+
+// Whether this dock could unload this notice's truck from `start` on.
+spec fn Bookings.can_unload(
+  self,
+  warehouse: Warehouse,
+  notice: Notice,
+  now: Moment,
+  dock: Dock,
+  start: Int,
+) -> Bool {
+  end = start + unloading_minutes(warehouse, notice)
+  ready = max(hours.minute_at(notice.arrival), hours.minute_at(now))
+  horizon = hours.minute_at(now) + warehouse.days_ahead * 24 * 60
+  notice.pallets <= dock.max_pallets
+    and ready <= start
+    and end <= horizon
+    and @is_free(dock.name, start, end)
+    and tzdata.load(warehouse.time_zone) is some(local)
+    and any opening in hours.openings(dock.hours, local, Span { start: ready, end: horizon }) {
+      opening.start <= start and end <= opening.end
+    }
+}
+
+// Whether this slot fits the notice and no dock could begin sooner, or with none, nothing fits.
+pub spec fn Bookings.is_earliest(
+  self,
+  warehouse: Warehouse,
+  notice: Notice,
+  now: Moment,
+  found: Slot?,
+) -> Bool {
+  fits = if found is some(slot) {
+    slot.span.end == slot.span.start + unloading_minutes(warehouse, notice)
+      and any dock in warehouse.docks {
+        dock.name == slot.dock and @can_unload(warehouse, notice, now, dock, slot.span.start)
+      }
+  } else {
+    true
+  }
+
+  fits and every dock in warehouse.docks {
+    every start: Int {
+      if @can_unload(warehouse, notice, now, dock, start) {
+        found is some(slot) and slot.span.start <= start
+      }
+    }
+  }
+}
+
 pub fn Bookings.book(
   edit self,
   warehouse: Warehouse,
@@ -42,6 +104,21 @@ pub fn Bookings.book(
   // A notice for a shipment that has a slot changes nothing, and is told of that slot.
   claim if (old @shipments).row((partner, notice.shipment)) is some(earlier) {
     identical(self, old self) and result is :booked(slot) | :conflict(slot) and slot == earlier.slot
+  }
+
+  // A new shipment gets the earliest free slot that fits, and is turned away only if none does.
+  claim if (old @shipments).row((partner, notice.shipment)) is none {
+    match result {
+      :booked(slot) => (old self).is_earliest(warehouse, notice, now, slot)
+      :no_slot => (old self).is_earliest(warehouse, notice, now, none)
+      :conflict(_) => false
+    }
+  }
+
+  // It's only told of a conflict if its arrival or its load has changed.
+  claim if @shipments.row((partner, notice.shipment)) is some(booking) {
+    (result is :booked(_))
+      == (booking.arrival == notice.arrival and booking.pallets == notice.pallets)
   }
 
   // The slot that a notice is told of is the one that's recorded, and no other shipment is touched.
@@ -65,6 +142,8 @@ pub fn Bookings.book(
 }
 
 fn Bookings.find_slot(self, warehouse: Warehouse, notice: Notice, now: Moment) -> Slot? {
+  claim @is_earliest(warehouse, notice, now, result)
+
   ready = hours.minute_at(if notice.arrival > now { notice.arrival } else { now })
   horizon = hours.minute_at(now) + warehouse.days_ahead * minutes_per_day
   if ready >= horizon { return none }
@@ -88,6 +167,25 @@ fn Bookings.spans_ending_after(
   minute: Int,
   limit: Int = system.no_limit,
 ) -> List<Span> {
+  // Each is a booking at this dock, and with no limit, none is left out.
+  claim every span in result {
+    any key: (Code, Shipment) {
+      @shipments.row(key) is some(booking)
+        and booking.slot.dock == dock
+        and booking.slot.span == span
+    }
+  }
+
+  claim if limit == system.no_limit {
+    every key: (Code, Shipment) {
+      if @shipments.row(key) is some(booking)
+          and booking.slot.dock == dock
+          and booking.slot.span.end > minute {
+        result.has(booking.slot.span)
+      }
+    }
+  }
+
   later = @shipments.all_by(it => it.dock_and_end).under(dock).after((dock, minute))
   later.limit(limit).values().map(booking => booking.slot.span)
 }

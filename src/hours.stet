@@ -29,6 +29,9 @@ pub fn moment_at(minute: Int) -> Moment {
 // Returns when the dock is open within `period`, in order. Shifts that meet become one span, so
 // that a truck can be unloaded across them.
 pub fn openings(shifts: [Shift], local: Zone, period: Span) -> List<Span> {
+  claim every span in result { period.start <= span.start and span.end <= period.end }
+  claim every i in 1..result.size { result[i - 1].end < result[i].start }
+
   first_day = next_day(local.to_local(moment_at(period.start)).date, -1)
   last_day = local.to_local(moment_at(period.end)).date
   var spans = List<Span>()
@@ -43,7 +46,10 @@ pub fn openings(shifts: [Shift], local: Zone, period: Span) -> List<Span> {
     }
   }
 
-  joined(spans)
+  prove every span in spans { period.start <= span.start and span.end <= period.end }
+  open = joined(spans)
+  prove every span in open { covers(open, span.start) and covers(open, span.end - 1) }
+  open
 }
 
 fn next_day(day: time.Date, step: Int) -> time.Date {
@@ -58,9 +64,22 @@ fn minute_in(local: Zone, wall: LocalTime) -> Int {
   })
 }
 
+spec fn covers(spans: [Span], minute: Int) -> Bool {
+  any span in spans { span.start <= minute < span.end }
+}
+
 fn joined(spans: [Span]) -> List<Span> {
+  // It neither adds a minute nor loses one, and there's a break between any two of its spans.
+  claim every minute: Int { covers(result, minute) == covers(spans, minute) }
+  claim every i in 1..result.size { result[i - 1].end < result[i].start }
+
   var apart = List<Span>()
-  for span in spans.sorted_by(each => each.start) {
+  in_order = spans.sorted_by(each => each.start)
+  for done, span in in_order {
+    invariant every minute: Int { covers(apart, minute) == covers(in_order[..done], minute) }
+    invariant every i in 1..apart.size { apart[i - 1].end < apart[i].start }
+    invariant if apart.last() is some(last) { done > 0 and last.start <= in_order[done - 1].start }
+
     if apart.last() is some(last) and span.start <= last.end {
       apart[apart.size - 1] = Span { start: last.start, end: max(last.end, span.end) }
     } else {
