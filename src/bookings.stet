@@ -34,10 +34,23 @@ pub fn Bookings.new() -> Bookings { Bookings {} }
 pub type Outcome = booked(Slot) | conflict(Slot) | no_slot
 
 // Whether no booking at this dock has any of the minutes from `start` up to `end`.
-pub spec fn Bookings.is_free(self, dock: Str, start: Int, end: Int) -> Bool {
+spec fn Bookings.is_free(self, dock: Str, start: Int, end: Int) -> Bool {
   every key: (Code, Shipment) {
     if @shipments.row(key) is some(other) and other.slot.dock == dock {
       other.slot.span.end <= start or end <= other.slot.span.start
+    }
+  }
+}
+
+// Whether no two shipments have the same dock at the same minute.
+pub spec fn Bookings.are_apart(self) -> Bool {
+  every one: (Code, Shipment) {
+    every other: (Code, Shipment) {
+      if one != other and @shipments.row(one) is some(a) and @shipments.row(other) is some(b) {
+        a.slot.dock != b.slot.dock
+          or a.slot.span.end <= b.slot.span.start
+          or b.slot.span.end <= a.slot.span.start
+      }
     }
   }
 }
@@ -114,6 +127,9 @@ pub fn Bookings.book(
       :conflict(_) => false
     }
   }
+
+  // No booking puts two trucks at one dock at once.
+  claim if (old self).are_apart() { @are_apart() }
 
   // It's only told of a conflict if its arrival or its load has changed.
   claim if @shipments.row((partner, notice.shipment)) is some(booking) {

@@ -55,8 +55,13 @@ pub State is saved_state.Stored {
     slots_are_apart =
       later.all_new_values(earlier, booking => booking.slot, slot => after.bookings.is_alone(slot))
     tx.guard_rule("no two trucks are at one dock at once", slots_are_apart)
+    if not tx.skips_proof {
+      proved require if before.bookings.are_apart() { after.bookings.are_apart() }
+    }
   }
 }
+
+pub proof fn new_bookings_are_apart() { claim State {}.bookings.are_apart() }
 
 // A file that has arrived whole.
 pub data Delivery { partner: Code, id: FileId, saved: Saved, reading: Reading }
