@@ -34,6 +34,19 @@ pub Reply is Shown {
   }
 }
 
+// Whether the reply names exactly this slot, or with none, names no slot at all.
+pub spec fn Reply.names(self, given: Slot?) -> Bool {
+  match given {
+    some(slot) => @status is :booked | :conflict
+      and @dock == slot.dock
+      and @start is some(start)
+      and start.micros() == slot.span.start * 60_000_000
+      and @end is some(end)
+      and end.micros() == slot.span.end * 60_000_000
+    none => @status is :no_slot | :invalid and @dock is none and @start is none and @end is none
+  }
+}
+
 pub fn to_invalid_file(file: Str, sha256: Str, reason: Str) -> Reply {
   Reply { file, sha256, status: :invalid, reason }
 }
@@ -59,6 +72,9 @@ const name_prefix = "SLOT-"
 
 // `number` makes the name unique among one partner's replies.
 pub fn Reply.to_file(self, number: Int, now: Moment) -> ReplyFile {
+  claim json.means(result.content, self)
+  claim number_of(result.id) == number
+
   (date, clock) = (time.date(now), time.time_of_day(now))
   id = FileId {
     name: "{name_prefix}{number}",

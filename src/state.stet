@@ -1,4 +1,5 @@
 // The stored data, and the rules that every change to it has to follow.
+import json
 import server/saved_state
 import server/store
 import ./archive { Saved }
@@ -46,6 +47,22 @@ pub State is saved_state.Stored {
       tx.keeps_rule("a receipt is owed only for a stored file", receipts_are_true)
     proved require kept_receipts_are_true
 
+    new_files_are_answered = after.files.all_changes(before.files, ((partner, id), _, _) => {
+      key = (partner, after.files.count_under(partner))
+      after.receipts.get(key) == id and after.replies.has(key)
+    })
+
+    kept_new_files_are_answered =
+      tx.keeps_rule("a file is stored with its receipt and its reply", new_files_are_answered)
+    proved require kept_new_files_are_answered
+
+    debts_are_fixed = after.receipts.all_changes(
+      before.receipts,
+      (_, was, now) => was is none or now is none,
+    ) and after.replies.all_changes(before.replies, (_, was, now) => was is none or now is none)
+    kept_debts_are_fixed = tx.keeps_rule("what's owed is never rewritten", debts_are_fixed)
+    proved require kept_debts_are_fixed
+
     (earlier, later) = (before.bookings.shipments, after.bookings.shipments)
     bookings_are_fixed = later.all_old_rows(earlier, _ => false)
     kept_bookings_are_fixed =
@@ -71,6 +88,42 @@ pub data Delivery { partner: Code, id: FileId, saved: Saved, reading: Reading }
 pub fn State.accept(edit self, warehouse: Warehouse, delivery: Delivery, now: Moment) -> Reply
     fails Refusal {
   claim fails == ((old @files).row((delivery.partner, delivery.id)) is not none)
+
+  // The file is recorded, and is owed a receipt and a reply whose JSON is the result.
+  claim if succeeds {
+    key = (delivery.partner, @files.count_in(:under(delivery.partner)))
+    @files.row((delivery.partner, delivery.id))?.digest == delivery.saved.digest
+      and @receipts.row(key) == delivery.id
+      and @replies.row(key) is some(file)
+      and json.means(file.content, result)
+  }
+
+  // The reply is about that file, and names the slot that's recorded for its shipment.
+  claim if succeeds {
+    result.file == delivery.id.name
+      and result.sha256 == delivery.saved.digest
+      and match delivery.reading {
+        :invalid(_) => result.status is :invalid and result.names(none)
+        :notice(notice) => result.status is not :invalid
+          and result.shipment == notice.shipment
+          and result.names(@bookings.shipments.row((delivery.partner, notice.shipment))?.slot)
+      }
+  }
+
+  // It says "booked" just if that slot was booked for this arrival and this load.
+  claim if succeeds and delivery.reading is :notice(notice) {
+    booking = @bookings.shipments.row((delivery.partner, notice.shipment))
+    (result.status is :booked)
+      == (booking?.arrival == notice.arrival and booking?.pallets == notice.pallets)
+  }
+
+  // If the shipment is new, that slot is the earliest.
+  claim if succeeds
+      and delivery.reading is :notice(notice)
+      and (old @bookings).shipments.row((delivery.partner, notice.shipment)) is none {
+    slot = @bookings.shipments.row((delivery.partner, notice.shipment))?.slot
+    (old @bookings).is_earliest(warehouse, notice, now, slot)
+  }
 
   Delivery { partner, id, saved, reading } = delivery
   if @files.has((partner, id)) { fail Refusal.duplicate }

@@ -4,11 +4,15 @@ import ./notice { Notice }
 import ./supplier
 
 const first_id = FileId { name: "N1", date: 1, time: 1 }
+const second_id = FileId { name: "N2", date: 1, time: 1 }
 
-// Returns whether the rules allow this edit, starting from one file and one booking.
+// Returns whether the rules allow this edit, starting from one file, one booking, and a receipt
+// and a reply that are owed.
 fn is_allowed(make_edit: fn(edit State)) -> Bool {
   var before = State {}
   before.files.insert(("ACME", first_id), StoredFile { digest: "a" })
+  before.receipts.insert(("ACME", 0), second_id)
+  before.replies.insert(("ACME", 0), ReplyFile { id: second_id, content: "" })
   now = Clock.now()
   notice = Notice { shipment: "S1", arrival: now, pallets: 1, items: [] }
   expect before.bookings.book(json.decode<Warehouse>(supplier.config), "ACME", notice, now)
@@ -32,4 +36,28 @@ test "a receipt can be owed only to the partner whose file is stored" {
 
 test "a booking can't be dropped" {
   expect not is_allowed(state => { state.bookings = Bookings() })
+}
+
+test "a file can't be stored without its own receipt and a reply" {
+  receipt_for: FileId? = each(none, some(first_id), some(second_id))
+  has_reply = each(false, true)
+  is_stored = is_allowed(state => {
+    state.files.insert(("ACME", second_id), StoredFile { digest: "b" })
+    if receipt_for is some(id) { state.receipts.insert(("ACME", 2), id) }
+    if has_reply {
+      state.replies.insert(("ACME", 2), ReplyFile { id: second_id, content: "" })
+    }
+  })
+
+  expect is_stored == (receipt_for == second_id and has_reply)
+}
+
+test "a receipt or a reply can be struck off, but not rewritten" {
+  expect is_allowed(state => state.receipts.remove(("ACME", 0)))
+  expect is_allowed(state => state.replies.remove(("ACME", 0)))
+  expect not is_allowed(state => state.receipts.put(("ACME", 0), first_id))
+  expect not is_allowed(state => state.replies.put(("ACME", 0), ReplyFile {
+    id: first_id,
+    content: "",
+  }))
 }
