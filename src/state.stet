@@ -56,6 +56,18 @@ pub State is saved_state.Stored {
       tx.keeps_rule("a file is stored with its receipt and its reply", new_files_are_answered)
     proved require kept_new_files_are_answered
 
+    replies_are_for_files = after.replies.all_changes(
+      before.replies,
+      ((partner, number), was, _) => {
+        was is not none
+          or before.files.count_under(partner) < number <= after.files.count_under(partner)
+      },
+    )
+
+    kept_replies_are_for_files =
+      tx.keeps_rule("a reply is only written as its file is stored", replies_are_for_files)
+    proved require kept_replies_are_for_files
+
     debts_are_fixed = after.receipts.all_changes(
       before.receipts,
       (_, was, now) => was is none or now is none,

@@ -52,6 +52,11 @@ test "a file can't be stored without its own receipt and a reply" {
   expect is_stored == (receipt_for == second_id and has_reply)
 }
 
+test "a reply can't be written without a new file" {
+  (number, reply_file) = (each(1, 2), ReplyFile { id: first_id, content: "" })
+  expect not is_allowed(state => state.replies.insert(("ACME", number), reply_file))
+}
+
 test "a receipt or a reply can be struck off, but not rewritten" {
   expect is_allowed(state => state.receipts.remove(("ACME", 0)))
   expect is_allowed(state => state.replies.remove(("ACME", 0)))
