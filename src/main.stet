@@ -10,9 +10,22 @@ import server/listener
 import server/saved_state
 import ./archive
 import ./receiving { Site }
+import ./sending
 import ./session
-import ./state { database }
+import ./state { database, State }
 import ./warehouse { Warehouse }
+
+// Nothing else strikes off what's owed, or changes the store. Each of these has claims of its own.
+claim never uses sending.settle_receipt except [sending.send_receipts]
+claim never uses sending.settle_reply except [sending.take_turn, sending.take_receipt]
+claim never uses State.settle_receipt except [sending.settle_receipt]
+claim never uses State.settle_reply except [sending.settle_reply]
+
+claim never uses saved_state.Database.change except [
+  receiving.receive_file,
+  sending.settle_receipt,
+  sending.settle_reply,
+]
 
 data Options is cli.Cli {
   listen: net.Address,  // where suppliers connect

@@ -7,7 +7,7 @@ import ./incoming { Refusal }
 import ./link
 import ./reply { ReplyFile }
 import ./sign_in { Session }
-import ./state { database, FileNumber }
+import ./state { database, FileNumber, State }
 import ./subrecords
 
 // Returns false if there was nothing to send. `last_offered` keeps a session from offering any
@@ -18,6 +18,20 @@ pub fn take_turn(
   session: Session,
   edit last_offered: FileNumber,
 ) -> Bool {
+  // A partner is only offered its own replies.
+  claim before offer_reply(_, _, _, offered) {
+    last State.next_reply(_, session.partner, _) returned some((_, file)) and offered == file
+  }
+
+  // The only reply that's struck off here is one that this partner has just refused for good.
+  claim before settle_reply(owner, id) {
+    owner == session.partner
+      and last offer_reply(_, _, _, file) returned :unwanted
+      and file.id == id
+  }
+
+  claim before send_receipts(_, _, partner) { partner == session.partner }
+
   has_sent_receipts = send_receipts(edit connection, our_code, session.partner)
   if session.our_direction is :receive_only { return has_sent_receipts }
 
@@ -41,6 +55,20 @@ fn send_receipts(edit connection: Connection, our_code: Code, partner: Code) -> 
   // A receipt is owed until the partner has answered it.
   claim before settle_receipt(_, _) { last send_receipt returned _ }
 
+  // The one that's struck off is the partner's own, and the one that it answered.
+  claim before settle_receipt(owner, number) {
+    owner == partner
+      and last State.next_receipt(_, partner) returned some((owed, id))
+      and owed == number
+      and last send_receipt(_, sent) returned _
+      and sent == Receipt { id, destination: partner, origin: our_code }
+  }
+
+  // No receipt is sent but one that's owed.
+  claim before send_receipt(_, sent) {
+    last State.next_receipt(_, partner) returned some((_, id)) and sent.id == id
+  }
+
   var has_sent = false
   while database.state().next_receipt(partner) is some((number, id)) {
     send_receipt(edit connection, Receipt { id, destination: partner, origin: our_code })
@@ -54,12 +82,17 @@ fn send_receipts(edit connection: Connection, our_code: Code, partner: Code) -> 
 // Returns only once the partner says that it has the receipt.
 fn send_receipt(edit connection: Connection, receipt: Receipt) {
   claim if succeeds { last link.receive returned :ready_to_receive }
+  claim before link.receive(_) {
+    last link.send(_, sent) returned _ and sent == :receipt(receipt)
+  }
 
   link.send(edit connection, :receipt(receipt))
   if link.receive(edit connection) is not :ready_to_receive { fail link.out_of_turn("RTR") }
 }
 
 fn settle_receipt(partner: Code, number: FileNumber) {
+  claim before State.settle_receipt(_, owner, settled) { owner == partner and settled == number }
+
   database.change(rules.no_caller(), (state, _) => state.settle_receipt(partner, number))
 }
 
@@ -71,6 +104,12 @@ pub fn take_receipt(
   session: Session,
   receipt: Receipt,
 ) {
+  // A partner can only strike off its own reply, by a receipt from itself to us that names it.
+  claim before settle_reply(owner, id) {
+    owner == session.partner
+      and receipt == Receipt { id, destination: our_code, origin: session.partner }
+  }
+
   if receipt.destination == our_code and receipt.origin == session.partner {
     settle_reply(session.partner, receipt.id)
   }
@@ -89,6 +128,19 @@ fn offer_reply(
   session: Session,
   file: ReplyFile,
 ) -> Answer {
+  // It's unwanted only if the partner refuses it as a duplicate (13), or with no retry.
+  claim if succeeds and result is :unwanted {
+    last link.receive returned :refuse_start(code, may_retry, _) and (code == 13 or not may_retry)
+  }
+
+  claim before link.send(_, command) {
+    if command is :start_file(start) {
+      start.id == file.id and start.destination == session.partner
+    }
+  }
+
+  claim before send_data(_, _, content) { content == file.content.bytes }
+
   // A reply is only a few hundred bytes, so it always starts from its first.
   start = FileStart {
     id: file.id,
@@ -132,5 +184,7 @@ fn send_data(edit connection: Connection, session: Session, content: [u8]) {
 }
 
 fn settle_reply(partner: Code, id: FileId) {
+  claim before State.settle_reply(_, owner, settled) { owner == partner and settled == id }
+
   database.change(rules.no_caller(), (state, _) => state.settle_reply(partner, id))
 }

@@ -53,6 +53,14 @@ fn converse(edit connection: Connection, site: Site) {
 
 // Answers the partner's commands until it hands over the turn.
 fn listen(edit connection: Connection, site: Site, session: Session) {
+  // A receipt is only taken as this partner's if this partner has just sent it.
+  claim before sending.take_receipt(_, our_code, sender, taken) {
+    our_code == site.warehouse.code
+      and sender == session
+      and last link.receive returned (:receipt(receipt) | :negative_receipt(receipt, _, _))
+      and taken == receipt
+  }
+
   loop {
     match link.receive(edit connection) {
       :start_file(start) => receiving.receive_file(edit connection, site, session, start)

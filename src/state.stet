@@ -110,6 +110,12 @@ pub fn State.accept(edit self, warehouse: Warehouse, delivery: Delivery, now: Mo
       and json.means(file.content, result)
   }
 
+  // Nothing that was owed is struck off.
+  claim every key: (Code, FileNumber) {
+    ((old @receipts).row(key) is none or @receipts.row(key) is not none)
+      and ((old @replies).row(key) is none or @replies.row(key) is not none)
+  }
+
   // The reply is about that file, and names the slot that's recorded for its shipment.
   claim if succeeds {
     result.file == delivery.id.name
@@ -159,22 +165,52 @@ pub fn State.accept(edit self, warehouse: Warehouse, delivery: Delivery, now: Mo
 // ## What's owed
 
 pub fn State.next_receipt(self, partner: Code) -> (FileNumber, FileId)? {
+  // It's one of this partner's, and there's none only if none is owed.
+  claim match result {
+    some((number, id)) => @receipts.row((partner, number)) == id
+    none => every number: FileNumber { @receipts.row((partner, number)) is none }
+  }
+
   var owed = @receipts.all().under(partner)
   row = try owed.next()
   (row.key().1, row.value())
 }
 
 pub fn State.settle_receipt(edit self, partner: Code, number: FileNumber) {
+  claim @receipts.row((partner, number)) is none
+  claim @receipts.differs_only_at(old @receipts, (partner, number))
+  claim identical(self, State { ..old self, receipts: @receipts })
+
   @receipts.remove((partner, number))
 }
 
 pub fn State.next_reply(self, partner: Code, after: FileNumber) -> (FileNumber, ReplyFile)? {
+  // It's one of this partner's, and none is passed over.
+  claim if result is some((number, file)) {
+    number > after and @replies.row((partner, number)) == file
+  }
+
+  claim every owed: FileNumber {
+    if owed > after and @replies.row((partner, owed)) is not none {
+      result is some((number, _)) and number <= owed
+    }
+  }
+
   var owed = @replies.all().under(partner).after((partner, after))
   row = try owed.next()
   (row.key().1, row.value())
 }
 
 pub fn State.settle_reply(edit self, partner: Code, id: FileId) {
+  // Nothing is struck off but this partner's reply with this name and stamp.
+  claim every key: (Code, FileNumber) {
+    @replies.row(key) == (old @replies).row(key)
+      or (key.0 == partner and (old @replies).row(key)?.id == id and @replies.row(key) is none)
+  }
+
+  claim if reply.number_of(id) is some(number) { @replies.row((partner, number))?.id != id }
+  claim identical(self, State { ..old self, replies: @replies })
+
   number = reply.number_of(id) else return
   if @replies.get((partner, number))?.id == id { @replies.remove((partner, number)) }
 }
