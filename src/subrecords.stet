@@ -8,11 +8,22 @@ const end_of_record = 0x80
 const compressed = 0x40
 const max_count = 0x3f
 
+// The bytes of these subrecords, without their headers. A header's low six bits are its count.
+pub spec fn carried(subrecords: [u8]) -> [u8] {
+  header = subrecords.first() else return []
+  end = 1 + header % 64
+  if end > subrecords.size { [] } else { subrecords[1..end] + carried(subrecords[end..]) }
+}
+
 // Returns the bytes that these subrecords carry. An unstructured file or a text file is a single
 // record, so the flag for the end of one says nothing that End File doesn't.
 pub fn unpack(subrecords: [u8]) -> List<u8> fails Abort {
+  claim if succeeds { result == carried(subrecords) }
+
   var content = List<u8>(), rest = subrecords
   while rest.first() is some(header) {
+    invariant content + carried(rest) == carried(subrecords)
+
     if (header & compressed) != 0 {
       fail Abort { code: :violation, detail: "buffer compression wasn't agreed" }
     }

@@ -33,8 +33,24 @@ spec fn Uploads.holds(self, partner: Code, id: FileId, content: [u8]) -> Bool {
   }
 }
 
+// Whether each byte that's kept of this file is the byte that `original` has there.
+spec fn Uploads.is_from(self, partner: Code, id: FileId, original: [u8]) -> Bool {
+  every at: Size {
+    if @blocks.row((partner, id, at / block_size)) is some(block) {
+      at < original.size and block[at % block_size] == original[at]
+    }
+  }
+}
+
+// Whether every block that's kept was already kept in `earlier`.
+spec fn Uploads.adds_nothing_to(self, earlier: Uploads) -> Bool {
+  every key: (Code, FileId, Int) {
+    @blocks.row(key) is none or @blocks.row(key) == earlier.blocks.row(key)
+  }
+}
+
 // One session's try at sending a file.
-pub type Attempt { partner: Code, id: FileId, number: Int }
+pub type Attempt { pub readonly partner: Code, pub readonly id: FileId, number: Int }
 
 // Returns a new attempt, and the blocks that it starts from, which are `limit` at most.
 pub fn Uploads.begin(
@@ -48,6 +64,26 @@ pub fn Uploads.begin(
   // It starts from this partner's kept blocks of this file, in order, and no later than was asked.
   claim result.1.size % block_size == 0 and result.1.size <= limit * block_size
   claim (old self).holds(partner, start.id, result.1)
+  claim result.0.partner == partner and result.0.id == start.id
+  claim @adds_nothing_to(old self)
+
+  // It resumes as late as it can, unless anything that was said of the file has changed.
+  claim result.1.size == match (old @unfinished).row((partner, start.id)) {
+    some(upload)
+      if upload.outline.format == start.format
+        and upload.outline.blocks == start.blocks
+        and upload.outline.description == start.description => min(upload.held, limit) * block_size
+    else => 0
+  }
+
+  // Blocks from a file give the start of that file, and no block past that start is kept.
+  claim every original: List<u8> {
+    if (old self).is_from(partner, start.id, original) { result.1.is_prefix_of(original) }
+  }
+
+  claim every original: List<u8> {
+    if result.1.is_prefix_of(original) { @is_from(partner, start.id, original) }
+  }
 
   outline = Outline { format: start.format, blocks: start.blocks, description: start.description }
   held = match @unfinished.get((partner, start.id)) {
@@ -56,9 +92,7 @@ pub fn Uploads.begin(
   }
 
   content = @first_blocks(partner, start.id, held)
-  _ = @blocks.remove_range(
-    :between((partner, start.id, held), (partner, start.id, Int.max_value()))
-  )
+  @drop_blocks_from(partner, start.id, held)
 
   @attempts += 1
   @unfinished.put((partner, start.id), Upload { outline, attempt: @attempts, held })
@@ -77,6 +111,15 @@ fn Uploads.first_blocks(self, partner: Code, id: FileId, count: Size) -> List<u8
   content
 }
 
+fn Uploads.drop_blocks_from(edit self, partner: Code, id: FileId, first: Size) {
+  claim every index: Int { index < first or @blocks.row((partner, id, index)) is none }
+  claim @adds_nothing_to(old self)
+
+  for key in @blocks.keys_in(:under((partner, id))) {
+    if key.2 >= first { @blocks.remove(key) }
+  }
+}
+
 // `content` is the file so far, from its first byte. Only its whole blocks are kept.
 pub fn Uploads.keep(edit self, attempt: Attempt, content: [u8]) {
   // A block that's kept is never changed, and a new one is the file's own bytes at that position.
@@ -87,6 +130,14 @@ pub fn Uploads.keep(edit self, attempt: Attempt, content: [u8]) {
         and key.1 == attempt.id
         and @blocks.row(key) is some(block)
         and content.slice(key.2 * block_size, (key.2 + 1) * block_size) == block)
+  }
+
+  // So the start of a file only ever adds blocks from that file.
+  claim every original: List<u8> {
+    if (old self).is_from(attempt.partner, attempt.id, original)
+        and content.is_prefix_of(original) {
+      @is_from(attempt.partner, attempt.id, original)
+    }
   }
 
   // An attempt that another has taken over from changes nothing.
@@ -106,6 +157,8 @@ pub fn Uploads.keep(edit self, attempt: Attempt, content: [u8]) {
 }
 
 pub fn Uploads.forget(edit self, partner: Code, id: FileId) {
+  claim @adds_nothing_to(old self)
+
   @unfinished.remove((partner, id))
   _ = @blocks.remove_range(:under((partner, id)))
 }
