@@ -4,20 +4,62 @@ import server/rules
 import server/saved_state
 import ./abort { Abort }
 import ./archive { Archive }
-import ./commands { FileStart }
+import ./commands { block_size, Command, FileStart }
 import ./incoming { Incoming, Refusal }
 import ./link
 import ./notice
 import ./sign_in { Session }
 import ./state { database, Delivery }
 import ./subrecords
-import ./uploads { Attempt }
+import ./uploads { Attempt, Uploads }
 import ./warehouse { Warehouse }
 
 // What every session works with.
 pub data Site { warehouse: Warehouse, archive: Archive }
 
+spec fn data_in(command: Command?) -> [u8] {
+  if command is some(:subrecords(bytes)) { subrecords.carried(bytes) } else { [] }
+}
+
+// The bytes in all the data buffers that the partner has sent during this call, in order.
+spec fn data_received() -> [u8] { link.receive.calls.flat_map(call => data_in(call.result)) }
+
 pub fn receive_file(edit connection: Connection, site: Site, session: Session, start: FileStart) {
+  // The partner is told to go on from just where the kept blocks end.
+  claim before link.send(_, command) {
+    if command is :accept_start(position) {
+      last begin_upload returned (_, held) and position * block_size == held.size
+    }
+  }
+
+  // What's saved is those blocks and then all that followed, and has the size that End File gave.
+  claim before Archive.save(_, content) {
+    last begin_upload returned (_, held)
+      and content == held + data_received()
+      and last link.receive returned :end_file(size)
+      and content.size == size
+  }
+
+  // So if the kept blocks are from a file, and the partner sends that file from the position that
+  // it's told, then just that file is saved.
+  claim before Archive.save(_, content) {
+    last begin_upload returned (_, held) and any link.send(_, command) returned _ {
+      command is :accept_start(position) and every original: List<u8> {
+        if held.is_prefix_of(original)
+            and original.slice(position * block_size, original.size) == data_received() {
+          content == original
+        }
+      }
+    }
+  }
+
+  // What's kept for a later try is the start of the same bytes.
+  claim before keep_new_blocks(attempt, file, _) {
+    last begin_upload returned (begun, held)
+      and attempt == begun
+      and file.content.is_prefix_of(held + data_received())
+  }
+
   (attempt, held) = begin_upload(site, session, start) catch Refusal(refusal) {
     // Only a change of direction could let the same file in later.
     may_retry = refusal is :wrong_direction
@@ -41,6 +83,14 @@ pub fn receive_file(edit connection: Connection, site: Site, session: Session, s
 }
 
 fn begin_upload(site: Site, session: Session, start: FileStart) -> (Attempt, List<u8>) {
+  claim if succeeds {
+    any Uploads.begin(_, partner, offered, _) returned begun {
+      partner == session.partner and offered == start and begun == result
+    }
+  }
+
+  claim if succeeds { result.1.size % block_size == 0 }
+
   if session.our_direction is :send_only { fail Refusal.wrong_direction }
   if incoming.refusal_to_start(start, session.partner, site.warehouse.code) is some(refusal) {
     fail refusal
@@ -61,7 +111,19 @@ fn receive_data(
   attempt: Attempt,
   edit file: Incoming,
 ) -> Int {
+  claim if succeeds {
+    last link.receive returned :end_file(size) and size == result
+  }
+
+  claim file.is_too_big or fails or file.content == old file.content + data_received()
+  claim before keep_new_blocks(keeper, so_far, _) {
+    keeper == attempt and so_far.content.is_prefix_of(old file.content + data_received())
+  }
+
   loop {
+    invariant file.content.is_prefix_of(old file.content + data_received())
+    invariant file.is_too_big or file.content == old file.content + data_received()
+
     kept = file.whole_blocks()
     end = receive_window(edit connection, session, edit file) catch e {
       as_cleanup(() => keep_new_blocks(attempt, file, kept))  // A shutdown cancels this task.
@@ -76,7 +138,16 @@ fn receive_data(
 
 // Reads as many buffers as one grant of credit allows. If the file ends first, returns its size.
 fn receive_window(edit connection: Connection, session: Session, edit file: Incoming) -> Int? {
+  claim if succeeds and result is some(size) { last link.receive returned :end_file(size) }
+  claim file.content.is_prefix_of(old file.content + data_received())
+  claim file.is_too_big or fails or file.content == old file.content + data_received()
+  claim if old file.is_too_big { file == old file }
+
   for _ in 0..session.credit {
+    invariant file.content.is_prefix_of(old file.content + data_received())
+    invariant file.is_too_big or file.content == old file.content + data_received()
+    invariant if old file.is_too_big { file == old file }
+
     match link.receive(edit connection) {
       :subrecords(bytes) => {
         if 1 + bytes.size > session.buffer_size {
@@ -94,6 +165,8 @@ fn receive_window(edit connection: Connection, session: Session, edit file: Inco
 }
 
 fn keep_new_blocks(attempt: Attempt, file: Incoming, kept: Size) {
+  claim before Uploads.keep(_, keeper, content) { keeper == attempt and content == file.content }
+
   if file.whole_blocks() == kept { return }
   database.change(rules.no_caller(), (state, _) => state.uploads.keep(attempt, file.content))
 }
