@@ -16,12 +16,16 @@ pub fn open(folder: Path) -> Archive {
   Archive { folder }
 }
 
+fn Archive.path_of(self, digest: Str) -> Path { "{@folder}/{digest}" }
+
 pub fn Archive.save(self, content: [u8]) -> Saved {
   claim if succeeds {
-    any io.save(_, bytes, durable) returned _ { bytes == content and durable }
+    result.digest == digest_of(content) and any io.save(path, bytes, durable) returned _ {
+      path == @path_of(result.digest) and bytes == content and durable
+    }
   }
 
   digest = digest_of(content)
-  io.save("{@folder}/{digest}", content)
+  io.save(@path_of(digest), content)
   Saved { digest }
 }

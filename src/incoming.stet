@@ -58,6 +58,9 @@ pub fn Incoming.add(edit self, bytes: [u8]) {
 // as the file's description.
 pub fn Incoming.refusal_to_end(self, size: Int, description: Str) -> Refusal? {
   claim if result is none { not @is_too_big and @content.size == size }
+  claim if result is none and description.strip_prefix("sha256:") is some(digest) {
+    digest.equals_no_case_ascii(archive.digest_of(@content))
+  }
 
   if @is_too_big { return :too_big }
   if @content.size != size { return :wrong_size }

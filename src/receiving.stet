@@ -9,7 +9,7 @@ import ./incoming { Incoming, Refusal }
 import ./link
 import ./notice
 import ./sign_in { Session }
-import ./state { database, Delivery }
+import ./state { database, Delivery, State }
 import ./subrecords
 import ./uploads { Attempt, Uploads }
 import ./warehouse { Warehouse }
@@ -52,6 +52,13 @@ pub fn receive_file(edit connection: Connection, site: Site, session: Session, s
       }
     }
   }
+
+  // The partner only hears that its file is accepted once that file is stored and recorded.
+  claim before link.send(_, command) {
+    if command is :accept_end(_) { store_file returned _ }
+  }
+
+  claim before store_file(_, sender, offered, _, _) { sender == session and offered == start }
 
   // What's kept for a later try is the start of the same bytes.
   claim before keep_new_blocks(attempt, file, _) {
@@ -175,7 +182,24 @@ fn keep_new_blocks(attempt: Attempt, file: Incoming, kept: Size) {
 fn store_file(site: Site, session: Session, start: FileStart, file: Incoming, size: Int) {
   // Only a file of the size that its sender gave is saved, and it's recorded only after that.
   claim before Archive.save(_, content) { content == file.content and content.size == size }
+  claim before Archive.save(_, _) { file.refusal_to_end(size, start.description) is none }
   claim before saved_state.Database.change(_, _, _) { Archive.save returned _ }
+
+  // It's recorded as this partner's file, and its slot is for the notice in the bytes that were
+  // saved.
+  claim before State.accept(_, warehouse, delivery, _) {
+    warehouse == site.warehouse
+      and delivery.partner == session.partner
+      and delivery.id == start.id
+      and any Archive.save(_, _) returned saved { delivery.saved == saved }
+      and any notice.read(content) returned reading {
+        content == file.content and delivery.reading == reading
+      }
+  }
+
+  claim if succeeds {
+    State.accept returned _ and saved_state.Database.change returned _
+  }
 
   if file.refusal_to_end(size, start.description) is some(refusal) { fail refusal }
   saved = site.archive.save(file.content)
