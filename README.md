@@ -18,10 +18,19 @@ Each received file is kept as `data/notices/SHA256`, and the log has a line with
 - A slot lasts `minutes_per_truck`, plus `minutes_per_pallet` for each pallet. It has to end within `days_ahead` days (90 by default, 366 at most).
 
 ## Notices and replies
-A notice is a JSON file of up to 8 MiB, sent in format U or T. `shipment` is the supplier's own number for the truckload, and `pallets` is 1 to 1,000. Other fields are kept but ignored.
+A notice is a JSON file of up to 8 MiB, sent in format U or T.
 
     {"shipment": "ASN-1001", "arrival": "2027-01-12T08:10:00+01:00", "pallets": 12,
      "items": [{"sku": "ANVIL-50KG", "quantity": 96}]}
+
+It needs each of these fields exactly once, or it's answered with `invalid`. Any other field, of the notice or of an item, is kept but ignored.
+
+| Field | Rule |
+|-|-|
+| `shipment` | The supplier's own number for the truckload: 1 to 64 ASCII characters, with no spaces |
+| `arrival` | An RFC 3339 date and time, with its seconds and its offset or `Z`. One that's in the past counts as now when the slot is chosen |
+| `pallets` | A whole number from 1 to 1,000 |
+| `items` | A list, which may be empty. Each item needs a `sku` that isn't blank, and a `quantity` that's a whole number of at least 1, with no exponent. Items don't affect the slot |
 
 OFTP2 has no checksum of its own, so give the file the description `sha256:HEX` in Start File. It's then refused unless every byte matches, even after a restart. Without that, the server relies on a file's name and stamp never being reused for other contents.
 

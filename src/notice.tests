@@ -21,3 +21,32 @@ test "a notice that's wrong says where" {
   expect is_refused("items", "things", "items")
   expect read(each("", "[]", "\{")) is :invalid(_)
 }
+
+test "each of a notice's four fields is needed, and so are an item's two" {
+  field = each("shipment", "arrival", "pallets", "items", "sku", "quantity")
+  expect is_refused(field, "other", field)
+}
+
+test "an item needs a sku that isn't blank, and a whole quantity of at least 1" {
+  expect is_refused("BOLT", each("", " "), "sku")
+  expect is_refused("500", each("0", "2.5", "1e2", `"5"`), "quantity")
+}
+
+test "a shipment is short and plain, an arrival is a whole timestamp, and neither comes twice" {
+  expect is_refused("S-1", each("S".repeat(65), "Ş-1"), "shipment")
+  expect is_refused(each("T08:10:00+01:00", ":00+01:00"), "", "arrival")
+  expect is_refused(`"driver":"Ann"`, `"shipment":"S-2"`, "shipment")
+}
+
+test "a notice is accepted at the limit of each rule" {
+  (usual, other): (Text, Text) = each(
+    ("S-1", "S".repeat(64)),
+    (":12", ":1"),
+    (":12", ":1000"),
+    ("+01:00", ".5Z"),
+    ("500", "1"),
+    ("500", `500,"unit":"kg"`),
+    (`{"sku":"BOLT","quantity":500}`, ""),
+  )
+  expect read(sample.replace(usual, other)) is :notice(_)
+}

@@ -13,3 +13,8 @@ test "a config that can't be right is refused, and says why" {
   expect complaint("Berlin", "Atlantis").contains("time_zone")
   expect complaint("09:00", each("09:00:30", "25:00")).contains("to")
 }
+
+test "days_ahead is 1 to 366, and 90 unless it's given" {
+  expect complaint(": 14", each(": 0", ": 367")).contains("days_ahead")
+  expect json.decode<Warehouse>(supplier.config.replace(`"days_ahead": 14,`, "")).days_ahead == 90
+}
