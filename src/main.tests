@@ -4,7 +4,7 @@ import json
 import sha256
 import tasks
 import server/scenarios {
-  checkpoint, close, power_loss, send_sigterm, set_disk_fault, start, stored_rows, wait,
+  checkpoint, close, kill, power_loss, send_sigterm, set_disk_fault, start, stored_rows, wait,
   write_bytes,
 }
 import ./supplier {
@@ -397,6 +397,38 @@ test "a session that lingers can't add to a file that another has taken over" {
   })
 }
 
+type Ending = dropped | left_open | killed | power_cut
+type PartSize = Int where 0 <= it <= 7000
+type Restart = Int where 0 <= it <= 9
+data Part { restart: Restart, size: PartSize, ending: Ending }
+type Parts = List<Part> where it.size <= 5
+
+// The file has no digest, so nothing but the restart itself keeps it whole.
+test "a file that's interrupted anywhere, however often, is stored as it was sent" (parts: Parts) {
+  with_server(() => {
+    file = long_file("F", 9500)
+    for index, part in parts {
+      acme = sender("part {index}")
+      answer = acme.say(acme.sfid(file, part.restart))
+      position = answer[0][1..].to_int() else panic("SFPA has a count")
+      expect answer == [sfpa(position)] and position <= part.restart
+      expect acme.send_data(file.content.bytes[position * 1024..].first_items(part.size))
+      match part.ending {
+        :dropped => close(acme.name)
+        :left_open => {}
+        :killed | :power_cut => {
+          if part.ending is :killed { kill() } else { power_loss() }
+          start([])
+        }
+      }
+    }
+
+    last = sender("last")
+    expect last.send_file(file, restart: 9) == ["4Y"] and is_archived(file)
+    expect last.collect().receipts == ["F"]
+  })
+}
+
 // ## Slots and replies
 
 // Returns a reply's status, and its dock and times if it has them, as in "booked Main 07:00-07:30".
@@ -451,6 +483,17 @@ test "a shipment keeps its first slot however it's resent, and a file with no sl
 
     invalid = answer_to(notice_file("N7", "S4", pallets: 0))
     expect gist(invalid) == "invalid" and invalid.contains("pallets")
+  })
+}
+
+test "a new config moves no booking, and applies to the next" {
+  with_server(() => {
+    expect gist(answer_to(notice_file("N1", "S1"))) == "booked Main 07:00-07:30"
+    slower = supplier.config.replace(`"minutes_per_truck": 10`, `"minutes_per_truck": 20`)
+    scenarios.write_file("warehouse.json", slower)
+    start([])
+    expect gist(answer_to(notice_file("N2", "S1"))) == "booked Main 07:00-07:30"
+    expect gist(answer_to(notice_file("N3", "s1"))) == "booked Main 07:30-08:10"
   })
 }
 
