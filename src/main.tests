@@ -87,6 +87,23 @@ test "only the partner's own password lets it in, letter for letter" {
   })
 }
 
+test "a caller that isn't let in hears the same whatever the passwords are" {
+  with_server(() => {
+    (theirs, ours) = each(("ANVIL", "HELLO"), ("GUESSED", "X"))
+    scenarios.write_file(
+      "warehouse.json",
+      supplier.config.replace("ANVIL", theirs).replace("HELLO", ours),
+    )
+    start([])
+
+    expect Supplier { name: "stranger", code: "NOBODY" }.open()
+      == ["F03026that code isn't known here\r"]
+    answers = tasks.map_index(31, i => Supplier { name: "{i}", password: "GUESS" }.open()[0])
+    expect Set.of(answers).keys().sorted()
+      == ["F04023that isn't the password\r", "F08024too many wrong passwords\r"]
+  })
+}
+
 // Makes that many calls at once as ACME, and returns the first three characters of each answer.
 fn try_at_once(batch: Str, count: Size, password: Str) -> List<Text> {
   tasks.map_index(count, i => Supplier { name: "{batch} {i}", password }.open()[0][..3])
