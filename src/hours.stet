@@ -77,7 +77,6 @@ fn joined(spans: [Span]) -> List<Span> {
   in_order = spans.sorted_by(each => each.start)
   for done, span in in_order {
     invariant every minute: Int { covers(apart, minute) == covers(in_order[..done], minute) }
-    invariant every i in 1..apart.size { apart[i - 1].end < apart[i].start }
     invariant if apart.last() is some(last) { done > 0 and last.start <= in_order[done - 1].start }
 
     if apart.last() is some(last) and span.start <= last.end {

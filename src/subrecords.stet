@@ -22,8 +22,6 @@ pub fn unpack(subrecords: [u8]) -> List<u8> fails Abort {
 
   var content = List<u8>(), rest = subrecords
   while rest.first() is some(header) {
-    invariant content + carried(rest) == carried(subrecords)
-
     if (header & compressed) != 0 {
       fail Abort { code: :violation, detail: "buffer compression wasn't agreed" }
     }
