@@ -2,6 +2,7 @@
 import server/listener { Connection }
 import server/rules
 import server/saved_state
+import server/store
 import ./abort { Abort }
 import ./archive { Archive }
 import ./commands { block_size, Command, FileStart }
@@ -25,6 +26,11 @@ spec fn data_in(command: Command?) -> [u8] {
 spec fn data_received() -> [u8] { link.receive.calls.flat_map(call => data_in(call.result)) }
 
 pub fn receive_file(edit connection: Connection, site: Site, session: Session, start: FileStart) {
+  // It removes no rows but those of unfinished files, so nothing that's owed is struck off here.
+  claim never uses store.Table.remove except [Uploads.begin, Uploads.forget, saved_state.Store]
+  claim never uses store.Table.remove_range except [Uploads.forget, saved_state.Store]
+  claim never uses store.Table.clear except [saved_state.Store]
+
   // The partner is told to go on from just where the kept blocks end.
   claim before link.send(_, command) {
     if command is :accept_start(position) {

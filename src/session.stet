@@ -3,7 +3,9 @@ import error
 import io
 import net
 import server/listener { Connection, EndReason }
+import server/saved_state
 import ./abort { Abort, EndCode }
+import ./archive { Archive }
 import ./commands
 import ./incoming
 import ./link { PartnerLeft }
@@ -19,6 +21,9 @@ pub const options: listener.Options = listener.Options {
 }
 
 pub fn handle_connection(edit connection: Connection, site: Site) {
+  // No session removes, renames or rewrites a stored file, except by saving the same bytes again.
+  claim never uses files except [Archive.save, saved_state.Store]
+
   converse(edit connection, site) catch e {
     match e {
       Abort(abort) => {
