@@ -12,6 +12,10 @@ type Block = List<u8> where it.size == block_size
 // What the sender said about a file. If that changes, the blocks may be from another version.
 data Outline { format: Format, blocks: Size, description: Text }
 
+spec fn Outline.is_of(self, start: FileStart) -> Bool {
+  @format == start.format and @blocks == start.blocks and @description == start.description
+}
+
 // Only the latest attempt may add blocks, since the session of an earlier one may still be open.
 data Upload { outline: Outline, attempt: Int, held: Size }
 
@@ -69,11 +73,14 @@ pub fn Uploads.begin(
 
   // It resumes as late as it can, unless anything that was said of the file has changed.
   claim result.1.size == match (old @unfinished).row((partner, start.id)) {
-    some(upload)
-      if upload.outline.format == start.format
-        and upload.outline.blocks == start.blocks
-        and upload.outline.description == start.description => min(upload.held, limit) * block_size
+    some(upload) if upload.outline.is_of(start) => min(upload.held, limit) * block_size
     else => 0
+  }
+
+  // It notes what was said of the file this time, and takes over under a number that's new.
+  claim result.0.number == @attempts and @attempts > old @attempts
+  claim if @unfinished.row((partner, start.id)) is some(upload) {
+    upload.attempt == result.0.number and upload.outline.is_of(start)
   }
 
   // Blocks from a file give the start of that file, and no block past that start is kept.
@@ -140,6 +147,12 @@ pub fn Uploads.keep(edit self, attempt: Attempt, content: [u8]) {
     }
   }
 
+  // What was said of each file stays as it was, and so does its latest attempt.
+  claim @attempts == old @attempts and every key: (Code, FileId) {
+    (was, now) = ((old @unfinished).row(key), @unfinished.row(key))
+    now?.outline == was?.outline and now?.attempt == was?.attempt
+  }
+
   // An attempt that another has taken over from changes nothing.
   claim if (old @unfinished).row((attempt.partner, attempt.id))?.attempt != attempt.number {
     identical(self, old self)
@@ -157,7 +170,8 @@ pub fn Uploads.keep(edit self, attempt: Attempt, content: [u8]) {
 }
 
 pub fn Uploads.forget(edit self, partner: Code, id: FileId) {
-  claim @adds_nothing_to(old self)
+  claim @adds_nothing_to(old self) and @attempts == old @attempts
+  claim @unfinished.row((partner, id)) is none
 
   @unfinished.remove((partner, id))
   _ = @blocks.remove_range(:under((partner, id)))
