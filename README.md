@@ -1,6 +1,8 @@
 # Dock notices
 An OFTP2 server (RFC 5024) for a warehouse. Suppliers connect and send shipping notices. For each one they get a receipt, and a reply with the earliest free dock slot. Sessions aren't encrypted, so passwords and notices are readable on the network: use a private one, or a VPN.
 
+Wrong passwords are limited from every address, private and local ones too: 30, and then one every 2 seconds. Callers behind one proxy share an address, so one of them can keep a partner out by going on guessing its password.
+
 ## Running it
     stet build
     tmp/main --listen 127.0.0.1:3305 --config demo/warehouse.json --data data
@@ -52,13 +54,17 @@ Each stored file gets a receipt (EERP), and a reply named `SLOT-n`, with its tim
 - Amending or canceling a booking, holidays, a view of the schedule, and clearing out old notices. A partner that has signed in has no quota on bookings or stored files.
 
 ## What's proved, and what isn't
-Proved, taking the store's library and the file system at their word:
-- Given the docks' openings and bookings, the slot that's chosen is free, inside an opening, at a dock that takes the load, and no earlier than the truck is ready. No dock could start sooner, and there's no slot only if nothing fits. Working out those inputs from the config, the clock and the store is only tested.
-- A shipment's slot is never moved or dropped. Booking it again changes nothing, and gives the same slot. Writing that slot into the reply is only tested.
-- A receipt is only ever owed for a file that's recorded, and that record never changes. Receiving a file records it only after it's saved durably, with as many bytes as its sender said.
-- The blocks that are kept of an unfinished file are its session's own bytes, at their positions. A session that another has taken over from adds none, and a restart begins with the kept blocks in order. That these add up to the original file is only tested, and is checked on every file that has a digest.
-- When receipts are sent, none is struck off unless the partner has answered the last one sent. That the right one is struck off is only tested.
+The proofs take the store's library and the file system at their word. They start from commands that have been decoded, and end at the commands to be sent.
 
-Checked on every change, which isn't saved if it fails: no two trucks are at one dock at once.
+**Proved**
+- **Resuming.** The partner is told the position where the kept blocks end. What's saved is those blocks and then the bytes of each data buffer that follows, so if the blocks are from a file and the partner sends that file from there, exactly that file is saved. A session keeps only the start of those same bytes, and blocks that are all from one file give back only that file's start. A session that another has taken over from keeps nothing, and a file whose format, size in blocks or description has changed starts again. That's proved of each step from any stored data; a whole run of interruptions is only tested. That the sender's file hasn't changed meanwhile is checked on each file that has a digest, and otherwise taken on trust.
+- **Receipts.** A file is recorded and accepted only after it's saved durably under its digest, with as many bytes as its sender said. That record never changes. A receipt is only owed for a recorded file, and only sent if it's owed.
+- **Slots.** A new shipment gets a slot that's as long as its load needs, at a dock that takes the load, within one of that dock's openings, clear of every stored booking, no earlier than its arrival or the present, and within `days_ahead`. No dock could start sooner, and it gets `no_slot` only if nothing fits. Turning weekly hours and a time zone into those openings is only tested, and so are reading the clock and the notice's JSON, and which dock wins a tie.
+- **No two trucks are at one dock at once.** That's true of a new server, and every change keeps it true. It's also checked on each new booking, which isn't saved if it fails.
+- **Resending.** A shipment's slot is never moved or dropped, and another notice for it books nothing. It's answered with `booked` if the arrival and pallets are the same, and `conflict` if not.
+- **What's owed.** A file is recorded in one change with its receipt and its reply. The reply's JSON has the file's name and digest, and the dock and times that are recorded for its shipment. Neither is ever rewritten. A receipt is struck off only when its partner has answered that receipt. A reply is struck off only by its partner's receipt for that reply, or by its refusing that reply as a duplicate or with no retry. That they're all offered in the end, also after a dropped connection or a crash, is only tested.
+- **Partners.** A session starts only for a caller that gave a partner's code and exactly its password, and only that caller is answered with `our_password`. A file is recorded under that partner's code, and the partner is offered only its own receipts and replies.
 
-The rest is only tested: the wire format, passwords and keeping partners apart, credit and turns, dock hours, and that receipts and replies survive dropped connections. The tests include sessions that race, a crash, power failure or bad disk at each write, and the built server with 8 MiB files. The protocol was written from memory of the RFC, and has only met the two clients in this project.
+**Only tested,** besides what's named above: the wire format, splitting a reply into buffers, credit and turns, that a good password or file is accepted, the limit on wrong passwords, what a full server says, and that a refusal gives away no password and nothing of another partner's files. A slot does show that earlier times were taken, and code 03 or 04 shows whether a partner's code exists.
+
+The tests include sessions that race, a crash, power failure or bad disk at each write, and the built server with 8 MiB files. The protocol was written from memory of the RFC, and has only met the two clients in this project.
