@@ -227,6 +227,18 @@ test "a file with the wrong size or digest isn't stored, and can be sent again" 
   })
 }
 
+fn with_digest(file: File) -> File { File { ..file, description: "sha256:{sha256_of(file)}" } }
+
+test "a notice that reuses a stored file's name and stamp isn't told that it's already stored" {
+  with_server(() => {
+    acme = signed_in("acme")
+    (first, second) = (with_digest(notice_file("N", "S1")), with_digest(notice_file("N", "S2")))
+    expect acme.send_file(first) == ["4Y"]
+    expect acme.send_file(second) == ["399N050that name and stamp were used for a different file"]
+    expect is_one(acme.send_file(first), "313N")
+  })
+}
+
 test "a buffer that's too large or out of turn ends the session" {
   with_server(() => {
     expect is_one(signed_in("early").say(data_buffer("a")), "F02")
