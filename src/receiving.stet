@@ -110,10 +110,10 @@ fn begin_upload(site: Site, session: Session, start: FileStart) -> (Attempt, Lis
   }
 
   limit = if session.can_restart { start.restart } else { 0 }
-  database.change(rules.no_caller(), (state, _) => {
-    if state.files.has((session.partner, start.id)) { fail Refusal.duplicate }
-    state.uploads.begin(session.partner, start, limit)
-  })
+  database.change(
+    rules.no_caller(),
+    (state, _) => state.begin_upload(session.partner, start, limit),
+  )
 }
 
 // Reads up to End File, and returns the size that it gives. What has arrived is kept before more

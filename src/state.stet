@@ -4,11 +4,11 @@ import server/saved_state
 import server/store
 import ./archive { Saved }
 import ./bookings { Bookings }
-import ./commands { Code, FileId }
+import ./commands { Code, FileId, FileStart }
 import ./incoming { Refusal }
 import ./notice { Reading }
 import ./reply { Reply, ReplyFile }
-import ./uploads { Uploads }
+import ./uploads { Attempt, Uploads }
 import ./warehouse { Warehouse }
 
 // A file that's whole, and is in the archive under this digest.
@@ -92,6 +92,24 @@ pub State is saved_state.Stored {
 
 pub proof fn new_bookings_are_apart() { claim State {}.bookings.are_apart() }
 
+// Begins a try at a file, unless one with its name and stamp is stored.
+pub fn State.begin_upload(
+  edit self,
+  partner: Code,
+  start: FileStart,
+  limit: Size,
+) -> (Attempt, List<u8>) fails Refusal {
+  claim fails == ((old @files).row((partner, start.id)) is not none)
+
+  // If the partner gave a digest, it only hears that its file is stored if those bytes are.
+  claim if fails :duplicate and start.description.strip_prefix("sha256:") is some(given) {
+    @files.row((partner, start.id)) is some(stored) and given.equals_no_case_ascii(stored.digest)
+  }
+
+  if @files.has((partner, start.id)) { fail Refusal.duplicate }
+  @uploads.begin(partner, start, limit)
+}
+
 // A file that has arrived whole.
 pub data Delivery { partner: Code, id: FileId, saved: Saved, reading: Reading }
 
@@ -100,6 +118,11 @@ pub data Delivery { partner: Code, id: FileId, saved: Saved, reading: Reading }
 pub fn State.accept(edit self, warehouse: Warehouse, delivery: Delivery, now: Moment) -> Reply
     fails Refusal {
   claim fails == ((old @files).row((delivery.partner, delivery.id)) is not none)
+
+  // The partner only hears that its file is already stored if these very bytes are.
+  claim if fails :duplicate {
+    @files.row((delivery.partner, delivery.id))?.digest == delivery.saved.digest
+  }
 
   // The file is recorded, and is owed a receipt and a reply whose JSON is the result.
   claim if succeeds {
