@@ -14,7 +14,7 @@
 7. Nobody else can send a notice in my name, or collect what I'm owed.
 
 ## Other rules that a user would notice
-- A file is known by its sender, name, date and time. Offering a stored one again is refused as a duplicate (13), and whatever is owed for it is still sent.
+- A file is known by its sender, name, date and time. Offering a stored one again is refused as a duplicate (13), and whatever is owed for it is still sent. If its digest or its bytes show that it's a different file, the code is 99.
 - A shipment is known by its sender and its number, which is case-sensitive and has 1 to 64 ASCII characters with no spaces.
 - A slot starts on a whole minute, and never in the past. Of the docks that tie, the first in the config wins. It may span shifts that meet, but never a break.
 - A shipment that got `no_slot` is tried afresh when it's resent.

@@ -20,7 +20,11 @@ pub table Refusal   | number: Int | detail: Str {
   enveloped         | 99          | "envelopes aren't supported"
   signed_receipt    | 99          | "signed receipts aren't supported"
   wrong_digest      | 99          | "the file doesn't match the SHA-256 in its description"
+  reused_id         | 99          | "that name and stamp were used for a different file"
 }
+
+// The protocol has no checksum of its own, so a sender may give one as a file's description.
+pub fn digest_in(description: Str) -> Str? { description.strip_prefix("sha256:") }
 
 pub fn refusal_to_start(start: FileStart, partner: Code, our_code: Code) -> Refusal? {
   claim if result is none { start.origin == partner and start.destination == our_code }
@@ -54,8 +58,7 @@ pub fn Incoming.add(edit self, bytes: [u8]) {
   if not @is_too_big { @content.extend(bytes) }
 }
 
-// `size` is what End File says. The protocol has no checksum of its own, so a sender may give one
-// as the file's description.
+// `size` is what End File says.
 pub fn Incoming.refusal_to_end(self, size: Int, description: Str) -> Refusal? {
   claim if result is none { not @is_too_big and @content.size == size }
   claim if result is none and description.strip_prefix("sha256:") is some(digest) {
@@ -64,6 +67,6 @@ pub fn Incoming.refusal_to_end(self, size: Int, description: Str) -> Refusal? {
 
   if @is_too_big { return :too_big }
   if @content.size != size { return :wrong_size }
-  digest = try description.strip_prefix("sha256:")
+  digest = try digest_in(description)
   if digest.equals_no_case_ascii(archive.digest_of(@content)) { none } else { :wrong_digest }
 }

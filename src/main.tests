@@ -239,6 +239,16 @@ test "a notice that reuses a stored file's name and stamp isn't told that it's a
   })
 }
 
+test "a file that another session finishes first is a duplicate only if its bytes are the same" {
+  with_server(() => {
+    (shipment, answer) = each(("S1", "513"), ("S2", "599"))
+    (slow, file) = (signed_in("slow"), notice_file("N", shipment))
+    expect slow.say(slow.sfid(file)) == [sfpa(0)] and slow.send_data(file.content)
+    expect signed_in("fast").send_file(notice_file("N", "S1")) == ["4Y"]
+    expect is_one(slow.say(efid(file.content.size)), answer)
+  })
+}
+
 test "a buffer that's too large or out of turn ends the session" {
   with_server(() => {
     expect is_one(signed_in("early").say(data_buffer("a")), "F02")

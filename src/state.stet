@@ -106,7 +106,12 @@ pub fn State.begin_upload(
     @files.row((partner, start.id)) is some(stored) and given.equals_no_case_ascii(stored.digest)
   }
 
-  if @files.has((partner, start.id)) { fail Refusal.duplicate }
+  if @files.get((partner, start.id)) is some(stored) {
+    is_other = incoming.digest_in(start.description) is some(given)
+      and not given.equals_no_case_ascii(stored.digest)
+    fail if is_other { Refusal.reused_id } else { Refusal.duplicate }
+  }
+
   @uploads.begin(partner, start, limit)
 }
 
@@ -114,7 +119,7 @@ pub fn State.begin_upload(
 pub data Delivery { partner: Code, id: FileId, saved: Saved, reading: Reading }
 
 // Records a file along with its slot, its receipt and its reply, so that a crash keeps all of them
-// or none. It fails if another session finished the same file first.
+// or none. It fails if another session finished a file with that name and stamp first.
 pub fn State.accept(edit self, warehouse: Warehouse, delivery: Delivery, now: Moment) -> Reply
     fails Refusal {
   claim fails == ((old @files).row((delivery.partner, delivery.id)) is not none)
@@ -167,7 +172,10 @@ pub fn State.accept(edit self, warehouse: Warehouse, delivery: Delivery, now: Mo
   }
 
   Delivery { partner, id, saved, reading } = delivery
-  if @files.has((partner, id)) { fail Refusal.duplicate }
+  if @files.get((partner, id)) is some(stored) {
+    fail if stored.digest == saved.digest { Refusal.duplicate } else { Refusal.reused_id }
+  }
+
   @files.insert((partner, id), StoredFile { digest: saved.digest })
   @uploads.forget(partner, id)
 
