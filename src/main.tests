@@ -617,6 +617,17 @@ test "a reply that's refused for good, or gets a negative receipt, is no longer 
   })
 }
 
+// The partner calls it a duplicate because it's arriving in the other session, which then drops.
+test "a reply that's put off in one session and dropped in another is still owed" {
+  with_server(() => {
+    owe_reply("N1")
+    (_, sfid) = offered("dropped")
+    expect offered("busy").0.say("313Y000") == ["R"]
+    close("dropped")
+    expect signed_in("later").say("R") == [sfid]
+  })
+}
+
 test "a partner that asks for the turn gets it at once, and the other replies follow" {
   with_server(() => {
     for name in ["N1", "N2"] { owe_reply(name) }
