@@ -128,9 +128,9 @@ fn offer_reply(
   session: Session,
   file: ReplyFile,
 ) -> Answer {
-  // It's unwanted only if the partner refuses it as a duplicate (13), or with no retry.
+  // It's unwanted only if the partner has said not to offer it again, whatever its reason.
   claim if succeeds and result is :unwanted {
-    last link.receive returned :refuse_start(code, may_retry, _) and (code == 13 or not may_retry)
+    last link.receive returned :refuse_start(_, may_retry, _) and not may_retry
   }
 
   claim before link.send(_, command) {
