@@ -62,7 +62,7 @@ The proofs take the store's library and the file system at their word. They star
 - **Slots.** A new shipment gets a slot that's as long as its load needs, at a dock that takes the load, within one of that dock's openings, clear of every stored booking, no earlier than its arrival or the present, and within `days_ahead`. No dock could start sooner, and it gets `no_slot` only if nothing fits. Turning weekly hours and a time zone into those openings is only tested, and so are reading the clock and the notice's JSON, and which dock wins a tie.
 - **No two trucks are at one dock at once.** That's true of a new server, and every change keeps it true. It's also checked on each new booking, which isn't saved if it fails.
 - **Resending.** A shipment's slot is never moved or dropped, and another notice for it books nothing. It's answered with `booked` if the arrival and pallets are the same, and `conflict` if not.
-- **What's owed.** A file is recorded in one change with its receipt and its reply. The reply's JSON has the file's name and digest, and the dock and times that are recorded for its shipment. Neither is ever rewritten. A receipt is struck off only when its partner has answered that receipt. A reply is struck off only by its partner's receipt for that reply, or by its refusing that reply as a duplicate or with no retry. That they're all offered in the end, also after a dropped connection or a crash, is only tested.
+- **What's owed.** A file is recorded in one change with its receipt and its reply. The reply's JSON has the file's name and digest, and the dock and times that are recorded for its shipment. Neither is ever rewritten. A receipt is struck off only when its partner has answered that receipt. A reply is struck off only by its partner's receipt for that reply, or by its refusing that reply with no retry. That they're all offered in the end, also after a dropped connection or a crash, is only tested.
 - **Partners.** A session starts only for a caller that gave a partner's code and exactly its password, and only that caller is answered with `our_password`. A file is recorded under that partner's code, and the partner is offered only its own receipts and replies.
 
 **Only tested,** besides what's named above: the wire format, splitting a reply into buffers, credit and turns, that a good password or file is accepted, the limit on wrong passwords, what a full server says, and that a refusal gives away no password and nothing of another partner's files. A slot does show that earlier times were taken, and code 03 or 04 shows whether a partner's code exists.

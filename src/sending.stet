@@ -3,7 +3,6 @@ import server/listener { Connection }
 import server/rules
 import ./archive
 import ./commands { block_size, Code, FileId, FileStart, Receipt }
-import ./incoming { Refusal }
 import ./link
 import ./reply { ReplyFile }
 import ./sign_in { Session }
@@ -154,7 +153,6 @@ fn offer_reply(
   match link.receive(edit connection) {
     :accept_start(0) => {}
     :refuse_start(code, may_retry, detail) => {
-      if code == Refusal.duplicate.number { return :unwanted }
       Log.line("{session.partner} refused {file.id.name} with code {code}: {detail}")
       return if may_retry { :put_off } else { :unwanted }
     }
