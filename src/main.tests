@@ -283,6 +283,16 @@ test "the server asks for the turn, sends the receipt, and hands the turn back" 
   })
 }
 
+test "the turn is handed back even if another session has taken the receipt meanwhile" {
+  with_server(() => {
+    acme = sender("acme")
+    expect acme.send_file(long_file("F", 10)) == ["4Y"]
+    expect sender("other").collect().receipts == ["F"]
+    expect acme.say("R") == ["R"]
+    expect acme.send_file(long_file("G", 20)) == ["4Y"]
+  })
+}
+
 test "a receipt is owed until its partner takes it, whatever is dropped" {
   with_server(() => {
     file = long_file("F", 10)
