@@ -754,6 +754,31 @@ test "sessions that collect at once lose nothing between them" {
   })
 }
 
+type Turns = List<Bool> where it.size <= 8
+
+// Each step is one session's next move: it sends a file, or it gives up the turn as it was asked.
+test "however two sessions interleave, neither is ended until it gives up the turn unasked" (
+  steps: Turns,
+) {
+  with_server(() => {
+    sessions = [sender("left"), sender("right")]
+    var is_asked = [false, false]
+    for number, is_right in steps {
+      side = if is_right { 1 } else { 0 }
+      acme = sessions[side]
+      if is_asked[side] {
+        var heard = acme.say("R")
+        while is_one(heard, "E") { heard = acme.say("P") }
+        expect heard == ["R"]
+      } else {
+        expect acme.send_file(long_file("F{number}", 10)) == ["4Y"]
+      }
+
+      is_asked[side] = not is_asked[side]
+    }
+  })
+}
+
 // This runs many times, each with a crash, a power failure or a bad disk at a different point.
 test "whatever fails while a file is sent, it ends up whole, with one receipt and one slot" {
   with_server(() => {
