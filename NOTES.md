@@ -23,7 +23,7 @@
 - A restart is from the last whole 1 KiB block that both sides have. It's from the start if the file's format, size in blocks or description has changed, or if its last try was refused at its end.
 - The server keeps each partner's 8 latest unfinished files. An older one starts again.
 - A partner may have several sessions, and each may be offered the same receipt or reply. A receipt is also repeated if its answer was lost.
-- The server asks for the turn after each file that it stores. A partner that says that it only sends gets its receipts, and its replies wait for a session in which it receives.
+- The server asks for the turn after each file that it stores, and always hands that turn back. A partner that says that it only sends gets its receipts, and its replies wait for a session in which it receives.
 - A reply is no longer owed once the partner sends a receipt for it, positive or negative, or refuses its start with no retry. An interrupted reply is sent again from its start.
 - Buffers are agreed at 16,384 bytes at most, and credit at 64. End File's count of records is ignored.
 - An address may give 30 wrong passwords, and then one every 2 seconds. Until it has a try again, even the right password gets code 08. A private or local address has that allowance for each partner's code, and a public one for all of them together. A restart forgets the count.

@@ -25,7 +25,13 @@ spec fn data_in(command: Command?) -> [u8] {
 // The bytes in all the data buffers that the partner has sent during this call, in order.
 spec fn data_received() -> [u8] { link.receive.calls.flat_map(call => data_in(call.result)) }
 
-pub fn receive_file(edit connection: Connection, site: Site, session: Session, start: FileStart) {
+// Returns whether it asked the partner for the turn.
+pub fn receive_file(
+  edit connection: Connection,
+  site: Site,
+  session: Session,
+  start: FileStart,
+) -> Bool {
   // It removes no rows but those of unfinished files, so nothing that's owed is struck off here.
   claim never uses store.Table.remove except [Uploads.begin, Uploads.forget, saved_state.Store]
   claim never uses store.Table.remove_range except [Uploads.forget, saved_state.Store]
@@ -76,7 +82,8 @@ pub fn receive_file(edit connection: Connection, site: Site, session: Session, s
   (attempt, held) = begin_upload(site, session, start) catch Refusal(refusal) {
     // Only a change of direction could let the same file in later.
     may_retry = refusal is :wrong_direction
-    return link.send(edit connection, :refuse_start(refusal.number, may_retry, refusal.detail))
+    link.send(edit connection, :refuse_start(refusal.number, may_retry, refusal.detail))
+    return false
   }
 
   var file = Incoming.resume(held)
@@ -88,11 +95,13 @@ pub fn receive_file(edit connection: Connection, site: Site, session: Session, s
       rules.no_caller(),
       (state, _) => state.uploads.forget(session.partner, start.id),
     )
-    return link.send(edit connection, :refuse_end(refusal.number, refusal.detail))
+    link.send(edit connection, :refuse_end(refusal.number, refusal.detail))
+    return false
   }
 
   // We now owe a receipt and a reply, and a partner that keeps the turn may leave without them.
   link.send(edit connection, :accept_end(wants_turn: true))
+  true
 }
 
 fn begin_upload(site: Site, session: Session, start: FileStart) -> (Attempt, List<u8>) {

@@ -44,20 +44,21 @@ fn converse(edit connection: Connection, site: Site) {
   session = sign_in.sign_in(edit connection, site.warehouse)
   var last_offered = 0
   loop {
-    listen(edit connection, site, session)
-    if not sending.take_turn(edit connection, site.warehouse.code, session, edit last_offered) {
-      break
-    }
+    has_asked = listen(edit connection, site, session)
+    has_sent = sending.take_turn(edit connection, site.warehouse.code, session, edit last_offered)
 
+    // A partner that we interrupted may have more to send, even if another of its sessions has
+    // since taken all that we had for it.
+    if not has_asked and not has_sent { break }
     link.send(edit connection, :change_direction)
   }
 
-  // A side that's given the turn and has nothing to say ends the session.
+  // A side that's given the turn unasked and has nothing to say ends the session.
   link.send(edit connection, :end_session(EndCode.normal.number, ""))
 }
 
-// Answers the partner's commands until it hands over the turn.
-fn listen(edit connection: Connection, site: Site, session: Session) {
+// Answers the partner's commands until it hands over the turn. Returns whether we asked for it.
+fn listen(edit connection: Connection, site: Site, session: Session) -> Bool {
   // A receipt is only taken as this partner's if this partner has just sent it.
   claim before sending.take_receipt(_, our_code, sender, taken) {
     our_code == site.warehouse.code
@@ -66,16 +67,19 @@ fn listen(edit connection: Connection, site: Site, session: Session) {
       and taken == receipt
   }
 
+  var has_asked = false
   loop {
     match link.receive(edit connection) {
-      :start_file(start) => receiving.receive_file(edit connection, site, session, start)
+      :start_file(start) => if receiving.receive_file(edit connection, site, session, start) {
+        has_asked = true
+      }
       :receipt(receipt) =>
         sending.take_receipt(edit connection, site.warehouse.code, session, receipt)
       :negative_receipt(receipt, code, detail) => {
         Log.line("{session.partner} couldn't use {receipt.id.name}, with code {code}: {detail}")
         sending.take_receipt(edit connection, site.warehouse.code, session, receipt)
       }
-      :change_direction => return
+      :change_direction => return has_asked
       else => fail link.out_of_turn("SFID, EERP, NERP or CD")
     }
   }
