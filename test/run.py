@@ -3,6 +3,7 @@
 import hashlib
 import json
 import os
+import socket
 import subprocess
 import sys
 import time
@@ -119,11 +120,15 @@ def check_many_suppliers():
         assert dock != next_dock or end <= next_start, "two slots overlap"
 
 
-def check_full_server():
+def restart(memory):
     global server
     server.terminate()
     assert server.wait(20) == 0, "the server didn't stop cleanly"
-    server = start(STET_MEMORY="512M")
+    server = start(STET_MEMORY=memory)
+
+
+def check_full_server():
+    restart("512M")
     sessions = []
     try:
         while len(sessions) < 20:
@@ -136,6 +141,23 @@ def check_full_server():
         assert list(session.finish()) == []
 
 
+def get_in_past_strangers(said):
+    """Takes every free place with a caller that says this and no more, and then signs in."""
+    strangers = [socket.create_connection(("127.0.0.1", PORT), timeout=60) for _ in range(10)]
+    for stranger in strangers:
+        stranger.sendall(said)
+        stranger.recv(100)
+    time.sleep(0.05)
+    assert list(connect().finish()) == []
+    for stranger in strangers:
+        stranger.close()
+
+
+def check_strangers_that_send_a_header():
+    restart("512M")
+    get_in_past_strangers(b"\x10\x00\x00\x41")
+
+
 server = start()
 try:
     for check in [
@@ -145,6 +167,7 @@ try:
         check_largest_files_that_are_not_notices,
         check_many_suppliers,
         check_full_server,
+        check_strangers_that_send_a_header,
     ]:
         began = time.monotonic()
         check()
