@@ -153,9 +153,14 @@ def get_in_past_strangers(said):
         stranger.close()
 
 
-def check_strangers_that_send_a_header():
+def check_strangers_wherever_they_stop():
     restart("512M")
-    get_in_past_strangers(b"\x10\x00\x00\x41")
+    start_session = b"\x10\x00\x00\x41" + f"X5{'S0':25}{'GUESS':8}02000BNYN003N{'':12}\r".encode()
+    for size in range(len(start_session) + 1):
+        get_in_past_strangers(start_session[:size])
+    largest = b"\x10" + (99_999 + 4).to_bytes(3, "big") + b"X" * 99_999
+    for size in [4, 5, 20_000, len(largest) - 1, len(largest)]:
+        get_in_past_strangers(largest[:size])
 
 
 server = start()
@@ -167,7 +172,7 @@ try:
         check_largest_files_that_are_not_notices,
         check_many_suppliers,
         check_full_server,
-        check_strangers_that_send_a_header,
+        check_strangers_wherever_they_stop,
     ]:
         began = time.monotonic()
         check()
