@@ -1,7 +1,7 @@
 // Carries commands over TCP, each behind a stream transmission header (RFC 5024, section 8).
 import server/listener { Connection }
 import ./abort { Abort }
-import ./commands { Command }
+import ./commands { BufferSize, Command }
 
 const header_size = 4
 const version_and_flags = 0x10
@@ -21,20 +21,23 @@ pub fn send(edit connection: Connection, command: Command) {
 }
 
 // Returns the partner's next command, which is never End Session.
-pub fn receive(edit connection: Connection) -> Command {
+pub fn receive(edit connection: Connection, max_size: BufferSize = 99_999) -> Command {
   // A session can be cut between any two commands, so a shutdown needn't wait for the next.
   connection.mark_idle()
-  header = connection.read_exact(header_size)
+
+  // The header isn't read until the whole command is here. A full listener only ends callers that
+  // nothing has been read from, so that's how one that hasn't signed in gives way to a partner.
+  header = connection.peek(header_size)
   if header[0] != version_and_flags {
     fail Abort { code: :violation, detail: "that isn't a stream transmission header" }
   }
 
   size = Int(header.be32(0) else panic("the header has four bytes")) % (1 << 24) - header_size
-  if not (1 <= size <= 99_999) {
+  if not (1 <= size <= max_size) {
     fail Abort { code: :buffer_size, detail: "no exchange buffer has that size" }
   }
 
-  command = commands.decode(connection.read_exact(size))
+  command = commands.decode(connection.read_exact(header_size + size)[header_size..])
   if command is :end_session(code, detail) { fail PartnerLeft { code, detail } }
   command
 }

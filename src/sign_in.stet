@@ -11,6 +11,10 @@ import ./warehouse { Partner, Warehouse }
 const max_buffer_size = 16_384
 const max_credit = 64
 
+// Start Session and End Session both fit. A full listener wouldn't end a caller that's slowly
+// sending something much larger.
+const max_first_command_size = 1024
+
 // A password has only 8 characters, so guesses are limited on private networks too, which
 // server/auth_throttle leaves out.
 const wrong_passwords = rate.Rate { name: "wrong passwords", burst: 30, n: 1, per: 2s }
@@ -48,7 +52,8 @@ pub fn sign_in(edit connection: Connection, warehouse: Warehouse) -> Session {
   }
 
   connection.send(link.frame(commands.ready_message))
-  :start_session(offer) = link.receive(edit connection) else fail link.out_of_turn("SSID")
+  :start_session(offer) =
+    link.receive(edit connection, max_first_command_size) else fail link.out_of_turn("SSID")
   partner = identify(connection, warehouse, offer)
   answer = SessionStart {
     code: warehouse.code,
