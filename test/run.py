@@ -163,6 +163,28 @@ def check_strangers_wherever_they_stop():
         get_in_past_strangers(largest[:size])
 
 
+def abandon(number, name, content):
+    """Sends all but the end of a file, and returns how many of its bytes the server already had."""
+    session = connect(number)
+    held = session.start_file(name, STAMP, content)
+    session.send_data(content[held:-1])
+    session.send(b"F05000\r")
+    assert session.input.read() == b"", "the server didn't keep the file's blocks"
+    session.close()
+    return held
+
+
+def check_abandoned_files_leave_room():
+    restart("128M")
+    for number in [1, 2]:
+        for count in range(8):
+            abandon(number, f"LEFT{count}", bytes(MAX_SIZE))
+    session = connect(3)
+    session.send_file("AFTER", STAMP, notice("AFTER"))
+    [reply] = replies(session.finish())
+    assert reply["status"] == "booked", reply
+
+
 server = start()
 try:
     for check in [
@@ -173,6 +195,7 @@ try:
         check_many_suppliers,
         check_full_server,
         check_strangers_wherever_they_stop,
+        check_abandoned_files_leave_room,
     ]:
         began = time.monotonic()
         check()
