@@ -190,7 +190,11 @@ fn keep_new_blocks(attempt: Attempt, file: Incoming, kept: Size) {
   claim before Uploads.keep(_, keeper, content) { keeper == attempt and content == file.content }
 
   if file.whole_blocks() == kept { return }
-  database.change(rules.no_caller(), (state, _) => state.uploads.keep(attempt, file.content))
+  room = uploads.room()
+  database.change(
+    rules.no_caller(),
+    (state, _) => state.uploads.keep_within(room, attempt, file.content),
+  )
 }
 
 // The file is saved before it's recorded, so a crash between the two only means that it's resent.

@@ -2,10 +2,18 @@
 //
 // A session holds its whole file in memory, and only copies blocks to here. So forgetting an upload
 // is always safe: at worst, its file is sent again from the start.
+import runtime
 import server/store
 import ./commands { block_size, Code, FileId, FileStart, Format }
 
 const max_per_partner = 8
+
+// How many blocks may be kept for all partners together. Sessions get half of the memory limit, at
+// three times the largest file for each, so a sixth of it holds a whole file for every one of them.
+pub fn room() -> Size {
+  memory = runtime.read(:memory_limit) else return Size.max_items()
+  memory / 6 / block_size
+}
 
 type Block = List<u8> where it.size == block_size
 
@@ -128,7 +136,14 @@ fn Uploads.drop_blocks_from(edit self, partner: Code, id: FileId, first: Size) {
 }
 
 // `content` is the file so far, from its first byte. Only its whole blocks are kept.
-pub fn Uploads.keep(edit self, attempt: Attempt, content: [u8]) {
+pub fn Uploads.keep_within(edit self, max_blocks: Size, attempt: Attempt, content: [u8]) {
+  // Unfinished files never take more than their room, however many there are.
+  claim @blocks.count_in(:all) <= max_blocks
+
+  @keep(attempt, content)
+}
+
+fn Uploads.keep(edit self, attempt: Attempt, content: [u8]) {
   // A block that's kept is never changed, and a new one is the file's own bytes at that position.
   claim every key: (Code, FileId, Int) {
     @blocks.row(key) == (old @blocks).row(key)
