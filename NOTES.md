@@ -21,7 +21,7 @@
 - Changing the config moves no booking. Bookings know a dock by its name, so a renamed dock looks empty.
 - When the clocks change, a shift starts or ends as soon as they first show its time or a later one.
 - A restart is from the last whole 1 KiB block that both sides have. It's from the start if the file's format, size in blocks or description has changed, or if its last try was refused at its end.
-- The server keeps each partner's 8 latest unfinished files. An older one starts again.
+- The server keeps each partner's 8 latest unfinished files, and of all partners' together, the latest that fit in a sixth of its memory limit. An older one starts again.
 - A partner may have several sessions, and each may be offered the same receipt or reply. A receipt is also repeated if its answer was lost.
 - The server asks for the turn after each file that it stores, and always hands that turn back. A partner that says that it only sends gets its receipts, and its replies wait for a session in which it receives.
 - A reply is no longer owed once the partner sends a receipt for it, positive or negative, or refuses its start with no retry. An interrupted reply is sent again from its start.

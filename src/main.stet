@@ -22,6 +22,7 @@ claim never uses State.settle_receipt except [sending.settle_receipt]
 claim never uses State.settle_reply except [sending.settle_reply]
 
 claim never uses saved_state.Database.change except [
+  receiving.fit_uploads_in_memory,
   receiving.receive_file,
   sending.settle_receipt,
   sending.settle_reply,
@@ -54,6 +55,7 @@ fn main() {
   folder = options.data.path()
   with saved_state.Store = database.open_in(folder) {
     site = Site { warehouse, archive: archive.open("{folder}/notices") }
+    receiving.fit_uploads_in_memory()
     database.upkeep().run(() => serve(options.listen, site))
   }
 }

@@ -197,6 +197,18 @@ fn keep_new_blocks(attempt: Attempt, file: Incoming, kept: Size) {
   )
 }
 
+// The memory limit may be lower than when the blocks were kept, and a store that's too full refuses
+// to begin a file.
+pub fn fit_uploads_in_memory() {
+  claim never uses store.Table.remove except [Uploads.forget, saved_state.Store]
+  claim never uses store.Table.remove_range except [Uploads.forget, saved_state.Store]
+  claim never uses store.Table.clear except [saved_state.Store]
+
+  while database.state().uploads.is_over(uploads.room()) {
+    database.change(rules.no_caller(), (state, _) => state.uploads.forget_oldest())
+  }
+}
+
 // The file is saved before it's recorded, so a crash between the two only means that it's resent.
 fn store_file(site: Site, session: Session, start: FileStart, file: Incoming, size: Int) {
   // Only a file of the size that its sender gave is saved, and it's recorded only after that.

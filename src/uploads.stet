@@ -111,7 +111,7 @@ pub fn Uploads.begin(
 
   @attempts += 1
   @unfinished.put((partner, start.id), Upload { outline, attempt: @attempts, held })
-  if @unfinished.count_under(partner) > max_per_partner { @forget_oldest(partner) }
+  if @unfinished.count_under(partner) > max_per_partner { @forget_oldest_of(partner) }
   (Attempt { partner, id: start.id, number: @attempts }, content)
 }
 
@@ -140,7 +140,22 @@ pub fn Uploads.keep_within(edit self, max_blocks: Size, attempt: Attempt, conten
   // Unfinished files never take more than their room, however many there are.
   claim @blocks.count_in(:all) <= max_blocks
 
+  // Making room leaves no block but those that `keep` did.
+  claim every original: List<u8> {
+    if (old self).is_from(attempt.partner, attempt.id, original)
+        and content.is_prefix_of(original) {
+      @is_from(attempt.partner, attempt.id, original)
+    }
+  }
+
   @keep(attempt, content)
+  while @is_over(max_blocks) { @forget_oldest() }
+}
+
+pub fn Uploads.is_over(self, max_blocks: Size) -> Bool {
+  claim result == (@blocks.count_in(:all) > max_blocks)
+
+  @blocks.size() > max_blocks
 }
 
 fn Uploads.keep(edit self, attempt: Attempt, content: [u8]) {
@@ -192,8 +207,18 @@ pub fn Uploads.forget(edit self, partner: Code, id: FileId) {
   _ = @blocks.remove_range(:under((partner, id)))
 }
 
-fn Uploads.forget_oldest(edit self, partner: Code) {
-  uploads = @unfinished.all().under(partner).to_list()
-  (key, _) = uploads.min_by(((_, upload)) => upload.attempt) else panic("the partner has uploads")
-  @forget(partner, key.1)
+pub fn Uploads.forget_oldest(edit self) {
+  claim @adds_nothing_to(old self)
+
+  (partner, id) = oldest(@unfinished.all().to_list())
+  @forget(partner, id)
+}
+
+fn Uploads.forget_oldest_of(edit self, partner: Code) {
+  @forget(partner, oldest(@unfinished.all().under(partner).to_list()).1)
+}
+
+fn oldest(uploads: [((Code, FileId), Upload)]) -> (Code, FileId) {
+  (key, _) = uploads.min_by(((_, upload)) => upload.attempt) else panic("there are uploads")
+  key
 }

@@ -60,3 +60,14 @@ test "a partner's ninth unfinished file pushes out its oldest, and nobody else's
   expect uploads.begin("A", start_of("F8"), 1).1 == block
   expect uploads.begin("A", start_of("F9"), 1).1.is_empty()
 }
+
+test "when there's no more room the oldest files go, whoever's they are, and no more than must" {
+  var uploads = Uploads()
+  content = List.filled(3 * 1024, u8(7))
+  for (partner, blocks) in [("B", 1), ("C", 2), ("A", 2), ("D", 3)] {
+    uploads.keep_within(5, uploads.begin(partner, start_of("F"), 0).0, content[..blocks * 1024])
+  }
+
+  held = ["A", "B", "C", "D"].map(partner => uploads.begin(partner, start_of("F"), 9).1.size)
+  expect held == [2048, 0, 0, 3072]
+}

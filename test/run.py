@@ -174,15 +174,29 @@ def abandon(number, name, content):
     return held
 
 
-def check_abandoned_files_leave_room():
-    restart("128M")
+def abandon_files_and_book(memory_before, memory_after):
+    content = bytes(MAX_SIZE)
+    restart(memory_before)
     for number in [1, 2]:
         for count in range(8):
-            abandon(number, f"LEFT{count}", bytes(MAX_SIZE))
+            abandon(number, f"{memory_before}-{count}", content)
+    restart(memory_after)
     session = connect(3)
-    session.send_file("AFTER", STAMP, notice("AFTER"))
+    session.send_file(memory_before, STAMP, notice(memory_before))
     [reply] = replies(session.finish())
     assert reply["status"] == "booked", reply
+
+    # The latest of them still resume.
+    for count in [6, 7]:
+        assert abandon(2, f"{memory_before}-{count}", content) == MAX_SIZE - 1024
+
+
+def check_abandoned_files_leave_room():
+    abandon_files_and_book("128M", "128M")
+
+
+def check_abandoned_files_fit_a_lower_limit():
+    abandon_files_and_book("1G", "160M")
 
 
 server = start()
@@ -196,6 +210,7 @@ try:
         check_full_server,
         check_strangers_wherever_they_stop,
         check_abandoned_files_leave_room,
+        check_abandoned_files_fit_a_lower_limit,
     ]:
         began = time.monotonic()
         check()
