@@ -546,6 +546,28 @@ test "a new config moves no booking, and applies to the next" {
   })
 }
 
+// Restarts the server with its docks under these names. Returns its exit code, if it won't run.
+fn restart_with_docks(small: Str, large: Str) -> Int? {
+  kill()
+  renamed = supplier.config.replace(`"Van"`, json.quote(small)).replace(`"Main"`, json.quote(large))
+  scenarios.write_file("warehouse.json", renamed)
+  since = checkpoint()
+  start([])
+  try since.exit_codes().first()
+}
+
+test "a dock can't be renamed while a truck is still due at it, since it would look empty" {
+  with_server(() => {
+    expect gist(answer_to(notice_file("N1", "S1"))) == "booked Main 07:00-07:30"
+    since = checkpoint()
+    expect restart_with_docks("Van", "MAIN") == 2
+    expect since.was_logged("dock Main")
+
+    expect restart_with_docks("Side", "Main") is none
+    expect gist(answer_to(notice_file("N2", "S2"))) == "booked Main 07:30-08:00"
+  })
+}
+
 // Leaves one reply owed, and no receipt.
 fn owe_reply(name: Str) {
   acme = sender("sending {name}")
