@@ -548,12 +548,13 @@ test "a new config moves no booking, and applies to the next" {
 
 // Restarts the server with its docks under these names. Returns its exit code, if it won't run.
 fn restart_with_docks(small: Str, large: Str) -> Int? {
-  kill()
-  renamed = supplier.config.replace(`"Van"`, json.quote(small)).replace(`"Main"`, json.quote(large))
+  renamed = supplier.config
+    .replace(`"Van", "max_pallets": 5,`, "\"{small}\", \"max_pallets\": 5,")
+    .replace(`"Main", "max_pallets": 33,`, "\"{large}\", \"max_pallets\": 33,")
   scenarios.write_file("warehouse.json", renamed)
   since = checkpoint()
   start([])
-  try since.exit_codes().first()
+  since.exit_codes().filter(code => code != 0).first()
 }
 
 test "a dock can't be renamed while a truck is still due at it, since it would look empty" {
@@ -565,6 +566,18 @@ test "a dock can't be renamed while a truck is still due at it, since it would l
 
     expect restart_with_docks("Side", "Main") is none
     expect gist(answer_to(notice_file("N2", "S2"))) == "booked Main 07:30-08:00"
+  })
+}
+
+// The scene begins 22 hours before the slot, which lasts for 30 minutes.
+test "the server runs just if every slot that isn't over is at a dock in its config" {
+  with_server(() => {
+    expect gist(answer_to(notice_file("N1", "S1"))) == "booked Main 07:00-07:30"
+    (passed, is_over) = each((0s, false), (22h + 29m, false), (22h + 30m, true))
+    (small, large) = each(("Van", "Main"), ("Main", "Big"), ("Van", "Main "), ("Van", "Mai"))
+    scenarios.move_clock(passed)
+    may_run = is_over or small == "Main" or large == "Main"
+    expect restart_with_docks(small, large) == if may_run { none } else { some(2) }
   })
 }
 
