@@ -18,7 +18,7 @@
 - A shipment is known by its sender and its number, which is case-sensitive and has 1 to 64 ASCII characters with no spaces.
 - A slot starts on a whole minute, and never in the past. Of the docks that tie, the first in the config wins. It may span shifts that meet, but never a break.
 - A shipment that got `no_slot` is tried afresh when it's resent.
-- Changing the config moves no booking. Bookings know a dock by its name, so a renamed dock looks empty.
+- Changing the config moves no booking. Bookings know a dock by its name, so the server won't start if a slot that isn't over is at a dock that the config doesn't have.
 - When the clocks change, a shift starts or ends as soon as they first show its time or a later one.
 - A restart is from the last whole 1 KiB block that both sides have. It's from the start if the file's format, size in blocks or description has changed, or if its last try was refused at its end.
 - The server keeps each partner's 8 latest unfinished files, and of all partners' together, the latest that fit in a sixth of its memory limit. An older one starts again.

@@ -206,6 +206,27 @@ fn Bookings.spans_ending_after(
   later.limit(limit).values().map(booking => booking.slot.span)
 }
 
+// Returns a slot that isn't over, and whose dock isn't in the config. That dock may only have been
+// renamed, and then it would look empty.
+pub fn Bookings.stranded_slot(self, warehouse: Warehouse, now: Moment) -> Slot? {
+  claim if result is none {
+    every key: (Code, Shipment) {
+      if @shipments.row(key) is some(booking)
+          and booking.slot.span.end * 60_000_000 > now.micros() {
+        any dock in warehouse.docks { dock.name == booking.slot.dock }
+      }
+    }
+  }
+
+  for booking in @shipments.all().values() {
+    slot = booking.slot
+    is_over = hours.moment_at(slot.span.end) <= now
+    if not is_over and not warehouse.docks.any(dock => dock.name == slot.dock) { return slot }
+  }
+
+  none
+}
+
 // Returns whether a slot that was just booked is alone at its dock. The earlier ones don't overlap
 // each other, so if any overlaps this one, the first that ends after its start does.
 pub fn Bookings.is_alone(self, slot: Slot) -> Bool {

@@ -34,6 +34,13 @@ data Options is cli.Cli {
   data: cli.File,       // the folder for all that the server saves
 }
 
+fn check_docks(warehouse: Warehouse) {
+  slot = database.state().bookings.stranded_slot(warehouse, Clock.now()) else return
+  Log.line("error: a truck is due at dock {slot.dock}, which isn't in the config")
+  Log.line("to close a dock, keep its name and give it no hours until its trucks have come")
+  tasks.quit(2)
+}
+
 fn serve(address: net.Address, site: Site) {
   has_listened = listener.serve(
     address.host,
@@ -54,6 +61,7 @@ fn main() {
   warehouse = settings.json_file<Warehouse>(options.config.path())
   folder = options.data.path()
   with saved_state.Store = database.open_in(folder) {
+    check_docks(warehouse)
     site = Site { warehouse, archive: archive.open("{folder}/notices") }
     receiving.fit_uploads_in_memory()
     database.upkeep().run(() => serve(options.listen, site))

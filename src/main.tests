@@ -569,6 +569,17 @@ test "a dock can't be renamed while a truck is still due at it, since it would l
   })
 }
 
+test "a dock that's given no hours keeps its trucks, and takes no more" {
+  with_server(() => {
+    expect gist(answer_to(notice_file("N1", "S1"))) == "booked Main 07:00-07:30"
+    hours = `{"days": ["tue", "thu"], "from": "08:00", "to": "12:00"}`
+    scenarios.write_file("warehouse.json", supplier.config.replace(hours, ""))
+    start([])
+    expect gist(answer_to(notice_file("N2", "S1"))) == "booked Main 07:00-07:30"
+    expect gist(answer_to(notice_file("N3", "S2"))) == "no_slot"
+  })
+}
+
 // The scene begins 22 hours before the slot, which lasts for 30 minutes.
 test "the server runs just if every slot that isn't over is at a dock in its config" {
   with_server(() => {

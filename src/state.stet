@@ -20,7 +20,7 @@ pub type FileNumber = Int
 pub type State {
   pub readonly files: store.Table<(Code, FileId), StoredFile> = store.Table(),
   pub uploads: Uploads = Uploads(),
-  bookings: Bookings = Bookings(),
+  pub readonly bookings: Bookings = Bookings(),
 
   // These two hold what's still owed for each file.
   receipts: store.Table<(Code, FileNumber), FileId> = store.Table(),
