@@ -50,3 +50,10 @@ test "a notice is accepted at the limit of each rule" {
   )
   expect read(sample.replace(usual, other)) is :notice(_)
 }
+
+test "a reason is for the supplier, and has no advice for the server's programmer" {
+  expect read(sample.replace(`[{"sku":"BOLT","quantity":500}]`, "null"))
+    == :invalid(`"items": is null`)
+  expect read(sample.replace(`"2027-03-02T08:10:00+01:00"`, "1804057800"))
+    == :invalid(`"arrival": must be a date and time`)
+}
