@@ -57,3 +57,31 @@ test "a reason is for the supplier, and has no advice for the server's programme
   expect read(sample.replace(`"2027-03-02T08:10:00+01:00"`, "1804057800"))
     == :invalid(`"arrival": must be a date and time`)
 }
+
+// Each of these has been read as a supplier would read it.
+const plain_reasons = [
+  "can't be blank",
+  "can't have an exponent",
+  "is needed",
+  "is null",
+  "is out of range",
+  "must be 1 to 1000",
+  "must be 1 to 64 ASCII characters, with no spaces",
+  "must be a date and time",
+  "must be a date and time, such as 2026-01-02T03:04:05Z",
+  "must be a list",
+  "must be a string",
+  "must be a whole number",
+  "must be an object",
+  "must be at least 1",
+]
+
+test "any kind of value in any place is accepted, or is given a plain reason" {
+  item = `{"sku":"BOLT","quantity":500}`
+  usual: Text =
+    each(`"S-1"`, `"2027-03-02T08:10:00+01:00"`, "12", "[{item}]", item, `"BOLT"`, "500", sample)
+  other = each("null", "true", "0", "1.5", "1e2", "99999999999999999999", `""`, `"x"`, "[1]", `{}`)
+  if read(sample.replace(usual, other)) is :invalid(reason) {
+    expect plain_reasons.any(plain => reason == plain or reason.ends_with("\": {plain}"))
+  }
+}
