@@ -17,6 +17,13 @@ pub Notice is Json
 pub type Reading = notice(Notice) | invalid(reason: Text)
 
 pub fn read(content: [u8]) -> Reading {
-  // The reason can quote the file, which may be large.
-  :notice(json.decode<Notice>(content) catch e { return :invalid("{e}".first_bytes(200)) })
+  :notice(json.decode<Notice>(content) catch e { return :invalid(reason_for(e)) })
+}
+
+fn reason_for(error: json.Error) -> Text {
+  // The message can quote the file, which may be large.
+  message = "{error}".first_bytes(200)
+
+  // Where a value doesn't fit its type, the library may add advice for us, in parentheses.
+  if error.cause is :invalid { message.cut_text(" (").0 } else { message }
 }
