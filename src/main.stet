@@ -18,6 +18,7 @@ import ./warehouse { Warehouse }
 // Nothing else strikes off what's owed, or changes the store. Each of these has claims of its own.
 claim never uses sending.settle_receipt except [sending.send_receipts]
 claim never uses sending.settle_reply except [sending.take_turn, sending.take_receipt]
+claim never uses sending.take_receipt except [session.listen]
 claim never uses State.settle_receipt except [sending.settle_receipt]
 claim never uses State.settle_reply except [sending.settle_reply]
 

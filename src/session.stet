@@ -12,6 +12,7 @@ import ./link { PartnerLeft }
 import ./receiving { Site }
 import ./sending
 import ./sign_in { Session }
+import ./state { State }
 
 pub const options: listener.Options = listener.Options {
   idle_timeout: 2m,
@@ -41,6 +42,20 @@ pub fn handle_connection(edit connection: Connection, site: Site) {
 }
 
 fn converse(edit connection: Connection, site: Site) {
+  // Wherever it's sent from, a receipt or a file is one that's owed to the partner that signed in.
+  claim before link.send(_, command) {
+    match command {
+      :receipt(receipt) => last sign_in.sign_in returned session
+        and last State.next_receipt(_, session.partner) returned some((_, id))
+        and receipt.id == id
+      :start_file(start) => last sign_in.sign_in returned session
+        and last State.next_reply(_, session.partner, _) returned some((_, file))
+        and start.id == file.id
+      :start_session(_) => sign_in.sign_in never returned _  // It holds our password.
+      else => true
+    }
+  }
+
   session = sign_in.sign_in(edit connection, site.warehouse)
   var last_offered = 0
   loop {
