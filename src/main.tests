@@ -848,6 +848,27 @@ test "whatever fails while a file is sent, it ends up whole, with one receipt an
   })
 }
 
+test "a session only hears that a file is a duplicate once that would outlast a power failure" {
+  with_server(() => {
+    file = notice_file("N1", "S1")
+    (first, second) = (sender("first"), sender("second"))
+    expect first.say(first.sfid(file)) == [sfpa(0)] and first.send_data(file.content)
+    set_disk_fault(:slow(1s))
+    _ = write_bytes("first", framed(efid(file.content.size)), 10ms)
+
+    // The last of these is after every write has been synced.
+    step = each(0..=12)
+    wait(400ms * step)
+    is_told = write_bytes("second", framed(second.sfid(file)), 100ms).bytes().contains("313N")
+    if step == 12 { expect is_told }
+
+    power_loss()
+    set_disk_fault(:ok)
+    start([])
+    if is_told { expect sender("later").collect().receipts == ["N1"] }
+  })
+}
+
 test "whatever fails while a partner collects, it gets its receipt and its reply in the end" {
   with_server(() => {
     expect try_to_send("sender", notice_file("N1", "S1")) == ["4Y"]
