@@ -17,6 +17,7 @@ Each received file is kept as `data/notices/SHA256`, and the log has a line with
 [demo/warehouse.json](demo/warehouse.json) has every field. It's read at startup.
 - `code` is the warehouse's Odette code. Each partner has a `code`, the `password` that it sends, and `our_password`, which it's sent.
 - Each dock has a `name`, `max_pallets` and weekly `hours` in `time_zone`. A shift whose `to` isn't later than its `from` ends the next day.
+- A dock can't be renamed or removed while a truck is due at it: the server exits with 2. To close one, give it no `hours`.
 - A slot lasts `minutes_per_truck`, plus `minutes_per_pallet` for each pallet. It has to end within `days_ahead` days (90 by default, 366 at most).
 
 ## Notices and replies
@@ -34,7 +35,7 @@ It needs each of these fields exactly once, or it's answered with `invalid`. Any
 | `pallets` | A whole number from 1 to 1,000 |
 | `items` | A list, which may be empty. Each item needs a `sku` that isn't blank, and a `quantity` that's a whole number of at least 1, with no exponent. Items don't affect the slot |
 
-OFTP2 has no checksum of its own, so give the file the description `sha256:HEX` in Start File. It's then refused unless every byte matches, even after a restart. Without that, the server relies on a file's name and stamp never being reused for other contents.
+OFTP2 has no checksum of its own, so give the file the description `sha256:HEX` in Start File. The word `sha256` has to be in lower case. The file is then refused unless every byte matches, even after a restart. Without that, the server relies on a file's name and stamp never being reused for other contents.
 
 Each stored file gets a receipt (EERP), and a reply named `SLOT-n`, with its times in UTC:
 
@@ -58,13 +59,14 @@ The proofs take the store's library and the file system at their word. They star
 
 **Proved**
 - **Resuming.** The partner is told the position where the kept blocks end. What's saved is those blocks and then the bytes of each data buffer that follows, so if the blocks are from a file and the partner sends that file from there, exactly that file is saved. A session keeps only the start of those same bytes, and blocks that are all from one file give back only that file's start. A session that another has taken over from keeps nothing, and a file whose format, size in blocks or description has changed starts again. That's proved of each step from any stored data; a whole run of interruptions is only tested. That the sender's file hasn't changed meanwhile is checked on each file that has a digest, and otherwise taken on trust.
-- **Receipts.** A file is recorded and accepted only after it's saved durably under its digest, with as many bytes as its sender said. That record never changes. A receipt is only owed for a recorded file, and only sent if it's owed.
+- **Receipts.** A file is recorded and accepted only after it's saved durably under its digest, with as many bytes as its sender said. That record never changes. A receipt is only owed for a recorded file, and only sent if it's owed. A file is only refused as a duplicate if one with its name and stamp is recorded, with the same digest if the offer gave one or the bytes have arrived.
 - **Slots.** A new shipment gets a slot that's as long as its load needs, at a dock that takes the load, within one of that dock's openings, clear of every stored booking, no earlier than its arrival or the present, and within `days_ahead`. No dock could start sooner, and it gets `no_slot` only if nothing fits. Turning weekly hours and a time zone into those openings is only tested, and so are reading the clock and the notice's JSON, and which dock wins a tie.
-- **No two trucks are at one dock at once.** That's true of a new server, and every change keeps it true. It's also checked on each new booking, which isn't saved if it fails.
+- **No two trucks are at one dock at once.** That's true of a new server, and every change keeps it true. It's also checked on each new booking, which isn't saved if it fails. Docks are compared by name. The check for a truck that's due at a dock that isn't in the config misses none; that the server then won't start is only tested.
+- **Unfinished files** are within their limit whenever blocks have been added. That the limit is a sixth of the memory, that it's applied at startup, and that only the oldest files go are only tested.
 - **Resending.** A shipment's slot is never moved or dropped, and another notice for it books nothing. It's answered with `booked` if the arrival and pallets are the same, and `conflict` if not.
 - **What's owed.** A file is recorded in one change with its receipt and its reply. The reply's JSON has the file's name and digest, and the dock and times that are recorded for its shipment. Neither is ever rewritten. A receipt is struck off only when its partner has answered that receipt. A reply is struck off only by its partner's receipt for that reply, or by its refusing that reply with no retry. That they're all offered in the end, also after a dropped connection or a crash, is only tested.
 - **Partners.** A session starts only for a caller that gave a partner's code and exactly its password, and only that caller is answered with `our_password`. A file is recorded under that partner's code, and the partner is offered only its own receipts and replies.
 
-**Only tested,** besides what's named above: the wire format, splitting a reply into buffers, credit and turns, that a good password or file is accepted, the limit on wrong passwords, what a full server says, and that a refusal gives away no password and nothing of another partner's files. A slot does show that earlier times were taken, and code 03 or 04 shows whether a partner's code exists.
+**Only tested,** besides what's named above: the wire format, splitting a reply into buffers, credit and turns, that a good password or file is accepted, the limit on wrong passwords, what a full server says and that it makes room for a partner, and that a refusal gives away no password and nothing of another partner's files. A slot does show that earlier times were taken, and code 03 or 04 shows whether a partner's code exists.
 
 The tests include sessions that race, a crash, power failure or bad disk at each write, and the built server with 8 MiB files. The protocol was written from memory of the RFC, and has only met the two clients in this project.
