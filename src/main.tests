@@ -869,16 +869,23 @@ test "a session only hears that a file is a duplicate once that would outlast a 
   })
 }
 
-test "whatever fails while a partner collects, it gets its receipt and its reply in the end" {
-  with_server(() => {
-    expect try_to_send("sender", notice_file("N1", "S1")) == ["4Y"]
-    acme = signed_in("first")
-    first = simulate(() => acme.collect())
+// Whatever a first try at collecting gets, a second gets the rest.
+fn check_collecting(collect: fn(Supplier) -> Collected) {
+  expect try_to_send("sender", notice_file("N1", "S1")) == ["4Y"]
+  first = collect(signed_in("first"))
 
-    second = signed_in("second").collect()
-    expect Set.of(first.receipts + second.receipts) == Set.of(["N1"])
-    expect Set.of(first.replies + second.replies).keys() is [only]
-      and gist(only) == "booked Main 07:00-07:30"
-    expect signed_in("third").collect() == Collected {}
-  })
+  second = signed_in("second").collect()
+  expect Set.of(first.receipts + second.receipts) == Set.of(["N1"])
+  expect Set.of(first.replies + second.replies).keys() is [only]
+    and gist(only) == "booked Main 07:00-07:30"
+  expect signed_in("third").collect() == Collected {}
+}
+
+test "whatever fails while a partner collects, it gets its receipt and its reply in the end" {
+  with_server(() => check_collecting(acme => simulate(() => acme.collect())))
+}
+
+test "a reply is still owed if the connection is reset just behind its offer" {
+  faults = "random_fault(step, 1), random_fault(step, 4), order(4273010208), dice(790793936453)"
+  with_server(() => check_collecting(acme => simulate(replay: faults, () => acme.collect())))
 }

@@ -143,6 +143,9 @@ pub fn eerp(sfid: Str) -> Text { "E{sfid[1..56]}{sfid[81..106]}{sfid[56..81]}\0\
 // Receives the reply that was just offered, up to its EFID. It has to fit in one buffer.
 pub fn Supplier.read_reply(self) -> Text? {
   [content, end] = @say(sfpa(0)) else return none
+
+  // The connection closed behind the offer, so the scene has opened a new one.
+  if content == "IODETTE FTP READY \r" { return none }
   expect content.starts_with("D") and end == efid(content.size - 1)
   content[1..]
 }
