@@ -59,7 +59,7 @@ The proofs take the store's library and the file system at their word. They star
 
 **Proved**
 - **Resuming.** The partner is told the position where the kept blocks end. What's saved is those blocks and then the bytes of each data buffer that follows, so if the blocks are from a file and the partner sends that file from there, exactly that file is saved. A session keeps only the start of those same bytes, and blocks that are all from one file give back only that file's start. A session that another has taken over from keeps nothing, and a file whose format, size in blocks or description has changed starts again. That's proved of each step from any stored data; a whole run of interruptions is only tested. That the sender's file hasn't changed meanwhile is checked on each file that has a digest, and otherwise taken on trust.
-- **Receipts.** A file is recorded and accepted only after it's saved durably under its digest, with as many bytes as its sender said. That record never changes. A receipt is only owed for a recorded file, and only sent if it's owed. A file is only refused as a duplicate if one with its name and stamp is recorded, with the same digest if the offer gave one or the bytes have arrived.
+- **Receipts.** A file is recorded and accepted only after it's saved durably under its digest, with as many bytes as its sender said. That record never changes. A receipt is only owed for a recorded file, and only sent if it's owed. The store only calls a file a duplicate if one with its name and stamp is recorded, with the same digest if the offer gave one or the bytes have arrived. Which code the partner then hears is only tested.
 - **Slots.** A new shipment gets a slot that's as long as its load needs, at a dock that takes the load, within one of that dock's openings, clear of every stored booking, no earlier than its arrival or the present, and within `days_ahead`. No dock could start sooner, and it gets `no_slot` only if nothing fits. Turning weekly hours and a time zone into those openings is only tested, and so are reading the clock and the notice's JSON, and which dock wins a tie.
 - **No two trucks are at one dock at once.** That's true of a new server, and every change keeps it true. It's also checked on each new booking, which isn't saved if it fails. Docks are compared by name. The check for a truck that's due at a dock that isn't in the config misses none; that the server then won't start is only tested.
 - **Unfinished files** are within their limit whenever blocks have been added. That the limit is a sixth of the memory, that it's applied at startup, and that only the oldest files go are only tested.

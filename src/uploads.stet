@@ -140,7 +140,7 @@ pub fn Uploads.keep_within(edit self, max_blocks: Size, attempt: Attempt, conten
   // Unfinished files never take more than their room, however many there are.
   claim @blocks.count_in(:all) <= max_blocks
 
-  // Making room leaves no block but those that `keep` did.
+  // Whatever is forgotten to make room, what's left of this file is still from it.
   claim every original: List<u8> {
     if (old self).is_from(attempt.partner, attempt.id, original)
         and content.is_prefix_of(original) {
