@@ -1,12 +1,7 @@
 # Notes
 
 ## Open questions
-- **When is a reply no longer owed?** The spec says that the end-to-end receipt confirms final delivery, so a reply is offered once in every session until the supplier's receipt for it arrives, even if the supplier accepted it at the end of the file. Many OFTP2 servers stop at that acceptance. A supplier that never sends receipts gets its replies again.
-- **May a supplier amend a notice?** The spec only says that resending never books another slot. So a shipment keeps its first slot, and a notice that changes its arrival or pallets is answered with `conflict`.
-- **Should a file with no digest be resumed?** It is, as OFTP2 intends. But if its supplier changes it between tries, and keeps its name, stamp and size in blocks, the old start and the new end are stored as one file and get a receipt. Resuming only files that have a digest would rule that out, and the others would always start again.
-- **Should a partner have quotas?** It has none, since the spec gives no numbers. One that has signed in can book every slot for `days_ahead` in seconds, and no booking can be canceled. It can also fill the disk or the memory with files, or hold every session.
-- **May a guesser lock out a partner that shares its address?** Behind one proxy or VPN gateway, a wrong password every 2 seconds does. The alternative is to always let in the right password, which leaves guesses at 8 characters unlimited.
-- **Does a dock need to be renamed while it's in use?** It can't be, since its name is all that ties it to its bookings. That would take a fixed id for each dock in the config.
+None.
 
 ## Rules that must always hold
 1. A file that I resume is stored exactly as I sent it.

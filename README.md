@@ -37,6 +37,8 @@ It needs each of these fields exactly once, or it's answered with `invalid`. Any
 
 OFTP2 has no checksum of its own, so give the file the description `sha256:HEX` in Start File. The word `sha256` has to be in lower case. The file is then refused unless every byte matches, even after a restart. Without that, the server relies on a file's name and stamp never being reused for other contents.
 
+**A file with no digest still resumes, so changing it between tries can store a splice.** If its name, stamp and size in blocks stay the same, the old start and the new end are stored as one file, which gets a receipt.
+
 Each stored file gets a receipt (EERP), and a reply named `SLOT-n`, with its times in UTC:
 
     {"file": "NOTICE.JSON", "sha256": "b774…", "status": "booked", "shipment": "ASN-1001",
@@ -48,6 +50,8 @@ Each stored file gets a receipt (EERP), and a reply named `SLOT-n`, with its tim
 | `conflict` | The shipment already has this slot, for another arrival or number of pallets. Nothing changed |
 | `no_slot` | No dock can take that load between its arrival and `days_ahead`. Nothing was booked |
 | `invalid` | The file isn't a notice, and `reason` says why |
+
+A resend never amends a booking. A reply stays owed after it's accepted, until the supplier's receipt for it arrives, so a supplier that sends no receipts is offered its replies again in every session.
 
 ## What's left out
 - TLS, secure authentication, encrypted or signed files, signed receipts, and file compression. These are refused. An offer of buffer compression or special logic is declined, and the session goes on.
