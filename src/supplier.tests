@@ -19,6 +19,11 @@ pub const config = `
   }
   `
 
+// The same, with this as ACME's max_bookings.
+pub fn config_with_limit(limit: Str) -> Text {
+  config.replace(`"HELLO"`, "\"HELLO\", \"max_bookings\": {limit}")
+}
+
 // One connection, which the scene knows by its name.
 pub data Supplier { name: Text, code: Text = "ACME", password: Text = "ANVIL" }
 

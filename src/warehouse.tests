@@ -18,3 +18,14 @@ test "days_ahead is 1 to 366, and 90 unless it's given" {
   expect complaint(": 14", each(": 0", ": 367")).contains("days_ahead")
   expect json.decode<Warehouse>(supplier.config.replace(`"days_ahead": 14,`, "")).days_ahead == 90
 }
+
+test "max_bookings is a whole number from 1 to 100,000, and there's none unless it's given" {
+  for limit in ["0", "-1", "100001", "1.5", "99999999999999999999", `"2"`] {
+    expect complaint(supplier.config, supplier.config_with_limit(limit)).contains("max_bookings")
+  }
+
+  for limit in [1, 100_000] {
+    partners = json.decode<Warehouse>(supplier.config_with_limit("{limit}")).partners
+    expect partners[0].max_bookings == limit and partners[1].max_bookings is none
+  }
+}
