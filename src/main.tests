@@ -756,6 +756,103 @@ test "a partner hears the same whatever another has sent, and takes nothing that
   })
 }
 
+// ## The limit on bookings
+
+// Restarts the server with the demo's docks, and this as ACME's max_bookings.
+fn restart_with_limit(limit: Int) {
+  (head, _) = supplier.config_with_limit("{limit}").cut_text(`"docks"`)
+  scenarios.write_file("warehouse.json", head + demo_docks)
+  start([])
+}
+
+const demo_docks = `
+  "docks": [
+    {"name": "Van bay", "max_pallets": 6, "hours": [
+      {"days": ["mon", "tue", "wed", "thu", "fri"], "from": "08:00", "to": "16:00"}]},
+    {"name": "Dock 1", "max_pallets": 33, "hours": [
+      {"days": ["mon", "tue", "wed", "thu", "fri"], "from": "06:00", "to": "18:00"},
+      {"days": ["sun"], "from": "22:00", "to": "06:00"}]}
+  ]}
+  `
+
+// A scene begins on 1 March at 09:00 UTC, and this makes that 6 January at 12:00.
+fn go_back_to_january() { scenarios.move_clock(-(24h * 53 + 21h)) }
+
+// A notice for a truck that arrives on Tuesday 12 January at 07:10 UTC.
+fn january_notice(name: Str, shipment: Str, pallets: Int = 12) -> File {
+  content = notice_file(name, shipment, pallets).content
+  File { name, content: content.replace("2027-03-02T08:00", "2027-01-12T08:10") }
+}
+
+test "a partner at its limit books nothing until a slot is over, and keeps what it has" {
+  with_server(() => {
+    go_back_to_january()
+    restart_with_limit(2)
+    expect gist(answer_to(january_notice("N1", "A1"))) == "booked Dock 1 07:10-07:44"
+    expect gist(answer_to(january_notice("N2", "A2"))) == "booked Dock 1 07:44-08:18"
+    third = january_notice("N3", "A3")
+    expect answer_to(third)
+      == json.object()
+          .put("file", "N3")
+          .put("sha256", sha256_of(third))
+          .put("status", "over_limit")
+          .put("shipment", "A3")
+          .finish()
+        + "\n"
+    expect is_archived(third)
+    expect gist(answer_to(january_notice("N4", "A4", pallets: 34))) == "over_limit"
+    expect gist(answer_to(january_notice("N5", "A5", pallets: 0))) == "invalid"
+
+    bolt = bolt_signed_in("bolt")
+    expect bolt.send_file(january_notice("N1", "B1")) == ["4Y"]
+    expect bolt.collect().replies.map(reply => gist(reply)) == ["booked Dock 1 08:18-08:52"]
+
+    restart_with_limit(1)
+    expect gist(answer_to(january_notice("N6", "A2"))) == "booked Dock 1 07:44-08:18"
+    expect gist(answer_to(january_notice("N7", "A1", pallets: 13))) == "conflict Dock 1 07:10-07:44"
+    expect gist(answer_to(january_notice("N8", "A3"))) == "over_limit"
+    for limit in [0, 100_001] {
+      since = checkpoint()
+      restart_with_limit(limit)
+      expect since.exit_codes().last() == 2
+    }
+
+    // It's now a second before A1's slot ends.
+    restart_with_limit(2)
+    acme = signed_in("acme")
+    early = january_notice("N9", "A3")
+    expect acme.say(acme.sfid(early)) == [sfpa(0)] and acme.send_data(early.content)
+    scenarios.move_clock(24h * 5 + 19h + 43m + 59s - 1ms * checkpoint().at)
+    expect acme.say(efid(early.content.size)) == ["4Y"]
+    expect acme.collect().replies.map(reply => gist(reply)) == ["over_limit"]
+    expect gist(answer_to(january_notice("N10", "A3"))) == "booked Dock 1 08:52-09:26"
+  })
+}
+
+test "sessions that race for a partner's last booking get one slot between them" {
+  with_server(() => {
+    go_back_to_january()
+    restart_with_limit(2)
+    expect gist(answer_to(january_notice("N1", "A1"))) == "booked Dock 1 07:10-07:44"
+
+    files = [january_notice("N2", "A2"), january_notice("N3", "A3")]
+    for file in files {
+      acme = signed_in(file.name)
+      expect acme.say(acme.sfid(file)) == [sfpa(0)] and acme.send_data(file.content)
+    }
+
+    answers = simulate(
+      only: [],
+      () => tasks.map(files, file => Supplier { name: file.name }.say(efid(file.content.size))),
+    )
+    expect answers == [["4Y"], ["4Y"]]
+    collected = signed_in("collector").collect()
+    expect collected.receipts.sorted() == ["N2", "N3"]
+    expect collected.replies.map(reply => gist(reply))
+      == ["booked Dock 1 07:44-08:18", "over_limit"]
+  })
+}
+
 // ## Races and faults
 
 // Signs in and sends a file, as far as the server lets it. Returns the server's last answer.
