@@ -107,6 +107,22 @@ pub spec fn Bookings.is_earliest(
   }
 }
 
+// The shipments of this partner's whose slots aren't over, at any dock.
+spec fn Bookings.shipments_due(self, partner: Code, now: Moment) -> [(Code, Shipment)] {
+  @shipments.contents()
+    .filter(
+      (key, booking) => key.0 == partner and booking.slot.span.end * 60_000_000 > now.micros()
+    )
+    .keys()
+}
+
+// Whether the config gives this partner a limit, and it has that many slots or more.
+pub spec fn Bookings.is_at_limit(self, warehouse: Warehouse, partner: Code, now: Moment) -> Bool {
+  warehouse.partners.first_where(each => each.code == partner) is some(listed)
+    and listed.max_bookings is some(limit)
+    and @shipments_due(partner, now).size >= limit
+}
+
 pub fn Bookings.book(
   edit self,
   warehouse: Warehouse,

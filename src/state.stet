@@ -171,6 +171,11 @@ pub fn State.accept(edit self, warehouse: Warehouse, delivery: Delivery, now: Mo
     (old @bookings).is_earliest(warehouse, notice, now, slot)
   }
 
+  // Whatever its file holds, a partner at its limit gets no new slot.
+  claim if (old @bookings).is_at_limit(warehouse, delivery.partner, now) {
+    identical(@bookings, old @bookings)
+  }
+
   Delivery { partner, id, saved, reading } = delivery
   if @files.get((partner, id)) is some(stored) {
     fail if stored.digest == saved.digest { Refusal.duplicate } else { Refusal.reused_id }
