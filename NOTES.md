@@ -6,7 +6,7 @@ None.
 ## Rules that must always hold
 1. A file that I resume is stored exactly as I sent it.
 2. I get a receipt only once my file is safely stored whole.
-3. My truck gets the earliest free slot that fits its arrival and its load.
+3. I never get a new slot while I'm at my limit, even from sessions that race. Below it, my truck gets the earliest free slot that fits its arrival and its load.
 4. No two trucks are booked at one dock at the same time.
 5. Resending a notice never books another slot, and never moves the one that I have.
 6. A receipt or a reply that I'm owed survives a dropped connection or a crash.
@@ -16,7 +16,7 @@ None.
 - A file is known by its sender, name, date and time. Offering a stored one again is refused as a duplicate (13), and whatever is owed for it is still sent. If its digest or its bytes show that it's a different file, the code is 99. An offer with no digest is taken for the same file.
 - A shipment is known by its sender and its number, which is case-sensitive and has 1 to 64 ASCII characters with no spaces.
 - A slot starts on a whole minute, and never in the past. Of the docks that tie, the first in the config wins. It may span shifts that meet, but never a break.
-- A shipment that got `no_slot` is tried afresh when it's resent.
+- A shipment that got `no_slot` or `over_limit` is tried afresh when it's resent.
 - Changing the config moves no booking. Bookings know a dock by its name, so the server won't start if a slot that isn't over is at a dock that the config doesn't have.
 - When the clocks change, a shift starts or ends as soon as they first show its time or a later one.
 - A restart is from the last whole 1 KiB block that both sides have. It's from the start if the file's format, size in blocks or description has changed, or if its last try was refused at its end.

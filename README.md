@@ -16,6 +16,7 @@ Each received file is kept as `data/notices/SHA256`, and the log has a line with
 ## The warehouse's config
 [demo/warehouse.json](demo/warehouse.json) has every field. It's read at startup.
 - `code` is the warehouse's Odette code. Each partner has a `code`, the `password` that it sends, and `our_password`, which it's sent.
+- A partner may have `max_bookings`, a whole number from 1 to 100,000. While it has that many slots that aren't over, at all docks together, it gets no more. A slot is over from the instant of its `end`. Without it there's no limit, and lowering it moves and drops nothing.
 - Each dock has a `name`, `max_pallets` and weekly `hours` in `time_zone`. A shift whose `to` isn't later than its `from` ends the next day.
 - A dock can't be renamed or removed while a truck is due at it: the server exits with 2. To close one, give it no `hours`.
 - A slot lasts `minutes_per_truck`, plus `minutes_per_pallet` for each pallet. It has to end within `days_ahead` days (90 by default, 366 at most).
@@ -49,6 +50,7 @@ Each stored file gets a receipt (EERP), and a reply named `SLOT-n`, with its tim
 | `booked` | This is the shipment's slot, whether it's new or the notice was resent |
 | `conflict` | The shipment already has this slot, for another arrival or number of pallets. Nothing changed |
 | `no_slot` | No dock can take that load between its arrival and `days_ahead`. Nothing was booked |
+| `over_limit` | The partner is at its `max_bookings`, whether or not a slot would have fitted. Nothing was booked |
 | `invalid` | The file isn't a notice, and `reason` says why |
 
 A resend never amends a booking. A reply stays owed after it's accepted, until the supplier's receipt for it arrives, so a supplier that sends no receipts is offered its replies again in every session.
@@ -56,7 +58,7 @@ A resend never amends a booking. A reply stays owed after it's accepted, until t
 ## What's left out
 - TLS, secure authentication, encrypted or signed files, signed receipts, and file compression. These are refused. An offer of buffer compression or special logic is declined, and the session goes on.
 - Record formats F and V, revisions before 2.0, forwarding to other sites, and calling a supplier. The server accepts negative receipts, but never sends one.
-- Amending or canceling a booking, holidays, a view of the schedule, and clearing out old notices. A partner that has signed in has no quota on bookings or stored files.
+- Amending or canceling a booking, holidays, a view of the schedule, and clearing out old notices. Stored files have no quota.
 
 ## What's proved, and what isn't
 The proofs take the store's library and the file system at their word. They start from commands that have been decoded, and end at the commands to be sent.
@@ -64,7 +66,8 @@ The proofs take the store's library and the file system at their word. They star
 **Proved**
 - **Resuming.** The partner is told the position where the kept blocks end. What's saved is those blocks and then the bytes of each data buffer that follows, so if the blocks are from a file and the partner sends that file from there, exactly that file is saved. A session keeps only the start of those same bytes, and blocks that are all from one file give back only that file's start. A session that another has taken over from keeps nothing, and a file whose format, size in blocks or description has changed starts again. That's proved of each step from any stored data; a whole run of interruptions is only tested. That the sender's file hasn't changed meanwhile is checked on each file that has a digest, and otherwise taken on trust.
 - **Receipts.** A file is recorded and accepted only after it's saved durably under its digest, with as many bytes as its sender said. That record never changes. A receipt is only owed for a recorded file, and only sent if it's owed. The store only calls a file a duplicate if one with its name and stamp is recorded, with the same digest if the offer gave one or the bytes have arrived. Which code the partner then hears is only tested.
-- **Slots.** A new shipment gets a slot that's as long as its load needs, at a dock that takes the load, within one of that dock's openings, clear of every stored booking, no earlier than its arrival or the present, and within `days_ahead`. No dock could start sooner, and it gets `no_slot` only if nothing fits. Turning weekly hours and a time zone into those openings is only tested, and so are reading the clock and the notice's JSON, and which dock wins a tie.
+- **The limit on bookings.** A partner that has its `max_bookings` of slots that aren't over, or more, gets no new one. A new shipment is answered with `over_limit` then, and only then. They're counted in the same change that books, so sessions that race can't pass the limit. Reading it from the config is only tested.
+- **Slots.** Below that limit, a new shipment gets a slot that's as long as its load needs, at a dock that takes the load, within one of that dock's openings, clear of every stored booking, no earlier than its arrival or the present, and within `days_ahead`. No dock could start sooner, and it gets `no_slot` only if nothing fits. Turning weekly hours and a time zone into those openings is only tested, and so are reading the clock and the notice's JSON, and which dock wins a tie.
 - **No two trucks are at one dock at once.** That's true of a new server, and every change keeps it true. It's also checked on each new booking, which isn't saved if it fails. Docks are compared by name. The check for a truck that's due at a dock that isn't in the config misses none; that the server then won't start is only tested.
 - **Unfinished files** are within their limit whenever blocks have been added. That the limit is a sixth of the memory, that it's applied at startup, and that only the oldest files go are only tested.
 - **Resending.** A shipment's slot is never moved or dropped, and another notice for it books nothing. It's answered with `booked` if the arrival and pallets are the same, and `conflict` if not.

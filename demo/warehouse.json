@@ -1,6 +1,6 @@
 {
   "code": "O0013DEPOT",
-  "partners": [{"code": "O0013ACME", "password": "ANVIL", "our_password": "HELLO"}],
+  "partners": [{"code": "O0013ACME", "password": "ANVIL", "our_password": "HELLO", "max_bookings": 200}],
   "time_zone": "Europe/Berlin",
   "minutes_per_truck": 10,
   "minutes_per_pallet": 2,

@@ -13,11 +13,15 @@ const minutes_per_day = 1440
 // A slot, and the arrival and load that it was booked for.
 pub data Booking { arrival: Moment, pallets: Pallets, slot: Slot }
 
-pub data BookingIndexes { dock_and_end: store.Index<(Text, Int)> }
+pub data BookingIndexes {
+  dock_and_end: store.Index<(Text, Int)>,
+  partner_and_end: store.Index<(Code, Int)>,
+}
 
 pub BookingIndexes is store.Indexes<(Code, Shipment), Booking> {
-  fn add_keys(edit self, _key: (Code, Shipment), booking: Booking) {
+  fn add_keys(edit self, key: (Code, Shipment), booking: Booking) {
     @dock_and_end.add((booking.slot.dock, booking.slot.span.end))
+    @partner_and_end.add((key.0, booking.slot.span.end))
   }
 }
 
@@ -31,7 +35,7 @@ pub Bookings is store.Tables
 pub fn Bookings.new() -> Bookings { Bookings {} }
 
 // A conflict is a notice whose shipment already has this slot, for another arrival or load.
-pub type Outcome = booked(Slot) | conflict(Slot) | no_slot
+pub type Outcome = booked(Slot) | conflict(Slot) | no_slot | over_limit
 
 // Whether no booking at this dock has any of the minutes from `start` up to `end`.
 spec fn Bookings.is_free(self, dock: Str, start: Int, end: Int) -> Bool {
@@ -109,6 +113,14 @@ pub spec fn Bookings.is_earliest(
 
 // The shipments of this partner's whose slots aren't over, at any dock.
 spec fn Bookings.shipments_due(self, partner: Code, now: Moment) -> [(Code, Shipment)] {
+  claim result.all_distinct(key => key)
+  claim every key: (Code, Shipment) {
+    result.has(key)
+      == (key.0 == partner
+        and @shipments.row(key) is some(booking)
+        and booking.slot.span.end * 60_000_000 > now.micros())
+  }
+
   @shipments.contents()
     .filter(
       (key, booking) => key.0 == partner and booking.slot.span.end * 60_000_000 > now.micros()
@@ -135,11 +147,17 @@ pub fn Bookings.book(
     identical(self, old self) and result is :booked(slot) | :conflict(slot) and slot == earlier.slot
   }
 
-  // A new shipment gets the earliest free slot that fits, and is turned away only if none does.
+  // A new shipment is over the limit just if its partner is at it, whether or not a slot fits.
+  claim if (old @shipments).row((partner, notice.shipment)) is none {
+    (result is :over_limit) == (old self).is_at_limit(warehouse, partner, now)
+  }
+
+  // Otherwise it gets the earliest free slot that fits, and is turned away only if none does.
   claim if (old @shipments).row((partner, notice.shipment)) is none {
     match result {
       :booked(slot) => (old self).is_earliest(warehouse, notice, now, slot)
       :no_slot => (old self).is_earliest(warehouse, notice, now, none)
+      :over_limit => true
       :conflict(_) => false
     }
   }
@@ -155,12 +173,16 @@ pub fn Bookings.book(
 
   // The slot that a notice is told of is the one that's recorded, and no other shipment is touched.
   claim if result is :booked(slot) { @shipments.row((partner, notice.shipment))?.slot == slot }
-  claim if result is :no_slot { identical(self, old self) }
+  claim if result is :no_slot | :over_limit { identical(self, old self) }
   claim @shipments.differs_only_at(old @shipments, (partner, notice.shipment))
 
   if @shipments.get((partner, notice.shipment)) is some(earlier) {
     is_repeat = earlier.arrival == notice.arrival and earlier.pallets == notice.pallets
     return if is_repeat { :booked(earlier.slot) } else { :conflict(earlier.slot) }
+  }
+
+  if warehouse.partner(partner)?.max_bookings is some(limit) and @count_due(partner, now) >= limit {
+    return :over_limit
   }
 
   slot = @find_slot(warehouse, notice, now) else return :no_slot
@@ -171,6 +193,37 @@ pub fn Bookings.book(
   })
 
   :booked(slot)
+}
+
+// Returns how many of this partner's slots aren't over.
+fn Bookings.count_due(self, partner: Code, now: Moment) -> Size {
+  claim result == @shipments_due(partner, now).size
+
+  this_minute = now.micros().floor_div(hours.micros_per_minute)
+  due = Set.of(@shipments_ending_after(partner, this_minute))
+
+  // Each list has all of the other's shipments, and none twice.
+  prove every key in due.keys() { @shipments_due(partner, now).has(key) }
+  prove every key in @shipments_due(partner, now) { due.keys().has(key) }
+  proof pigeonhole(due.keys(), key => key, @shipments_due(partner, now))
+  proof pigeonhole(@shipments_due(partner, now), key => key, due.keys())
+  due.size
+}
+
+fn Bookings.shipments_ending_after(self, partner: Code, minute: Int) -> List<(Code, Shipment)> {
+  claim every key in result {
+    key.0 == partner and @shipments.row(key) is some(booking) and booking.slot.span.end > minute
+  }
+
+  claim every key: (Code, Shipment) {
+    if key.0 == partner
+        and @shipments.row(key) is some(booking)
+        and booking.slot.span.end > minute {
+      result.has(key)
+    }
+  }
+
+  @shipments.all_by(it => it.partner_and_end).under(partner).after((partner, minute)).keys()
 }
 
 fn Bookings.find_slot(self, warehouse: Warehouse, notice: Notice, now: Moment) -> Slot? {

@@ -78,6 +78,26 @@ test "a truck is booked after all the others, however many there are" {
     and hours.moment_at(slot.span.start) == at("2027-05-11T06:00:00Z")
 }
 
+fn depot_with_limit(limit: Int) -> Warehouse {
+  json.decode<Warehouse>(supplier.config_with_limit("{limit}"))
+}
+
+test "a slot at any dock counts against its partner until the instant that it ends" {
+  warehouse = depot_with_limit(2)
+  var bookings = Bookings()
+  for (dock, pallets) in [("Van", 5), ("Main", 20)] {
+    notice = Notice { shipment: dock, arrival: monday(), pallets, items: [] }
+    expect bookings.book(warehouse, "ACME", notice, monday()) is :booked(slot) and slot.dock == dock
+  }
+
+  since_van_left = each(-24h, -20m, -1m, -59s, -1us, 0s, 1us, 1h)
+  now = at("2027-03-02T07:20:00Z") + since_van_left
+  third = Notice { shipment: "S", arrival: monday(), pallets: 1, items: [] }
+  outcome = bookings.book(warehouse, "ACME", third, now)
+  expect if since_van_left < 0s { outcome is :over_limit } else { outcome is :booked(_) }
+}
+
+type Limit = Int where 1 <= it <= 6
 type Load = Int where 1 <= it <= 35
 type Lateness = Int where 0 <= it <= 300
 
@@ -106,8 +126,9 @@ fn plain_slot(taken: [(Text, Int, Int)], arrival: Int, pallets: Int) -> (Text, I
   none
 }
 
-test "bookings agree with a search of every minute" (requests: List<Request>) {
-  warehouse = depot()
+// `limit` is ACME's, and BOLT has none.
+test "bookings agree with a search of every minute" (requests: List<Request>, limit: Limit?) {
+  warehouse = if limit is some(most) { depot_with_limit(most) } else { depot() }
   zero = hours.minute_at(monday())
   var bookings = Bookings(), taken = List<(Text, Int, Int)>(), firsts = List<Request>()
   for request in requests {
@@ -125,6 +146,12 @@ test "bookings agree with a search of every minute" (requests: List<Request>) {
     earlier = firsts.find_where(
       first => first.is_bolt == request.is_bolt and first.shipment == request.shipment
     )
+    held = firsts.count(first => not first.is_bolt)
+    if earlier is none and not request.is_bolt and limit is some(most) and held >= most {
+      expect outcome == :over_limit and bookings.shipments.size() == taken.size
+      continue
+    }
+
     expected = if earlier is some(index) {
       some(taken[index])
     } else {

@@ -4,7 +4,7 @@ import zone { LocalTime, Zone }
 import ./slots { Span }
 
 const ms_per_minute = 60_000
-const micros_per_minute = 60_000_000
+pub const micros_per_minute = 60_000_000
 
 pub type Weekday = mon | tue | wed | thu | fri | sat | sun
 

@@ -3,6 +3,7 @@ import codec
 import json
 import sha256
 import tasks
+import time
 import server/scenarios {
   checkpoint, close, kill, power_loss, send_sigterm, set_disk_fault, start, stored_rows, wait,
   write_bytes,
@@ -775,8 +776,10 @@ const demo_docks = `
   ]}
   `
 
-// A scene begins on 1 March at 09:00 UTC, and this makes that 6 January at 12:00.
-fn go_back_to_january() { scenarios.move_clock(-(24h * 53 + 21h)) }
+fn set_clock(text: Str) {
+  moment = time.parse(text) else panic("that's a time")
+  scenarios.move_clock(moment - Moment.from_ms(checkpoint().at))
+}
 
 // A notice for a truck that arrives on Tuesday 12 January at 07:10 UTC.
 fn january_notice(name: Str, shipment: Str, pallets: Int = 12) -> File {
@@ -784,9 +787,18 @@ fn january_notice(name: Str, shipment: Str, pallets: Int = 12) -> File {
   File { name, content: content.replace("2027-03-02T08:00", "2027-01-12T08:10") }
 }
 
+// Ends a file at this time, and returns the gist of its reply.
+fn gist_at(now: Str, file: File) -> Text {
+  acme = signed_in("sending {file.name}")
+  expect acme.say(acme.sfid(file)) == [sfpa(0)] and acme.send_data(file.content)
+  set_clock(now)
+  expect acme.say(efid(file.content.size)) == ["4Y"]
+  gist(acme.collect().replies[0])
+}
+
 test "a partner at its limit books nothing until a slot is over, and keeps what it has" {
   with_server(() => {
-    go_back_to_january()
+    set_clock("2027-01-06T12:00:00Z")
     restart_with_limit(2)
     expect gist(answer_to(january_notice("N1", "A1"))) == "booked Dock 1 07:10-07:44"
     expect gist(answer_to(january_notice("N2", "A2"))) == "booked Dock 1 07:44-08:18"
@@ -817,21 +829,16 @@ test "a partner at its limit books nothing until a slot is over, and keeps what 
       expect since.exit_codes().last() == 2
     }
 
-    // It's now a second before A1's slot ends.
     restart_with_limit(2)
-    acme = signed_in("acme")
-    early = january_notice("N9", "A3")
-    expect acme.say(acme.sfid(early)) == [sfpa(0)] and acme.send_data(early.content)
-    scenarios.move_clock(24h * 5 + 19h + 43m + 59s - 1ms * checkpoint().at)
-    expect acme.say(efid(early.content.size)) == ["4Y"]
-    expect acme.collect().replies.map(reply => gist(reply)) == ["over_limit"]
-    expect gist(answer_to(january_notice("N10", "A3"))) == "booked Dock 1 08:52-09:26"
+    expect gist_at("2027-01-12T07:43:59Z", january_notice("N9", "A3")) == "over_limit"
+    expect gist_at("2027-01-12T07:44:00Z", january_notice("N10", "A3"))
+      == "booked Dock 1 08:52-09:26"
   })
 }
 
 test "sessions that race for a partner's last booking get one slot between them" {
   with_server(() => {
-    go_back_to_january()
+    set_clock("2027-01-06T12:00:00Z")
     restart_with_limit(2)
     expect gist(answer_to(january_notice("N1", "A1"))) == "booked Dock 1 07:10-07:44"
 

@@ -6,7 +6,7 @@ import ./commands { FileId }
 import ./hours
 import ./slots { Slot }
 
-pub type Status = booked | conflict | no_slot | invalid
+pub type Status = booked | conflict | no_slot | over_limit | invalid
 
 pub data Reply {
   file: Text,    // the name of the file that's answered
@@ -43,7 +43,10 @@ pub spec fn Reply.names(self, given: Slot?) -> Bool {
       and start.micros() == slot.span.start * 60_000_000
       and @end is some(end)
       and end.micros() == slot.span.end * 60_000_000
-    none => @status is :no_slot | :invalid and @dock is none and @start is none and @end is none
+    none => @status is :no_slot | :over_limit | :invalid
+      and @dock is none
+      and @start is none
+      and @end is none
   }
 }
 
@@ -57,6 +60,7 @@ pub fn to_notice(file: Str, sha256: Str, shipment: Str, outcome: Outcome) -> Rep
     :booked(slot) => reply.with_slot(:booked, slot)
     :conflict(slot) => reply.with_slot(:conflict, slot)
     :no_slot => reply
+    :over_limit => Reply { ..reply, status: :over_limit }
   }
 }
 

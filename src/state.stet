@@ -163,12 +163,15 @@ pub fn State.accept(edit self, warehouse: Warehouse, delivery: Delivery, now: Mo
       == (booking?.arrival == notice.arrival and booking?.pallets == notice.pallets)
   }
 
-  // If the shipment is new, that slot is the earliest.
+  // A new shipment is "over_limit" just if its partner is at its limit. Otherwise its slot is the
+  // earliest.
   claim if succeeds
       and delivery.reading is :notice(notice)
       and (old @bookings).shipments.row((delivery.partner, notice.shipment)) is none {
     slot = @bookings.shipments.row((delivery.partner, notice.shipment))?.slot
-    (old @bookings).is_earliest(warehouse, notice, now, slot)
+    is_at_limit = (old @bookings).is_at_limit(warehouse, delivery.partner, now)
+    (result.status is :over_limit) == is_at_limit
+      and (is_at_limit or (old @bookings).is_earliest(warehouse, notice, now, slot))
   }
 
   // Whatever its file holds, a partner at its limit gets no new slot.
