@@ -151,6 +151,40 @@ test "a silent partner is timed out, and a shutdown doesn't wait for one" {
   })
 }
 
+// ## The limit on sessions
+
+const too_many_sessions = "F08017too many sessions\r"
+
+fn four_sessions(batch: Str) -> List<Supplier> { List.filled_by(4, i => signed_in("{batch} {i}")) }
+
+test "a partner's fifth session is refused, and it has four again however the others end" {
+  with_server(() => {
+    set_clock("2027-01-06T12:00:00Z")
+    restart_with_limit(2)
+    held = four_sessions("first")
+    for count in 0..40 {
+      expect Supplier { name: "extra {count}" }.open() == [too_many_sessions]
+    }
+
+    expect is_one(Supplier { name: "guesser", password: "GUESS" }.open(), "F04")
+
+    bolt = bolt_signed_in("bolt")
+    expect bolt.send_file(january_notice("N1", "B1")) == ["4Y"]
+    expect bolt.collect().replies.map(reply => gist(reply)) == ["booked Dock 1 07:10-07:44"]
+
+    expect held[0].say("F00000\r") == []
+    file = long_file("F", 9000)
+    expect held[1].say(held[1].sfid(file)) == [sfpa(0)] and held[1].send_data(file.content[..2000])
+    close(held[1].name)
+    expect is_one(held[2].say("P"), "F02")
+    wait(2m)
+    expect held[3].write([]) == ["F09000\r"]
+
+    _ = four_sessions("second")
+    expect Supplier { name: "fifth" }.open() == [too_many_sessions]
+  })
+}
+
 // ## Receiving files
 
 // A file in which no two blocks are alike.
