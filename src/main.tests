@@ -185,6 +185,76 @@ test "a partner's fifth session is refused, and it has four again however the ot
   })
 }
 
+test "of sign-ins that race, just four get in" {
+  with_server(() => {
+    answers = simulate(only: [], () => try_at_once("racer", 6, "ANVIL"))
+    expect answers.sorted() == ["F08", "F08", "X5D", "X5D", "X5D", "X5D"]
+  })
+}
+
+type Exit = says_goodbye | hangs_up | gives_up_turn | breaks_protocol
+
+fn leave(caller: Supplier, exit: Exit) {
+  match exit {
+    :says_goodbye => { _ = write_bytes(caller.name, framed("F00000\r"), 100ms) }
+    :hangs_up => close(caller.name)
+    :gives_up_turn => expect is_one(caller.say("R"), "F")
+    :breaks_protocol => expect is_one(caller.say("?"), "F01")
+  }
+}
+
+// Leaves a session with a block that the server hasn't kept yet.
+fn begin_file(caller: Supplier) {
+  file = long_file(caller.name, 9000)
+  expect caller.say(caller.sfid(file)) == [sfpa(0)]
+  _ = write_bytes(caller.name, framed(data_buffer(file.content[..1500])), 100ms)
+}
+
+test "a session that ends in the middle of a file frees its place before its blocks are on disk" {
+  with_server(() => {
+    held = four_sessions("first")
+    begin_file(held[0])
+    set_disk_fault(:slow(2s))
+    leave(held[0], each(Exit.all))
+    next = signed_in("next")
+    expect Supplier { name: "fifth" }.open() == [too_many_sessions]
+
+    set_disk_fault(:ok)
+    expect next.say(next.sfid(long_file(held[0].name, 9000), restart: 8)) == [sfpa(1)]
+    expect Supplier { name: "sixth" }.open() == [too_many_sessions]
+  })
+}
+
+type Move = signs_in | guesses | leaves(which: u8, Exit, is_in_file: Bool)
+type Moves = List<(Bool, Move)> where it.size <= 12
+
+test "a partner gets in just if it has under four sessions, whoever came and went" (moves: Moves) {
+  with_server(() => {
+    var open = four_sessions("first") + [bolt_signed_in("bolt 0"), bolt_signed_in("bolt 1")]
+    for number, (is_bolt, move) in moves {
+      (code, password) = if is_bolt { ("BOLT", "NUT") } else { ("ACME", "ANVIL") }
+      caller = Supplier { name: "caller {number}", code, password }
+      match move {
+        :signs_in => if open.count(other => other.code == code) < 4 {
+          expect is_one(caller.open(), "X5DEPOT")
+          open.push(caller)
+        } else {
+          expect caller.open() == [too_many_sessions]
+        }
+        :guesses => expect is_one(Supplier { ..caller, password: "GUESS" }.open(), "F04")
+        :leaves(which, exit, is_in_file) => if not open.is_empty() {
+          leaver = open.remove(Int(which) % open.size)
+          if is_in_file { begin_file(leaver) }
+          leave(leaver, exit)
+        }
+      }
+    }
+
+    for caller in open { expect caller.say("R") == ["F00000\r"] }
+    _ = four_sessions("last")
+  })
+}
+
 // ## Receiving files
 
 // A file in which no two blocks are alike.
