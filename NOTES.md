@@ -11,6 +11,7 @@ None.
 5. Resending a notice never books another slot, and never moves the one that I have.
 6. A receipt or a reply that I'm owed survives a dropped connection or a crash.
 7. Nobody else can send a notice in my name, or collect what I'm owed.
+8. No partner has more than four sessions at once, and one that has ended never counts against me.
 
 ## Other rules that a user would notice
 - A file is known by its sender, name, date and time. Offering a stored one again is refused as a duplicate (13), and whatever is owed for it is still sent. If its digest or its bytes show that it's a different file, the code is 99. An offer with no digest is taken for the same file.
@@ -21,7 +22,8 @@ None.
 - When the clocks change, a shift starts or ends as soon as they first show its time or a later one.
 - A restart is from the last whole 1 KiB block that both sides have. It's from the start if the file's format, size in blocks or description has changed, or if its last try was refused at its end.
 - The server keeps each partner's 8 latest unfinished files, and of all partners' together, the latest that fit in a sixth of its memory limit. An older one starts again.
-- A partner may have several sessions, and each may be offered the same receipt or reply. A receipt is also repeated if its answer was lost.
+- A session's place is free as soon as the server reads that it has ended. If it's saving something for that session, it reads on afterward.
+- Each of a partner's sessions may be offered the same receipt or reply. A receipt is also repeated if its answer was lost.
 - The server asks for the turn after each file that it stores, and always hands that turn back. A partner that says that it only sends gets its receipts, and its replies wait for a session in which it receives.
 - A reply is no longer owed once the partner sends a receipt for it, positive or negative, or refuses its start with no retry. An interrupted reply is sent again from its start.
 - Buffers are agreed at 16,384 bytes at most, and credit at 64. End File's count of records is ignored.

@@ -3,6 +3,10 @@ An OFTP2 server (RFC 5024) for a warehouse. Suppliers connect and send shipping 
 
 Wrong passwords are limited from every address, private and local ones too: 30, and then one every 2 seconds. Callers behind one proxy share an address, so one of them can keep a partner out by going on guessing its password.
 
+A partner may have four sessions at once. A fifth gets End Session 08, "too many sessions", which doesn't count as a wrong password. A connection that vanishes without closing keeps its place until it has been silent for two minutes.
+
+The server takes one session for each 48 MiB of its memory limit (`STET_MEMORY`). So **give it at least 240 MiB** to leave room for another partner beside one partner's four. 512 MiB leaves room for six other sessions, and 192 MiB for each partner lets them all have four.
+
 ## Running it
     stet build
     tmp/main --listen 127.0.0.1:3305 --config demo/warehouse.json --data data
@@ -73,6 +77,7 @@ The proofs take the store's library and the file system at their word. They star
 - **Resending.** A shipment's slot is never moved or dropped, and another notice for it books nothing. It's answered with `booked` if the arrival and pallets are the same, and `conflict` if not.
 - **What's owed.** A file is recorded in one change with its receipt and its reply. The reply's JSON has the file's name and digest, and the dock and times that are recorded for its shipment. Neither is ever rewritten. A receipt is struck off only when its partner has answered that receipt. A reply is struck off only by its partner's receipt for that reply, or by its refusing that reply with no retry. That they're all offered in the end, also after a dropped connection or a crash, is only tested.
 - **Partners.** A session starts only for a caller that gave a partner's code and exactly its password, and only that caller is answered with `our_password`. A file is recorded under that partner's code, and the partner is offered only its own receipts and replies.
+- **Sessions.** Each session takes one of its partner's places, and only after giving its password. No partner holds more than four, and one is only refused a place if it holds four itself. That a place is held until its session ends, and is then freed, is only tested.
 
 **Only tested,** besides what's named above: the wire format, splitting a reply into buffers, credit and turns, that a good password or file is accepted, the limit on wrong passwords, what a full server says and that it makes room for a partner, and that a refusal gives away no password and nothing of another partner's files. A slot does show that earlier times were taken, and code 03 or 04 shows whether a partner's code exists.
 

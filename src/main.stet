@@ -10,6 +10,7 @@ import server/listener
 import server/saved_state
 import ./archive
 import ./bookings { Bookings }
+import ./places { Places, Register }
 import ./receiving { Site }
 import ./sending
 import ./session
@@ -64,7 +65,7 @@ fn main() {
   options = cli.read<Options>("dock-notices")
   warehouse = settings.json_file<Warehouse>(options.config.path())
   folder = options.data.path()
-  with saved_state.Store = database.open_in(folder) {
+  with saved_state.Store = database.open_in(folder), Places = Register() {
     check_docks(warehouse)
     site = Site { warehouse, archive: archive.open("{folder}/notices") }
     receiving.fit_uploads_in_memory()

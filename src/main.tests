@@ -112,8 +112,9 @@ fn try_at_once(batch: Str, count: Size, password: Str) -> List<Text> {
 
 test "after 30 wrong passwords even the right one is refused, until a try comes back in 2 s" {
   with_server(() => {
-    for round in 0..8 {
-      expect try_at_once("right {round}", 5, "ANVIL") == List.filled(5, "X5D")
+    for _ in 0..10 {
+      expect try_at_once("right", 4, "ANVIL") == List.filled(4, "X5D")
+      for i in 0..4 { close("right {i}") }
     }
 
     guesses = try_at_once("guess", 40, "GUESS")
@@ -518,6 +519,7 @@ test "a file doesn't resume from the blocks of another partner, name, date or ti
     sfid = Supplier { name: "" }.sfid(file, restart: 2)
     for (usual, other) in [("HF ", "HF2"), ("20270301", "20270302"), ("0900000001", "0900000002")] {
       expect sender(other).say(sfid.replace(usual, other)) == [sfpa(0)]
+      close(other)
     }
 
     bolt = bolt_signed_in("bolt")
@@ -561,6 +563,7 @@ type Parts = List<Part> where it.size <= 5
 test "a file that's interrupted anywhere, however often, is stored as it was sent" (parts: Parts) {
   with_server(() => {
     file = long_file("F", 9500)
+    var lingering = List<Text>()
     for index, part in parts {
       acme = sender("part {index}")
       answer = acme.say(acme.sfid(file, part.restart))
@@ -569,7 +572,10 @@ test "a file that's interrupted anywhere, however often, is stored as it was sen
       expect acme.send_data(file.content.bytes[position * 1024..].first_items(part.size))
       match part.ending {
         :dropped => close(acme.name)
-        :left_open => {}
+        :left_open => {
+          lingering.push(acme.name)
+          if lingering.size == 4 { close(lingering.remove(0)) }  // The next try needs a place.
+        }
         :killed | :power_cut => {
           if part.ending is :killed { kill() } else { power_loss() }
           start([])

@@ -148,6 +148,7 @@ fn receive_data(
 
     kept = file.whole_blocks()
     end = receive_window(edit connection, session, edit file) catch e {
+      session.place.free_early()  // The partner may call again before the blocks are on disk.
       as_cleanup(() => keep_new_blocks(attempt, file, kept))  // A shutdown cancels this task.
       fail e
     }

@@ -42,15 +42,18 @@ pub fn handle_connection(edit connection: Connection, site: Site) {
 }
 
 fn converse(edit connection: Connection, site: Site) {
+  claim sign_in.sign_in.calls.size <= 1
+
   // Wherever it's sent from, a receipt or a file is one that's owed to the partner that signed in.
   claim before link.send(_, command) {
     match command {
-      :receipt(receipt) => last sign_in.sign_in returned session
-        and last State.next_receipt(_, session.partner) returned some((_, id))
-        and receipt.id == id
-      :start_file(start) => last sign_in.sign_in returned session
-        and last State.next_reply(_, session.partner, _) returned some((_, file))
-        and start.id == file.id
+      :receipt(receipt) => any sign_in.sign_in(_, _) returned session {
+        last State.next_receipt(_, session.partner) returned some((_, id)) and receipt.id == id
+      }
+      :start_file(start) => any sign_in.sign_in(_, _) returned session {
+        last State.next_reply(_, session.partner, _) returned some((_, file))
+          and start.id == file.id
+      }
       :start_session(_) => sign_in.sign_in never returned _  // It holds our password.
       else => true
     }

@@ -5,6 +5,7 @@ import server/rate
 import ./abort { Abort }
 import ./commands { BufferSize, Code, Credit, Direction, SessionStart }
 import ./link
+import ./places { Place, Places }
 import ./warehouse { Partner, Warehouse }
 
 // Together these let a partner send 1 MiB before it has to wait for us.
@@ -20,8 +21,9 @@ const max_first_command_size = 1024
 const wrong_passwords = rate.Rate { name: "wrong passwords", burst: 30, n: 1, per: 2s }
 
 // Only `sign_in` can make one, so code that has a Session knows who the partner is.
-pub type Session {
+pub unique type Session {
   pub readonly partner: Code,
+  pub readonly place: Place,
   pub readonly buffer_size: BufferSize,
   pub readonly credit: Credit,
   pub readonly our_direction: Direction,
@@ -51,10 +53,19 @@ pub fn sign_in(edit connection: Connection, warehouse: Warehouse) -> Session {
     }
   }
 
+  // Only a partner takes one of its places, and no session starts without one.
+  claim before Places.enter(code) {
+    any partner in warehouse.partners { has_identified_as(partner) and code == partner.code }
+  }
+
+  claim if succeeds { Places.enter(result.partner) returned some(_) }
+
   connection.send(link.frame(commands.ready_message))
   :start_session(offer) =
     link.receive(edit connection, max_first_command_size) else fail link.out_of_turn("SSID")
   partner = identify(connection, warehouse, offer)
+  place = Places.enter(partner.code)
+    else fail Abort { code: :no_resources, detail: "too many sessions" }
   answer = SessionStart {
     code: warehouse.code,
     password: partner.our_password,
@@ -67,6 +78,7 @@ pub fn sign_in(edit connection: Connection, warehouse: Warehouse) -> Session {
   link.send(edit connection, :start_session(answer))
   Session {
     partner: partner.code,
+    place,
     buffer_size: answer.buffer_size,
     credit: answer.credit,
     our_direction: answer.direction,

@@ -132,13 +132,36 @@ def check_full_server():
     sessions = []
     try:
         while len(sessions) < 20:
-            sessions.append(connect())
+            sessions.append(connect(len(sessions) // 4))
         raise AssertionError("the server never filled up")
     except Refused as refusal:
         assert str(refusal) == "F08000", refusal
     assert len(sessions) == 10, len(sessions)
     for session in sessions:
         assert list(session.finish()) == []
+
+
+def refusal_of(code, password):
+    try:
+        Session("127.0.0.1", PORT, code, password)
+    except Refused as refusal:
+        return str(refusal)
+
+
+def check_one_partner_leaves_room():
+    for memory in ["512M", "240M"]:  # README.md names both.
+        restart(memory)
+        held = [connect() for _ in range(4)]
+        for _ in range(40):
+            assert refusal_of("S0", "P") == "F08017too many sessions"
+        assert refusal_of("S0", "GUESS").startswith("F04")
+
+        other = connect(1)
+        other.send_file(f"ROOM{memory}", STAMP, notice(f"ROOM{memory}"))
+        [reply] = replies(other.finish())
+        assert reply["status"] == "booked", reply
+        for session in held:
+            assert list(session.finish()) == []
 
 
 def get_in_past_strangers(said):
@@ -208,6 +231,7 @@ try:
         check_largest_files_that_are_not_notices,
         check_many_suppliers,
         check_full_server,
+        check_one_partner_leaves_room,
         check_strangers_wherever_they_stop,
         check_abandoned_files_leave_room,
         check_abandoned_files_fit_a_lower_limit,
