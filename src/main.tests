@@ -541,6 +541,31 @@ test "a digest catches a resumed file whose start has changed, and then it start
   })
 }
 
+test "a digest counts however its word is written, in a resumed file and in a resend" {
+  with_server(() => {
+    short = notice_file("N1", "S1")
+    plain = File { ..short, content: short.content.pad_start(3000) }
+    file = File { ..plain, description: "SHA256:{sha256_of(plain)}" }
+    changed = File { ..file, content: file.content.replace("S1", "S2") }
+    close(send_part("first", file, 2048).name)
+    wait(1s)
+
+    second = signed_in("second")
+    expect second.say(second.sfid(changed, restart: 2)) == [sfpa(2)]
+    expect second.send_data(changed.content[2048..])
+    expect is_one(second.say(efid(3000)), "599")
+    expect second.collect() == Collected {} and stored_rows("bookings.shipments").is_empty()
+
+    third = signed_in("third")
+    expect third.say(third.sfid(file, restart: 2)) == [sfpa(0)] and third.send_data(file.content)
+    expect third.say(efid(3000)) == ["4Y"] and is_archived(file)
+    for (offer, answer) in [(file, "313N"), (changed, "399N")] {
+      again = File { ..offer, description: "Sha256:{sha256_of(offer)}" }
+      expect is_one(third.send_file(again), answer)
+    }
+  })
+}
+
 test "a session that lingers can't add to a file that another has taken over" {
   with_server(() => {
     file = long_file("F", 9000)
