@@ -24,7 +24,19 @@ pub table Refusal   | number: Int | detail: Str {
 }
 
 // The protocol has no checksum of its own, so a sender may give one as a file's description.
-pub fn digest_in(description: Str) -> Str? { description.strip_prefix("sha256:") }
+pub spec fn given_digest(description: [u8]) -> [u8]? {
+  if description is ['s' | 'S', 'h' | 'H', 'a' | 'A', '2', '5', '6', ':', ..] {
+    description[7..]
+  } else {
+    none
+  }
+}
+
+pub fn digest_in(description: Str) -> Str? {
+  claim result?.bytes == given_digest(description)
+
+  description.strip_prefix("sha256:")
+}
 
 pub fn refusal_to_start(start: FileStart, partner: Code, our_code: Code) -> Refusal? {
   claim if result is none { start.origin == partner and start.destination == our_code }
@@ -61,7 +73,7 @@ pub fn Incoming.add(edit self, bytes: [u8]) {
 // `size` is what End File says.
 pub fn Incoming.refusal_to_end(self, size: Int, description: Str) -> Refusal? {
   claim if result is none { not @is_too_big and @content.size == size }
-  claim if result is none and description.strip_prefix("sha256:") is some(digest) {
+  claim if result is none and given_digest(description) is some(digest) {
     digest.equals_no_case_ascii(archive.digest_of(@content))
   }
 

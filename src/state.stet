@@ -102,7 +102,7 @@ pub fn State.begin_upload(
   claim fails == ((old @files).row((partner, start.id)) is not none)
 
   // If the partner gave a digest, it only hears that its file is stored if those bytes are.
-  claim if fails :duplicate and start.description.strip_prefix("sha256:") is some(given) {
+  claim if fails :duplicate and incoming.given_digest(start.description) is some(given) {
     @files.row((partner, start.id)) is some(stored) and given.equals_no_case_ascii(stored.digest)
   }
 
