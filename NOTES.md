@@ -12,6 +12,7 @@ None.
 6. A receipt or a reply that I'm owed survives a dropped connection or a crash.
 7. Nobody else can send a notice in my name, or collect what I'm owed.
 8. No partner has more than four sessions at once, and one that has ended never counts against me.
+9. A file that doesn't match the digest that I gave never gets a receipt.
 
 ## Other rules that a user would notice
 - A file is known by its sender, name, date and time. Offering a stored one again is refused as a duplicate (13), and whatever is owed for it is still sent. If its digest or its bytes show that it's a different file, the code is 99. An offer with no digest is taken for the same file.
@@ -20,7 +21,7 @@ None.
 - A shipment that got `no_slot` or `over_limit` is tried afresh when it's resent.
 - Changing the config moves no booking. Bookings know a dock by its name, so the server won't start if a slot that isn't over is at a dock that the config doesn't have.
 - When the clocks change, a shift starts or ends as soon as they first show its time or a later one.
-- A restart is from the last whole 1 KiB block that both sides have. It's from the start if the file's format, size in blocks or description has changed, or if its last try was refused at its end.
+- A restart is from the last whole 1 KiB block that both sides have. It's from the start if the file's format, size in blocks or description has changed, even in a letter's case, or if its last try was refused at its end.
 - The server keeps each partner's 8 latest unfinished files, and of all partners' together, the latest that fit in a sixth of its memory limit. An older one starts again.
 - A session's place is free as soon as the server reads that it has ended. If it's saving something for that session, it reads on afterward.
 - Each of a partner's sessions may be offered the same receipt or reply. A receipt is also repeated if its answer was lost.

@@ -40,7 +40,7 @@ It needs each of these fields exactly once, or it's answered with `invalid`. Any
 | `pallets` | A whole number from 1 to 1,000 |
 | `items` | A list, which may be empty. Each item needs a `sku` that isn't blank, and a `quantity` that's a whole number of at least 1, with no exponent. Items don't affect the slot |
 
-OFTP2 has no checksum of its own, so give the file the description `sha256:HEX` in Start File. The word `sha256` has to be in lower case. The file is then refused unless every byte matches, even after a restart. Without that, the server relies on a file's name and stamp never being reused for other contents.
+OFTP2 has no checksum of its own, so give the file the description `sha256:HEX` in Start File. The word and the digits may be in any mix of upper and lower case. The file is then refused unless all that follows the colon is its digest, even after a restart. Any other description, such as `SHA-256:HEX`, is no digest. Without one, the server relies on a file's name and stamp never being reused for other contents.
 
 **A file with no digest still resumes, so changing it between tries can store a splice.** If its name, stamp and size in blocks stay the same, the old start and the new end are stored as one file, which gets a receipt.
 
@@ -69,7 +69,7 @@ The proofs take the store's library and the file system at their word. They star
 
 **Proved**
 - **Resuming.** The partner is told the position where the kept blocks end. What's saved is those blocks and then the bytes of each data buffer that follows, so if the blocks are from a file and the partner sends that file from there, exactly that file is saved. A session keeps only the start of those same bytes, and blocks that are all from one file give back only that file's start. A session that another has taken over from keeps nothing, and a file whose format, size in blocks or description has changed starts again. That's proved of each step from any stored data; a whole run of interruptions is only tested. That the sender's file hasn't changed meanwhile is checked on each file that has a digest, and otherwise taken on trust.
-- **Receipts.** A file is recorded and accepted only after it's saved durably under its digest, with as many bytes as its sender said. That record never changes. A receipt is only owed for a recorded file, and only sent if it's owed. The store only calls a file a duplicate if one with its name and stamp is recorded, with the same digest if the offer gave one or the bytes have arrived. Which code the partner then hears is only tested.
+- **Receipts.** A file is recorded and accepted only after it's saved durably under its digest, with as many bytes as its sender said, and only if it matches any digest that its sender gave. That record never changes. A receipt is only owed for a recorded file, and only sent if it's owed. The store only calls a file a duplicate if one with its name and stamp is recorded, with the same digest if the offer gave one or the bytes have arrived. Which code the partner then hears is only tested.
 - **The limit on bookings.** A partner that has its `max_bookings` of slots that aren't over, or more, gets no new one. A new shipment is answered with `over_limit` then, and only then. They're counted in the same change that books, so sessions that race can't pass the limit. Reading it from the config is only tested.
 - **Slots.** Below that limit, a new shipment gets a slot that's as long as its load needs, at a dock that takes the load, within one of that dock's openings, clear of every stored booking, no earlier than its arrival or the present, and within `days_ahead`. No dock could start sooner, and it gets `no_slot` only if nothing fits. Turning weekly hours and a time zone into those openings is only tested, and so are reading the clock and the notice's JSON, and which dock wins a tie.
 - **No two trucks are at one dock at once.** That's true of a new server, and every change keeps it true. It's also checked on each new booking, which isn't saved if it fails. Docks are compared by name. The check for a truck that's due at a dock that isn't in the config misses none; that the server then won't start is only tested.

@@ -35,7 +35,8 @@ pub spec fn given_digest(description: [u8]) -> [u8]? {
 pub fn digest_in(description: Str) -> Str? {
   claim result?.bytes == given_digest(description)
 
-  description.strip_prefix("sha256:")
+  (word, digest) = description.cut(':')
+  if word.equals_no_case_ascii("sha256") { digest } else { none }
 }
 
 pub fn refusal_to_start(start: FileStart, partner: Code, our_code: Code) -> Refusal? {
