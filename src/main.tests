@@ -256,6 +256,25 @@ test "a partner gets in just if it has under four sessions, whoever came and wen
   })
 }
 
+// ## The log of refused sign-ins
+
+fn logged_for(caller: Supplier) -> List<Text> {
+  since = checkpoint()
+  expect is_one(caller.open(), "F")
+  since.log_lines()
+}
+
+test "the log says who failed to sign in, from where and why, and gives no password" {
+  with_server(() => {
+    expect logged_for(Supplier { name: "guesser", password: "GUESS123" })
+      == ["refused a sign-in as ACME from 127.0.0.1: wrong password"]
+    expect logged_for(Supplier { name: "stranger", code: "NOBODY" })
+      == ["refused a sign-in as NOBODY from 127.0.0.1: unknown code"]
+    expect logged_for(Supplier { name: "forger", code: "NO\nBODY" })
+      == [`ended a session with code 6: "a field isn't printable ASCII"`]
+  })
+}
+
 // ## Receiving files
 
 // A file in which no two blocks are alike.
