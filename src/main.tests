@@ -275,6 +275,35 @@ test "the log says who failed to sign in, from where and why, and gives no passw
   })
 }
 
+test "each refusal in a flood gets its own line, whatever its reason" {
+  with_server(() => {
+    _ = four_sessions("held")
+    wait(5s)  // The store logs a line soon after it's created.
+    since = checkpoint()
+    _ = try_at_once("fifth", 3, "ANVIL")
+    _ = try_at_once("guess", 35, "GUESS123")
+    reasons = List<Text>.filled(3, "too many sessions")
+      + List<Text>.filled(30, "wrong password")
+      + List<Text>.filled(5, "too many wrong passwords")
+    expect since.log_lines()
+      == reasons.map(why => "refused a sign-in as ACME from 127.0.0.1: {why}")
+  })
+}
+
+type CodeBytes = List<u8> where it.size <= 24
+
+test "whatever code a stranger gives, it makes one line with no password in it" (bytes: CodeBytes) {
+  with_server(() => {
+    code = ("Z" + bytes.map(byte => byte % 128).utf8_lossy()).trim_chars(" ")
+    [line] = logged_for(Supplier { name: "stranger", code }) else panic("there's one line")
+    expect line.bytes.all(byte => byte is ' '..='~') and not line.contains("ANVIL")
+    if code.bytes.all(byte => byte is ' '..='~') {
+      escaped = code.replace(`\`, `\x5c`).replace(`"`, `\x22`)
+      expect line.replace(`"`, "") == "refused a sign-in as {escaped} from 127.0.0.1: unknown code"
+    }
+  })
+}
+
 // ## Receiving files
 
 // A file in which no two blocks are alike.
