@@ -17,6 +17,10 @@ In another terminal, play a supplier:
 
 Each received file is kept as `data/notices/SHA256`, and the log has a line with its sender, its digest and its slot. The rest of `data` holds the bookings, unfinished files and what's still owed.
 
+A refused sign-in gets one line in the log, with the code that the caller gave and its IP address, and never its password. The reason is `unknown code`, `wrong password`, `too many wrong passwords` or `too many sessions`.
+
+    refused a sign-in as O0013ACME from 127.0.0.1: wrong password
+
 ## The warehouse's config
 [demo/warehouse.json](demo/warehouse.json) has every field. It's read at startup.
 - `code` is the warehouse's Odette code. Each partner has a `code`, the `password` that it sends, and `our_password`, which it's sent.
@@ -79,6 +83,6 @@ The proofs take the store's library and the file system at their word. They star
 - **Partners.** A session starts only for a caller that gave a partner's code and exactly its password, and only that caller is answered with `our_password`. A file is recorded under that partner's code, and the partner is offered only its own receipts and replies.
 - **Sessions.** Each session takes one of its partner's places, and only after giving its password. No partner holds more than four, and one is only refused a place if it holds four itself. That a place is held until its session ends, and is then freed, is only tested.
 
-**Only tested,** besides what's named above: the wire format, splitting a reply into buffers, credit and turns, that a good password or file is accepted, the limit on wrong passwords, what a full server says and that it makes room for a partner, and that a refusal gives away no password and nothing of another partner's files. A slot does show that earlier times were taken, and code 03 or 04 shows whether a partner's code exists.
+**Only tested,** besides what's named above: the wire format, splitting a reply into buffers, credit and turns, that a good password or file is accepted, the limit on wrong passwords, the log's lines, what a full server says and that it makes room for a partner, and that a refusal gives away no password and nothing of another partner's files. A slot does show that earlier times were taken, and code 03 or 04 shows whether a partner's code exists.
 
 The tests include sessions that race, a crash, power failure or bad disk at each write, and the built server with 8 MiB files. The protocol was written from memory of the RFC, and has only met the two clients in this project.

@@ -11,7 +11,7 @@ import ./incoming
 import ./link { PartnerLeft }
 import ./receiving { Site }
 import ./sending
-import ./sign_in { Session }
+import ./sign_in { Refused, Session }
 import ./state { State }
 
 pub const options: listener.Options = listener.Options {
@@ -30,6 +30,10 @@ pub fn handle_connection(edit connection: Connection, site: Site) {
       Abort(abort) => {
         Log.line("ended a session with code {abort.code.number}: {abort.detail}")
         link.send(edit connection, :end_session(abort.code.number, abort.detail))
+      }
+      Refused(refused) => {
+        Log.line("{refused}")
+        link.send(edit connection, :end_session(refused.reason.code.number, refused.reason.detail))
       }
       PartnerLeft(left) => if left.code != 0 {
         Log.line("a caller ended its session with code {left.code}: {left.detail}")

@@ -1,8 +1,9 @@
 // Starts a session: finds out which partner is calling, and agrees on its terms.
+import addr
 import net
 import server/listener { Connection }
 import server/rate
-import ./abort { Abort }
+import ./abort { EndCode }
 import ./commands { BufferSize, Code, Credit, Direction, SessionStart }
 import ./link
 import ./places { Place, Places }
@@ -28,6 +29,24 @@ pub unique type Session {
   pub readonly credit: Credit,
   pub readonly our_direction: Direction,
   pub readonly can_restart: Bool,
+}
+
+// The log gives the summary, and the caller is told the code and the detail.
+pub table Reason | summary: LogLine           | code: EndCode    | detail: Str {
+  unknown_code   | "unknown code"             | :unknown_partner | "that code isn't known here"
+  wrong_password | "wrong password"           | :wrong_password  | "that isn't the password"
+  out_of_tries   | "too many wrong passwords" | :no_resources    | "too many wrong passwords"
+  no_place       | "too many sessions"        | :no_resources    | "too many sessions"
+}
+
+// A sign-in that's refused. It's logged, so it holds nothing of the offer but its code.
+pub data Refused { reason: Reason, given_code: Code, address: addr.Addr? }
+
+pub Refused is Shown {
+  fn text(self) -> LogLine {
+    source = if @address is some(known) { "{known}" } else { "an unknown address" }
+    "refused a sign-in as {@given_code} from {source}: {@reason.summary}"
+  }
 }
 
 // Whether the caller has given this partner's code and password.
@@ -60,12 +79,16 @@ pub fn sign_in(edit connection: Connection, warehouse: Warehouse) -> Session {
 
   claim if succeeds { Places.enter(result.partner) returned some(_) }
 
+  address = connection.address()  // It can't be had once the connection has closed.
   connection.send(link.frame(commands.ready_message))
   :start_session(offer) =
     link.receive(edit connection, max_first_command_size) else fail link.out_of_turn("SSID")
-  partner = identify(connection, warehouse, offer)
+  partner = identify(connection, warehouse, offer) catch reason {
+    fail Refused { reason, given_code: offer.code, address }
+  }
+
   place = Places.enter(partner.code)
-    else fail Abort { code: :no_resources, detail: "too many sessions" }
+    else fail Refused { reason: :no_place, given_code: offer.code, address }
   answer = SessionStart {
     code: warehouse.code,
     password: partner.our_password,
@@ -96,16 +119,14 @@ fn identify(connection: Connection, warehouse: Warehouse, offer: SessionStart) -
   // No password is checked unless the try was within the limit.
   claim before Partner.has_password(_, _) { rate.try_charge returned some(_) }
 
-  partner = warehouse.partner(offer.code)
-    else fail Abort { code: :unknown_partner, detail: "that code isn't known here" }
+  partner = warehouse.partner(offer.code) else fail Reason.unknown_code
 
   // A try is counted before it's checked, so that a right guess is refused like any other.
   key = guesser(Net.peer_key(connection.socket), partner.code)
-  charge = rate.try_charge(wrong_passwords, key, 1)
-    else fail Abort { code: :no_resources, detail: "too many wrong passwords" }
+  charge = rate.try_charge(wrong_passwords, key, 1) else fail Reason.out_of_tries
   if not partner.has_password(offer.password) {
     rate.commit(charge)
-    fail Abort { code: :wrong_password, detail: "that isn't the password" }
+    fail Reason.wrong_password
   }
 
   rate.refund(wrong_passwords, charge)
