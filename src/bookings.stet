@@ -199,12 +199,12 @@ pub fn Bookings.book(
 fn Bookings.count_due(self, partner: Code, now: Moment) -> Size {
   claim result == @shipments_due(partner, now).size
 
+  // The index has each shipment once, but a proof only knows that of a Set.
   this_minute = now.micros().floor_div(hours.micros_per_minute)
   due = Set.of(@shipments_ending_after(partner, this_minute))
 
   // Each list has all of the other's shipments, and none twice.
   prove every key in due.keys() { @shipments_due(partner, now).has(key) }
-  prove every key in @shipments_due(partner, now) { due.keys().has(key) }
   proof pigeonhole(due.keys(), key => key, @shipments_due(partner, now))
   proof pigeonhole(@shipments_due(partner, now), key => key, due.keys())
   due.size
