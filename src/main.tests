@@ -290,6 +290,23 @@ test "each refusal in a flood gets its own line, whatever its reason" {
   })
 }
 
+test "an unknown code that holds a password is kept out of the log, and a partner's never is" {
+  with_server(() => {
+    scenarios.write_file("warehouse.json", supplier.config.replace("HOWDY", "BOLT"))
+    start([])
+    wait(5s)
+    for code in ["ZANVIL", "ANVIL", "ACME ANVIL", "NUTS", "HELLO"] {
+      expect logged_for(Supplier { name: code, code, password: "ACME" })
+        == ["refused a sign-in as (a code with a password in it) from 127.0.0.1: unknown code"]
+    }
+
+    expect logged_for(Supplier { name: "near", code: "ANVI" })
+      == ["refused a sign-in as ANVI from 127.0.0.1: unknown code"]
+    expect logged_for(Supplier { name: "bolt", code: "BOLT" })
+      == ["refused a sign-in as BOLT from 127.0.0.1: wrong password"]
+  })
+}
+
 type CodeBytes = List<u8> where it.size <= 24
 
 test "whatever code a stranger gives, it makes one line with no password in it" (bytes: CodeBytes) {
