@@ -29,5 +29,5 @@ None.
 - A reply is no longer owed once the partner sends a receipt for it, positive or negative, or refuses its start with no retry. An interrupted reply is sent again from its start.
 - Buffers are agreed at 16,384 bytes at most, and credit at 64. End File's count of records is ignored.
 - An address may give 30 wrong passwords, and then one every 2 seconds. Until it has a try again, even the right password gets code 08. A private or local address has that allowance for each partner's code, and a public one for all of them together. A restart forgets the count.
-- A code that isn't printable ASCII, such as one with a line feed, ends the session with 06 like any malformed command, and its line in the log has no code or address. Any other is logged as it was given, in quotes unless it's a plain word.
+- A code that isn't printable ASCII, such as one with a line feed, ends the session with 06 like any malformed command, and its line in the log has no code or address. A code that's logged is in quotes unless it's a plain word.
 - A session ends with code 09 after two minutes of silence, and with 08 if the server is full or can't save. The server allows 24 MiB of its memory limit for each session, so 512 MB holds about ten. When it's full, a new caller takes the place of one that hasn't signed in.

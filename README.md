@@ -17,7 +17,7 @@ In another terminal, play a supplier:
 
 Each received file is kept as `data/notices/SHA256`, and the log has a line with its sender, its digest and its slot. The rest of `data` holds the bookings, unfinished files and what's still owed.
 
-A refused sign-in gets one line in the log, with the code that the caller gave and its IP address, and never its password. The reason is `unknown code`, `wrong password`, `too many wrong passwords` or `too many sessions`.
+A refused sign-in gets one line in the log, with the code that the caller gave and its IP address, and never a password. So an unknown code is left out if it has one of the config's passwords in it. The reason is `unknown code`, `wrong password`, `too many wrong passwords` or `too many sessions`.
 
     refused a sign-in as O0013ACME from 127.0.0.1: wrong password
 

@@ -316,7 +316,9 @@ test "whatever code a stranger gives, it makes one line with no password in it" 
     expect line.bytes.all(byte => byte is ' '..='~') and not line.contains("ANVIL")
     if code.bytes.all(byte => byte is ' '..='~') {
       escaped = code.replace(`\`, `\x5c`).replace(`"`, `\x22`)
-      expect line.replace(`"`, "") == "refused a sign-in as {escaped} from 127.0.0.1: unknown code"
+      is_secret = ["ANVIL", "HELLO", "NUT", "HOWDY"].any(password => code.contains(password))
+      shown = if is_secret { "(a code with a password in it)" } else { escaped }
+      expect line.replace(`"`, "") == "refused a sign-in as {shown} from 127.0.0.1: unknown code"
     }
   })
 }

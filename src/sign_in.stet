@@ -40,12 +40,22 @@ pub table Reason | summary: LogLine           | code: EndCode    | detail: Str {
 }
 
 // A sign-in that's refused. It's logged, so it holds nothing of the offer but its code.
-pub data Refused { reason: Reason, given_code: Code, address: addr.Addr? }
+pub type Refused { pub readonly reason: Reason, given_code: Code?, address: addr.Addr? }
+
+// A caller may have sent a password in place of its code, and then that's left out too.
+fn refused(reason: Reason, code: Code, address: addr.Addr?, warehouse: Warehouse) -> Refused {
+  is_secret = reason is :unknown_code and warehouse.has_password_in(code)
+  Refused { reason, given_code: if is_secret { none } else { code }, address }
+}
 
 pub Refused is Shown {
   fn text(self) -> LogLine {
     source = if @address is some(known) { "{known}" } else { "an unknown address" }
-    "refused a sign-in as {@given_code} from {source}: {@reason.summary}"
+    rest: LogLine = "from {source}: {@reason.summary}"
+    match @given_code {
+      some(code) => "refused a sign-in as {code} {rest}"
+      none => "refused a sign-in as (a code with a password in it) {rest}"
+    }
   }
 }
 
@@ -84,11 +94,10 @@ pub fn sign_in(edit connection: Connection, warehouse: Warehouse) -> Session {
   :start_session(offer) =
     link.receive(edit connection, max_first_command_size) else fail link.out_of_turn("SSID")
   partner = identify(connection, warehouse, offer) catch reason {
-    fail Refused { reason, given_code: offer.code, address }
+    fail refused(reason, offer.code, address, warehouse)
   }
 
-  place = Places.enter(partner.code)
-    else fail Refused { reason: :no_place, given_code: offer.code, address }
+  place = Places.enter(partner.code) else fail refused(:no_place, offer.code, address, warehouse)
   answer = SessionStart {
     code: warehouse.code,
     password: partner.our_password,

@@ -66,3 +66,17 @@ pub fn Partner.has_password(self, given: Str) -> Bool {
   // The digests come first, so that the time this takes says nothing about a wrong guess.
   sha256.constant_time_eq(sha256.sha256(given), sha256.sha256(@password)) and given == @password
 }
+
+// Whether any of the config's passwords is somewhere in this text.
+pub fn Warehouse.has_password_in(self, text: Str) -> Bool {
+  @partners.any(partner => is_in(partner.password, text) or is_in(partner.our_password, text))
+}
+
+// Unlike `contains`, this takes no longer for a near miss.
+fn is_in(password: [u8], text: [u8]) -> Bool {
+  for end in password.size..=text.size {
+    if sha256.constant_time_eq(text[end - password.size..end], password) { return true }
+  }
+
+  false
+}
