@@ -6,19 +6,25 @@ None.
 ## Rules that must always hold
 1. A file that I resume is stored exactly as I sent it.
 2. I get a receipt only once my file is safely stored whole.
-3. I never get a new slot while I'm at my limit, even from sessions that race. Below it, my truck gets the earliest free slot that fits its arrival and its load.
+3. While I'm at or above my limit, nothing that I send adds to the number of my slots that aren't over, even from sessions that race. A slot that my truck is given is the earliest free one that fits its arrival and its load, counting its own old slot as free.
 4. No two trucks are booked at one dock at the same time.
 5. Resending a notice never books another slot, and never moves the one that I have.
 6. A receipt or a reply that I'm owed survives a dropped connection or a crash.
 7. Nobody else can send a notice in my name, or collect what I'm owed.
 8. No partner has more than four sessions at once, and one that has ended never counts against me.
 9. A file that doesn't match the digest that I gave never gets a receipt.
+10. A late, repeated or racing file never undoes a higher revision, even after a crash.
+11. My shipment never has two slots, and only loses its slot when I cancel it or get a new one in the same step.
 
 ## Other rules that a user would notice
 - A file is known by its sender, name, date and time. Offering a stored one again is refused as a duplicate (13), and whatever is owed for it is still sent. If its digest or its bytes show that it's a different file, the code is 99. An offer with no digest is taken for the same file.
 - A shipment is known by its sender and its number, which is case-sensitive and has 1 to 64 ASCII characters with no spaces.
 - A slot starts on a whole minute, and never in the past. Of the docks that tie, the first in the config wins. It may span shifts that meet, but never a break.
-- A shipment that got `no_slot` or `over_limit` is tried afresh when it's resent.
+- A shipment's revision is the highest in its valid stored files, even one that got no slot. One from before there were revisions is at 1. A lower revision changes nothing, and gets `outdated`.
+- The same revision is a resend, which changes nothing if the shipment has a slot or is canceled. A shipment whose status was `no_slot` or `over_limit` is tried afresh.
+- A higher revision cancels, books, keeps or amends. An amendment keeps the old slot, with `not_amended`, if that has begun and only the pallets changed, if it's over and the partner is at its limit, or if nothing fits.
+- What an amendment changes is judged against the arrival and pallets that the slot was booked for, and not against a later notice that was refused. Arrivals are compared as instants, whatever their offsets.
+- Each reply but `invalid` gives the shipment's revision and any slot, as they stand after that file. Its line in the log also gives any slot that was given up. An amendment that gets the very same dock and times gives none up.
 - Changing the config moves no booking. Bookings know a dock by its name, so the server won't start if a slot that isn't over is at a dock that the config doesn't have.
 - When the clocks change, a shift starts or ends as soon as they first show its time or a later one.
 - A restart is from the last whole 1 KiB block that both sides have. It's from the start if the file's format, size in blocks or description has changed, even in a letter's case, or if its last try was refused at its end.
