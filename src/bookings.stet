@@ -1,10 +1,10 @@
-// Gives each shipment one slot, for good.
+// Keeps each shipment's revision, and its one slot.
 import system
 import tzdata
 import server/store
 import ./commands { Code }
 import ./hours
-import ./notice { Notice, Shipment }
+import ./notice { Notice, Revision, Shipment }
 import ./slots { Diary, Slot, Span, Truck }
 import ./warehouse { Dock, Pallets, Warehouse }
 
@@ -25,17 +25,26 @@ pub BookingIndexes is store.Indexes<(Code, Shipment), Booking> {
   }
 }
 
+// The highest revision in a shipment's files.
+pub data Standing { revision: Revision }
+
 pub type Bookings {
   pub readonly shipments: store.Table<(Code, Shipment), Booking, store.InMemory, BookingIndexes> =
     store.Table(),
+  pub readonly standings: store.Table<(Code, Shipment), Standing> = store.Table(),
 }
 
 pub Bookings is store.Tables
 
 pub fn Bookings.new() -> Bookings { Bookings {} }
 
+// A shipment has no row until it's revised. That covers those from before there were revisions.
+pub fn Bookings.standing(self, key: (Code, Shipment)) -> Standing {
+  @standings.get(key) else Standing { revision: 1 }
+}
+
 // A conflict is a notice whose shipment already has this slot, for another arrival or load.
-pub type Outcome = booked(Slot) | conflict(Slot) | no_slot | over_limit
+pub type Outcome = booked(Slot) | conflict(Slot) | no_slot | over_limit | outdated(Slot?)
 
 // Whether no booking at this dock has any of the minutes from `start` up to `end`.
 spec fn Bookings.is_free(self, dock: Str, start: Int, end: Int) -> Bool {
@@ -135,7 +144,26 @@ pub spec fn Bookings.is_at_limit(self, warehouse: Warehouse, partner: Code, now:
     and @shipments_due(partner, now).size >= limit
 }
 
-pub fn Bookings.book(
+pub fn Bookings.apply_notice(
+  edit self,
+  warehouse: Warehouse,
+  partner: Code,
+  notice: Notice,
+  now: Moment,
+) -> Outcome {
+  key = (partner, notice.shipment)
+  (standing, held) = (@standing(key), @shipments.get(key))
+  if notice.revision() < standing.revision { return :outdated(held?.slot) }
+
+  if notice.revision() > standing.revision {
+    @standings.put(key, Standing { revision: notice.revision() })
+  }
+
+  @book(warehouse, partner, notice, now)
+}
+
+// Gives a shipment a slot, unless it has one.
+fn Bookings.book(
   edit self,
   warehouse: Warehouse,
   partner: Code,
@@ -158,7 +186,7 @@ pub fn Bookings.book(
       :booked(slot) => (old self).is_earliest(warehouse, notice, now, slot)
       :no_slot => (old self).is_earliest(warehouse, notice, now, none)
       :over_limit => true
-      :conflict(_) => false
+      :conflict(_) | :outdated(_) => false
     }
   }
 

@@ -709,6 +709,7 @@ test "a notice is answered with a receipt and a slot, and then nothing is owed" 
           .put("sha256", sha256_of(file))
           .put("status", "booked")
           .put("shipment", "S1")
+          .put("revision", 1)
           .put("dock", "Main")
           .put("start", "2027-03-02T07:00:00.000Z")
           .put("end", "2027-03-02T07:30:00.000Z")
@@ -937,6 +938,7 @@ test "a partner hears the same whatever another has sent, and takes nothing that
       .put("sha256", sha256_of(notice_file("N1", "S1", pallets: 5)))
       .put("status", "booked")
       .put("shipment", "S1")
+      .put("revision", 1)
       .put("dock", "Van")
       .put("start", "2027-03-02T07:00:00.000Z")
       .put("end", "2027-03-02T07:20:00.000Z")
@@ -1011,6 +1013,7 @@ test "a partner at its limit books nothing until a slot is over, and keeps what 
           .put("sha256", sha256_of(third))
           .put("status", "over_limit")
           .put("shipment", "A3")
+          .put("revision", 1)
           .finish()
         + "\n"
     expect is_archived(third)
@@ -1059,6 +1062,59 @@ test "sessions that race for a partner's last booking get one slot between them"
     expect collected.receipts.sorted() == ["N2", "N3"]
     expect collected.replies.map(reply => gist(reply))
       == ["booked Dock 1 07:44-08:18", "over_limit"]
+  })
+}
+
+// ## Revisions
+
+// The demo's docks, six days before the trucks come. ACME may have two slots.
+fn with_demo(scene: fn()) {
+  with_server(() => {
+    set_clock("2027-01-06T12:00:00Z")
+    restart_with_limit(2)
+    scene()
+  })
+}
+
+// A notice for a truck that arrives on 12 January, at this time in UTC.
+fn truck(shipment: Str, revision: Int? = none, pallets: Int = 12, at: Str = "07:10") -> Text {
+  field = if revision is some(number) { "\"revision\":{number}," } else { "" }
+  "\{\"shipment\":\"{shipment}\",{field}\"pallets\":{pallets},"
+    + "\"arrival\":\"2027-01-12T{at}:00Z\",\"items\":[]}"
+}
+
+// Returns a reply's revision, gist and reason, as in "r2 booked Dock 1 07:10-07:44".
+fn summary(reply: Str) -> Text {
+  fields = json.parse(reply)
+  revision = fields.at("revision").opt_int() else return gist(reply)
+  reason = fields.at("reason").opt_text() else return "r{revision} {gist(reply)}"
+  "r{revision} {gist(reply)} ({reason})"
+}
+
+// Sends a file under a new name, takes its receipt, and returns the summary of its reply. `now` is
+// the time on 12 January at which the file ends.
+fn submit(content: Str, is_bolt: Bool = false, now: Str? = none) -> Text {
+  file = File { name: "N{stored_rows("files").size + 1}", content }
+  caller = if is_bolt { bolt_signed_in(file.name) } else { signed_in(file.name) }
+  expect caller.say(caller.sfid(file)) == [sfpa(0)] and caller.send_data(content)
+  if now is some(clock) { set_clock("2027-01-12T{clock}Z") }
+  expect caller.say(efid(content.size)) == ["4Y"]
+  collected = caller.collect()
+  expect collected.receipts == [file.name] and collected.replies.size == 1
+  summary(collected.replies[0])
+}
+
+test "a lower revision is outdated, even if the higher one got no slot" {
+  with_demo(() => {
+    expect submit(truck("A1")) == "r1 booked Dock 1 07:10-07:44"
+    expect submit(truck("A1", 3)) == "r3 booked Dock 1 07:10-07:44"
+    expect submit(truck("A2", 2, pallets: 34)) == "r2 no_slot"
+    power_loss()
+    start([])
+    expect submit(truck("A1", 2, at: "09:00")) == "r3 outdated Dock 1 07:10-07:44"
+    expect submit(truck("A2")) == "r2 outdated"
+    expect submit(truck("A2"), is_bolt: true) == "r1 booked Dock 1 07:44-08:18"
+    expect submit(truck("A2", 2)) == "r2 booked Dock 1 08:18-08:52"
   })
 }
 

@@ -10,8 +10,20 @@ type Sku = Text where not it.is_blank(), "can't be blank"
 type Quantity = Int where it >= 1
 pub data Item { sku: Sku, quantity: Quantity }
 
-pub data Notice { shipment: Shipment, arrival: Moment, pallets: Pallets, items: List<Item> }
-pub Notice is Json
+// Orders the files about one shipment, since they can overtake each other.
+pub type Revision = Int where 1 <= it <= 1_000_000
+
+pub data Notice {
+  shipment: Shipment,
+  arrival: Moment,
+  pallets: Pallets,
+  items: List<Item>,
+  given_revision: Revision? = none,
+}
+
+pub Notice is Json { given_revision as "revision" }
+
+pub fn Notice.revision(self) -> Revision { @given_revision else 1 }
 
 // What a stored file turned out to be.
 pub type Reading = notice(Notice) | invalid(reason: Text)

@@ -51,6 +51,21 @@ test "a notice is accepted at the limit of each rule" {
   expect read(sample.replace(usual, other)) is :notice(_)
 }
 
+fn with_field(name: Str, value: Str) -> Text {
+  sample.replace(`"driver":"Ann"`, "\"{name}\":{value}")
+}
+
+test "a revision is a whole number from 1 to 1,000,000, and is 1 if it's left out or null" {
+  expect read(sample) is :notice(notice) and notice.revision() == 1
+  for (value, revision) in [("null", 1), ("1", 1), ("1000000", 1_000_000)] {
+    expect read(with_field("revision", value)) is :notice(notice) and notice.revision() == revision
+  }
+
+  for value in ["0", "-1", "1000001", "1.5", `"2"`, "true", "[]", `2,"revision":2`] {
+    expect read(with_field("revision", value)) is :invalid(reason) and reason.contains("revision")
+  }
+}
+
 test "a reason is for the supplier, and has no advice for the server's programmer" {
   expect read(sample.replace(`[{"sku":"BOLT","quantity":500}]`, "null"))
     == :invalid(`"items": is null`)

@@ -4,15 +4,17 @@ import time
 import ./bookings { Outcome }
 import ./commands { FileId }
 import ./hours
+import ./notice { Revision }
 import ./slots { Slot }
 
-pub type Status = booked | conflict | no_slot | over_limit | invalid
+pub type Status = booked | conflict | no_slot | over_limit | outdated | invalid
 
 pub data Reply {
   file: Text,    // the name of the file that's answered
   sha256: Text,  // the digest of that file, as it was stored
   status: Status,
   shipment: Text? = none,
+  revision: Revision? = none,
   dock: Text? = none,
   start: Moment? = none,
   end: Moment? = none,
@@ -54,13 +56,21 @@ pub fn to_invalid_file(file: Str, sha256: Str, reason: Str) -> Reply {
   Reply { file, sha256, status: :invalid, reason }
 }
 
-pub fn to_notice(file: Str, sha256: Str, shipment: Str, outcome: Outcome) -> Reply {
-  reply = Reply { file, sha256, status: :no_slot, shipment }
+pub fn to_notice(
+  file: Str,
+  sha256: Str,
+  shipment: Str,
+  revision: Revision,
+  outcome: Outcome,
+) -> Reply {
+  reply = Reply { file, sha256, status: :no_slot, shipment, revision }
   match outcome {
     :booked(slot) => reply.with_slot(:booked, slot)
     :conflict(slot) => reply.with_slot(:conflict, slot)
     :no_slot => reply
     :over_limit => Reply { ..reply, status: :over_limit }
+    :outdated(some(slot)) => reply.with_slot(:outdated, slot)
+    :outdated(none) => Reply { ..reply, status: :outdated }
   }
 }
 

@@ -190,8 +190,9 @@ pub fn State.accept(edit self, warehouse: Warehouse, delivery: Delivery, now: Mo
   answer = match reading {
     :invalid(reason) => reply.to_invalid_file(id.name, saved.digest, reason)
     :notice(notice) => {
-      outcome = @bookings.book(warehouse, partner, notice, now)
-      reply.to_notice(id.name, saved.digest, notice.shipment, outcome)
+      outcome = @bookings.apply_notice(warehouse, partner, notice, now)
+      revision = @bookings.standing((partner, notice.shipment)).revision
+      reply.to_notice(id.name, saved.digest, notice.shipment, revision, outcome)
     }
   }
 

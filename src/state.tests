@@ -15,7 +15,7 @@ fn is_allowed(make_edit: fn(edit State)) -> Bool {
   before.replies.insert(("ACME", 0), ReplyFile { id: second_id, content: "" })
   now = Clock.now()
   notice = Notice { shipment: "S1", arrival: now, pallets: 1, items: [] }
-  expect before.bookings.book(json.decode<Warehouse>(supplier.config), "ACME", notice, now)
+  expect before.bookings.apply_notice(json.decode<Warehouse>(supplier.config), "ACME", notice, now)
     is :booked(_)
 
   var after = copy before, tx = saved_state.fake_tx("", now)
