@@ -13,6 +13,10 @@ const minutes_per_day = 1440
 // A slot, and the arrival and load that it was booked for.
 pub data Booking { arrival: Moment, pallets: Pallets, slot: Slot }
 
+fn Booking.is_for(self, notice: Notice) -> Bool {
+  @arrival == notice.arrival and @pallets == notice.pallets
+}
+
 pub data BookingIndexes {
   dock_and_end: store.Index<(Text, Int)>,
   partner_and_end: store.Index<(Code, Int)>,
@@ -43,8 +47,17 @@ pub fn Bookings.standing(self, key: (Code, Shipment)) -> Standing {
   @standings.get(key) else Standing { revision: 1 }
 }
 
+// Why an amendment was refused.
+pub type Obstacle = begun | over_limit | no_slot
+
 // A conflict is a notice whose shipment already has this slot, for another arrival or load.
-pub type Outcome = booked(Slot) | conflict(Slot) | no_slot | over_limit | outdated(Slot?)
+pub type Outcome =
+  | booked(Slot)
+  | conflict(Slot)
+  | no_slot
+  | over_limit
+  | outdated(Slot?)
+  | not_amended(Slot, Obstacle)
 
 // Whether no booking at this dock has any of the minutes from `start` up to `end`.
 spec fn Bookings.is_free(self, dock: Str, start: Int, end: Int) -> Bool {
@@ -157,6 +170,9 @@ pub fn Bookings.apply_notice(
 
   if notice.revision() > standing.revision {
     @standings.put(key, Standing { revision: notice.revision() })
+    if held is some(booking) and not booking.is_for(notice) {
+      return @amend(warehouse, partner, notice, booking, now)
+    }
   }
 
   @book(warehouse, partner, notice, now)
@@ -186,7 +202,7 @@ fn Bookings.book(
       :booked(slot) => (old self).is_earliest(warehouse, notice, now, slot)
       :no_slot => (old self).is_earliest(warehouse, notice, now, none)
       :over_limit => true
-      :conflict(_) | :outdated(_) => false
+      else => false
     }
   }
 
@@ -205,13 +221,10 @@ fn Bookings.book(
   claim @shipments.differs_only_at(old @shipments, (partner, notice.shipment))
 
   if @shipments.get((partner, notice.shipment)) is some(earlier) {
-    is_repeat = earlier.arrival == notice.arrival and earlier.pallets == notice.pallets
-    return if is_repeat { :booked(earlier.slot) } else { :conflict(earlier.slot) }
+    return if earlier.is_for(notice) { :booked(earlier.slot) } else { :conflict(earlier.slot) }
   }
 
-  if warehouse.partner(partner)?.max_bookings is some(limit) and @count_due(partner, now) >= limit {
-    return :over_limit
-  }
+  if not @has_room(warehouse, partner, now) { return :over_limit }
 
   slot = @find_slot(warehouse, notice, now) else return :no_slot
   @shipments.insert((partner, notice.shipment), Booking {
@@ -221,6 +234,44 @@ fn Bookings.book(
   })
 
   :booked(slot)
+}
+
+// Trades the booking that a shipment holds for a new one, or else leaves it as it was.
+fn Bookings.amend(
+  edit self,
+  warehouse: Warehouse,
+  partner: Code,
+  notice: Notice,
+  held: Booking,
+  now: Moment,
+) -> Outcome {
+  // Correcting a count mustn't rebook a truck that has come.
+  has_begun = hours.moment_at(held.slot.span.start) <= now
+  if has_begun and notice.arrival == held.arrival { return :not_amended(held.slot, :begun) }
+
+  // A slot that's over no longer counts, so trading it would add one that does.
+  is_over = hours.moment_at(held.slot.span.end) <= now
+  if is_over and not @has_room(warehouse, partner, now) {
+    return :not_amended(held.slot, :over_limit)
+  }
+
+  key = (partner, notice.shipment)
+  @free_slot(key)  // so that the search counts its old slot as free
+  slot = @find_slot(warehouse, notice, now) else {
+    @shipments.insert(key, held)
+    return :not_amended(held.slot, :no_slot)
+  }
+
+  @shipments.insert(key, Booking { arrival: notice.arrival, pallets: notice.pallets, slot })
+  :booked(slot)
+}
+
+pub fn Bookings.free_slot(edit self, key: (Code, Shipment)) { @shipments.remove(key) }
+
+// Returns whether this partner may have one more slot.
+fn Bookings.has_room(self, warehouse: Warehouse, partner: Code, now: Moment) -> Bool {
+  limit = warehouse.partner(partner)?.max_bookings else return true
+  @count_due(partner, now) < limit
 }
 
 // Returns how many of this partner's slots aren't over.

@@ -97,6 +97,30 @@ test "a slot at any dock counts against its partner until the instant that it en
   expect if since_van_left < 0s { outcome is :over_limit } else { outcome is :booked(_) }
 }
 
+// S has Van from 07:00 to 07:20, and ACME is at its limit even once that's over.
+test "an amendment is refused for the first reason that applies, from the instant that it does" {
+  var bookings = Bookings()
+  first = Notice { shipment: "S", arrival: monday(), pallets: 5, items: [] }
+  :booked(held) = bookings.book(depot(), "ACME", first, monday()) else panic("it fits")
+  expect bookings.book(depot(), "ACME", Notice { ..first, shipment: "T", pallets: 20 }, monday())
+    is :booked(_)
+
+  since_start = each(-1us, 0s, 20m - 1us, 20m)
+  (delay, pallets) = (each(0s, 1us), each(4, 34))
+  second = Notice { ..first, arrival: monday() + delay, pallets, given_revision: 2 }
+  now = at("2027-03-02T07:00:00Z") + since_start
+  outcome = bookings.apply_notice(depot_with_limit(1), "ACME", second, now)
+  if since_start >= 0s and delay == 0s {
+    expect outcome == :not_amended(held, :begun)
+  } else if since_start == 20m {
+    expect outcome == :not_amended(held, :over_limit)
+  } else if pallets == 34 {
+    expect outcome == :not_amended(held, :no_slot)
+  } else {
+    expect outcome is :booked(slot) and slot != held
+  }
+}
+
 type Limit = Int where 1 <= it <= 6
 type Load = Int where 1 <= it <= 35
 type Lateness = Int where 0 <= it <= 300

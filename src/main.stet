@@ -17,10 +17,11 @@ import ./session
 import ./state { database, State }
 import ./warehouse { Warehouse }
 
-// Nothing else books a slot, strikes off what's owed, or changes the store. Each of these has
-// claims of its own.
+// Nothing else books or frees a slot, strikes off what's owed, or changes the store. Each of these
+// has claims of its own.
 claim never uses Bookings.book except [State.accept]
 claim never uses Bookings.apply_notice except [State.accept]
+claim never uses Bookings.free_slot except [State.accept]
 claim never uses sending.settle_receipt except [sending.send_receipts]
 claim never uses sending.settle_reply except [sending.take_turn, sending.take_receipt]
 claim never uses sending.take_receipt except [session.listen]

@@ -1118,6 +1118,45 @@ test "a lower revision is outdated, even if the higher one got no slot" {
   })
 }
 
+test "an amendment counts its own slot as free, and moves no other shipment" {
+  with_demo(() => {
+    expect submit(truck("A1")) == "r1 booked Dock 1 07:10-07:44"
+    expect submit(truck("B1"), is_bolt: true) == "r1 booked Dock 1 07:44-08:18"
+    expect submit(truck("A1", 2, pallets: 10, at: "07:14")) == "r2 booked Dock 1 07:14-07:44"
+    expect submit(truck("A1", 3, pallets: 13, at: "07:14")) == "r3 booked Dock 1 08:18-08:54"
+    van = "Van bay 07:14-07:32"
+    expect submit(truck("A1", 4, pallets: 4, at: "07:14")) == "r4 booked {van}"
+    expect submit(truck("B1"), is_bolt: true) == "r1 booked Dock 1 07:44-08:18"
+    other_items = truck("B1", 2).replace("[]", `[{"sku":"NUT","quantity":9}]`)
+    expect submit(other_items, is_bolt: true) == "r2 booked Dock 1 07:44-08:18"
+    expect submit(truck("B2"), is_bolt: true) == "r1 booked Dock 1 07:10-07:44"
+
+    // Nothing that's late, repeated or refused moves it.
+    expect submit(truck("A1")) == "r4 outdated {van}"
+    expect submit(truck("A1", 4, pallets: 4, at: "07:14")) == "r4 booked {van}"
+    expect submit(truck("A1", 4, pallets: 5, at: "07:14")) == "r4 conflict {van}"
+    expect submit(truck("A1", 6, pallets: 34)) == "r6 not_amended {van} (no_slot)"
+    expect submit(truck("A1", 6, pallets: 34)) == "r6 conflict {van}"
+    expect submit(truck("A1", 5)) == "r6 outdated {van}"
+  })
+}
+
+test "a truck that has come isn't rebooked, and one that missed its slot is, within the limit" {
+  with_demo(() => {
+    expect submit(truck("A1")) == "r1 booked Dock 1 07:10-07:44"
+    expect submit(truck("A1", 2, pallets: 13), now: "07:10:00")
+      == "r2 not_amended Dock 1 07:10-07:44 (begun)"
+    expect submit(truck("A1", 3, at: "09:00"), now: "07:20:30") == "r3 booked Dock 1 09:00-09:34"
+    expect submit(truck("B1"), is_bolt: true, now: "07:20:30") == "r1 booked Dock 1 07:21-07:55"
+
+    now = "09:34:00"
+    expect submit(truck("A2", at: "12:00"), now: now) == "r1 booked Dock 1 12:00-12:34"
+    expect submit(truck("A3", at: "12:00"), now: now) == "r1 booked Dock 1 12:34-13:08"
+    expect submit(truck("A1", 4, at: "11:00"), now: now)
+      == "r4 not_amended Dock 1 09:00-09:34 (over_limit)"
+  })
+}
+
 // ## Races and faults
 
 // Signs in and sends a file, as far as the server lets it. Returns the server's last answer.

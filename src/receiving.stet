@@ -5,6 +5,7 @@ import server/saved_state
 import server/store
 import ./abort { Abort }
 import ./archive { Archive }
+import ./bookings { Bookings }
 import ./commands { block_size, Command, FileStart }
 import ./incoming { Incoming, Refusal }
 import ./link
@@ -32,8 +33,14 @@ pub fn receive_file(
   session: Session,
   start: FileStart,
 ) -> Bool {
-  // It removes no rows but those of unfinished files, so nothing that's owed is struck off here.
-  claim never uses store.Table.remove except [Uploads.begin, Uploads.forget, saved_state.Store]
+  // It removes no rows but those of unfinished files and freed slots, so nothing that's owed is
+  // struck off here.
+  claim never uses store.Table.remove except [
+    Bookings.free_slot,
+    Uploads.begin,
+    Uploads.forget,
+    saved_state.Store,
+  ]
   claim never uses store.Table.remove_range except [Uploads.forget, saved_state.Store]
   claim never uses store.Table.clear except [saved_state.Store]
 

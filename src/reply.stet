@@ -7,7 +7,7 @@ import ./hours
 import ./notice { Revision }
 import ./slots { Slot }
 
-pub type Status = booked | conflict | no_slot | over_limit | outdated | invalid
+pub type Status = booked | conflict | no_slot | over_limit | outdated | not_amended | invalid
 
 pub data Reply {
   file: Text,    // the name of the file that's answered
@@ -71,6 +71,10 @@ pub fn to_notice(
     :over_limit => Reply { ..reply, status: :over_limit }
     :outdated(some(slot)) => reply.with_slot(:outdated, slot)
     :outdated(none) => Reply { ..reply, status: :outdated }
+    :not_amended(slot, obstacle) => Reply {
+      ..reply.with_slot(:not_amended, slot),
+      reason: obstacle.name,
+    }
   }
 }
 

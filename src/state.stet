@@ -75,11 +75,28 @@ pub State is saved_state.Stored {
     kept_debts_are_fixed = tx.keeps_rule("what's owed is never rewritten", debts_are_fixed)
     proved require kept_debts_are_fixed
 
+    revisions_rise = after.bookings.standings.all_changes(
+      before.bookings.standings,
+      (key, _, _) => {
+        after.bookings.standing(key).revision > before.bookings.standing(key).revision
+      },
+    )
+
+    kept_revisions_rise = tx.keeps_rule("a revision is never undone", revisions_rise)
+    proved require kept_revisions_rise
+
     (earlier, later) = (before.bookings.shipments, after.bookings.shipments)
-    bookings_are_fixed = later.all_old_rows(earlier, _ => false)
-    kept_bookings_are_fixed =
-      tx.keeps_rule("a shipment's slot is never moved or dropped", bookings_are_fixed)
-    proved require kept_bookings_are_fixed
+    moves_are_revisions = later.all_changes(earlier, (key, was, _) => {
+      was is none or after.bookings.standing(key).revision > before.bookings.standing(key).revision
+    })
+
+    kept_moves_are_revisions =
+      tx.keeps_rule("only a higher revision changes a booking", moves_are_revisions)
+    proved require kept_moves_are_revisions
+
+    slots_are_kept = later.all_changes(earlier, (_, _, booking) => booking is not none)
+    kept_slots_are_kept = tx.keeps_rule("a shipment's slot is never dropped", slots_are_kept)
+    proved require kept_slots_are_kept
 
     slots_are_apart =
       later.all_new_values(earlier, booking => booking.slot, slot => after.bookings.is_alone(slot))

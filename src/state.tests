@@ -6,15 +6,15 @@ import ./supplier
 const first_id = FileId { name: "N1", date: 1, time: 1 }
 const second_id = FileId { name: "N2", date: 1, time: 1 }
 
-// Returns whether the rules allow this edit, starting from one file, one booking, and a receipt
-// and a reply that are owed.
+// Returns whether the rules allow this edit, starting from one file, one booking at revision 2, and
+// a receipt and a reply that are owed.
 fn is_allowed(make_edit: fn(edit State)) -> Bool {
   var before = State {}
   before.files.insert(("ACME", first_id), StoredFile { digest: "a" })
   before.receipts.insert(("ACME", 0), second_id)
   before.replies.insert(("ACME", 0), ReplyFile { id: second_id, content: "" })
   now = Clock.now()
-  notice = Notice { shipment: "S1", arrival: now, pallets: 1, items: [] }
+  notice = Notice { shipment: "S1", arrival: now, pallets: 1, items: [], given_revision: 2 }
   expect before.bookings.apply_notice(json.decode<Warehouse>(supplier.config), "ACME", notice, now)
     is :booked(_)
 
@@ -36,6 +36,21 @@ test "a receipt can be owed only to the partner whose file is stored" {
 
 test "a booking can't be dropped" {
   expect not is_allowed(state => { state.bookings = Bookings() })
+}
+
+// The bookings of a server whose only file was this notice for S1. No dock takes 34 pallets.
+fn booked_afresh(revision: Int, pallets: Int) -> Bookings {
+  var bookings = Bookings()
+  now = Clock.now()
+  notice = Notice { shipment: "S1", arrival: now, pallets, items: [], given_revision: revision }
+  _ = bookings.apply_notice(json.decode<Warehouse>(supplier.config), "ACME", notice, now)
+  bookings
+}
+
+test "a revision can't fall, and only a higher one changes a booking" {
+  (revision, pallets) = (each(1, 2, 3), each(1, 2, 34))
+  expect is_allowed(state => { state.bookings = booked_afresh(revision, pallets) })
+    == [(2, 1), (3, 1), (3, 2)].has((revision, pallets))
 }
 
 test "a file can't be stored without its own receipt and a reply" {
