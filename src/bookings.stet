@@ -4,7 +4,7 @@ import tzdata
 import server/store
 import ./commands { Code }
 import ./hours
-import ./notice { Notice, Revision, Shipment }
+import ./notice { Cancellation, Notice, Revision, Shipment }
 import ./slots { Diary, Slot, Span, Truck }
 import ./warehouse { Dock, Pallets, Warehouse }
 
@@ -29,8 +29,8 @@ pub BookingIndexes is store.Indexes<(Code, Shipment), Booking> {
   }
 }
 
-// The highest revision in a shipment's files.
-pub data Standing { revision: Revision }
+// The highest revision in a shipment's files, and whether it's canceled.
+pub data Standing { revision: Revision, is_canceled: Bool }
 
 pub type Bookings {
   pub readonly shipments: store.Table<(Code, Shipment), Booking, store.InMemory, BookingIndexes> =
@@ -42,9 +42,10 @@ pub Bookings is store.Tables
 
 pub fn Bookings.new() -> Bookings { Bookings {} }
 
-// A shipment has no row until it's revised. That covers those from before there were revisions.
+// A shipment has no row until it's revised or canceled. That covers those from before there were
+// revisions.
 pub fn Bookings.standing(self, key: (Code, Shipment)) -> Standing {
-  @standings.get(key) else Standing { revision: 1 }
+  @standings.get(key) else Standing { revision: 1, is_canceled: false }
 }
 
 // Why an amendment was refused.
@@ -58,6 +59,7 @@ pub type Outcome =
   | over_limit
   | outdated(Slot?)
   | not_amended(Slot, Obstacle)
+  | canceled
 
 // Whether no booking at this dock has any of the minutes from `start` up to `end`.
 spec fn Bookings.is_free(self, dock: Str, start: Int, end: Int) -> Bool {
@@ -167,15 +169,31 @@ pub fn Bookings.apply_notice(
   key = (partner, notice.shipment)
   (standing, held) = (@standing(key), @shipments.get(key))
   if notice.revision() < standing.revision { return :outdated(held?.slot) }
+  if notice.revision() == standing.revision and held is none and standing.is_canceled {
+    return :canceled
+  }
 
   if notice.revision() > standing.revision {
-    @standings.put(key, Standing { revision: notice.revision() })
+    @standings.put(key, Standing { revision: notice.revision(), is_canceled: false })
     if held is some(booking) and not booking.is_for(notice) {
       return @amend(warehouse, partner, notice, booking, now)
     }
   }
 
   @book(warehouse, partner, notice, now)
+}
+
+pub fn Bookings.cancel(edit self, partner: Code, cancellation: Cancellation) -> Outcome {
+  key = (partner, cancellation.shipment)
+  (standing, held) = (@standing(key), @shipments.get(key))
+  if cancellation.revision < standing.revision { return :outdated(held?.slot) }
+  if cancellation.revision == standing.revision and held is some(booking) {
+    return :conflict(booking.slot)
+  }
+
+  @standings.put(key, Standing { revision: cancellation.revision, is_canceled: true })
+  @free_slot(key)
+  :canceled
 }
 
 // Gives a shipment a slot, unless it has one.

@@ -21,6 +21,7 @@ import ./warehouse { Warehouse }
 // has claims of its own.
 claim never uses Bookings.book except [State.accept]
 claim never uses Bookings.apply_notice except [State.accept]
+claim never uses Bookings.cancel except [State.accept]
 claim never uses Bookings.free_slot except [State.accept]
 claim never uses sending.settle_receipt except [sending.send_receipts]
 claim never uses sending.settle_reply except [sending.take_turn, sending.take_receipt]

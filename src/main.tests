@@ -1083,6 +1083,10 @@ fn truck(shipment: Str, revision: Int? = none, pallets: Int = 12, at: Str = "07:
     + "\"arrival\":\"2027-01-12T{at}:00Z\",\"items\":[]}"
 }
 
+fn cancellation(shipment: Str, revision: Int) -> Text {
+  "\{\"shipment\": \"{shipment}\", \"revision\": {revision}, \"cancel\": true}"
+}
+
 // Returns a reply's revision, gist and reason, as in "r2 booked Dock 1 07:10-07:44".
 fn summary(reply: Str) -> Text {
   fields = json.parse(reply)
@@ -1135,9 +1139,11 @@ test "an amendment counts its own slot as free, and moves no other shipment" {
     expect submit(truck("A1")) == "r4 outdated {van}"
     expect submit(truck("A1", 4, pallets: 4, at: "07:14")) == "r4 booked {van}"
     expect submit(truck("A1", 4, pallets: 5, at: "07:14")) == "r4 conflict {van}"
+    expect submit(cancellation("A1", 4)) == "r4 conflict {van}"
     expect submit(truck("A1", 6, pallets: 34)) == "r6 not_amended {van} (no_slot)"
     expect submit(truck("A1", 6, pallets: 34)) == "r6 conflict {van}"
     expect submit(truck("A1", 5)) == "r6 outdated {van}"
+    expect submit(cancellation("A1", 5)) == "r6 outdated {van}"
   })
 }
 
@@ -1154,6 +1160,74 @@ test "a truck that has come isn't rebooked, and one that missed its slot is, wit
     expect submit(truck("A3", at: "12:00"), now: now) == "r1 booked Dock 1 12:34-13:08"
     expect submit(truck("A1", 4, at: "11:00"), now: now)
       == "r4 not_amended Dock 1 09:00-09:34 (over_limit)"
+    expect submit(cancellation("A3", 2), now: now) == "r2 canceled"
+    expect submit(truck("A1", 4, at: "11:00"), now: now) == "r4 conflict Dock 1 09:00-09:34"
+    expect submit(truck("A1", 5, at: "11:00"), now: now) == "r5 booked Dock 1 11:00-11:34"
+  })
+}
+
+test "a cancellation frees its own partner's slot at once, and lasts until a higher revision" {
+  with_demo(() => {
+    expect submit(truck("A1")) == "r1 booked Dock 1 07:10-07:44"
+    expect submit(truck("A2")) == "r1 booked Dock 1 07:44-08:18"
+    expect submit(truck("A2", 2, at: "10:00")) == "r2 booked Dock 1 10:00-10:34"
+    expect submit(cancellation("A1", 9), is_bolt: true) == "r9 canceled"
+    expect submit(truck("A3")) == "r1 over_limit"
+    expect submit(cancellation("A1", 2)) == "r2 canceled"
+    expect submit(truck("A3")) == "r1 booked Dock 1 07:10-07:44"
+    expect submit(truck("A1", 2)) == "r2 canceled"
+    expect submit(truck("A1", 3)) == "r3 over_limit"
+    expect submit(cancellation("A2", 3)) == "r3 canceled"
+    expect submit(truck("A1", 3)) == "r3 booked Dock 1 07:44-08:18"
+  })
+}
+
+test "a file that's resumed after a crash doesn't undo the cancellation that overtook it" {
+  with_demo(() => {
+    file = File { name: "SLOW", content: truck("A1").pad_start(3000) }
+    close(send_part("first", file, 2048).name)
+    expect submit(cancellation("A1", 2)) == "r2 canceled"
+    expect submit(truck("A2", 2, pallets: 34)) == "r2 no_slot"
+    if each(false, true) { power_loss() } else { kill() }
+    start([])
+
+    acme = signed_in("second")
+    expect acme.say(acme.sfid(file, restart: 2)) == [sfpa(2)]
+    expect acme.send_data(file.content[2048..])
+    expect acme.say(efid(3000)) == ["4Y"] and is_archived(file)
+    reply = json.object()
+      .put("file", "SLOW")
+      .put("sha256", sha256_of(file))
+      .put("status", "outdated")
+      .put("shipment", "A1")
+      .put("revision", 2)
+      .finish()
+    expect acme.collect() == Collected { receipts: ["SLOW"], replies: ["{reply}\n"] }
+    expect submit(truck("A2")) == "r2 outdated"
+    expect submit(truck("B1"), is_bolt: true) == "r1 booked Dock 1 07:10-07:44"
+  })
+}
+
+fn with_fields(content: Str, fields: Str) -> Text { content.trim_suffix("}") + ",{fields}}" }
+
+test "an invalid file leaves its shipment's revision alone" {
+  with_demo(() => {
+    expect submit(truck("A1")) == "r1 booked Dock 1 07:10-07:44"
+    wrong_fields = [
+      `"revision":0`,
+      `"revision":1000001`,
+      `"revision":1.5`,
+      `"revision":"2"`,
+      `"revision":9,"cancel":"yes"`,
+      `"cancel":true`,
+    ]
+    for fields in wrong_fields { expect submit(with_fields(truck("A1"), fields)) == "invalid" }
+    expect submit(truck("A1", 9, pallets: 0)) == "invalid"
+    expect submit(`{"shipment":"A1","cancel":true}`) == "invalid"
+
+    expect submit(with_fields(truck("A1", 2, at: "09:00"), `"cancel":false`))
+      == "r2 booked Dock 1 09:00-09:34"
+    expect submit(with_fields(cancellation("A1", 1_000_000), `"pallets":0`)) == "r1000000 canceled"
   })
 }
 

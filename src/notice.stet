@@ -1,4 +1,4 @@
-// The contents of a shipping notice.
+// The contents of a shipping notice, or of a cancellation.
 import json { Json }
 import ./warehouse { is_word, Pallets }
 
@@ -19,17 +19,34 @@ pub data Notice {
   pallets: Pallets,
   items: List<Item>,
   given_revision: Revision? = none,
+  cancel: Bool? = none,
 }
 
 pub Notice is Json { given_revision as "revision" }
 
 pub fn Notice.revision(self) -> Revision { @given_revision else 1 }
 
+pub data Cancellation { shipment: Shipment, revision: Revision }
+pub Cancellation is Json
+
+// The one field that tells a cancellation from a notice.
+data Intent is Json { cancel: Bool? = none }
+
 // What a stored file turned out to be.
-pub type Reading = notice(Notice) | invalid(reason: Text)
+pub type Reading = notice(Notice) | cancellation(Cancellation) | invalid(reason: Text)
 
 pub fn read(content: [u8]) -> Reading {
-  :notice(json.decode<Notice>(content) catch e { return :invalid(reason_for(e)) })
+  // It's tried as a notice first, so that a valid one, which may be large, is only read once.
+  notice = json.decode<Notice>(content) catch e {
+    intent = json.decode<Intent>(content) catch _ { return :invalid(reason_for(e)) }
+    return if intent.cancel == true { read_cancellation(content) } else { :invalid(reason_for(e)) }
+  }
+
+  if notice.cancel == true { read_cancellation(content) } else { :notice(notice) }
+}
+
+fn read_cancellation(content: [u8]) -> Reading {
+  :cancellation(json.decode<Cancellation>(content) catch e { return :invalid(reason_for(e)) })
 }
 
 fn reason_for(error: json.Error) -> Text {

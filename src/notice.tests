@@ -66,6 +66,32 @@ test "a revision is a whole number from 1 to 1,000,000, and is 1 if it's left ou
   }
 }
 
+test "cancel is true or false, and is false if it's left out or null" {
+  for value in ["false", "null"] { expect read(with_field("cancel", value)) is :notice(_) }
+  for value in [`"yes"`, `"true"`, "0", "1", "[]", `true,"cancel":true`, `false,"cancel":true`] {
+    expect read(with_field("cancel", value + `,"revision":2`)) is :invalid(reason)
+      and reason.contains("cancel")
+  }
+}
+
+test "a cancellation's other fields are ignored, whether or not they make a notice" {
+  content: Text = each(
+    `{"shipment":"S-1","revision":2,"cancel":true}`,
+    `{"pallets":0,"pallets":"x","items":null,"shipment":"S-1","revision":2,"cancel":true}`,
+    with_field("cancel", `true,"revision":2`),
+  )
+  expect read(content) == :cancellation(Cancellation { shipment: "S-1", revision: 2 })
+}
+
+test "a cancellation needs its shipment and its revision" {
+  expect read(with_field("cancel", "true")) == :invalid(`"revision": is needed`)
+  expect read(`{"shipment":"S","revision":null,"cancel":true}`) == :invalid(`"revision": is null`)
+  expect read(`{"revision":2,"cancel":true}`) == :invalid(`"shipment": is needed`)
+  expect read(`{"pallets":0,"shipment":"S","revision":0,"cancel":true}`)
+    == :invalid(`"revision": must be 1 to 1000000`)
+  expect read(`{"shipment":"S","revision":2,"cancel":true`) is :invalid(_)
+}
+
 test "a reason is for the supplier, and has no advice for the server's programmer" {
   expect read(sample.replace(`[{"sku":"BOLT","quantity":500}]`, "null"))
     == :invalid(`"items": is null`)

@@ -7,7 +7,15 @@ import ./hours
 import ./notice { Revision }
 import ./slots { Slot }
 
-pub type Status = booked | conflict | no_slot | over_limit | outdated | not_amended | invalid
+pub type Status =
+  | booked
+  | conflict
+  | no_slot
+  | over_limit
+  | outdated
+  | not_amended
+  | canceled
+  | invalid
 
 pub data Reply {
   file: Text,    // the name of the file that's answered
@@ -56,7 +64,7 @@ pub fn to_invalid_file(file: Str, sha256: Str, reason: Str) -> Reply {
   Reply { file, sha256, status: :invalid, reason }
 }
 
-pub fn to_notice(
+pub fn to_valid_file(
   file: Str,
   sha256: Str,
   shipment: Str,
@@ -69,6 +77,7 @@ pub fn to_notice(
     :conflict(slot) => reply.with_slot(:conflict, slot)
     :no_slot => reply
     :over_limit => Reply { ..reply, status: :over_limit }
+    :canceled => Reply { ..reply, status: :canceled }
     :outdated(some(slot)) => reply.with_slot(:outdated, slot)
     :outdated(none) => Reply { ..reply, status: :outdated }
     :not_amended(slot, obstacle) => Reply {

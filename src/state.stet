@@ -75,15 +75,14 @@ pub State is saved_state.Stored {
     kept_debts_are_fixed = tx.keeps_rule("what's owed is never rewritten", debts_are_fixed)
     proved require kept_debts_are_fixed
 
-    revisions_rise = after.bookings.standings.all_changes(
-      before.bookings.standings,
-      (key, _, _) => {
-        after.bookings.standing(key).revision > before.bookings.standing(key).revision
-      },
-    )
+    standings = after.bookings.standings
+    revisions_stand = standings.all_changes(before.bookings.standings, (key, _, _) => {
+      (was, now) = (before.bookings.standing(key), after.bookings.standing(key))
+      now.revision > was.revision or (now.revision == was.revision and now.is_canceled)
+    })
 
-    kept_revisions_rise = tx.keeps_rule("a revision is never undone", revisions_rise)
-    proved require kept_revisions_rise
+    kept_revisions_stand = tx.keeps_rule("a revision is never undone", revisions_stand)
+    proved require kept_revisions_stand
 
     (earlier, later) = (before.bookings.shipments, after.bookings.shipments)
     moves_are_revisions = later.all_changes(earlier, (key, was, _) => {
@@ -94,8 +93,11 @@ pub State is saved_state.Stored {
       tx.keeps_rule("only a higher revision changes a booking", moves_are_revisions)
     proved require kept_moves_are_revisions
 
-    slots_are_kept = later.all_changes(earlier, (_, _, booking) => booking is not none)
-    kept_slots_are_kept = tx.keeps_rule("a shipment's slot is never dropped", slots_are_kept)
+    slots_are_kept = later.all_changes(earlier, (key, _, booking) => {
+      booking is not none or after.bookings.standing(key).is_canceled
+    })
+
+    kept_slots_are_kept = tx.keeps_rule("only a cancellation drops a slot", slots_are_kept)
     proved require kept_slots_are_kept
 
     slots_are_apart =
@@ -167,6 +169,9 @@ pub fn State.accept(edit self, warehouse: Warehouse, delivery: Delivery, now: Mo
       and result.sha256 == delivery.saved.digest
       and match delivery.reading {
         :invalid(_) => result.status is :invalid and result.names(none)
+        :cancellation(cancellation) => result.status is not :invalid
+          and result.shipment == cancellation.shipment
+          and result.names(@bookings.shipments.row((delivery.partner, cancellation.shipment))?.slot)
         :notice(notice) => result.status is not :invalid
           and result.shipment == notice.shipment
           and result.names(@bookings.shipments.row((delivery.partner, notice.shipment))?.slot)
@@ -209,7 +214,12 @@ pub fn State.accept(edit self, warehouse: Warehouse, delivery: Delivery, now: Mo
     :notice(notice) => {
       outcome = @bookings.apply_notice(warehouse, partner, notice, now)
       revision = @bookings.standing((partner, notice.shipment)).revision
-      reply.to_notice(id.name, saved.digest, notice.shipment, revision, outcome)
+      reply.to_valid_file(id.name, saved.digest, notice.shipment, revision, outcome)
+    }
+    :cancellation(cancellation) => {
+      outcome = @bookings.cancel(partner, cancellation)
+      revision = @bookings.standing((partner, cancellation.shipment)).revision
+      reply.to_valid_file(id.name, saved.digest, cancellation.shipment, revision, outcome)
     }
   }
 

@@ -1,6 +1,6 @@
 // These tests break the rules in `State.rules` on purpose, which the sessions never do.
 import json
-import ./notice { Notice }
+import ./notice { Cancellation, Notice }
 import ./supplier
 
 const first_id = FileId { name: "N1", date: 1, time: 1 }
@@ -51,6 +51,26 @@ test "a revision can't fall, and only a higher one changes a booking" {
   (revision, pallets) = (each(1, 2, 3), each(1, 2, 34))
   expect is_allowed(state => { state.bookings = booked_afresh(revision, pallets) })
     == [(2, 1), (3, 1), (3, 2)].has((revision, pallets))
+}
+
+fn canceled_afresh(revision: Int) -> Bookings {
+  var bookings = Bookings()
+  expect bookings.cancel("ACME", Cancellation { shipment: "S1", revision }) == :canceled
+  bookings
+}
+
+test "a cancellation can drop a booking only if its revision is higher" {
+  revision = each(1, 2, 3)
+  expect is_allowed(state => { state.bookings = canceled_afresh(revision) }) == (revision == 3)
+}
+
+test "only a higher revision can end a cancellation" {
+  revision = each(1, 2, 3)
+  before = State { bookings: canceled_afresh(2) }
+  after = State { bookings: booked_afresh(revision, 1) }
+  var tx = saved_state.fake_tx("", Clock.now())
+  saved_state.run_rules(before, after, edit tx)
+  expect (tx.broken_rule is none) == (revision == 3)
 }
 
 test "a file can't be stored without its own receipt and a reply" {
