@@ -48,6 +48,8 @@ pub fn Bookings.standing(self, key: (Code, Shipment)) -> Standing {
   @standings.get(key) else Standing { revision: 1, is_canceled: false }
 }
 
+pub fn Bookings.slot(self, key: (Code, Shipment)) -> Slot? { @shipments.get(key)?.slot }
+
 // Why an amendment was refused.
 pub type Obstacle = begun | over_limit | no_slot
 

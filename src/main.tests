@@ -1231,6 +1231,34 @@ test "an invalid file leaves its shipment's revision alone" {
   })
 }
 
+// Returns what follows the digest in a file's line in the log, with its times cut short.
+fn line_for(content: Str) -> Text {
+  since = checkpoint()
+  _ = submit(content)
+  [line] = since.log_lines().filter(each => each.starts_with("stored a file from ACME: "))
+    else panic("there's one line")
+  rest = line.cut_text(sha256_of(File { name: "", content })).1 else panic("it has the digest")
+  rest.trim_prefix(`"`).trim_prefix(", ").replace("2027-01-12T", "").replace(":00.000Z", "")
+}
+
+test "the log gives each valid file's revision, and any slot that it gave up" {
+  with_demo(() => {
+    (first, second) = (`"Dock 1" from 07:10 to 07:44`, `"Van bay" from 07:00 to 07:18`)
+    expect line_for(truck("A1")) == "shipment A1: booked at {first}, revision 1"
+    expect line_for(truck("A1", 2, pallets: 4, at: "07:00"))
+      == "shipment A1: booked at {second}, revision 2, gave up {first}"
+    expect line_for(truck("A1", 3, pallets: 4).replace("07:10:00", "06:59:30"))
+      == "shipment A1: booked at {second}, revision 3"
+    expect line_for(truck("A1", 4, pallets: 34))
+      == "shipment A1: not_amended at {second}, revision 4"
+    expect line_for(truck("A1")) == "shipment A1: outdated at {second}, revision 4"
+    expect line_for(cancellation("A1", 4)) == "shipment A1: conflict at {second}, revision 4"
+    expect line_for(cancellation("A1", 5)) == "shipment A1: canceled, revision 5, gave up {second}"
+    expect line_for(cancellation("A1", 5)) == "shipment A1: canceled, revision 5"
+    expect line_for(truck("A1", 6, pallets: 0)) == ": invalid"
+  })
+}
+
 // ## Races and faults
 
 // Signs in and sends a file, as far as the server lets it. Returns the server's last answer.

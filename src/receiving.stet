@@ -249,9 +249,9 @@ fn store_file(site: Site, session: Session, start: FileStart, file: Incoming, si
     reading: notice.read(file.content),
   }
 
-  reply = database.change(
+  report = database.change(
     rules.no_caller(),
     (state, tx) => state.accept(site.warehouse, delivery, tx.now),
   )
-  Log.line("stored a file from {session.partner}: {reply}")
+  Log.line("stored a file from {session.partner}: {report}")
 }

@@ -31,16 +31,27 @@ pub data Reply {
 
 pub Reply is Json
 
-// The log is where the warehouse sees what was booked.
+// What came of a file. The log is where the warehouse sees what was booked, and what was freed.
+pub data Report { reply: Reply, given_up: Slot? = none }
+
+pub Report is Shown {
+  fn text(self) -> LogLine {
+    slot = @given_up else return "{@reply}"
+    (start, end) = (hours.moment_at(slot.span.start), hours.moment_at(slot.span.end))
+    "{@reply}, gave up {slot.dock} from {start} to {end}"
+  }
+}
+
 pub Reply is Shown {
   fn text(self) -> LogLine {
     about: LogLine = "{@file} with SHA-256 {@sha256}"
-    match (@shipment, @dock, @start, @end) {
-      (some(shipment), some(dock), some(start), some(end)) =>
-        "{about}, shipment {shipment}: {@status} at {dock} from {start} to {end}"
-      (some(shipment), _, _, _) => "{about}, shipment {shipment}: {@status}"
-      else => "{about}: {@status}"
+    (some(shipment), some(revision)) = (@shipment, @revision) else return "{about}: {@status}"
+    outcome: LogLine = match (@dock, @start, @end) {
+      (some(dock), some(start), some(end)) => "{@status} at {dock} from {start} to {end}"
+      else => "{@status}"
     }
+
+    "{about}, shipment {shipment}: {outcome}, revision {revision}"
   }
 }
 

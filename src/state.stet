@@ -3,11 +3,12 @@ import json
 import server/saved_state
 import server/store
 import ./archive { Saved }
-import ./bookings { Bookings }
+import ./bookings { Bookings, Outcome }
 import ./commands { Code, FileId, FileStart }
 import ./incoming { Refusal }
-import ./notice { Reading }
-import ./reply { Reply, ReplyFile }
+import ./notice { Reading, Shipment }
+import ./reply { ReplyFile, Report }
+import ./slots { Slot }
 import ./uploads { Attempt, Uploads }
 import ./warehouse { Warehouse }
 
@@ -139,7 +140,7 @@ pub data Delivery { partner: Code, id: FileId, saved: Saved, reading: Reading }
 
 // Records a file along with its slot, its receipt and its reply, so that a crash keeps all of them
 // or none. It fails if another session finished a file with that name and stamp first.
-pub fn State.accept(edit self, warehouse: Warehouse, delivery: Delivery, now: Moment) -> Reply
+pub fn State.accept(edit self, warehouse: Warehouse, delivery: Delivery, now: Moment) -> Report
     fails Refusal {
   claim fails == ((old @files).row((delivery.partner, delivery.id)) is not none)
 
@@ -148,13 +149,13 @@ pub fn State.accept(edit self, warehouse: Warehouse, delivery: Delivery, now: Mo
     @files.row((delivery.partner, delivery.id))?.digest == delivery.saved.digest
   }
 
-  // The file is recorded, and is owed a receipt and a reply whose JSON is the result.
+  // The file is recorded, and is owed a receipt and a reply whose JSON is the result's.
   claim if succeeds {
     key = (delivery.partner, @files.count_in(:under(delivery.partner)))
     @files.row((delivery.partner, delivery.id))?.digest == delivery.saved.digest
       and @receipts.row(key) == delivery.id
       and @replies.row(key) is some(file)
-      and json.means(file.content, result)
+      and json.means(file.content, result.reply)
   }
 
   // Nothing that was owed is struck off.
@@ -165,23 +166,25 @@ pub fn State.accept(edit self, warehouse: Warehouse, delivery: Delivery, now: Mo
 
   // The reply is about that file, and names the slot that's recorded for its shipment.
   claim if succeeds {
-    result.file == delivery.id.name
-      and result.sha256 == delivery.saved.digest
+    result.reply.file == delivery.id.name
+      and result.reply.sha256 == delivery.saved.digest
       and match delivery.reading {
-        :invalid(_) => result.status is :invalid and result.names(none)
-        :cancellation(cancellation) => result.status is not :invalid
-          and result.shipment == cancellation.shipment
-          and result.names(@bookings.shipments.row((delivery.partner, cancellation.shipment))?.slot)
-        :notice(notice) => result.status is not :invalid
-          and result.shipment == notice.shipment
-          and result.names(@bookings.shipments.row((delivery.partner, notice.shipment))?.slot)
+        :invalid(_) => result.reply.status is :invalid and result.reply.names(none)
+        :cancellation(cancellation) => result.reply.status is not :invalid
+          and result.reply.shipment == cancellation.shipment
+          and result.reply.names(
+            @bookings.shipments.row((delivery.partner, cancellation.shipment))?.slot
+          )
+        :notice(notice) => result.reply.status is not :invalid
+          and result.reply.shipment == notice.shipment
+          and result.reply.names(@bookings.shipments.row((delivery.partner, notice.shipment))?.slot)
       }
   }
 
   // It says "booked" just if that slot was booked for this arrival and this load.
   claim if succeeds and delivery.reading is :notice(notice) {
     booking = @bookings.shipments.row((delivery.partner, notice.shipment))
-    (result.status is :booked)
+    (result.reply.status is :booked)
       == (booking?.arrival == notice.arrival and booking?.pallets == notice.pallets)
   }
 
@@ -192,7 +195,7 @@ pub fn State.accept(edit self, warehouse: Warehouse, delivery: Delivery, now: Mo
       and (old @bookings).shipments.row((delivery.partner, notice.shipment)) is none {
     slot = @bookings.shipments.row((delivery.partner, notice.shipment))?.slot
     is_at_limit = (old @bookings).is_at_limit(warehouse, delivery.partner, now)
-    (result.status is :over_limit) == is_at_limit
+    (result.reply.status is :over_limit) == is_at_limit
       and (is_at_limit or (old @bookings).is_earliest(warehouse, notice, now, slot))
   }
 
@@ -209,24 +212,40 @@ pub fn State.accept(edit self, warehouse: Warehouse, delivery: Delivery, now: Mo
   @files.insert((partner, id), StoredFile { digest: saved.digest })
   @uploads.forget(partner, id)
 
-  answer = match reading {
-    :invalid(reason) => reply.to_invalid_file(id.name, saved.digest, reason)
+  report = match reading {
+    :invalid(reason) => Report { reply: reply.to_invalid_file(id.name, saved.digest, reason) }
     :notice(notice) => {
+      held = @bookings.slot((partner, notice.shipment))
       outcome = @bookings.apply_notice(warehouse, partner, notice, now)
-      revision = @bookings.standing((partner, notice.shipment)).revision
-      reply.to_valid_file(id.name, saved.digest, notice.shipment, revision, outcome)
+      @report_on(delivery, notice.shipment, held, outcome)
     }
     :cancellation(cancellation) => {
+      held = @bookings.slot((partner, cancellation.shipment))
       outcome = @bookings.cancel(partner, cancellation)
-      revision = @bookings.standing((partner, cancellation.shipment)).revision
-      reply.to_valid_file(id.name, saved.digest, cancellation.shipment, revision, outcome)
+      @report_on(delivery, cancellation.shipment, held, outcome)
     }
   }
 
   number = @files.count_under(partner)
   @receipts.insert((partner, number), id)
-  @replies.insert((partner, number), answer.to_file(number, now))
-  answer
+  @replies.insert((partner, number), report.reply.to_file(number, now))
+  report
+}
+
+// `held` is the slot that the shipment had before this file.
+fn State.report_on(
+  self,
+  delivery: Delivery,
+  shipment: Shipment,
+  held: Slot?,
+  outcome: Outcome,
+) -> Report {
+  Delivery { partner, id, saved, .. } = delivery
+  revision = @bookings.standing((partner, shipment)).revision
+  Report {
+    reply: reply.to_valid_file(id.name, saved.digest, shipment, revision, outcome),
+    given_up: if @bookings.slot((partner, shipment)) == held { none } else { held },
+  }
 }
 
 // ## What's owed
