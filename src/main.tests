@@ -1259,6 +1259,32 @@ test "the log gives each valid file's revision, and any slot that it gave up" {
   })
 }
 
+// The last build without revisions wrote this store. It booked A1 for the file N1, and still owes
+// the receipt and this reply.
+const old_store = embed "golden/before_revisions/"
+const old_reply = `{"file":"N1","sha256":"db274029a9f881cfb43ca24c5b7c515edf09aa371d5f104877af92ab8b56dbed","status":"booked","shipment":"A1","dock":"Dock 1","start":"2027-01-12T07:10:00.000Z","end":"2027-01-12T07:44:00.000Z"}`
+
+test "a shipment from before revisions is at 1, and the reply that it's owed is unchanged" {
+  with_demo(() => {
+    send_sigterm()
+    for (name, bytes) in old_store { scenarios.write_file("data/{name}", bytes) }
+    start([])
+
+    (acme, since) = (signed_in("acme"), checkpoint())
+    expect acme.send_file(File { name: "N2", content: truck("A1", 1, pallets: 13) }) == ["4Y"]
+    expect acme.send_file(File { name: "N3", content: truck("A1", 2, at: "09:00") }) == ["4Y"]
+    expect since.was_logged(
+      `booked at "Dock 1" from 2027-01-12T09:00:00.000Z to 2027-01-12T09:34:00.000Z, revision 2, `
+        + `gave up "Dock 1" from 2027-01-12T07:10:00.000Z to 2027-01-12T07:44:00.000Z`
+    )
+
+    collected = acme.collect()
+    expect collected.receipts == ["N1", "N2", "N3"] and collected.replies[0] == "{old_reply}\n"
+    expect collected.replies[1..].map(reply => summary(reply))
+      == ["r1 conflict Dock 1 07:10-07:44", "r2 booked Dock 1 09:00-09:34"]
+  })
+}
+
 // ## Races and faults
 
 // Signs in and sends a file, as far as the server lets it. Returns the server's last answer.
@@ -1290,6 +1316,46 @@ test "a notice that several sessions send at once books one slot, and a file is 
     collected = signed_in("collector").collect()
     expect collected.receipts.sorted() == ["N1", "N2"]
     expect collected.replies.map(reply => gist(reply)) == List.filled(2, "booked Main 07:00-07:30")
+  })
+}
+
+// Ends each file in a session of its own, all at once. Returns the replies' summaries, in order.
+fn race(contents: [Text]) -> List<Text> {
+  files = List.filled_by(contents.size, i => File { name: "RACER{i}", content: contents[i] })
+  for file in files {
+    acme = signed_in(file.name)
+    expect acme.say(acme.sfid(file)) == [sfpa(0)] and acme.send_data(file.content)
+  }
+
+  answers = simulate(
+    only: [],
+    () => tasks.map(files, file => Supplier { name: file.name }.say(efid(file.content.size))),
+  )
+  expect answers.all(answer => answer == ["4Y"])
+  collected = signed_in("collector").collect()
+  expect collected.receipts.sorted() == files.map(file => file.name)
+  collected.replies.map(reply => summary(reply))
+}
+
+test "of two revisions that race, the higher one stands, and no other slot stays blocked" {
+  with_demo(() => {
+    expect submit(truck("A1")) == "r1 booked Dock 1 07:10-07:44"
+    (second, third) = (truck("A1", 2, at: "09:00"), truck("A1", 3, at: "10:00"))
+    replies = race(if each(false, true) { [third, second] } else { [second, third] })
+    expect replies == ["r2 booked Dock 1 09:00-09:34", "r3 booked Dock 1 10:00-10:34"]
+      or replies == ["r3 booked Dock 1 10:00-10:34", "r3 outdated Dock 1 10:00-10:34"]
+    expect submit(truck("B1"), is_bolt: true) == "r1 booked Dock 1 07:10-07:44"
+    expect submit(truck("B2", at: "09:00"), is_bolt: true) == "r1 booked Dock 1 09:00-09:34"
+  })
+}
+
+test "a cancellation stands when it races with its shipment's first notice" {
+  with_demo(() => {
+    (first, second) = (truck("A1"), cancellation("A1", 2))
+    replies = race(if each(false, true) { [second, first] } else { [first, second] })
+    expect replies == ["r1 booked Dock 1 07:10-07:44", "r2 canceled"]
+      or replies == ["r2 canceled", "r2 outdated"]
+    expect submit(truck("B1"), is_bolt: true) == "r1 booked Dock 1 07:10-07:44"
   })
 }
 
@@ -1348,6 +1414,25 @@ test "whatever fails while a file is sent, it ends up whole, with one receipt an
     expect early + collected.receipts == ["N1"]
     expect collected.replies.map(reply => gist(reply)) == ["booked Main 07:00-07:30"]
     expect gist(answer_to(notice_file("N2", "S2"))) == "booked Main 07:30-08:00"
+  })
+}
+
+test "whatever fails while a revision is sent, it takes effect just if its file gets a receipt" {
+  with_demo(() => {
+    expect submit(truck("A1")) == "r1 booked Dock 1 07:10-07:44"
+    (content, afterward) = each(
+      (truck("A1", 2, at: "09:00"), "r2 outdated Dock 1 09:00-09:34"),
+      (cancellation("A1", 2), "r2 outdated"),
+    )
+    answer = simulate(() => try_to_send("first", File { name: "REVISED", content }))
+    power_loss()
+    start([])
+
+    is_stored = signed_in("collector").collect().receipts == ["REVISED"]
+    if answer == ["4Y"] { expect is_stored }
+    expect submit(truck("A1")) == if is_stored { afterward } else { "r1 booked Dock 1 07:10-07:44" }
+    expect submit(truck("B1"), is_bolt: true)
+      == if is_stored { "r1 booked Dock 1 07:10-07:44" } else { "r1 booked Dock 1 07:44-08:18" }
   })
 }
 
