@@ -199,6 +199,121 @@ test "bookings agree with a search of every minute" (requests: List<Request>, li
   }
 }
 
+type Few = Int where 1 <= it <= 4
+type Pause = Int where 0 <= it <= 30
+
+// A file that's sent `pause` minutes after the last. Its few values make files clash often.
+data Step {
+  is_bolt: Bool,
+  shipment: Few,
+  revision: Few,
+  cancels: Bool,
+  arrival: Few,
+  load: Few,
+  pause: Pause,
+}
+
+// A shipment, in a plain model. Times are minutes since Monday began.
+data PlainShipment {
+  revision: Int = 0,  // until it has a file
+  is_canceled: Bool = false,
+  slot: (Text, Int, Int)? = none,
+  booked_for: (Int, Int) = (0, 0),
+}
+
+// Returns the status, and any reason. `taken` has the other shipments' slots.
+fn PlainShipment.receive(
+  edit self,
+  revision: Int,
+  wanted: (Int, Int)?,  // a notice's arrival and pallets, or none for a cancellation
+  now: Int,
+  taken: [(Text, Int, Int)],
+  is_at_limit: Bool,
+) -> Text {
+  if revision < @revision { return "outdated" }
+  if revision == @revision {
+    if @slot is not none {
+      return if wanted == @booked_for { "booked" } else { "conflict" }
+    }
+
+    if @is_canceled { return "canceled" }
+  }
+
+  @revision = revision
+  @is_canceled = wanted is none
+  (arrival, pallets) = wanted else {
+    @slot = none
+    return "canceled"
+  }
+
+  found = plain_slot(taken, max(arrival, now), pallets)
+  if @slot is some((_, start, end)) {
+    if wanted == @booked_for { return "booked" }
+    if now >= start and arrival == @booked_for.0 { return "not_amended begun" }
+    if now >= end and is_at_limit { return "not_amended over_limit" }
+    if found is none { return "not_amended no_slot" }
+  } else {
+    if is_at_limit { return "over_limit" }
+    if found is none { return "no_slot" }
+  }
+
+  @slot = found
+  @booked_for = (arrival, pallets)
+  "booked"
+}
+
+fn Outcome.told(self) -> (Text, Slot?) {
+  match self {
+    :booked(slot) => ("booked", slot)
+    :conflict(slot) => ("conflict", slot)
+    :outdated(slot) => ("outdated", slot)
+    :not_amended(slot, obstacle) => ("not_amended {obstacle}", slot)
+    :no_slot | :over_limit | :canceled => ("{self}", none)
+  }
+}
+
+// `limit` is ACME's, and BOLT has none. The clock starts just before the docks open.
+test "revisions agree with a plain model, as time passes" (steps: List<Step>, limit: Few) {
+  (warehouse, zero) = (depot_with_limit(limit), hours.minute_at(monday()))
+  var bookings = Bookings(), model = Map<(Code, Shipment), PlainShipment>(), now = 1440 + 410
+  for step in steps {
+    now += step.pause
+    key: (Code, Shipment) = (if step.is_bolt { "BOLT" } else { "ACME" }, "S{step.shipment}")
+    (arrival, pallets) = (1440 + 400 + 15 * step.arrival, [1, 5, 10, 34][step.load - 1])
+
+    taken = model.filter_map((other, each) => if other == key { none } else { each.slot })
+    due = model.count(
+      (other, each) => other.0 == "ACME" and each.slot is some((_, _, end)) and end > now
+    )
+    wanted = if step.cancels { none } else { some((arrival, pallets)) }
+    edit plain = model.get_or_insert(key, PlainShipment {})
+    status = plain.receive(step.revision, wanted, now, taken, not step.is_bolt and due >= limit)
+
+    outcome = if step.cancels {
+      bookings.cancel(key.0, Cancellation { shipment: key.1, revision: step.revision })
+    } else {
+      notice = Notice {
+        shipment: key.1,
+        arrival: monday() + 1m * arrival,
+        pallets,
+        items: [],
+        given_revision: step.revision,
+      }
+
+      bookings.apply_notice(warehouse, key.0, notice, monday() + 1m * now)
+    }
+
+    expect outcome.told() == (status, bookings.slot(key))
+    for other, each in model {
+      expect bookings.standing(other)
+        == Standing { revision: each.revision, is_canceled: each.is_canceled }
+      expect bookings.slot(other)
+          .map(slot => (slot.dock, slot.span.start - zero, slot.span.end - zero))
+        == each.slot
+    }
+  }
+}
+
 test "a slot is alone unless another at its dock overlaps it" {
   (start, end) = (each(0, 10, 19, 20, 29, 30), each(31, 40, 41, 70))
   var bookings = Bookings()
