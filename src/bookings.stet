@@ -45,6 +45,11 @@ pub fn Bookings.new() -> Bookings { Bookings {} }
 // A shipment has no row until it's revised or canceled. That covers those from before there were
 // revisions.
 pub fn Bookings.standing(self, key: (Code, Shipment)) -> Standing {
+  claim match @standings.row(key) {
+    some(stored) => result == stored
+    none => result.revision == 1 and not result.is_canceled
+  }
+
   @standings.get(key) else Standing { revision: 1, is_canceled: false }
 }
 
@@ -159,6 +164,18 @@ pub spec fn Bookings.is_at_limit(self, warehouse: Warehouse, partner: Code, now:
   warehouse.partners.first_where(each => each.code == partner) is some(listed)
     and listed.max_bookings is some(limit)
     and @shipments_due(partner, now).size >= limit
+}
+
+// These bookings, if this shipment's slot were free.
+pub spec fn Bookings.without(self, key: (Code, Shipment)) -> Bookings {
+  var rest = self
+  rest.shipments.remove(key)
+  rest
+}
+
+// Whether this shipment has a slot that isn't over.
+pub spec fn Bookings.is_due(self, key: (Code, Shipment), now: Moment) -> Bool {
+  @shipments.row(key) is some(booking) and booking.slot.span.end * 60_000_000 > now.micros()
 }
 
 pub fn Bookings.apply_notice(
@@ -290,6 +307,8 @@ pub fn Bookings.free_slot(edit self, key: (Code, Shipment)) { @shipments.remove(
 
 // Returns whether this partner may have one more slot.
 fn Bookings.has_room(self, warehouse: Warehouse, partner: Code, now: Moment) -> Bool {
+  claim result == not @is_at_limit(warehouse, partner, now)
+
   limit = warehouse.partner(partner)?.max_bookings else return true
   @count_due(partner, now) < limit
 }

@@ -35,6 +35,15 @@ data Intent is Json { cancel: Bool? = none }
 // What a stored file turned out to be.
 pub type Reading = notice(Notice) | cancellation(Cancellation) | invalid(reason: Text)
 
+// The shipment that a valid file is about, and the file's revision.
+pub spec fn Reading.subject(self) -> (Shipment, Revision)? {
+  match self {
+    :notice(notice) => (notice.shipment, notice.given_revision else 1)
+    :cancellation(cancellation) => (cancellation.shipment, cancellation.revision)
+    :invalid(_) => none
+  }
+}
+
 pub fn read(content: [u8]) -> Reading {
   // It's tried as a notice first, so that a valid one, which may be large, is only read once.
   notice = json.decode<Notice>(content) catch e {

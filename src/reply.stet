@@ -58,17 +58,21 @@ pub Reply is Shown {
 // Whether the reply names exactly this slot, or with none, names no slot at all.
 pub spec fn Reply.names(self, given: Slot?) -> Bool {
   match given {
-    some(slot) => @status is :booked | :conflict
+    some(slot) => @status is :booked | :conflict | :outdated | :not_amended
       and @dock == slot.dock
       and @start is some(start)
       and start.micros() == slot.span.start * 60_000_000
       and @end is some(end)
       and end.micros() == slot.span.end * 60_000_000
-    none => @status is :no_slot | :over_limit | :invalid
+    none => @status is :no_slot | :over_limit | :outdated | :canceled | :invalid
       and @dock is none
       and @start is none
       and @end is none
   }
+}
+
+pub spec fn Reply.refuses(self, reason: Str) -> Bool {
+  @status is :not_amended and @reason == reason
 }
 
 pub fn to_invalid_file(file: Str, sha256: Str, reason: Str) -> Reply {

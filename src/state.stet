@@ -164,44 +164,128 @@ pub fn State.accept(edit self, warehouse: Warehouse, delivery: Delivery, now: Mo
       and ((old @replies).row(key) is none or @replies.row(key) is not none)
   }
 
-  // The reply is about that file, and names the slot that's recorded for its shipment.
+  // The reply is about that file, and gives its shipment's revision and slot as they now stand.
   claim if succeeds {
-    result.reply.file == delivery.id.name
-      and result.reply.sha256 == delivery.saved.digest
-      and match delivery.reading {
-        :invalid(_) => result.reply.status is :invalid and result.reply.names(none)
-        :cancellation(cancellation) => result.reply.status is not :invalid
-          and result.reply.shipment == cancellation.shipment
-          and result.reply.names(
-            @bookings.shipments.row((delivery.partner, cancellation.shipment))?.slot
-          )
-        :notice(notice) => result.reply.status is not :invalid
-          and result.reply.shipment == notice.shipment
-          and result.reply.names(@bookings.shipments.row((delivery.partner, notice.shipment))?.slot)
+    answer = result.reply
+    answer.file == delivery.id.name
+      and answer.sha256 == delivery.saved.digest
+      and match delivery.reading.subject() {
+        none => answer.status is :invalid and answer.revision is none and answer.names(none)
+        some((shipment, _)) => answer.status is not :invalid
+          and answer.shipment == shipment
+          and answer.revision == @bookings.standing((delivery.partner, shipment)).revision
+          and answer.names(@bookings.shipments.row((delivery.partner, shipment))?.slot)
       }
   }
 
-  // It says "booked" just if that slot was booked for this arrival and this load.
-  claim if succeeds and delivery.reading is :notice(notice) {
+  // A file touches no shipment but its own, and one that's refused or invalid touches none.
+  claim if succeeds and delivery.reading.subject() is some((shipment, _)) {
+    @bookings.shipments.differs_only_at((old @bookings).shipments, (delivery.partner, shipment))
+      and @bookings.standings.differs_only_at(
+        (old @bookings).standings,
+        (delivery.partner, shipment),
+      )
+  } else {
+    identical(@bookings, old @bookings)
+  }
+
+  // A shipment keeps its highest revision. Just a lower one is "outdated", and it changes nothing.
+  // Nor does a resend for a shipment that has a slot.
+  claim if succeeds and delivery.reading.subject() is some((shipment, revision)) {
+    key = (delivery.partner, shipment)
+    highest = (old @bookings).standing(key).revision
+    has_slot = (old @bookings).shipments.row(key) is not none
+    @bookings.standing(key).revision == max(highest, revision)
+      and (result.reply.status is :outdated) == (revision < highest)
+      and if revision < highest or (revision == highest and has_slot) {
+        identical(@bookings, old @bookings)
+      }
+  }
+
+  // Any other cancellation frees the slot, but a resend that would is a "conflict".
+  claim if succeeds
+      and delivery.reading is :cancellation(cancellation)
+      and result.reply.status is not :outdated {
+    key = (delivery.partner, cancellation.shipment)
+    is_resend = cancellation.revision == (old @bookings).standing(key).revision
+    if is_resend and (old @bookings).shipments.row(key) is not none {
+      result.reply.status is :conflict
+    } else {
+      result.reply.status is :canceled
+        and @bookings.standing(key).is_canceled
+        and @bookings.shipments.row(key) is none
+    }
+  }
+
+  // Any other notice is "booked" just if the shipment's slot is for this arrival and this load.
+  claim if succeeds
+      and delivery.reading is :notice(notice)
+      and result.reply.status is not :outdated {
     booking = @bookings.shipments.row((delivery.partner, notice.shipment))
     (result.reply.status is :booked)
       == (booking?.arrival == notice.arrival and booking?.pallets == notice.pallets)
   }
 
-  // A new shipment is "over_limit" just if its partner is at its limit. Otherwise its slot is the
-  // earliest.
+  // With no slot, a shipment stays canceled if it's resent. Otherwise it's "over_limit" just if its
+  // partner is at its limit, and below that its slot is the earliest.
   claim if succeeds
       and delivery.reading is :notice(notice)
+      and result.reply.status is not :outdated
       and (old @bookings).shipments.row((delivery.partner, notice.shipment)) is none {
-    slot = @bookings.shipments.row((delivery.partner, notice.shipment))?.slot
+    key = (delivery.partner, notice.shipment)
+    was = (old @bookings).standing(key)
+    slot = @bookings.shipments.row(key)?.slot
     is_at_limit = (old @bookings).is_at_limit(warehouse, delivery.partner, now)
-    (result.reply.status is :over_limit) == is_at_limit
-      and (is_at_limit or (old @bookings).is_earliest(warehouse, notice, now, slot))
+    if was.is_canceled and notice.revision() == was.revision {
+      result.reply.status is :canceled and identical(@bookings, old @bookings)
+    } else {
+      not @bookings.standing(key).is_canceled
+        and result.reply.status is :booked | :no_slot | :over_limit
+        and (result.reply.status is :over_limit) == is_at_limit
+        and (is_at_limit or (old @bookings).is_earliest(warehouse, notice, now, slot))
+    }
   }
 
-  // Whatever its file holds, a partner at its limit gets no new slot.
+  // With a slot, it keeps that unless a higher revision amends it, and nothing stands in the way.
+  // Then it gets the earliest, counting its own as free.
+  claim if succeeds
+      and delivery.reading is :notice(notice)
+      and result.reply.status is not :outdated
+      and (old @bookings).shipments.row((delivery.partner, notice.shipment)) is some(held) {
+    key = (delivery.partner, notice.shipment)
+    (answer, booking) = (result.reply, @bookings.shipments.row(key))
+    others = (old @bookings).without(key)
+    if notice.arrival == held.arrival and notice.pallets == held.pallets {
+      booking == held
+    } else if notice.revision() == (old @bookings).standing(key).revision {
+      booking == held and answer.status is :conflict
+    } else if notice.arrival == held.arrival and held.slot.span.start * 60_000_000 <= now.micros() {
+      booking == held and answer.refuses("begun")
+    } else if not (old @bookings).is_due(key, now)
+        and (old @bookings).is_at_limit(warehouse, delivery.partner, now) {
+      booking == held and answer.refuses("over_limit")
+    } else if answer.status is :booked {
+      others.is_earliest(warehouse, notice, now, booking?.slot)
+    } else {
+      booking == held
+        and answer.refuses("no_slot")
+        and others.is_earliest(warehouse, notice, now, none)
+    }
+  }
+
+  // A shipment is only left without its slot by its own partner's cancellation of it.
+  claim every key: (Code, Shipment) {
+    if (old @bookings).shipments.row(key) is not none and @bookings.shipments.row(key) is none {
+      delivery.reading is :cancellation(cancellation)
+        and key == (delivery.partner, cancellation.shipment)
+    }
+  }
+
+  // Whatever its file holds, a partner at its limit has no truck due that wasn't before.
   claim if (old @bookings).is_at_limit(warehouse, delivery.partner, now) {
-    identical(@bookings, old @bookings)
+    every key: (Code, Shipment) {
+      if @bookings.is_due(key, now) { (old @bookings).is_due(key, now) }
+    }
   }
 
   Delivery { partner, id, saved, reading } = delivery
