@@ -37,13 +37,13 @@ def connect(number=0):
     return Session("127.0.0.1", PORT, f"S{number}", "P")
 
 
-def notice(shipment, items=1):
+def notice(shipment, items=1, **fields):
     return json.dumps({
         "shipment": shipment,
         "arrival": "2020-01-01T00:00:00Z",
         "pallets": 10,
         "items": [{"sku": f"{n:06}", "quantity": 1} for n in range(items)],
-    }).encode()
+    } | fields).encode()
 
 
 def replies(owed):
@@ -54,6 +54,10 @@ def check_demo():
     command = [sys.executable, DEMO / "supplier.py", f"127.0.0.1:{PORT}", "O0013ACME", "ANVIL"]
     output = subprocess.check_output([*command, DEMO / "notice.json"], text=True)
     assert output.startswith("receipt NOTICE.JSON\nreply {") and '"booked"' in output, output
+    for name, status, revision in [("amendment", "booked", 2), ("cancellation", "canceled", 3)]:
+        output = subprocess.check_output([*command, DEMO / f"{name}.json"], text=True)
+        reply = json.loads(output.removeprefix(f"receipt {name.upper()}.JSON\nreply "))
+        assert (reply["status"], reply["revision"]) == (status, revision), output
 
 
 def check_largest_file_resumes_after_a_kill():
@@ -75,6 +79,20 @@ def check_largest_file_resumes_after_a_kill():
     [reply] = replies(session.finish())
     assert reply["status"] == "booked" and reply["sha256"] == hashlib.sha256(content).hexdigest()
     assert Path("data/notices", reply["sha256"]).read_bytes() == content
+
+
+def check_largest_amendment_and_cancellation():
+    session = connect()
+    for revision, fields, status in [
+        (2, {"pallets": 20, "arrival": "2020-01-02T00:00:00Z"}, "booked"),
+        (3, {"cancel": True}, "canceled"),
+        (1_000_000, {"cancel": True, "pallets": 0}, "canceled"),
+    ]:
+        content = notice("LARGE", items=240_000, revision=revision, **fields).ljust(MAX_SIZE)
+        session.send_file(f"LARGE{revision}", STAMP, content)
+        [reply] = replies(session.collect())
+        assert (reply["status"], reply["revision"]) == (status, revision), reply
+    assert list(session.finish()) == []
 
 
 def check_file_that_outgrows_its_estimate():
@@ -227,6 +245,7 @@ try:
     for check in [
         check_demo,
         check_largest_file_resumes_after_a_kill,
+        check_largest_amendment_and_cancellation,
         check_file_that_outgrows_its_estimate,
         check_largest_files_that_are_not_notices,
         check_many_suppliers,

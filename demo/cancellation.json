@@ -1,0 +1,1 @@
+{"shipment": "ASN-1001", "revision": 3, "cancel": true}
