@@ -15,7 +15,7 @@ In another terminal, play a supplier:
 
     python3 demo/supplier.py 127.0.0.1:3305 O0013ACME ANVIL demo/notice.json
 
-Each received file is kept as `data/notices/SHA256`, and the log has a line with its sender, its digest, its shipment's slot and revision, and any slot that it gave up. The rest of `data` holds the bookings, revisions, unfinished files and what's still owed.
+Each received file is kept as `data/notices/SHA256`, and the log has a line with its sender, its digest, its shipment's slot and revision, and any slot that it gave up. The rest of `data` holds the bookings, revisions, unfinished files and what's still owed. Once a shipment has been revised or canceled, a build from before revisions won't start on it.
 
     stored a file from O0013ACME: AMENDMENT.JSON with SHA-256 "…", shipment ASN-1001: booked at "Dock 1" from 2027-01-12T09:00:00.000Z to 2027-01-12T09:30:00.000Z, revision 2, gave up "Dock 1" from 2027-01-12T07:10:00.000Z to 2027-01-12T07:44:00.000Z
 
@@ -112,7 +112,7 @@ The proofs take the store's library and the file system at their word. They star
 - **Slots.** Below that limit, a new shipment gets a slot that's as long as its load needs, at a dock that takes the load, within one of that dock's openings, clear of every stored booking, no earlier than its arrival or the present, and within `days_ahead`. No dock could start sooner, and it gets `no_slot` only if nothing fits. Turning weekly hours and a time zone into those openings is only tested, and so are reading the clock and the notice's JSON, and which dock wins a tie.
 - **No two trucks are at one dock at once.** That's true of a new server, and every change keeps it true. It's also checked on each new booking, which isn't saved if it fails. Docks are compared by name. The check for a truck that's due at a dock that isn't in the config misses none; that the server then won't start is only tested.
 - **Unfinished files** are within their limit whenever blocks have been added. That the limit is a sixth of the memory, that it's applied at startup, and that only the oldest files go are only tested.
-- **Revisions and resending.** Each valid file leaves its shipment at the higher of their two revisions, and touches no other shipment. A lower revision changes no booking or revision, and it alone gets `outdated`. Nor does a resend for a shipment that has a slot: it's answered with `booked` if it's a notice with the same arrival and pallets, and `conflict` if not. A resend doesn't end a cancellation. Reading the two fields is only tested, and so is that a revision outlasts a crash.
+- **Revisions and resending.** Each valid file leaves its shipment at the higher of their two revisions, and touches no other shipment. Just a lower revision gets `outdated`, and it changes no booking or revision. Nor does a resend for a shipment that has a slot: it's answered with `booked` if it's a notice with the same arrival and pallets, and `conflict` if not. A resend doesn't end a cancellation. Reading the two fields is only tested, and so is that a revision outlasts a crash.
 - **Amending and canceling.** A shipment has one slot at most, and only loses it to a higher revision from its own partner, which cancels it or books a new one in the same change. An amendment gets the earliest slot by the rules above, counting its own as free, or else keeps its booking and is told the first reason that applies. A cancellation with a higher revision always frees the slot.
 - **What's owed.** A file is recorded in one change with its receipt and its reply. The reply's JSON has the file's name and digest, and the revision, dock and times that are recorded for its shipment. Neither is ever rewritten. A receipt is struck off only when its partner has answered that receipt. A reply is struck off only by its partner's receipt for that reply, or by its refusing that reply with no retry. That they're all offered in the end, also after a dropped connection or a crash, is only tested.
 - **Partners.** A session starts only for a caller that gave a partner's code and exactly its password, and only that caller is answered with `our_password`. A file is recorded under that partner's code, and the partner is offered only its own receipts and replies.
