@@ -1,7 +1,7 @@
 # Notes
 
 ## Open questions
-None.
+- Should a last offer that's cut short retire its reply? The ticket for `max_offers` counts every Start File, but SPEC.md and rule 6 say that a reply survives a dropped connection. So for now that offer counts, and the reply stays owed until one is carried through. A supplier that hangs up at every offer is still offered that reply forever.
 
 ## Rules that must always hold
 1. A file that I resume is stored exactly as I sent it.
@@ -15,6 +15,9 @@ None.
 9. A file that doesn't match the digest that I gave never gets a receipt.
 10. A late, repeated or racing file never undoes a higher revision, even after a crash.
 11. My shipment never has two slots, and only loses its slot when I cancel it or get a new one in the same step.
+12. A retired reply is never offered again, even after a restart.
+13. No reply of mine is retired before I've had all my offers of it, or if I have no `max_offers`.
+14. Retiring a reply changes no booking, revision or stored file, and its `SLOT-n` is never used again.
 
 ## Other rules that a user would notice
 - A file is known by its sender, name, date and time. Offering a stored one again is refused as a duplicate (13), and whatever is owed for it is still sent. If its digest or its bytes show that it's a different file, the code is 99. An offer with no digest is taken for the same file.
@@ -32,7 +35,10 @@ None.
 - A session's place is free as soon as the server reads that it has ended. If it's saving something for that session, it reads on afterward.
 - Each of a partner's sessions may be offered the same receipt or reply. A receipt is also repeated if its answer was lost.
 - The server asks for the turn after each file that it stores, and always hands that turn back. A partner that says that it only sends gets its receipts, and its replies wait for a session in which it receives.
-- A reply is no longer owed once the partner sends a receipt for it, positive or negative, or refuses its start with no retry. An interrupted reply is sent again from its start.
+- A reply is no longer owed once the partner sends a receipt for it, positive or negative, or refuses its start with no retry, or once it's retired. An interrupted reply is sent again from its start.
+- While a partner has `max_offers`, each Start File for a reply adds one to that reply's count. The count is saved just after the Start File is sent, so a crash or a failed save between the two gives the partner an extra offer.
+- An offer that brings the count to `max_offers` or more retires its reply as soon as the partner accepts it, asks for a retry or refuses it at End File. So the log has its `stopped offering` line even if a receipt follows in that session.
+- That line gives the reply's count as it's retired, which includes offers that other sessions are still carrying through.
 - Buffers are agreed at 16,384 bytes at most, and credit at 64. End File's count of records is ignored.
 - An address may give 30 wrong passwords, and then one every 2 seconds. Until it has a try again, even the right password gets code 08. A private or local address has that allowance for each partner's code, and a public one for all of them together. A restart forgets the count.
 - A code that isn't printable ASCII, such as one with a line feed, ends the session with 06 like any malformed command, and its line in the log has no code or address. A code that's logged is in quotes unless it's a plain word.
