@@ -1,6 +1,8 @@
 {
   "code": "O0013DEPOT",
-  "partners": [{"code": "O0013ACME", "password": "ANVIL", "our_password": "HELLO", "max_bookings": 200}],
+  "partners": [
+    {"code": "O0013ACME", "password": "ANVIL", "our_password": "HELLO", "max_bookings": 200, "max_offers": null}
+  ],
   "time_zone": "Europe/Berlin",
   "minutes_per_truck": 10,
   "minutes_per_pallet": 2,

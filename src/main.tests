@@ -964,8 +964,10 @@ test "a partner hears the same whatever another has sent, and takes nothing that
 // ## The limit on bookings
 
 // Restarts the server with the demo's docks, and this as ACME's max_bookings.
-fn restart_with_limit(limit: Int) {
-  (head, _) = supplier.config_with_limit("{limit}").cut_text(`"docks"`)
+fn restart_with_limit(limit: Int) { restart_at_demo_docks(supplier.config_with_limit("{limit}")) }
+
+fn restart_at_demo_docks(config: Str) {
+  (head, _) = config.cut_text(`"docks"`)
   scenarios.write_file("warehouse.json", head + demo_docks)
   start([])
 }
@@ -1476,4 +1478,24 @@ test "whatever fails while a partner collects, it gets its receipt and its reply
 test "a reply is still owed if the connection is reset just behind its offer" {
   faults = "random_fault(step, 1), random_fault(step, 4), order(4273010208), dice(790793936453)"
   with_server(() => check_collecting(acme => simulate(replay: faults, () => acme.collect())))
+}
+
+// ## The limit on offers
+
+// Restarts the server with the demo's docks, and this as ACME's max_offers.
+fn restart_with_offers(limit: Str) { restart_at_demo_docks(supplier.config_with_offers(limit)) }
+
+test "the server exits with 2 for a bad max_offers" {
+  with_server(() => {
+    for limit in ["0", "101", "1.5", `"2"`] {
+      since = checkpoint()
+      restart_with_offers(limit)
+      expect since.exit_codes().last() == 2
+    }
+
+    for limit in ["100", "null"] {
+      restart_with_offers(limit)
+      expect signed_in(limit).say("R") == ["F00000\r"]
+    }
+  })
 }

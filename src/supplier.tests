@@ -24,6 +24,11 @@ pub fn config_with_limit(limit: Str) -> Text {
   config.replace(`"HELLO"`, "\"HELLO\", \"max_bookings\": {limit}")
 }
 
+// The same, with this as ACME's max_offers.
+pub fn config_with_offers(limit: Str) -> Text {
+  config.replace(`"HELLO"`, "\"HELLO\", \"max_offers\": {limit}")
+}
+
 // One connection, which the scene knows by its name.
 pub data Supplier { name: Text, code: Text = "ACME", password: Text = "ANVIL" }
 

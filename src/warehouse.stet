@@ -14,12 +14,14 @@ pub fn is_word(text: Str) -> Bool {
 type GivenCode = Code where is_word(it), "must be 1 to 25 ASCII characters, with no spaces"
 type GivenPassword = Password where is_word(it), "must be 1 to 8 ASCII characters, with no spaces"
 type BookingLimit = Int where 1 <= it <= 100_000
+pub type OfferLimit = Int where 1 <= it <= 100
 
 pub data Partner {
   code: GivenCode,
   password: GivenPassword,             // what the partner sends us
   our_password: GivenPassword,         // what we send the partner
   max_bookings: BookingLimit? = none,  // how many slots it may have that aren't over
+  max_offers: OfferLimit? = none,      // how many times it's offered each reply
 }
 
 pub type Pallets = Int where 1 <= it <= 1000

@@ -29,3 +29,14 @@ test "max_bookings is a whole number from 1 to 100,000, and there's none unless 
     expect partners[0].max_bookings == limit and partners[1].max_bookings is none
   }
 }
+
+test "max_offers is a whole number from 1 to 100, and there's none if it's null or left out" {
+  for limit in ["0", "-1", "101", "1.5", "99999999999999999999", `"2"`, "true", "[2]"] {
+    expect complaint(supplier.config, supplier.config_with_offers(limit)).contains("max_offers")
+  }
+
+  for limit in ["1", "100", "null"] {
+    partners = json.decode<Warehouse>(supplier.config_with_offers(limit)).partners
+    expect partners[0].max_offers == limit.to_int() and partners[1].max_offers is none
+  }
+}
