@@ -32,6 +32,7 @@ claim never uses State.settle_reply except [sending.settle_reply]
 claim never uses saved_state.Database.change except [
   receiving.fit_uploads_in_memory,
   receiving.receive_file,
+  sending.count_offer,
   sending.settle_receipt,
   sending.settle_reply,
 ]

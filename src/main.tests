@@ -1499,3 +1499,28 @@ test "the server exits with 2 for a bad max_offers" {
     }
   })
 }
+
+// The demo's docks, six days before the trucks come.
+fn with_offers(limit: Str, scene: fn()) {
+  with_server(() => {
+    set_clock("2027-01-06T12:00:00Z")
+    restart_with_offers(limit)
+    scene()
+  })
+}
+
+test "a count is stored only under max_offers, and only for as long as its reply is owed" {
+  (limit, rows) = each(("null", 0), ("5", 1))
+  with_offers(limit, () => {
+    owe_reply("N1")
+    (acme, sfid) = offered("acme")
+    expect stored_rows("offers").size == rows
+    if each(false, true) {
+      expect acme.say("399N000") == ["R"]
+    } else {
+      expect signed_in("other").say(eerp(sfid)) == ["P"]
+    }
+
+    expect stored_rows("offers").is_empty()
+  })
+}

@@ -24,9 +24,7 @@ pub fn take_turn(
 
   // The only reply that's struck off here is one that this partner has just refused for good.
   claim before settle_reply(owner, id) {
-    owner == session.partner
-      and last offer_reply(_, _, _, file) returned :unwanted
-      and file.id == id
+    owner == session.partner and last carry_through(_, _, file) returned :unwanted and file.id == id
   }
 
   claim before send_receipts(_, _, partner) { partner == session.partner }
@@ -37,7 +35,9 @@ pub fn take_turn(
   offered_before = last_offered
   while database.state().next_reply(session.partner, last_offered) is some((number, file)) {
     last_offered = number
-    match offer_reply(edit connection, our_code, session, file) {
+    offer_reply(edit connection, our_code, session, file)
+    if session.max_offers is not none { _ = count_offer(session.partner, number) }
+    match carry_through(edit connection, session, file) {
       :accepted(wants_turn) => if wants_turn { break }
       :put_off => {}
       :unwanted => settle_reply(session.partner, file.id)
@@ -118,27 +118,12 @@ pub fn take_receipt(
 
 // ## Replies
 
-// An accepted reply is still owed until the partner's receipt for it arrives.
-type Answer = accepted(wants_turn: Bool) | put_off | unwanted
-
-fn offer_reply(
-  edit connection: Connection,
-  our_code: Code,
-  session: Session,
-  file: ReplyFile,
-) -> Answer {
-  // It's unwanted only if the partner has said not to offer it again, whatever its reason.
-  claim if succeeds and result is :unwanted {
-    last link.receive returned :refuse_start(_, may_retry, _) and not may_retry
-  }
-
+fn offer_reply(edit connection: Connection, our_code: Code, session: Session, file: ReplyFile) {
   claim before link.send(_, command) {
     if command is :start_file(start) {
       start.id == file.id and start.destination == session.partner
     }
   }
-
-  claim before send_data(_, _, content) { content == file.content.bytes }
 
   // A reply is only a few hundred bytes, so it always starts from its first.
   start = FileStart {
@@ -150,6 +135,21 @@ fn offer_reply(
   }
 
   link.send(edit connection, :start_file(start))
+  connection.flush()  // An offer mustn't be counted while it's still in our buffer.
+}
+
+// An accepted reply is still owed until the partner's receipt for it arrives.
+type Answer = accepted(wants_turn: Bool) | put_off | unwanted
+
+// Reads the answer to an offer, and sends the reply if the partner will take it.
+fn carry_through(edit connection: Connection, session: Session, file: ReplyFile) -> Answer {
+  // It's unwanted only if the partner has said not to offer it again, whatever its reason.
+  claim if succeeds and result is :unwanted {
+    last link.receive returned :refuse_start(_, may_retry, _) and not may_retry
+  }
+
+  claim before send_data(_, _, content) { content == file.content.bytes }
+
   match link.receive(edit connection) {
     :accept_start(0) => {}
     :refuse_start(code, may_retry, detail) => {
@@ -185,4 +185,8 @@ fn settle_reply(partner: Code, id: FileId) {
   claim before State.settle_reply(_, owner, settled) { owner == partner and settled == id }
 
   database.change(rules.no_caller(), (state, _) => state.settle_reply(partner, id))
+}
+
+fn count_offer(partner: Code, number: FileNumber) -> Int? {
+  database.change(rules.no_caller(), (state, _) => state.count_offer(partner, number))
 }

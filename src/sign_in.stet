@@ -7,7 +7,7 @@ import ./abort { EndCode }
 import ./commands { BufferSize, Code, Credit, Direction, SessionStart }
 import ./link
 import ./places { Place, Places }
-import ./warehouse { Partner, Warehouse }
+import ./warehouse { OfferLimit, Partner, Warehouse }
 
 // Together these let a partner send 1 MiB before it has to wait for us.
 const max_buffer_size = 16_384
@@ -29,6 +29,7 @@ pub unique type Session {
   pub readonly credit: Credit,
   pub readonly our_direction: Direction,
   pub readonly can_restart: Bool,
+  pub readonly max_offers: OfferLimit?,
 }
 
 // The log gives the summary, and the caller is told the code and the detail.
@@ -115,6 +116,7 @@ pub fn sign_in(edit connection: Connection, warehouse: Warehouse) -> Session {
     credit: answer.credit,
     our_direction: answer.direction,
     can_restart: answer.can_restart,
+    max_offers: partner.max_offers,
   }
 }
 

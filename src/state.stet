@@ -18,6 +18,9 @@ pub data StoredFile { digest: Text }
 // Each partner's files are numbered from 1, in the order that they were stored.
 pub type FileNumber = Int
 
+// How many times a reply has been offered while its partner had `max_offers`.
+data Offers { count: Int }
+
 pub type State {
   pub readonly files: store.Table<(Code, FileId), StoredFile> = store.Table(),
   pub uploads: Uploads = Uploads(),
@@ -26,6 +29,9 @@ pub type State {
   // These two hold what's still owed for each file.
   receipts: store.Table<(Code, FileNumber), FileId> = store.Table(),
   replies: store.Table<(Code, FileNumber), ReplyFile> = store.Table(),
+
+  // A reply has a row from its first offer that counts until it's no longer owed.
+  offers: store.Table<(Code, FileNumber), Offers> = store.Table(),
 }
 
 pub State is store.Tables
@@ -379,8 +385,26 @@ pub fn State.settle_reply(edit self, partner: Code, id: FileId) {
   }
 
   claim if reply.number_of(id) is some(number) { @replies.row((partner, number))?.id != id }
-  claim identical(self, State { ..old self, replies: @replies })
+  claim identical(self, State { ..old self, replies: @replies, offers: @offers })
 
   number = reply.number_of(id) else return
-  if @replies.get((partner, number))?.id == id { @replies.remove((partner, number)) }
+  if @replies.get((partner, number))?.id == id { @strike_off_reply((partner, number)) }
+}
+
+fn State.strike_off_reply(edit self, key: (Code, FileNumber)) {
+  @replies.remove(key)
+  @offers.remove(key)
+}
+
+// ## The limit on offers
+
+fn State.times_offered(self, key: (Code, FileNumber)) -> Int { @offers.get(key)?.count else 0 }
+
+// Returns the reply's new count, or none if another session has ended it meanwhile.
+pub fn State.count_offer(edit self, partner: Code, number: FileNumber) -> Int? {
+  key = (partner, number)
+  if not @replies.has(key) { return none }
+  count = @times_offered(key) + 1
+  @offers.put(key, Offers { count })
+  count
 }
