@@ -28,11 +28,17 @@ claim never uses sending.settle_reply except [sending.take_turn, sending.take_re
 claim never uses sending.take_receipt except [session.listen]
 claim never uses State.settle_receipt except [sending.settle_receipt]
 claim never uses State.settle_reply except [sending.settle_reply]
+claim never uses sending.count_offer except [sending.take_turn]
+claim never uses sending.retire_reply except [sending.take_turn]
+claim never uses State.count_offer except [sending.count_offer]
+claim never uses State.retire_reply except [sending.retire_reply]
+claim never uses State.strike_off_reply except [State.settle_reply, State.retire_reply]
 
 claim never uses saved_state.Database.change except [
   receiving.fit_uploads_in_memory,
   receiving.receive_file,
   sending.count_offer,
+  sending.retire_reply,
   sending.settle_receipt,
   sending.settle_reply,
 ]

@@ -10,7 +10,7 @@ import server/scenarios {
 }
 import ./supplier {
   bolt_signed_in, Collected, data_buffer, eerp, efid, File, framed, is_one, notice_file, sfpa,
-  signed_in, ssid, Supplier,
+  signed_in, ssid, Supplier, Taken,
 }
 
 with scenarios
@@ -1522,5 +1522,190 @@ test "a count is stored only under max_offers, and only for as long as its reply
     }
 
     expect stored_rows("offers").is_empty()
+  })
+}
+
+// Sends a notice for each shipment, in a file that's named after it, and sends no receipts.
+fn visit(caller: Supplier, shipments: [Str] = []) -> List<Taken> {
+  for name in shipments {
+    expect caller.send_file(File { name, content: truck(name) }) == ["4Y"]
+  }
+
+  caller.collect_silently()
+}
+
+fn names(taken: [Taken]) -> List<Text> { taken.map(reply => reply.name) }
+
+fn stops(since: scenarios.Checkpoint) -> List<Text> {
+  since.log_lines().filter(line => line.contains("stopped offering"))
+}
+
+fn stop(number: Int, count: Int) -> Text {
+  "stopped offering SLOT-{number} to ACME after offer {count}"
+}
+
+test "each reply is offered max_offers times, and without that setting in every session" {
+  with_offers("2", () => {
+    since = checkpoint()
+    first = visit(signed_in("first"), ["A1"])
+    second = visit(signed_in("second"), ["A2"])
+    expect names(first) == ["SLOT-1"] and names(second) == ["SLOT-1", "SLOT-2"]
+    expect second[0] == first[0]
+    expect visit(signed_in("third")) == [second[1]]
+    expect signed_in("fourth").say("R") == ["F00000\r"]
+
+    bolts = visit(bolt_signed_in("bolt 1"), ["B1"])
+    expect names(bolts) == ["SLOT-1"] and bolts[0].content.contains("B1")
+    for count in 2..=5 { expect visit(bolt_signed_in("bolt {count}")) == bolts }
+    expect stops(since) == [stop(1, count: 2), stop(2, count: 2)]
+  })
+}
+
+test "a reply's count outlasts a crash, and so does its retirement" {
+  with_offers("2", () => {
+    is_power_cut = each(false, true)
+    expect names(visit(signed_in("first"), ["A1"])) == ["SLOT-1"]
+    if is_power_cut { power_loss() } else { kill() }
+    start([])
+    expect names(visit(signed_in("second"))) == ["SLOT-1"]
+    if is_power_cut { power_loss() } else { kill() }
+    start([])
+    expect visit(signed_in("third")) == []
+  })
+}
+
+type Response = accepts | takes_turn | asks_retry | refuses_end
+
+// Answers the offer that was just made, and returns what the server says next.
+fn respond(caller: Supplier, response: Response) -> List<Text> {
+  if response is not :asks_retry { expect caller.read_reply() is not none }
+  caller.say(match response {
+    :accepts => "4N"
+    :takes_turn => "4Y"
+    :asks_retry => "312Y000"
+    :refuses_end => "511000"
+  })
+}
+
+test "an offer counts, and can be the last, however the partner answers it" {
+  with_offers("3", () => {
+    since = checkpoint()
+    owe_reply("A1")
+    for index, response in [Response.asks_retry, :refuses_end, each(Response.all)] {
+      expect stops(since) == []
+      (acme, _) = offered("session {index}")
+      expect respond(acme, response) == ["R"] and acme.say("R") == ["F00000\r"]
+    }
+
+    expect visit(signed_in("fourth")) == []
+    expect stops(since) == [stop(1, count: 3)] and stored_rows("offers").is_empty()
+  })
+}
+
+test "a receipt or a refusal for good ends a reply with no line, and a late receipt is answered" {
+  with_offers("2", () => {
+    (first, since) = (signed_in("first"), checkpoint())
+    for name in ["A1", "A2", "A3"] { expect first.send_file(january_notice(name, name)) == ["4Y"] }
+    for said in ["R", "P", "P"] { expect is_one(first.say(said), "E") }
+    sfid = first.say("P")[0]
+    for next in ["HSLOT-2", "HSLOT-3", "R"] { expect is_one(respond(first, :accepts), next) }
+    expect first.say(eerp(sfid)) == ["P"] and visit(first) == []
+
+    (second, refused) = offered("second")
+    last = second.say("399N000")[0]
+    expect refused.starts_with("HSLOT-2") and last.starts_with("HSLOT-3")
+    expect respond(second, :accepts) == ["R"] and visit(second) == []
+
+    third = signed_in("third")
+    expect third.say(eerp(last)) == ["P"] and visit(third) == []
+    expect stops(since) == [stop(3, count: 2)]
+  })
+}
+
+test "a session that only sends uses up no offer" {
+  with_offers("1", () => {
+    owe_reply("A1")
+    for name in ["second", "third"] { expect visit(sender(name)) == [] }
+    expect names(visit(signed_in("fourth"))) == ["SLOT-1"]
+    expect visit(signed_in("fifth")) == []
+  })
+}
+
+test "the server's own receipts have no limit" {
+  with_offers("1", () => {
+    file = january_notice("A1", "A1")
+    expect sender("sender").send_file(file) == ["4Y"]
+    for name in ["first", "second", "third"] {
+      acme = signed_in(name)
+      expect acme.say("R") == [acme.eerp_for(file)]
+      close(name)
+    }
+  })
+}
+
+test "an old reply starts at 0, and a new setting neither retires it nor brings it back" {
+  with_offers("5", () => {
+    send_sigterm()
+    for (name, bytes) in old_store { scenarios.write_file("data/{name}", bytes) }
+    start([])
+
+    since = checkpoint()
+    for name in ["first", "second", "third"] {
+      expect visit(signed_in(name)).map(reply => reply.content) == ["{old_reply}\n"]
+    }
+
+    restart_with_offers("2")
+    expect stops(since) == [] and names(visit(signed_in("fourth"))) == ["SLOT-1"]
+    restart_at_demo_docks(supplier.config)
+    expect visit(signed_in("fifth")) == [] and stops(since) == [stop(1, count: 4)]
+  })
+}
+
+test "a count stands still while there's no max_offers" {
+  with_offers("3", () => {
+    since = checkpoint()
+    first = visit(signed_in("first"), ["A1"])
+    for index, limit in ["null", "null", "null", "3", "3"] {
+      restart_with_offers(limit)
+      expect visit(signed_in("session {index}")) == first
+    }
+
+    expect visit(signed_in("last")) == [] and stops(since) == [stop(1, count: 3)]
+  })
+}
+
+test "a retired reply leaves its file and its slot, and a resend gets that slot under a new name" {
+  with_offers("1", () => {
+    file = File { name: "A1", content: truck("A1") }
+    expect names(visit(signed_in("first"), ["A1"])) == ["SLOT-1"]
+    second = signed_in("second")
+    expect is_one(second.send_file(file), "313N") and visit(second) == [] and is_archived(file)
+
+    third = signed_in("third")
+    expect third.send_file(File { ..file, name: "AGAIN" }) == ["4Y"]
+    again = visit(third)
+    expect names(again) == ["SLOT-2"]
+      and summary(again[0].content) == "r1 booked Dock 1 07:10-07:44"
+    expect submit(truck("B1"), is_bolt: true) == "r1 booked Dock 1 07:44-08:18"
+  })
+}
+
+test "a last offer that's cut short counts, but leaves its reply owed" {
+  with_offers("1", () => {
+    since = checkpoint()
+    owe_reply("A1")
+    has_read = each(false, true)
+    for exit in Exit.all {
+      (acme, _) = offered(exit.name)
+      if has_read { expect acme.read_reply() is not none }
+      leave(acme, exit)
+    }
+
+    (crashed, _) = offered("crashed")
+    if has_read { expect crashed.read_reply() is not none }
+    if each(false, true) { power_loss() } else { send_sigterm() }
+    start([])
+    expect stops(since) == [] and names(visit(signed_in("whole"))) == ["SLOT-1"]
+    expect visit(signed_in("later")) == [] and stops(since) == [stop(1, count: 6)]
   })
 }

@@ -22,7 +22,7 @@ pub fn take_turn(
     last State.next_reply(_, session.partner, _) returned some((_, file)) and offered == file
   }
 
-  // The only reply that's struck off here is one that this partner has just refused for good.
+  // The only reply that's settled here is one that this partner has just refused for good.
   claim before settle_reply(owner, id) {
     owner == session.partner and last carry_through(_, _, file) returned :unwanted and file.id == id
   }
@@ -36,12 +36,19 @@ pub fn take_turn(
   while database.state().next_reply(session.partner, last_offered) is some((number, file)) {
     last_offered = number
     offer_reply(edit connection, our_code, session, file)
-    if session.max_offers is not none { _ = count_offer(session.partner, number) }
-    match carry_through(edit connection, session, file) {
-      :accepted(wants_turn) => if wants_turn { break }
-      :put_off => {}
-      :unwanted => settle_reply(session.partner, file.id)
+    is_last = session.max_offers is some(limit)
+      and count_offer(session.partner, number) is some(count)
+      and count >= limit
+
+    // This fails if the session is cut short, and then even a last offer leaves its reply owed.
+    answer = carry_through(edit connection, session, file)
+    if answer is :unwanted {
+      settle_reply(session.partner, file.id)
+    } else if is_last {
+      retire_reply(session.partner, number, file.id)
     }
+
+    if answer is :accepted(wants_turn) and wants_turn { break }
   }
 
   has_sent_receipts or last_offered != offered_before
@@ -138,7 +145,7 @@ fn offer_reply(edit connection: Connection, our_code: Code, session: Session, fi
   connection.flush()  // An offer mustn't be counted while it's still in our buffer.
 }
 
-// An accepted reply is still owed until the partner's receipt for it arrives.
+// An accepted reply is still owed until the partner's receipt for it arrives, or it's retired.
 type Answer = accepted(wants_turn: Bool) | put_off | unwanted
 
 // Reads the answer to an offer, and sends the reply if the partner will take it.
@@ -189,4 +196,11 @@ fn settle_reply(partner: Code, id: FileId) {
 
 fn count_offer(partner: Code, number: FileNumber) -> Int? {
   database.change(rules.no_caller(), (state, _) => state.count_offer(partner, number))
+}
+
+fn retire_reply(partner: Code, number: FileNumber, id: FileId) {
+  retired = database.change(rules.no_caller(), (state, _) => state.retire_reply(partner, number))
+  if retired is some(count) {
+    Log.line("stopped offering {id.name} to {partner} after offer {count}")
+  }
 }

@@ -408,3 +408,12 @@ pub fn State.count_offer(edit self, partner: Code, number: FileNumber) -> Int? {
   @offers.put(key, Offers { count })
   count
 }
+
+// Returns the reply's count, or none if another session has ended it meanwhile.
+pub fn State.retire_reply(edit self, partner: Code, number: FileNumber) -> Int? {
+  key = (partner, number)
+  if not @replies.has(key) { return none }
+  count = @times_offered(key)
+  @strike_off_reply(key)
+  count
+}

@@ -188,3 +188,27 @@ pub fn Supplier.collect(self) -> Collected {
 
   collected
 }
+
+// A reply that was offered and accepted.
+pub data Taken { name: Text, sfid: Text, content: Text }
+
+// Hands over the turn and accepts all that's owed, but sends no receipts. The session has to end
+// with code 00.
+pub fn Supplier.collect_silently(self) -> List<Taken> {
+  var taken = List<Taken>(), heard = @say("R")
+  while heard is [buffer] {
+    match buffer[0] {
+      'E' => heard = @say("P")
+      'H' => {
+        content = @read_reply() else panic("the reply follows its offer")
+        taken.push(Taken { name: buffer[1..27].trim_end(), sfid: buffer, content })
+        heard = @say("4N")
+      }
+      'R' => heard = @say("R")
+      else => break
+    }
+  }
+
+  expect heard == ["F00000\r"]
+  taken
+}
