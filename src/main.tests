@@ -1709,3 +1709,144 @@ test "a last offer that's cut short counts, but leaves its reply owed" {
     expect visit(signed_in("later")) == [] and stops(since) == [stop(1, count: 6)]
   })
 }
+
+test "sessions that race may pass the limit, but lose no count and log one line" {
+  with_offers("2", () => {
+    since = checkpoint()
+    owe_reply("A1")
+    racers = four_sessions("racer")
+    taken = simulate(only: [], () => tasks.map(racers, racer => visit(racer)))
+    count = taken.sum(replies => replies.size)
+    expect taken.all(replies => replies.size <= 1) and count >= 2
+    expect visit(signed_in("later")) == [] and stops(since) == [stop(1, count)]
+    expect stored_rows("offers").is_empty()
+  })
+}
+
+test "of offers that overlap, only one that reached the limit retires the reply" {
+  with_offers("2", () => {
+    since = checkpoint()
+    owe_reply("A1")
+    held = List.filled_by(4, i => offered("session {i}").0)
+    expect respond(held[0], :asks_retry) == ["R"]
+    close(held[1].name)
+    expect stops(since) == []
+    expect respond(held[2], :accepts) == ["R"] and stops(since) == [stop(1, count: 4)]
+    expect visit(signed_in("later")) == []
+
+    // An offer that was already made is still carried through.
+    expect respond(held[3], :accepts) == ["R"] and stops(since) == [stop(1, count: 4)]
+  })
+}
+
+test "a reply whose receipt overtakes its last offer gets no line, and leaves no count" {
+  with_offers("2", () => {
+    since = checkpoint()
+    sfid = visit(signed_in("first"), ["A1"])[0].sfid
+    (last, other) = (signed_in("last"), signed_in("other"))
+    if each(false, true) {
+      expect last.say("R") == [sfid] and other.say(eerp(sfid)) == ["P"]
+    } else {
+      // The receipt is still being saved as the offer is made.
+      set_disk_fault(:slow(1s))
+      _ = write_bytes(other.name, framed(eerp(sfid)), 10ms)
+      expect last.say("R") == [sfid] and other.write([]) == ["P"]
+    }
+
+    expect respond(last, :accepts) == ["R"] and visit(signed_in("later")) == []
+    expect stops(since) == [] and stored_rows("offers").is_empty()
+  })
+}
+
+test "a session ends with 08 if its offer can't be counted, and the reply is still owed" {
+  with_offers("1", () => {
+    owe_reply("A1")
+    acme = signed_in("acme")
+    set_disk_fault(:full)
+    expect acme.say("R").map(buffer => buffer[..3]) == ["HSL", "F08"]
+    set_disk_fault(:ok)
+    wait(5s)
+    expect names(visit(signed_in("later"))) == ["SLOT-1"]
+  })
+}
+
+type Progress = not_sent | sent | answered
+
+// Accepts the one reply that's owed, as far as the server lets it. Returns how far that was.
+fn try_to_accept(caller: Supplier) -> Progress {
+  if not is_one(caller.say("R"), "HSLOT-1") or caller.read_reply() is none { return :not_sent }
+  if caller.say("4N") == ["R"] { :answered } else { :sent }
+}
+
+test "whatever fails in a last offer, the reply isn't lost, and once it's retired it stays so" {
+  with_offers("1", () => {
+    owe_reply("A1")
+    acme = signed_in("first")
+    progress = simulate(() => try_to_accept(acme))
+    power_loss()
+    start([])
+
+    second = names(visit(signed_in("second")))
+    match progress {
+      :not_sent => expect second == ["SLOT-1"]
+      :sent => expect second == ["SLOT-1"] or second == []
+      :answered => expect second == []
+    }
+
+    expect visit(signed_in("third")) == [] and stored_rows("offers").is_empty()
+  })
+}
+
+type SmallLimit = Int where 1 <= it <= 3
+type OfferStep = sends | collects(Response) | drops | confirms(which: u8) | restarts(SmallLimit?)
+type OfferSteps = List<OfferStep> where it.size <= 12
+
+test "offers and the log match a plain model, whatever the partner and the config do" (
+  steps: OfferSteps,
+) {
+  with_offers("2", () => {
+    since = checkpoint()
+    var limit: Int? = 2, sent = 0, sfids = List<(Int, Text)>(), lines = List<Text>()
+    var counts = Map<Int, Int>()  // for each reply that's owed
+    for index, step in [OfferStep.sends, :sends] + steps + [OfferStep.collects(:accepts)] {
+      acme = signed_in("session {index}")
+      match step {
+        :sends => {
+          sent += 1
+          owe_reply("A{sent}")
+          counts[sent] = 0
+        }
+        :collects(_) | :drops => {
+          var heard = acme.say("R")
+          for number in counts.keys() {
+            expect is_one(heard, "HSLOT-{number} ")
+            sfids.push((number, heard[0]))
+            if limit is not none { counts.increment(number) }
+            :collects(response) = step else break
+            heard = respond(acme, response)
+            if heard == ["R"] { heard = acme.say("R") }
+            if limit is some(most) and counts.get(number) is some(count) and count >= most {
+              lines.push(stop(number, count))
+              counts.retain((owed, _) => owed != number)
+            }
+          }
+
+          expect step is :drops or heard == ["F00000\r"]
+        }
+        :confirms(which) => if not sfids.is_empty() {
+          (number, sfid) = sfids[Int(which) % sfids.size]
+          expect acme.say(eerp(sfid)) == ["P"]
+          counts.retain((owed, _) => owed != number)
+        }
+        :restarts(setting) => {
+          limit = setting
+          kill()
+          restart_with_offers(if setting is some(most) { "{most}" } else { "null" })
+        }
+      }
+
+      close(acme.name)
+      expect stops(since) == lines
+    }
+  })
+}
