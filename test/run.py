@@ -23,6 +23,7 @@ SUPPLIERS, NOTICES_EACH = 20, 25
 config = json.loads((DEMO / "warehouse.json").read_text())
 config["days_ahead"] = 366
 config["partners"] += [{"code": f"S{n}", "password": "P", "our_password": "Q"} for n in range(SUPPLIERS)]
+config["partners"] += [{"code": f"MAX{n}", "password": "P", "our_password": "Q", "max_offers": n} for n in [1, 2, 100]]
 Path("warehouse.json").write_text(json.dumps(config))
 
 
@@ -138,6 +139,31 @@ def check_many_suppliers():
         assert dock != next_dock or end <= next_start, "two slots overlap"
 
 
+def offers_in_a_call(code, shipment=None):
+    """Sends any shipment, accepts each reply with no receipt, and returns how many were offered."""
+    session, offers = Session("127.0.0.1", PORT, code, "P"), 0
+    if shipment:
+        session.send_file(shipment, STAMP, notice(shipment))
+    session.send(b"R")
+    while (buffer := session.expect(b"EHRF"))[:1] != b"F":
+        if buffer[:1] == b"H":
+            session.receive_file()
+            offers += 1
+        else:
+            session.send(b"P" if buffer[:1] == b"E" else b"R")
+    assert buffer == b"F00000\r", buffer
+    session.close()
+    return offers
+
+
+def check_suppliers_that_send_no_receipts():
+    for code, total in [("MAX1", 220), ("MAX2", 439)]:
+        offers = sum(offers_in_a_call(code, f"T{count}") for count in range(220))
+        assert offers == total, offers
+    offers = [offers_in_a_call("MAX100", "T0")] + [offers_in_a_call("MAX100") for _ in range(100)]
+    assert offers == [1] * 100 + [0], offers
+
+
 def restart(memory):
     global server
     server.terminate()
@@ -249,6 +275,7 @@ try:
         check_file_that_outgrows_its_estimate,
         check_largest_files_that_are_not_notices,
         check_many_suppliers,
+        check_suppliers_that_send_no_receipts,
         check_full_server,
         check_one_partner_leaves_room,
         check_strangers_wherever_they_stop,
