@@ -1,6 +1,7 @@
 // Sends the partner what it's owed, and notes what it has taken.
 import server/listener { Connection }
 import server/rules
+import server/saved_state
 import ./archive
 import ./commands { block_size, Code, FileId, FileStart, Receipt }
 import ./link
@@ -27,6 +28,42 @@ pub fn take_turn(
     owner == session.partner and last carry_through(_, _, file) returned :unwanted and file.id == id
   }
 
+  // An offer is only counted under max_offers, for its own reply, and once, after it's been sent.
+  claim before count_offer(owner, number) {
+    owner == session.partner
+      and session.max_offers is not none
+      and last State.next_reply(_, owner, _) returned some((owed, file))
+      and owed == number
+      and last offer_reply(_, _, _, file) returned _
+      and count_offer.calls.size < offer_reply.calls.size
+  }
+
+  // Under max_offers, every offer is counted before its answer is read.
+  claim before carry_through(_, _, _) {
+    if session.max_offers is not none { count_offer.calls.size == offer_reply.calls.size }
+  }
+
+  // A reply is only retired when the partner has had all its offers, and has answered the last.
+  claim before retire_reply(owner, number, id) {
+    owner == session.partner
+      and session.max_offers is some(limit)
+      and last count_offer(owner, number) returned some(count)
+      and count >= limit
+      and last State.next_reply(_, owner, _) returned some((owed, file))
+      and owed == number
+      and file.id == id
+      and last carry_through(_, _, file) returned (:accepted(_) | :put_off)
+  }
+
+  // A last offer retires its reply, unless the turn is cut short or has a refusal for good.
+  claim if succeeds and session.max_offers is some(limit) {
+    after count_offer(owner, number) returned counted {
+      (counted else 0) < limit
+        or retire_reply(owner, number, _) returned _
+        or settle_reply returned _
+    }
+  }
+
   claim before send_receipts(_, _, partner) { partner == session.partner }
 
   has_sent_receipts = send_receipts(edit connection, our_code, session.partner)
@@ -34,6 +71,8 @@ pub fn take_turn(
 
   offered_before = last_offered
   while database.state().next_reply(session.partner, last_offered) is some((number, file)) {
+    invariant session.max_offers is none or count_offer.calls.size == offer_reply.calls.size
+
     last_offered = number
     offer_reply(edit connection, our_code, session, file)
     is_last = session.max_offers is some(limit)
@@ -132,6 +171,16 @@ fn offer_reply(edit connection: Connection, our_code: Code, session: Session, fi
     }
   }
 
+  // It returns only once its one Start File has left.
+  claim link.send.calls.size <= 1
+  claim if succeeds {
+    last link.send(_, command) returned _ and command is :start_file(_)
+  }
+
+  claim if succeeds {
+    after link.send(_, _) returned _ { Connection.flush returned _ }
+  }
+
   // A reply is only a few hundred bytes, so it always starts from its first.
   start = FileStart {
     id: file.id,
@@ -195,10 +244,21 @@ fn settle_reply(partner: Code, id: FileId) {
 }
 
 fn count_offer(partner: Code, number: FileNumber) -> Int? {
+  claim before State.count_offer(_, owner, counted) { owner == partner and counted == number }
+  claim saved_state.Database.change.calls.size <= 1
+  claim if succeeds {
+    any State.count_offer(_, _, _) returned count { count == result }
+  }
+
   database.change(rules.no_caller(), (state, _) => state.count_offer(partner, number))
 }
 
 fn retire_reply(partner: Code, number: FileNumber, id: FileId) {
+  claim before State.retire_reply(_, owner, ended) { owner == partner and ended == number }
+  claim if succeeds {
+    State.retire_reply returned _ and saved_state.Database.change returned _
+  }
+
   retired = database.change(rules.no_caller(), (state, _) => state.retire_reply(partner, number))
   if retired is some(count) {
     Log.line("stopped offering {id.name} to {partner} after offer {count}")

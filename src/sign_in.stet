@@ -72,7 +72,9 @@ spec fn has_identified_as(partner: Partner) -> Bool {
 pub fn sign_in(edit connection: Connection, warehouse: Warehouse) -> Session {
   claim if succeeds {
     any partner in warehouse.partners {
-      has_identified_as(partner) and result.partner == partner.code
+      has_identified_as(partner)
+        and result.partner == partner.code
+        and result.max_offers == partner.max_offers
     }
   }
 

@@ -82,6 +82,18 @@ pub State is saved_state.Stored {
     kept_debts_are_fixed = tx.keeps_rule("what's owed is never rewritten", debts_are_fixed)
     proved require kept_debts_are_fixed
 
+    counts_only_rise = after.offers.all_changes(before.offers, (key, was, now) => {
+      if after.replies.has(key) {
+        now is some(next) and next.count > (was?.count else 0)
+      } else {
+        now is none
+      }
+    })
+
+    kept_counts_only_rise =
+      tx.keeps_rule("a count of offers only rises, until it goes with its reply", counts_only_rise)
+    proved require kept_counts_only_rise
+
     standings = after.bookings.standings
     revisions_stand = standings.all_changes(before.bookings.standings, (key, _, _) => {
       (was, now) = (before.bookings.standing(key), after.bookings.standing(key))
@@ -126,6 +138,7 @@ pub fn State.begin_upload(
   limit: Size,
 ) -> (Attempt, List<u8>) fails Refusal {
   claim fails == ((old @files).row((partner, start.id)) is not none)
+  claim identical(@offers, old @offers)
 
   // If the partner gave a digest, it only hears that its file is stored if those bytes are.
   claim if fails :duplicate and incoming.given_digest(start.description) is some(given) {
@@ -169,6 +182,8 @@ pub fn State.accept(edit self, warehouse: Warehouse, delivery: Delivery, now: Mo
     ((old @receipts).row(key) is none or @receipts.row(key) is not none)
       and ((old @replies).row(key) is none or @replies.row(key) is not none)
   }
+
+  claim identical(@offers, old @offers)
 
   // The reply is about that file, and gives its shipment's revision and slot as they now stand.
   claim if succeeds {
@@ -387,6 +402,15 @@ pub fn State.settle_reply(edit self, partner: Code, id: FileId) {
   claim if reply.number_of(id) is some(number) { @replies.row((partner, number))?.id != id }
   claim identical(self, State { ..old self, replies: @replies, offers: @offers })
 
+  // Just that reply's count goes with it.
+  claim every key: (Code, FileNumber) {
+    if @replies.row(key) == (old @replies).row(key) {
+      @offers.row(key) == (old @offers).row(key)
+    } else {
+      @offers.row(key) is none
+    }
+  }
+
   number = reply.number_of(id) else return
   if @replies.get((partner, number))?.id == id { @strike_off_reply((partner, number)) }
 }
@@ -398,10 +422,29 @@ fn State.strike_off_reply(edit self, key: (Code, FileNumber)) {
 
 // ## The limit on offers
 
-fn State.times_offered(self, key: (Code, FileNumber)) -> Int { @offers.get(key)?.count else 0 }
+fn State.times_offered(self, key: (Code, FileNumber)) -> Int {
+  claim match @offers.row(key) {
+    some(stored) => result == stored.count
+    none => result == 0
+  }
+
+  @offers.get(key)?.count else 0
+}
 
 // Returns the reply's new count, or none if another session has ended it meanwhile.
 pub fn State.count_offer(edit self, partner: Code, number: FileNumber) -> Int? {
+  // It adds one to the count of a reply that's owed, and changes nothing else.
+  claim if (old @replies).row((partner, number)) is none {
+    result is none and identical(self, old self)
+  } else {
+    result is some(count)
+      and count == @times_offered((partner, number))
+      and count == (old self).times_offered((partner, number)) + 1
+      and @offers.differs_only_at(old @offers, (partner, number))
+  }
+
+  claim identical(self, State { ..old self, offers: @offers })
+
   key = (partner, number)
   if not @replies.has(key) { return none }
   count = @times_offered(key) + 1
@@ -411,6 +454,19 @@ pub fn State.count_offer(edit self, partner: Code, number: FileNumber) -> Int? {
 
 // Returns the reply's count, or none if another session has ended it meanwhile.
 pub fn State.retire_reply(edit self, partner: Code, number: FileNumber) -> Int? {
+  claim @replies.row((partner, number)) is none
+  claim if (old @replies).row((partner, number)) is none {
+    result is none and identical(self, old self)
+  } else {
+    result == (old self).times_offered((partner, number))
+      and @offers.row((partner, number)) is none
+      and @offers.differs_only_at(old @offers, (partner, number))
+      and @replies.differs_only_at(old @replies, (partner, number))
+  }
+
+  // No booking, revision, file or receipt changes.
+  claim identical(self, State { ..old self, replies: @replies, offers: @offers })
+
   key = (partner, number)
   if not @replies.has(key) { return none }
   count = @times_offered(key)

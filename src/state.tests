@@ -7,12 +7,13 @@ const first_id = FileId { name: "N1", date: 1, time: 1 }
 const second_id = FileId { name: "N2", date: 1, time: 1 }
 
 // Returns whether the rules allow this edit, starting from one file, one booking at revision 2, and
-// a receipt and a reply that are owed.
+// a receipt and a reply that are owed. The reply has been offered twice.
 fn is_allowed(make_edit: fn(edit State)) -> Bool {
   var before = State {}
   before.files.insert(("ACME", first_id), StoredFile { digest: "a" })
   before.receipts.insert(("ACME", 0), second_id)
   before.replies.insert(("ACME", 0), ReplyFile { id: second_id, content: "" })
+  before.offers.insert(("ACME", 0), Offers { count: 2 })
   now = Clock.now()
   notice = Notice { shipment: "S1", arrival: now, pallets: 1, items: [], given_revision: 2 }
   expect before.bookings.apply_notice(json.decode<Warehouse>(supplier.config), "ACME", notice, now)
@@ -100,4 +101,12 @@ test "a receipt or a reply can be struck off, but not rewritten" {
     id: first_id,
     content: "",
   }))
+}
+
+test "a count of offers can't fall, be reset, or be begun for a reply that isn't owed" {
+  expect is_allowed(state => state.offers.put(("ACME", 0), Offers { count: 3 }))
+  expect is_allowed(state => state.strike_off_reply(("ACME", 0)))
+  expect not is_allowed(state => state.offers.put(("ACME", 0), Offers { count: 1 }))
+  expect not is_allowed(state => state.offers.remove(("ACME", 0)))
+  expect not is_allowed(state => state.offers.put(("BOLT", 0), Offers { count: 1 }))
 }
