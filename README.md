@@ -15,7 +15,7 @@ In another terminal, play a supplier:
 
     python3 demo/supplier.py 127.0.0.1:3305 O0013ACME ANVIL demo/notice.json
 
-Each received file is kept as `data/notices/SHA256`, and the log has a line with its sender, its digest, its shipment's slot and revision, and any slot that it gave up. The rest of `data` holds the bookings, revisions, unfinished files and what's still owed. Once a shipment has been revised or canceled, a build from before revisions won't start on it.
+Each received file is kept as `data/notices/SHA256`, and the log has a line with its sender, its digest, its shipment's slot and revision, and any slot that it gave up. The rest of `data` holds the bookings, revisions, unfinished files and what's still owed. Once a shipment has been revised or canceled, a build from before revisions won't start on it. Nor will one from before `max_offers`, while a reply that's owed has a count of offers.
 
     stored a file from O0013ACME: AMENDMENT.JSON with SHA-256 "…", shipment ASN-1001: booked at "Dock 1" from 2027-01-12T09:00:00.000Z to 2027-01-12T09:30:00.000Z, revision 2, gave up "Dock 1" from 2027-01-12T07:10:00.000Z to 2027-01-12T07:44:00.000Z
 
@@ -27,6 +27,7 @@ A refused sign-in gets one line in the log, with the code that the caller gave a
 [demo/warehouse.json](demo/warehouse.json) has every field. It's read at startup.
 - `code` is the warehouse's Odette code. Each partner has a `code`, the `password` that it sends, and `our_password`, which it's sent.
 - A partner may have `max_bookings`, a whole number from 1 to 100,000. While it has that many slots that aren't over, at all docks together, it gets no more, though it can still amend or cancel those. A slot is over from the instant of its `end`. Without it there's no limit, and lowering it moves and drops nothing.
+- A partner may have `max_offers`, a whole number from 1 to 100, which limits how often it's offered each reply ([see below](#suppliers-that-send-no-receipts)). Without it, or with null, there's no limit.
 - Each dock has a `name`, `max_pallets` and weekly `hours` in `time_zone`. A shift whose `to` isn't later than its `from` ends the next day.
 - A dock can't be renamed or removed while a truck is due at it: the server exits with 2. To close one, give it no `hours`.
 - A slot lasts `minutes_per_truck`, plus `minutes_per_pallet` for each pallet. It has to end within `days_ahead` days (90 by default, 366 at most).
@@ -68,7 +69,18 @@ Each stored file gets a receipt (EERP), and a reply named `SLOT-n`, with its tim
 
 Every reply but `invalid` gives the shipment's `revision`, and its dock and times if it has a slot, as they stood after that file. A reply is never rewritten, so **a shipment's reply with the highest `SLOT-n` is the one that counts.** One that was owed from before there were revisions has no `revision`.
 
-A reply stays owed after it's accepted, until the supplier's receipt for it arrives, so a supplier that sends no receipts is offered its replies again in every session.
+## Suppliers that send no receipts
+A reply stays owed after it's accepted, until the supplier's receipt for it arrives, so a supplier that sends no receipts is offered all its old replies in every session. To stop that, give it `max_offers`.
+
+Each Start File for a reply is then one offer, whether the supplier accepts it, asks for a retry or refuses it at End File. The offer that brings the reply's count to `max_offers` or more is carried through as usual, and then the reply is retired. It's no longer owed, and the log says so:
+
+    stopped offering SLOT-1 to O0013ACME after offer 2
+
+**A supplier can learn its slot again by resending its latest notice as a new file.**
+
+- An offer that's cut short, as by a dropped connection or a crash, counts but never retires its reply. The next one that's carried through does, if the count has reached the limit.
+- Counts outlast restarts, and only rise while the partner has `max_offers`. Changing it doesn't itself retire a reply, reset a count or bring a reply back.
+- Sessions that run at once may pass the limit between them. The server's own receipts have no limit.
 
 ## Amending and canceling
 To amend a booking, send the whole notice again as a new file, with a higher `revision`. To cancel it, send `{"shipment": "ASN-1001", "revision": 3, "cancel": true}`. After the demo's notice, [the first of these](demo/amendment.json) moves its truck to 09:00 UTC, and [the second](demo/cancellation.json) calls it off:
@@ -114,7 +126,8 @@ The proofs take the store's library and the file system at their word. They star
 - **Unfinished files** are within their limit whenever blocks have been added. That the limit is a sixth of the memory, that it's applied at startup, and that only the oldest files go are only tested.
 - **Revisions and resending.** Each valid file leaves its shipment at the higher of their two revisions, and touches no other shipment. Just a lower revision gets `outdated`, and it changes no booking or revision. Nor does a resend for a shipment that has a slot: it's answered with `booked` if it's a notice with the same arrival and pallets, and `conflict` if not. A resend doesn't end a cancellation. Reading the two fields is only tested, and so is that a revision outlasts a crash.
 - **Amending and canceling.** A shipment has one slot at most, and only loses it to a higher revision from its own partner, which cancels it or books a new one in the same change. An amendment gets the earliest slot by the rules above, counting its own as free, or else keeps its booking and is told the first reason that applies. A cancellation with a higher revision always frees the slot.
-- **What's owed.** A file is recorded in one change with its receipt and its reply. The reply's JSON has the file's name and digest, and the revision, dock and times that are recorded for its shipment. Neither is ever rewritten. A receipt is struck off only when its partner has answered that receipt. A reply is struck off only by its partner's receipt for that reply, or by its refusing that reply with no retry. That they're all offered in the end, also after a dropped connection or a crash, is only tested.
+- **What's owed.** A file is recorded in one change with its receipt and its reply. The reply's JSON has the file's name and digest, and the revision, dock and times that are recorded for its shipment. Neither is ever rewritten. A receipt is struck off only when its partner has answered that receipt. A reply is struck off only by its partner's receipt for that reply, by its refusing that reply with no retry, or by being retired. That they're all offered in the end, also after a dropped connection or a crash, is only tested.
+- **The limit on offers.** A reply is only retired if its partner has `max_offers`, an offer has brought its count to that or more, and that offer has been carried through. A count only rises by one, after a Start File for that reply has been sent, and never falls while the reply is owed. Retiring a reply changes no booking, revision, stored file, receipt or other reply. Only a reply that's owed is offered, and one is only written under a new file's number, so a retired one can't come back. That every last offer does retire its reply, and that counts and retirements outlast a crash, are only tested, and so is reading the setting.
 - **Partners.** A session starts only for a caller that gave a partner's code and exactly its password, and only that caller is answered with `our_password`. A file is recorded under that partner's code, and the partner is offered only its own receipts and replies.
 - **Sessions.** Each session takes one of its partner's places, and only after giving its password. No partner holds more than four, and one is only refused a place if it holds four itself. That a place is held until its session ends, and is then freed, is only tested.
 
