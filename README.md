@@ -115,22 +115,26 @@ No other shipment moves into the freed time by itself.
 - Holidays, a view of the schedule, and clearing out old notices. Stored files have no quota.
 
 ## What's proved, and what isn't
-The proofs take the store's library and the file system at their word. They start from commands that have been decoded, and end at the commands to be sent.
+These limits apply to all the proofs:
+- They take the store's library and the file system at their word.
+- They start from commands that have been decoded, and end at the commands to be sent. Reading the config, the clock and a file's JSON is only tested.
+- They cover each change to the stored data. That bookings, revisions, counts of offers and what's owed outlast a crash is only tested.
+- They say what happens if a file is stored, and not that it will be. A server whose memory is full can refuse any file, even a cancellation.
 
 **Proved**
-- **Resuming.** The partner is told the position where the kept blocks end. What's saved is those blocks and then the bytes of each data buffer that follows, so if the blocks are from a file and the partner sends that file from there, exactly that file is saved. A session keeps only the start of those same bytes, and blocks that are all from one file give back only that file's start. A session that another has taken over from keeps nothing, and a file whose format, size in blocks or description has changed starts again. That's proved of each step from any stored data; a whole run of interruptions is only tested. That the sender's file hasn't changed meanwhile is checked on each file that has a digest, and otherwise taken on trust.
-- **Receipts.** A file is recorded and accepted only after it's saved durably under its digest, with as many bytes as its sender said, and only if it matches any digest that its sender gave. That record never changes. A receipt is only owed for a recorded file, and only sent if it's owed. The store only calls a file a duplicate if one with its name and stamp is recorded, with the same digest if the offer gave one or the bytes have arrived. Which code the partner then hears is only tested.
-- **The limit on bookings.** A partner that has its `max_bookings` of slots that aren't over, or more, can't add to them: each shipment that has such a slot after a file had one before it. A new shipment is answered with `over_limit` then, and only then. They're counted in the same change that books, so sessions that race can't pass the limit. Reading it from the config is only tested.
-- **Slots.** Below that limit, a new shipment gets a slot that's as long as its load needs, at a dock that takes the load, within one of that dock's openings, clear of every stored booking, no earlier than its arrival or the present, and within `days_ahead`. No dock could start sooner, and it gets `no_slot` only if nothing fits. Turning weekly hours and a time zone into those openings is only tested, and so are reading the clock and the notice's JSON, and which dock wins a tie.
-- **No two trucks are at one dock at once.** That's true of a new server, and every change keeps it true. It's also checked on each new booking, which isn't saved if it fails. Docks are compared by name. The check for a truck that's due at a dock that isn't in the config misses none; that the server then won't start is only tested.
+- **Resuming.** A partner is told to resume from where the kept blocks end. If it sends the rest of the same file, exactly that file is saved. A file whose format, size in blocks or description has changed starts again, and a session that another has taken over from adds no blocks. Each step is proved, but a whole run of interruptions is only tested. Without a digest, the server trusts that it's the same file.
+- **Receipts.** A file is only accepted, or owed a receipt, once it's saved durably, with the size and any digest that its sender gave. Its record never changes, and a receipt is only sent if it's owed. A file is only taken for a duplicate if one with its name and stamp is recorded. Their digests must match too, if the offer gave one or the bytes have arrived. Which code the partner then hears is only tested.
+- **The limit on bookings.** A partner at or above its `max_bookings` can't add to its slots that aren't over, even from sessions that race. A new shipment gets `over_limit` then, and only then.
+- **Slots.** Below that limit, a new shipment gets the earliest slot that fits, and `no_slot` only if none does. A slot fits if it's as long as the load needs, at an open, free dock that takes the load, no earlier than the arrival or the present, and within `days_ahead`. Working out when a dock is open, from its weekly hours and the time zone, is only tested, and so is which dock wins a tie.
+- **No two trucks are at one dock at once.** Each new booking is also checked for this before it's saved. Docks are compared by name, and if a truck is due at a dock that has left the config, the check at startup finds it. That the server then won't start is only tested.
 - **Unfinished files** are within their limit whenever blocks have been added. That the limit is a sixth of the memory, that it's applied at startup, and that only the oldest files go are only tested.
-- **Revisions and resending.** Each valid file leaves its shipment at the higher of their two revisions, and touches no other shipment. Just a lower revision gets `outdated`, and it changes no booking or revision. Nor does a resend for a shipment that has a slot: it's answered with `booked` if it's a notice with the same arrival and pallets, and `conflict` if not. A resend doesn't end a cancellation. Reading the two fields is only tested, and so is that a revision outlasts a crash.
-- **Amending and canceling.** A shipment has one slot at most, and only loses it to a higher revision from its own partner, which cancels it or books a new one in the same change. An amendment gets the earliest slot by the rules above, counting its own as free, or else keeps its booking and is told the first reason that applies. A cancellation with a higher revision always frees the slot.
-- **What's owed.** A file is recorded in one change with its receipt and its reply. The reply's JSON has the file's name and digest, and the revision, dock and times that are recorded for its shipment. Neither is ever rewritten. A receipt is struck off only when its partner has answered that receipt. A reply is struck off only by its partner's receipt for that reply, by its refusing that reply with no retry, or by being retired. That they're all offered in the end, also after a dropped connection or a crash, is only tested.
-- **The limit on offers.** A reply is only retired if its partner has `max_offers`, an offer has brought its count to that or more, and that offer has been carried through. A count only rises by one, after a Start File for that reply has been sent, and never falls while the reply is owed. Retiring a reply changes no booking, revision, stored file, receipt or other reply. Only a reply that's owed is offered, and one is only written under a new file's number, so a retired one can't come back. That every last offer does retire its reply, and that counts and retirements outlast a crash, are only tested, and so is reading the setting.
+- **Revisions and resending.** A shipment keeps the highest revision in its valid files, and a file touches no other shipment. A file gets `outdated` if its revision is lower, and only then. It changes no booking or revision, and nor does a resend for a shipment that has a slot. That resend gets `booked` if it's a notice with the arrival and pallets that the slot was booked for, and `conflict` if not. A resend doesn't end a cancellation.
+- **Amending and canceling.** A shipment has one slot at most, and only loses it to a higher revision from its own partner, which cancels it or books a new one in the same change. An amendment gets the earliest slot that fits, counting its own as free, or else keeps its booking and is told the first reason that applies. A cancellation with a higher revision frees the slot.
+- **What's owed.** A file is recorded together with its receipt and its reply, and neither is ever rewritten. The reply gives the file's name and digest, and its shipment's revision and slot as they stood then. A receipt stays owed until its partner answers it. A reply stays owed until its partner sends a receipt for it or refuses it with no retry, or until it's retired. That all that's owed is offered in the end is only tested.
+- **The limit on offers.** A reply is only retired if its partner has `max_offers`, and has answered an offer that brought the count to that or more. Each Start File adds one at most, and a count never falls while its reply is owed. Retiring a reply changes no booking, revision, stored file, receipt or other reply. A retired reply is never owed again, and its `SLOT-n` is never reused. That every last offer retires its reply, and that later sessions aren't offered it, are only tested. A session that's partway through its offers also skips a reply that another has just retired, but no proof or test checks that.
 - **Partners.** A session starts only for a caller that gave a partner's code and exactly its password, and only that caller is answered with `our_password`. A file is recorded under that partner's code, and the partner is offered only its own receipts and replies.
-- **Sessions.** Each session takes one of its partner's places, and only after giving its password. No partner holds more than four, and one is only refused a place if it holds four itself. That a place is held until its session ends, and is then freed, is only tested.
+- **Sessions.** Each partner has four places for sessions. A session takes one after giving its password, and is refused a place only if all four are taken. That a place is held until its session ends, and is then freed, is only tested.
 
-**Only tested,** besides what's named above: the wire format, splitting a reply into buffers, credit and turns, that a good password or file is accepted, the limit on wrong passwords, the log's lines, what a full server says and that it makes room for a partner, and that a refusal gives away no password and nothing of another partner's files. A slot does show that earlier times were taken, and code 03 or 04 shows whether a partner's code exists.
+**Only tested,** besides what's named above: the wire format, that a reply is sent byte for byte as it was recorded, credit and turns, that a good password or file is accepted, the limit on wrong passwords, the log's lines, what a full server says and that it makes room for a partner, and that a refusal gives away no password and nothing of another partner's files. A slot does show that earlier times were taken, and code 03 or 04 shows whether a partner's code exists.
 
 The tests include sessions that race, a crash, power failure or bad disk at each write, and the built server with 8 MiB files. The protocol was written from memory of the RFC, and has only met the two clients in this project.
