@@ -1,5 +1,32 @@
 # Reviews
 
+## 2027-01-06, at 12ec38a
+A second review of the same code, which looked where the one below didn't. One minor bug, a panic that loses no data. That review's findings are still open.
+
+### What was tried
+All of it ran against the built server, and was right except as listed below.
+- **The wire:** 40,000 drawn sessions, four at a time, with commands that were changed, cut short, repeated or out of turn, and receipts for odd `SLOT-n` names.
+- **The real clock:** amendments, `max_bookings` and renaming a dock, on either side of a slot's start or end.
+- **Zones:** 960 bookings around both of 2027's clock changes in ten zones, against a minute-by-minute model. Four in Havana differed by an hour. The server has it at UTC-4 this winter (tz data 2026f), and the model at UTC-5 (2025b). I took that for newer data, but couldn't check it.
+- **Size:** 19,500 bookings at ten docks in one session, the last at about 20 ms each. A lone 8 MiB notice at 32M to 240M. Notices with 830,000 fields, 4 million levels, or a number of 8 million digits.
+- **Storage:** 16 sessions storing the same bytes at once, writes that fail and then work, and `data` or its store replaced while in use. Through 37 kills, each of 636 files of up to 8 MB was stored exactly, and got one slot.
+- **Text:** escaped field names, leap seconds, fractions of a second, and attempts to forge a line in the log.
+
+Not tried: a real OFTP2 product, or a disk that's really full.
+
+### Bugs
+1. **A very large restart position in Start File panics the session.**
+   - Input: sign in as a partner, with restarts agreed. Offer an otherwise valid file whose restart position, a field of 17 digits, is `99999999999999999`. The least that does it is `72057594037927937`.
+   - Right answer: accept it from the last whole block that both sides have (NOTES.md), which is 0 for a new file, as it does for `72057594037927936`. Failing that, refuse the file, or end the session with 06 like any malformed command.
+   - What it did: each time, it reset the connection with no End Session. The log had `task stopped: Where at src/receiving.stet:131 (not a valid Size)` and a stack trace.
+   - It takes faulty software, or software that fills the field with nines to mean "as late as you can". Other sessions went on, the partner's place was freed, and the file's kept blocks still resumed.
+
+### Gaps, for the owner to decide
+Each was seen. The first two come from the server library, and add to gaps 6 and 2 below.
+1. **Should a stranger be able to flood the log?** It's the warehouse's only view of the schedule. With no password, send End Session 01 with 999 control characters, in place of Start Session. Each call logs 4 KB with no address, and one caller wrote 186 MB in 8 seconds. With the log piped to a reader that took 1 MB a second, just 1 of the 145 bookings made meanwhile had its line, and the log said only how many lines it had lost. With no stranger, none was lost.
+2. **Should the server start with no store, when `data/notices` has files?** Book a truck, stop the server, and remove `data/state.*`. It starts with the same warning as on a first run, and gives that slot to another partner. The warning advises `DATA_THERE=1`, which README.md doesn't mention.
+3. **Should a file that's sent in one go push out an unfinished one?** A partner with 8 interrupted files sent one small notice whole. The oldest of the 8 then started again from 0, and was accepted.
+
 ## 2027-01-06, at eac74d3
 One minor bug, which loses no data. None in `max_offers`.
 
