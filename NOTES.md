@@ -1,7 +1,7 @@
 # Notes
 
 ## Open questions
-- Should a last offer that's cut short retire its reply? The ticket for `max_offers` counts every Start File, but SPEC.md and rule 6 say that a reply survives a dropped connection. So for now that offer counts, and the reply stays owed until one is carried through. A supplier that hangs up at every offer is still offered that reply forever.
+None.
 
 ## Rules that must always hold
 1. A file that I resume is stored exactly as I sent it.
@@ -39,6 +39,7 @@
 - While a partner has `max_offers`, each Start File for a reply adds one to that reply's count. The count is saved just after the Start File is sent, so a crash or a failed save between the two gives the partner an extra offer.
 - An offer that brings the count to `max_offers` or more retires its reply as soon as the partner accepts it, asks for a retry or refuses it at End File. So the log has its `stopped offering` line even if a receipt follows in that session.
 - That line gives the reply's count as it's retired, which includes offers that other sessions are still carrying through.
+- An offer that's cut short counts and never retires its reply, even if later replies wait behind it.
 - Buffers are agreed at 16,384 bytes at most, and credit at 64. End File's count of records is ignored.
 - An address may give 30 wrong passwords, and then one every 2 seconds. Until it has a try again, even the right password gets code 08. A private or local address has that allowance for each partner's code, and a public one for all of them together. A restart forgets the count.
 - A code that isn't printable ASCII, such as one with a line feed, ends the session with 06 like any malformed command, and its line in the log has no code or address. A code that's logged is in quotes unless it's a plain word.
