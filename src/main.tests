@@ -645,6 +645,22 @@ test "a session that lingers can't add to a file that another has taken over" {
   })
 }
 
+test "a restart position past any file is accepted from the last block that both sides have" {
+  with_demo(() => {
+    position = each(72_057_594_037_927_936, 72_057_594_037_927_937, 99_999_999_999_999_999)
+    file = File { name: "A1", content: truck("A1").pad_start(5000) }
+    first = signed_in("first")
+    expect first.say(first.sfid(file, position)) == [sfpa(0)]
+    expect first.send_data(file.content[..3500]) and first.say("F00000\r") == []
+
+    second = signed_in("second")
+    expect second.say(second.sfid(file, position)) == [sfpa(3)]
+    expect second.send_data(file.content[3072..])
+    expect second.say(efid(5000)) == ["4Y"] and is_archived(file)
+    expect second.collect().replies.map(reply => gist(reply)) == ["booked Dock 1 07:10-07:44"]
+  })
+}
+
 type Ending = dropped | left_open | killed | power_cut
 type PartSize = Int where 0 <= it <= 7000
 type Restart = Int where 0 <= it <= 9
