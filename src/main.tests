@@ -437,6 +437,44 @@ test "a buffer that's too large or out of turn ends the session" {
   })
 }
 
+// Where each number is in Start File, and its width.
+const sfid_numbers = [
+  (30, 8),
+  (38, 10),
+  (107, 5),
+  (112, 13),
+  (125, 13),
+  (138, 17),
+  (155, 2),
+  (157, 2),
+  (159, 2),
+]
+
+// A number that fills its field, and begins with some nines.
+data Digits { nines: u8, rest: u64 }
+
+fn Digits.text(self, width: Size) -> Text {
+  ("9".repeat(Int(@nines)) + "{@rest}").first_bytes(width).pad_start(width, '0')
+}
+
+test "whatever numbers a partner gives for a file, it's answered" (digits: Digits, size: Digits) {
+  with_server(() => {
+    for (at, width) in sfid_numbers {
+      acme = signed_in("at {at}")
+      usual = acme.sfid(long_file("F{at}", 10))
+      answer = acme.say(usual[..at] + digits.text(width) + usual[at + width..])
+      if answer == [sfpa(0)] {
+        ending = if size.text(17).to_int() == 0 { "4Y" } else { "511" }
+        expect is_one(acme.say("T{digits.text(17)}{size.text(17)}"), ending)
+      } else {
+        expect is_one(answer, "3") or is_one(answer, "F06")
+      }
+
+      close(acme.name)
+    }
+  })
+}
+
 // ## Receipts
 
 // A supplier that only sends, and so is given receipts and no files.

@@ -1,4 +1,6 @@
 // Receives one file from the partner.
+must only panic explicitly  // Its numbers are whatever the partner chose.
+
 import server/listener { Connection }
 import server/rules
 import server/saved_state
