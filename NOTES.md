@@ -30,7 +30,7 @@ None.
 - Each reply but `invalid` gives the shipment's revision and any slot, as they stand after that file. Its line in the log also gives any slot that was given up. An amendment that gets the very same dock and times gives none up.
 - Changing the config moves no booking. Bookings know a dock by its name, so the server won't start if a slot that isn't over is at a dock that the config doesn't have.
 - When the clocks change, a shift starts or ends as soon as they first show its time or a later one.
-- A restart is from the last whole 1 KiB block that both sides have. It's from the start if the file's format, size in blocks or description has changed, even in a letter's case, or if its last try was refused at its end.
+- A restart is from the last whole 1 KiB block that both sides have, however large the position that's asked for. It's from the start if the file's format, size in blocks or description has changed, even in a letter's case, or if its last try was refused at its end.
 - The server keeps each partner's 8 latest unfinished files, and of all partners' together, the latest that fit in a sixth of its memory limit. An older one starts again.
 - A session's place is free as soon as the server reads that it has ended. If it's saving something for that session, it reads on afterward.
 - Each of a partner's sessions may be offered the same receipt or reply. A receipt is also repeated if its answer was lost.

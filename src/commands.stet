@@ -46,13 +46,16 @@ pub table Format | letter: Str {
 // A file's size and its restart position are counted in blocks of this many bytes.
 pub const block_size = 1024
 
+// A restart position has 17 digits, which is more than a Size holds.
+pub type Position = Int where it >= 0
+
 pub data FileStart {
   id: FileId,
   destination: Code,
   origin: Code,
   format: Format = :unstructured,
-  blocks: Size,      // This is only an estimate.
-  restart: Int = 0,  // The latest position that the sender is willing to start from.
+  blocks: Size,           // This is only an estimate.
+  restart: Position = 0,  // The latest position that the sender is willing to start from.
   is_encrypted: Bool = false,
   is_signed: Bool = false,
   is_compressed: Bool = false,

@@ -28,6 +28,8 @@ pub fn Reader.text(edit self, width: Size) -> Text {
 }
 
 pub fn Reader.number(edit self, width: Size) -> Int {
+  claim if succeeds { result >= 0 }
+
   Int(@bytes(width).parse_digits(10) else fail invalid("a field isn't a number"))
 }
 

@@ -8,7 +8,7 @@ import server/store
 import ./abort { Abort }
 import ./archive { Archive }
 import ./bookings { Bookings }
-import ./commands { block_size, Command, FileStart }
+import ./commands { block_size, Command, FileStart, Position }
 import ./incoming { Incoming, Refusal }
 import ./link
 import ./notice
@@ -127,7 +127,7 @@ fn begin_upload(site: Site, session: Session, start: FileStart) -> (Attempt, Lis
     fail refusal
   }
 
-  limit = if session.can_restart { start.restart } else { 0 }
+  limit: Position = if session.can_restart { start.restart } else { 0 }
   database.change(
     rules.no_caller(),
     (state, _) => state.begin_upload(session.partner, start, limit),

@@ -4,7 +4,7 @@ import server/saved_state
 import server/store
 import ./archive { Saved }
 import ./bookings { Bookings, Outcome }
-import ./commands { Code, FileId, FileStart }
+import ./commands { Code, FileId, FileStart, Position }
 import ./incoming { Refusal }
 import ./notice { Reading, Shipment }
 import ./reply { ReplyFile, Report }
@@ -135,7 +135,7 @@ pub fn State.begin_upload(
   edit self,
   partner: Code,
   start: FileStart,
-  limit: Size,
+  limit: Position,
 ) -> (Attempt, List<u8>) fails Refusal {
   claim fails == ((old @files).row((partner, start.id)) is not none)
   claim identical(@offers, old @offers)
