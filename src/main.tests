@@ -15,9 +15,10 @@ import ./supplier {
 
 with scenarios
 
-fn with_server(scene: fn()) {
+fn with_server(autostart: Bool = true, scene: fn()) {
   scenarios.run(
     main,
+    autostart,
     settings: ["--listen", "127.0.0.1:8090", "--config", "warehouse.json", "--data", "data"],
     files: [("warehouse.json", supplier.config)],
     scene,
@@ -1338,6 +1339,72 @@ test "a shipment from before revisions is at 1, and the reply that it's owed is 
     expect collected.receipts == ["N1", "N2", "N3"] and collected.replies[0] == "{old_reply}\n"
     expect collected.replies[1..].map(reply => summary(reply))
       == ["r1 conflict Dock 1 07:10-07:44", "r2 booked Dock 1 09:00-09:34"]
+  })
+}
+
+// ## A lost store
+
+const store_files = ["state.0", "state.1", "state.end", "state.repeats", "state.room"]
+
+// Returns those of these files in `data` that are there.
+fn read_data(files: [Str]) -> List<(Text, List<u8>)> {
+  files.filter_map(name => (copy name, try scenarios.read_file_bytes("data/{name}")))
+}
+
+// Starts a server that isn't running. Returns its exit code, if it ends without listening.
+fn try_to_start(settings: [Text] = []) -> Int? {
+  since = checkpoint()
+  start(settings)
+  expect since.output().contains("listening") == since.exit_codes().is_empty()
+  since.exit_codes().first()
+}
+
+test "the server won't start without its store, and goes on as it was once that's back" {
+  with_demo(() => {
+    expect submit(truck("A1")) == "r1 booked Dock 1 07:10-07:44"
+    if each(false, true) { kill() } else { send_sigterm() }
+    moved = read_data(store_files[..each(2, 5)])
+    for (name, _) in moved { scenarios.remove_file("data/{name}") }
+    left = read_data(store_files)
+
+    for settings in [List<Text>(), [], ["DATA_THERE=1"]] {
+      since = checkpoint()
+      expect try_to_start(settings) == 4 and since.was_logged("the store is missing")
+      expect is_archived(File { name: "A1", content: truck("A1") })
+      expect read_data(store_files) == left
+    }
+
+    for (name, bytes) in moved { scenarios.write_file("data/{name}", bytes) }
+    expect try_to_start() is none
+    expect submit(truck("B1"), is_bolt: true) == "r1 booked Dock 1 07:44-08:18"
+  })
+}
+
+test "with no store and no received file, the server starts unless it has DATA_THERE=1" {
+  with_server(autostart: false, () => {
+    if each(false, true) {
+      scenarios.write_file("data/notices/gone", "")
+      scenarios.remove_file("data/notices/gone")
+    }
+
+    expect try_to_start(["DATA_THERE=1"]) == 2
+    expect try_to_start(["DATA_THERE=0"]) is none
+  })
+}
+
+test "the server starts after a crash between saving its first file and recording it" {
+  with_demo(() => {
+    (acme, file) = (signed_in("first"), File { name: "A1", content: truck("A1") })
+    expect acme.say(acme.sfid(file)) == [sfpa(0)] and acme.send_data(file.content)
+    set_disk_fault(:slow(1s))
+    _ = write_bytes(acme.name, framed(efid(file.content.size)), 10ms)
+    scenarios.wait_for(5s, () => is_archived(file))
+    kill()
+    set_disk_fault(:ok)
+    expect is_archived(file) and stored_rows("files").is_empty()
+
+    expect try_to_start() is none
+    expect gist(answer_to(file)) == "booked Dock 1 07:10-07:44"
   })
 }
 
