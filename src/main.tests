@@ -1408,6 +1408,36 @@ test "the server starts after a crash between saving its first file and recordin
   })
 }
 
+type Loss = kept | removed | emptied
+
+// The store's two journals take turns, so how often it has been opened decides which one matters.
+test "whichever of the store's files are lost, the server keeps its slots or exits with 4" (
+  losses: [Loss; 5],
+  is_restarted: Bool,
+  is_killed: Bool,
+) {
+  with_demo(() => {
+    expect submit(truck("A1")) == "r1 booked Dock 1 07:10-07:44"
+    if is_restarted { start([]) }
+    if is_killed { kill() } else { send_sigterm() }
+    for index, loss in losses {
+      path = "data/{store_files[index]}"
+      if loss is :removed { scenarios.remove_file(path) }
+      if loss is :emptied { scenarios.write_file(path, "") }
+    }
+
+    // No try makes a store that a later one would accept.
+    if try_to_start() is some(code) {
+      expect code == 4 and try_to_start() == 4
+      expect losses[..2].any(loss => loss is not :kept) or losses[2..].has(:emptied)
+    } else {
+      expect submit(truck("B1"), is_bolt: true) == "r1 booked Dock 1 07:44-08:18"
+    }
+
+    expect is_archived(File { name: "A1", content: truck("A1") })
+  })
+}
+
 // ## Races and faults
 
 // Signs in and sends a file, as far as the server lets it. Returns the server's last answer.
