@@ -18,6 +18,7 @@ None.
 12. A retired reply is never offered again, even after a restart.
 13. No reply of mine is retired before I've had all my offers of it, or if I have no `max_offers`.
 14. Retiring a reply changes no booking, revision or stored file, and its `SLOT-n` is never used again.
+15. The server never makes a new store beside files that it has received.
 
 ## Other rules that a user would notice
 - A file is known by its sender, name, date and time. Offering a stored one again is refused as a duplicate (13), and whatever is owed for it is still sent. If its digest or its bytes show that it's a different file, the code is 99. An offer with no digest is taken for the same file.
@@ -29,6 +30,7 @@ None.
 - What an amendment changes is judged against the arrival and pallets that the slot was booked for, and not against a later notice that was refused. Arrivals are compared as instants, whatever their offsets.
 - Each reply but `invalid` gives the shipment's revision and any slot, as they stand after that file. Its line in the log also gives any slot that was given up. An amendment that gets the very same dock and times gives none up.
 - Changing the config moves no booking. Bookings know a dock by its name, so the server won't start if a slot that isn't over is at a dock that the config doesn't have.
+- The store is missing if `state.0` and `state.1` are both gone or empty. Any file in `data/notices` or below it then means exit code 4, even a half-written one, and even with `DATA_THERE=1`.
 - When the clocks change, a shift starts or ends as soon as they first show its time or a later one.
 - A restart is from the last whole 1 KiB block that both sides have, however large the position that's asked for. It's from the start if the file's format, size in blocks or description has changed, even in a letter's case, or if its last try was refused at its end.
 - The server keeps each partner's 8 latest unfinished files, and of all partners' together, the latest that fit in a sixth of its memory limit. An older one starts again.

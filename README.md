@@ -23,6 +23,13 @@ A refused sign-in gets one line in the log, with the code that the caller gave a
 
     refused a sign-in as O0013ACME from 127.0.0.1: wrong password
 
+## If the store is lost
+The store is `data/state.*`. If it's missing while `data/notices` holds any file, the server says so and exits with 4 before it listens, and changes nothing. To recover, put back `data/state.*`, or restore your latest copy of `data`. If you have neither, move `data` aside to start afresh. The server then knows none of the slots that it promised, and names its replies from `SLOT-1` again, so agree that with your suppliers first. The log has those slots.
+
+If all of `data` is missing, as with a wrong path or a volume that isn't mounted, it looks like a first run. So after the first run, set `DATA_THERE=1` in the server's environment. It then exits with 2 where it would have made a new store.
+
+**A store that's an old copy, or was cut short after a crash, may go unnoticed,** and repeat slots and `SLOT-n` names. So copy `data` whole, after a clean stop.
+
 ## The warehouse's config
 [demo/warehouse.json](demo/warehouse.json) has every field. It's read at startup.
 - `code` is the warehouse's Odette code. Each partner has a `code`, the `password` that it sends, and `our_password`, which it's sent.

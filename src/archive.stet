@@ -16,6 +16,11 @@ pub fn open(folder: Path) -> Archive {
   Archive { folder }
 }
 
+pub fn has_files(folder: Path) -> Bool {
+  io.stat(folder)?.kind == :folder
+    and io.walk(folder, enter: _ => true).any(entry => entry.stat.kind != :folder)
+}
+
 fn Archive.path_of(self, digest: Str) -> Path { "{@folder}/{digest}" }
 
 pub fn Archive.save(self, content: [u8]) -> Saved {

@@ -2,6 +2,7 @@
 //
 // An OFTP2 server that takes suppliers' shipping notices, and answers each with a dock slot.
 import cli
+import io
 import net
 import settings
 import system
@@ -43,10 +44,29 @@ claim never uses saved_state.Database.change except [
   sending.settle_reply,
 ]
 
+// A store is only opened, which may make a new one, if there is one or no file has been received.
+claim before saved_state.Database.open_in(_, folder, _) {
+  has_store(folder) returned true or archive.has_files returned false
+}
+
 data Options is cli.Cli {
   listen: net.Address,  // where suppliers connect
   config: cli.File,     // the warehouse's partners and docks, as JSON
   data: cli.File,       // the folder for all that the server saves
+}
+
+// The library makes a new store just if both of its journals are missing or empty. With one, it
+// either has all the data or exits with 4 itself.
+fn has_store(folder: Path) -> Bool {
+  (io.stat("{folder}/state.0")?.size else 0) > 0 or (io.stat("{folder}/state.1")?.size else 0) > 0
+}
+
+// A new store would give out the slots that those files were promised.
+fn check_store(folder: Path, notices: Path) {
+  if has_store(folder) or not archive.has_files(notices) { return }
+  Log.line("error: the store is missing from {folder}, though {notices} has received files")
+  Log.line("put back its state.* files, or see \"If the store is lost\" in README.md")
+  tasks.quit(4)
 }
 
 fn check_docks(warehouse: Warehouse) {
@@ -68,16 +88,18 @@ fn serve(address: net.Address, site: Site) {
   if not has_listened { tasks.quit(1) }
 }
 
-// The exit code is 2 for a bad option or config, 3 if the data is in use, 4 if it's damaged, and
-// 1 for any other failure.
+// The exit code is 2 for a bad option or config, 3 if the data is in use, 4 if it's damaged or
+// its store is missing, and 1 for any other failure.
 fn main() {
   system.private_file_modes()  // so that this machine's other users can't read what it saves
   options = cli.read<Options>("dock-notices")
   warehouse = settings.json_file<Warehouse>(options.config.path())
   folder = options.data.path()
+  notices: Path = "{folder}/notices"
+  check_store(folder, notices)
   with saved_state.Store = database.open_in(folder), Places = Register() {
     check_docks(warehouse)
-    site = Site { warehouse, archive: archive.open("{folder}/notices") }
+    site = Site { warehouse, archive: archive.open(notices) }
     receiving.fit_uploads_in_memory()
     database.upkeep().run(() => serve(options.listen, site))
   }
