@@ -6,7 +6,7 @@ import tasks
 import time
 import server/scenarios {
   checkpoint, close, kill, power_loss, send_sigterm, set_disk_fault, start, stored_rows, wait,
-  write_bytes,
+  write_bytes, write_bytes_until,
 }
 import ./supplier {
   bolt_signed_in, Collected, data_buffer, eerp, efid, File, framed, is_one, notice_file, sfpa,
@@ -321,6 +321,72 @@ test "whatever code a stranger gives, it makes one line with no password in it" 
       shown = if is_secret { "(a code with a password in it)" } else { escaped }
       expect line.replace(`"`, "") == "refused a sign-in as {shown} from 127.0.0.1: unknown code"
     }
+  })
+}
+
+// ## The allowance for callers that haven't signed in
+
+// Makes that many calls at once, which takes a few milliseconds. Each sends these bytes and is
+// ended. Returns the start of each answer.
+fn call_with(count: Size, bytes: [u8]) -> List<Text> {
+  tasks.map_index(count, i => {
+    heard = write_bytes_until("stranger {i}", bytes, 5s, reply => reply.is_closed()).bytes()
+    close("stranger {i}")
+    heard.strip_prefix(framed("IODETTE FTP READY \r"))?.slice(4, 7)?.utf8_lossy() else ""
+  })
+}
+
+fn all_hear(count: Size, command: Str, answer: Str) -> Bool {
+  call_with(count, framed(command)).all(heard => heard == answer)
+}
+
+fn offer_as(code: Str, password: Str) -> Text { ssid(code, password, "02000BNYN003N") }
+
+const nobody_line = "refused a sign-in as NOBODY from 127.0.0.1: unknown code"
+
+fn left_out(count: Int) -> Text { "left out {count} lines about callers that didn't sign in" }
+
+test "a flood of strangers gets 100 lines with none of its text, and a booking keeps its line" {
+  with_demo(() => {
+    wait(5s)
+    (acme, file) = (signed_in("acme"), File { name: "A1", content: truck("A1") })
+    expect acme.say(acme.sfid(file)) == [sfpa(0)] and acme.send_data(file.content)
+    flood = checkpoint()
+    expect all_hear(2000, "F01999{"\x01".repeat(999)}\r", "")
+    expect checkpoint().at - flood.at < 500
+    expect flood.log_lines()
+      == List<Text>.filled(100, "a caller ended its session with code 1 from 127.0.0.1")
+
+    booking = checkpoint()
+    expect acme.say(efid(file.content.size)) == ["4Y"]
+    expect booking.log_lines() is [line] and line.starts_with("stored a file from ACME")
+
+    wait(1s)
+    later = checkpoint()
+    expect all_hear(1, offer_as("NOBODY", "X"), "F03")
+    expect later.log_lines() == [left_out(1900), nobody_line]
+  })
+}
+
+test "all kinds of stranger share the allowance, and are answered and counted without it" {
+  with_demo(() => {
+    wait(5s)
+    since = checkpoint()
+    expect all_hear(60, offer_as("NOBODY", "X"), "F03")
+    expect all_hear(60, "?", "F01")
+    expect all_hear(30, offer_as("ACME", "GUESS"), "F04")
+    expect all_hear(1, offer_as("ACME", "GUESS"), "F08")
+    malformed = `ended a session with code 1 from 127.0.0.1: "that isn't a command"`
+    expect since.log_lines()
+      == List<Text>.filled(60, nobody_line) + List<Text>.filled(40, malformed)
+
+    partners = checkpoint()
+    expect bolt_signed_in("leaves").say("F01005oh no\r") == []
+    expect is_one(bolt_signed_in("errs").say("?"), "F01")
+    expect partners.log_lines() == [
+      `a caller ended its session with code 1: "oh no"`,
+      `ended a session with code 1: "that isn't a command"`,
+    ]
   })
 }
 
