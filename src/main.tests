@@ -390,6 +390,60 @@ test "all kinds of stranger share the allowance, and are answered and counted wi
   })
 }
 
+type Stranger =
+  | guesses
+  | is_unknown
+  | is_fifth
+  | ends_session(code: u8)
+  | sends_command(letter: u8)
+  | sends_bad_header
+
+fn Stranger.bytes(self) -> List<u8> {
+  match self {
+    :guesses => framed(offer_as("ACME", "GUESS"))
+    :is_unknown => framed(offer_as("NOBODY", "X"))
+    :is_fifth => framed(offer_as("BOLT", "NUT"))
+    :ends_session(code) => framed("F{(code % 100).zero_pad(2)}007MY TEXT\r")
+    :sends_command(letter) => framed(concat([[letter], "MY TEXT"]))
+    :sends_bad_header => [0x20, 0, 0, 5, 'R']
+  }
+}
+
+type Pause = Int where 0 <= it <= 15
+type CrowdSize = Int where 1 <= it <= 60
+data Crowd { seconds_later: Pause, size: CrowdSize, stranger: Stranger }
+type Crowds = List<Crowd> where it.size <= 6
+
+test "whatever strangers send and when, the log has just the lines that a plain model allows" (
+  crowds: Crowds,
+) {
+  with_server(() => {
+    for i in 0..4 { _ = bolt_signed_in("bolt {i}") }
+    wait(5s)
+    var allowance = 100, missed = 0
+    for crowd in [Crowd { seconds_later: 0, size: 60, stranger: :is_unknown }] + crowds {
+      wait(1s * crowd.seconds_later)
+      allowance = min(allowance + crowd.seconds_later, 100)
+      since = checkpoint()
+      _ = call_with(crowd.size, crowd.stranger.bytes())
+
+      is_normal_end = crowd.stranger is :ends_session(code) and code % 100 == 0
+      due = if is_normal_end { 0 } else { crowd.size }
+      written = min(due, allowance)
+      var lines = since.log_lines()
+      if written > 0 and missed > 0 {
+        expect lines.remove(0) == left_out(missed)
+        missed = 0
+      }
+
+      expect lines.size == written
+      expect lines.all(line => line.contains("from 127.0.0.1") and not line.contains("MY TEXT"))
+      allowance -= written
+      missed += due - written
+    }
+  })
+}
+
 // ## Receiving files
 
 // A file in which no two blocks are alike.
