@@ -19,6 +19,7 @@ None.
 13. No reply of mine is retired before I've had all my offers of it, or if I have no `max_offers`.
 14. Retiring a reply changes no booking, revision or stored file, and its `SLOT-n` is never used again.
 15. The server never makes a new store beside files that it has received.
+16. Callers that haven't signed in never get more lines in the log than their allowance.
 
 ## Other rules that a user would notice
 - A file is known by its sender, name, date and time. Offering a stored one again is refused as a duplicate (13), and whatever is owed for it is still sent. If its digest or its bytes show that it's a different file, the code is 99. An offer with no digest is taken for the same file.
@@ -44,5 +45,7 @@ None.
 - An offer that's cut short counts and never retires its reply, even if later replies wait behind it.
 - Buffers are agreed at 16,384 bytes at most, and credit at 64. End File's count of records is ignored.
 - An address may give 30 wrong passwords, and then one every 2 seconds. Until it has a try again, even the right password gets code 08. A private or local address has that allowance for each partner's code, and a public one for all of them together. A restart forgets the count.
-- A code that isn't printable ASCII, such as one with a line feed, ends the session with 06 like any malformed command, and its line in the log has no code or address. A code that's logged is in quotes unless it's a plain word.
+- A code that isn't printable ASCII, such as one with a line feed, ends the session with 06 like any malformed command, and its line in the log doesn't give that code. A code that's logged is in quotes unless it's a plain word.
+- A caller that ends with code 00 before signing in, hangs up or stays silent gets no line, and uses none of the allowance. A partner's fifth session does use it. The `left out` line says `lines` even for one. A restart refills the allowance, and forgets how many were left out.
+- The server library's notes about the server itself are outside the allowance, and name no caller. It says that it's full at most once a minute, and that it has been called by HTTP or TLS once in a run.
 - A session ends with code 09 after two minutes of silence, and with 08 if the server is full or can't save. The server allows 24 MiB of its memory limit for each session, so 512 MB holds about ten. When it's full, a new caller takes the place of one that hasn't signed in.

@@ -19,9 +19,14 @@ Each received file is kept as `data/notices/SHA256`, and the log has a line with
 
     stored a file from O0013ACME: AMENDMENT.JSON with SHA-256 "…", shipment ASN-1001: booked at "Dock 1" from 2027-01-12T09:00:00.000Z to 2027-01-12T09:30:00.000Z, revision 2, gave up "Dock 1" from 2027-01-12T07:10:00.000Z to 2027-01-12T07:44:00.000Z
 
-A refused sign-in gets one line in the log, with the code that the caller gave and its IP address, and never a password. So an unknown code is left out if it has one of the config's passwords in it. The reason is `unknown code`, `wrong password`, `too many wrong passwords` or `too many sessions`.
+A refused sign-in gets one line in the log, within the allowance below, with the code that the caller gave and its IP address, and never a password. So an unknown code is left out if it has one of the config's passwords in it. The reason is `unknown code`, `wrong password`, `too many wrong passwords` or `too many sessions`.
 
     refused a sign-in as O0013ACME from 127.0.0.1: wrong password
+
+All callers that haven't signed in share one allowance of 100 lines, which is refilled at one a second. It covers refused sign-ins, malformed commands and End Sessions. Each line gives the caller's IP address, and never the text of its End Session. If any were left out, the next one follows a count of them. Callers are answered, and wrong passwords are counted, either way.
+
+    left out 1900 lines about callers that didn't sign in
+    a caller ended its session with code 1 from 127.0.0.1
 
 ## If the store is lost
 The store is `data/state.*`. If it's missing while `data/notices` holds any file, the server says so and exits with 4 before it listens, and changes nothing. To recover, put back `data/state.*`, or restore your latest copy of `data`. If you have neither, move `data` aside to start afresh. The server then knows none of the slots that it promised, and names its replies from `SLOT-1` again, so agree that with your suppliers first. The log has those slots.

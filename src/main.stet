@@ -11,6 +11,7 @@ import server/listener
 import server/saved_state
 import ./archive
 import ./bookings { Bookings }
+import ./log_allowance { Allowance, Tally }
 import ./places { Places, Register }
 import ./receiving { Site }
 import ./sending
@@ -97,7 +98,7 @@ fn main() {
   folder = options.data.path()
   notices: Path = "{folder}/notices"
   check_store(folder, notices)
-  with saved_state.Store = database.open_in(folder), Places = Register() {
+  with saved_state.Store = database.open_in(folder), Places = Register(), Allowance = Tally() {
     check_docks(warehouse)
     site = Site { warehouse, archive: archive.open(notices) }
     receiving.fit_uploads_in_memory()

@@ -272,11 +272,11 @@ test "the log says who failed to sign in, from where and why, and gives no passw
     expect logged_for(Supplier { name: "stranger", code: "NOBODY" })
       == ["refused a sign-in as NOBODY from 127.0.0.1: unknown code"]
     expect logged_for(Supplier { name: "forger", code: "NO\nBODY" })
-      == [`ended a session with code 6: "a field isn't printable ASCII"`]
+      == [`ended a session with code 6 from 127.0.0.1: "a field isn't printable ASCII"`]
   })
 }
 
-test "each refusal in a flood gets its own line, whatever its reason" {
+test "each refusal within the allowance gets its own line, whatever its reason" {
   with_server(() => {
     _ = four_sessions("held")
     wait(5s)  // The store logs a line soon after it's created.

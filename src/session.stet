@@ -9,9 +9,10 @@ import ./archive { Archive }
 import ./commands
 import ./incoming
 import ./link { PartnerLeft }
+import ./log_allowance { Allowance }
 import ./receiving { Site }
 import ./sending
-import ./sign_in { Refused, Session }
+import ./sign_in { NotSignedIn, Session }
 import ./state { State }
 
 pub const options: listener.Options = listener.Options {
@@ -25,15 +26,22 @@ pub fn handle_connection(edit connection: Connection, site: Site) {
   // No session removes, renames or rewrites a stored file, except by saving the same bytes again.
   claim never uses files except [Archive.save, saved_state.Store]
 
+  // Until a caller has signed in, nothing is logged for it unless the allowance had a line left.
+  claim before Log.line(_) {
+    sign_in.sign_in returned _ or Allowance.spend returned some(_)
+  } except [saved_state.Store]
+
   converse(edit connection, site) catch e {
     match e {
       Abort(abort) => {
         Log.line("ended a session with code {abort.code.number}: {abort.detail}")
         link.send(edit connection, :end_session(abort.code.number, abort.detail))
       }
-      Refused(refused) => {
-        Log.line("{refused}")
-        link.send(edit connection, :end_session(refused.reason.code.number, refused.reason.detail))
+      NotSignedIn(caller) => {
+        if caller.entry_for_log() is some(line) { log_allowance.log(line) }
+        if caller.answer() is some(abort) {
+          link.send(edit connection, :end_session(abort.code.number, abort.detail))
+        }
       }
       PartnerLeft(left) => if left.code != 0 {
         Log.line("a caller ended its session with code {left.code}: {left.detail}")

@@ -1,11 +1,11 @@
 // Starts a session: finds out which partner is calling, and agrees on its terms.
 import addr
 import net
-import server/listener { Connection }
+import server/listener { Connection, EndReason }
 import server/rate
-import ./abort { EndCode }
+import ./abort { Abort, EndCode }
 import ./commands { BufferSize, Code, Credit, Direction, SessionStart }
-import ./link
+import ./link { PartnerLeft }
 import ./places { Place, Places }
 import ./warehouse { OfferLimit, Partner, Warehouse }
 
@@ -33,30 +33,45 @@ pub unique type Session {
 }
 
 // The log gives the summary, and the caller is told the code and the detail.
-pub table Reason | summary: LogLine           | code: EndCode    | detail: Str {
+table Reason     | summary: LogLine           | code: EndCode    | detail: Str {
   unknown_code   | "unknown code"             | :unknown_partner | "that code isn't known here"
   wrong_password | "wrong password"           | :wrong_password  | "that isn't the password"
   out_of_tries   | "too many wrong passwords" | :no_resources    | "too many wrong passwords"
   no_place       | "too many sessions"        | :no_resources    | "too many sessions"
 }
 
-// A sign-in that's refused. It's logged, so it holds nothing of the offer but its code.
-pub type Refused { pub readonly reason: Reason, given_code: Code?, address: addr.Addr? }
+// The only failure of a sign-in, apart from its connection's. It's logged, so it holds nothing that
+// the caller sent but a code.
+pub type NotSignedIn { cause: Cause, address: addr.Addr? }
+
+type Cause = refused(Reason, given_code: Code?) | malformed(Abort) | left(code: Int)
 
 // A caller may have sent a password in place of its code, and then that's left out too.
-fn refused(reason: Reason, code: Code, address: addr.Addr?, warehouse: Warehouse) -> Refused {
+fn refused(reason: Reason, code: Code, address: addr.Addr?, warehouse: Warehouse) -> NotSignedIn {
   is_secret = reason is :unknown_code and warehouse.has_password_in(code)
-  Refused { reason, given_code: if is_secret { none } else { code }, address }
+  NotSignedIn { cause: :refused(reason, if is_secret { none } else { code }), address }
 }
 
-pub Refused is Shown {
-  fn text(self) -> LogLine {
-    source = if @address is some(known) { "{known}" } else { "an unknown address" }
-    rest: LogLine = "from {source}: {@reason.summary}"
-    match @given_code {
-      some(code) => "refused a sign-in as {code} {rest}"
-      none => "refused a sign-in as (a code with a password in it) {rest}"
-    }
+// A caller that ends its session normally gets no line.
+pub fn NotSignedIn.entry_for_log(self) -> LogLine? {
+  source = if @address is some(known) { "{known}" } else { "an unknown address" }
+  match @cause {
+    :refused(reason, some(code)) => "refused a sign-in as {code} from {source}: {reason.summary}"
+    :refused(reason, none) =>
+      "refused a sign-in as (a code with a password in it) from {source}: {reason.summary}"
+    :malformed(abort) =>
+      "ended a session with code {abort.code.number} from {source}: {abort.detail}"
+    :left(0) => none
+    :left(code) => "a caller ended its session with code {code} from {source}"
+  }
+}
+
+// What the caller is told, unless it has left.
+pub fn NotSignedIn.answer(self) -> Abort? {
+  match @cause {
+    :refused(reason, _) => Abort { code: reason.code, detail: reason.detail }
+    :malformed(abort) => abort
+    :left(_) => none
   }
 }
 
@@ -69,7 +84,8 @@ spec fn has_identified_as(partner: Partner) -> Bool {
   }
 }
 
-pub fn sign_in(edit connection: Connection, warehouse: Warehouse) -> Session {
+pub fn sign_in(edit connection: Connection, warehouse: Warehouse) -> Session
+    fails NotSignedIn | EndReason {
   claim if succeeds {
     any partner in warehouse.partners {
       has_identified_as(partner)
@@ -94,8 +110,14 @@ pub fn sign_in(edit connection: Connection, warehouse: Warehouse) -> Session {
 
   address = connection.address()  // It can't be had once the connection has closed.
   connection.send(link.frame(commands.ready_message))
-  :start_session(offer) =
-    link.receive(edit connection, max_first_command_size) else fail link.out_of_turn("SSID")
+  offer = receive_offer(edit connection) catch e {
+    match e {
+      Abort(abort) => fail NotSignedIn { cause: :malformed(abort), address }
+      PartnerLeft(left) => fail NotSignedIn { cause: :left(left.code), address }
+      EndReason(reason) => fail reason
+    }
+  }
+
   partner = identify(connection, warehouse, offer) catch reason {
     fail refused(reason, offer.code, address, warehouse)
   }
@@ -120,6 +142,12 @@ pub fn sign_in(edit connection: Connection, warehouse: Warehouse) -> Session {
     can_restart: answer.can_restart,
     max_offers: partner.max_offers,
   }
+}
+
+fn receive_offer(edit connection: Connection) -> SessionStart {
+  :start_session(offer) =
+    link.receive(edit connection, max_first_command_size) else fail link.out_of_turn("SSID")
+  offer
 }
 
 fn identify(connection: Connection, warehouse: Warehouse, offer: SessionStart) -> Partner {
