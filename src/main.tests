@@ -1,6 +1,7 @@
 // These tests run the real main on a simulated network, disk and clock.
 import codec
 import json
+import runtime
 import sha256
 import tasks
 import time
@@ -2038,6 +2039,29 @@ test "a session ends with 08 if its offer can't be counted, and the reply is sti
     set_disk_fault(:ok)
     wait(5s)
     expect names(visit(signed_in("later"))) == ["SLOT-1"]
+  })
+}
+
+test "when memory is too full for a new file, partners still collect, and offers still count" {
+  with_offers("2", () => {
+    for caller in [signed_in("acme"), bolt_signed_in("bolt")] {
+      expect caller.send_file(File { name: "N1", content: truck("S1") }) == ["4Y"]
+      expect caller.say("F00000\r") == []
+    }
+
+    runtime.simulate_memory_shortage(true)
+    expect is_one(try_to_send("too late", long_file("F", 1)), "F08")
+
+    (first, since) = (signed_in("first"), checkpoint())
+    expect is_one(first.say("R"), "EN1") and is_one(first.say("P"), "HSLOT-1")
+    reply = first.read_reply() else panic("the reply follows its offer")
+    expect gist(reply) == "booked Dock 1 07:10-07:44"
+    expect first.say("4N") == ["R"] and visit(first) == []
+    expect visit(signed_in("second")).map(taken => taken.content) == [reply]
+    expect visit(signed_in("third")) == [] and stops(since) == [stop(1, count: 2)]
+    for count in 1..=3 {
+      expect names(visit(bolt_signed_in("bolt {count}"))) == ["SLOT-1"]
+    }
   })
 }
 
