@@ -2065,6 +2065,22 @@ test "when memory is too full for a new file, partners still collect, and offers
   })
 }
 
+test "however high its count gets, a reply can be ended in any way while memory is full" {
+  with_offers("100", () => {
+    since = checkpoint()
+    for name in ["A1", "A2", "A3"] { owe_reply(name) }
+    runtime.simulate_memory_shortage(true)
+    for count in 1..=130 { close(offered("dropped {count}").0.name) }
+
+    (acme, _) = offered("last")
+    second = respond(acme, :accepts)[0]
+    expect second.starts_with("HSLOT-2") and stops(since) == [stop(1, count: 131)]
+    expect is_one(respond(acme, :accepts), "HSLOT-3")
+    expect acme.say("399N000") == ["R"] and acme.say(eerp(second)) == ["P"]
+    expect visit(signed_in("later")) == [] and stored_rows("offers").is_empty()
+  })
+}
+
 type Progress = not_sent | sent | answered
 
 // Accepts the one reply that's owed, as far as the server lets it. Returns how far that was.
@@ -2096,14 +2112,16 @@ type SmallLimit = Int where 1 <= it <= 3
 type OfferStep = sends | collects(Response) | drops | confirms(which: u8) | restarts(SmallLimit?)
 type OfferSteps = List<OfferStep> where it.size <= 12
 
-test "offers and the log match a plain model, whatever the partner and the config do" (
+test "offers and the log match a plain model, whatever the partner, config and memory do" (
   steps: OfferSteps,
+  is_memory_full: Bool,
 ) {
   with_offers("2", () => {
     since = checkpoint()
     var limit: Int? = 2, sent = 0, sfids = List<(Int, Text)>(), lines = List<Text>()
     var counts = Map<Int, Int>()  // for each reply that's owed
     for index, step in [OfferStep.sends, :sends] + steps + [OfferStep.collects(:accepts)] {
+      runtime.simulate_memory_shortage(is_memory_full and step is not (:sends | :restarts(_)))
       acme = signed_in("session {index}")
       match step {
         :sends => {
