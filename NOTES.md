@@ -20,6 +20,7 @@ None.
 14. Retiring a reply changes no booking, revision or stored file, and its `SLOT-n` is never used again.
 15. The server never makes a new store beside files that it has received.
 16. Callers that haven't signed in never get more lines in the log than their allowance.
+17. I can collect what I'm owed even when other partners have filled the server's memory with files.
 
 ## Other rules that a user would notice
 - A file is known by its sender, name, date and time. Offering a stored one again is refused as a duplicate (13), and whatever is owed for it is still sent. If its digest or its bytes show that it's a different file, the code is 99. An offer with no digest is taken for the same file.
@@ -43,6 +44,7 @@ None.
 - An offer that brings the count to `max_offers` or more retires its reply as soon as the partner accepts it, asks for a retry or refuses it at End File. So the log has its `stopped offering` line even if a receipt follows in that session.
 - That line gives the reply's count as it's retired, which includes offers that other sessions are still carrying through.
 - An offer that's cut short counts and never retires its reply, even if later replies wait behind it.
+- A reply that an older build stored, and that has no count yet, gets the memory for one from a small reserve. If some 80,000 such replies have used that up at 64 MiB, the offer of another ends with 08 until there's room again.
 - Buffers are agreed at 16,384 bytes at most, and credit at 64. End File's count of records is ignored.
 - An address may give 30 wrong passwords, and then one every 2 seconds. Until it has a try again, even the right password gets code 08. A private or local address has that allowance for each partner's code, and a public one for all of them together. A restart forgets the count.
 - A code that isn't printable ASCII, such as one with a line feed, ends the session with 06 like any malformed command, and its line in the log doesn't give that code. A code that's logged is in quotes unless it's a plain word.

@@ -7,6 +7,8 @@ A partner may have four sessions at once. A fifth gets End Session 08, "too many
 
 The server takes one session for each 48 MiB of its memory limit (`STET_MEMORY`). So **give it at least 240 MiB** to leave room for another partner beside one partner's four. 512 MiB leaves room for six other sessions, and 192 MiB for each partner lets them all have four.
 
+The store is held in memory too, and stored files have no quota. **About 1,900 files fit in each MiB,** so 120,000 at 64 MiB, if they're small and nothing has been collected for them. A file that books a slot takes more, and one whose reply has been collected takes less. After that, new files get End Session 08, "can't save", and restarting with more memory makes room. Every partner can still collect its receipts and replies, in a session in which it offers no new file first.
+
 ## Running it
     stet build
     tmp/main --listen 127.0.0.1:3305 --config demo/warehouse.json --data data
@@ -15,7 +17,7 @@ In another terminal, play a supplier:
 
     python3 demo/supplier.py 127.0.0.1:3305 O0013ACME ANVIL demo/notice.json
 
-Each received file is kept as `data/notices/SHA256`, and the log has a line with its sender, its digest, its shipment's slot and revision, and any slot that it gave up. The rest of `data` holds the bookings, revisions, unfinished files and what's still owed. Once a shipment has been revised or canceled, a build from before revisions won't start on it. Nor will one from before `max_offers`, while a reply that's owed has a count of offers.
+Each received file is kept as `data/notices/SHA256`, and the log has a line with its sender, its digest, its shipment's slot and revision, and any slot that it gave up. The rest of `data` holds the bookings, revisions, unfinished files and what's still owed. Once a shipment has been revised or canceled, a build from before revisions won't start on it. Nor will one from before `max_offers`, while a reply is owed.
 
     stored a file from O0013ACME: AMENDMENT.JSON with SHA-256 "…", shipment ASN-1001: booked at "Dock 1" from 2027-01-12T09:00:00.000Z to 2027-01-12T09:30:00.000Z, revision 2, gave up "Dock 1" from 2027-01-12T07:10:00.000Z to 2027-01-12T07:44:00.000Z
 

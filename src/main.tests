@@ -1781,12 +1781,12 @@ fn with_offers(limit: Str, scene: fn()) {
   })
 }
 
-test "a count is stored only under max_offers, and only for as long as its reply is owed" {
-  (limit, rows) = each(("null", 0), ("5", 1))
+test "a count rises only under max_offers, and is stored only for as long as its reply is owed" {
+  (limit, count) = each(("null", 0), ("5", 1))
   with_offers(limit, () => {
     owe_reply("N1")
     (acme, sfid) = offered("acme")
-    expect stored_rows("offers").size == rows
+    expect stored_rows("offers").map(row => row.value) == ["\{\"count\":{count}}"]
     if each(false, true) {
       expect acme.say("399N000") == ["R"]
     } else {

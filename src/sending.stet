@@ -250,7 +250,10 @@ fn count_offer(partner: Code, number: FileNumber) -> Int? {
     any State.count_offer(_, _, _) returned count { count == result }
   }
 
-  database.change(rules.no_caller(), (state, _) => state.count_offer(partner, number))
+  database.change(rules.no_caller(), (state, tx) => {
+    tx.allow_when_full()  // A reply that an older build stored may need a new row.
+    state.count_offer(partner, number)
+  })
 }
 
 fn retire_reply(partner: Code, number: FileNumber, id: FileId) {

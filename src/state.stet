@@ -30,7 +30,8 @@ pub type State {
   receipts: store.Table<(Code, FileNumber), FileId> = store.Table(),
   replies: store.Table<(Code, FileNumber), ReplyFile> = store.Table(),
 
-  // A reply has a row from its first offer that counts until it's no longer owed.
+  // A reply has a row for as long as it's owed, so that counting an offer needs no more memory. One
+  // that an older build stored has none until its first offer that counts.
   offers: store.Table<(Code, FileNumber), Offers> = store.Table(),
 }
 
@@ -84,7 +85,12 @@ pub State is saved_state.Stored {
 
     counts_only_rise = after.offers.all_changes(before.offers, (key, was, now) => {
       if after.replies.has(key) {
-        now is some(next) and next.count > (was?.count else 0)
+        now is some(next)
+          and if before.replies.has(key) {
+            next.count > (was?.count else 0)
+          } else {
+            next.count == 0
+          }
       } else {
         now is none
       }
@@ -183,7 +189,13 @@ pub fn State.accept(edit self, warehouse: Warehouse, delivery: Delivery, now: Mo
       and ((old @replies).row(key) is none or @replies.row(key) is not none)
   }
 
-  claim identical(@offers, old @offers)
+  // The new reply's count has its row, at 0, and no other count changes.
+  claim if succeeds {
+    key = (delivery.partner, @files.count_in(:under(delivery.partner)))
+    @offers.row(key)?.count == 0 and @offers.differs_only_at(old @offers, key)
+  } else {
+    identical(@offers, old @offers)
+  }
 
   // The reply is about that file, and gives its shipment's revision and slot as they now stand.
   claim if succeeds {
@@ -334,6 +346,7 @@ pub fn State.accept(edit self, warehouse: Warehouse, delivery: Delivery, now: Mo
   number = @files.count_under(partner)
   @receipts.insert((partner, number), id)
   @replies.insert((partner, number), report.reply.to_file(number, now))
+  @offers.insert((partner, number), Offers { count: 0 })
   report
 }
 

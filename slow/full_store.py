@@ -1,0 +1,32 @@
+#!/usr/bin/env python3
+"""Fills the built server with one-byte files, which takes about five minutes. In an empty folder:
+
+    PROGRAM=PROJECT/tmp/main PORT=3305 PROJECT/slow/full_store.py
+"""
+import sys
+from pathlib import Path
+
+sys.dont_write_bytecode = True
+sys.path.insert(0, str(Path(__file__).resolve().parent.parent / "test"))
+from memory import check_collects_twice, fill_with_files, run, send_and_leave, server, visit
+
+# The longer a code, the more memory each of its counts takes.
+HOG = "O0013".ljust(25, "X")
+
+
+def check_counts_of_the_partner_that_filled_the_store():
+    with server("64M", {HOG: 100, "O0013BOLT": 2}):
+        send_and_leave("O0013BOLT")
+        stored = fill_with_files(HOG)
+        print(f"{stored} files fitted")
+        assert stored > 110_000, stored  # README.md gives a rough number.
+
+        # The room that its receipts leave is filled too, before each of its replies is counted.
+        for prefix in "GHI":
+            visit(HOG, takes_replies=False)
+            stored += fill_with_files(HOG, prefix)
+        assert sum(name.startswith("SLOT-") for name in visit(HOG)) == stored
+        check_collects_twice("O0013BOLT")
+
+
+run(check_counts_of_the_partner_that_filled_the_store)
