@@ -1,13 +1,17 @@
 #!/usr/bin/env python3
 """Runs the built server with its memory limit in reach, which a scene can't show."""
+import hashlib
 import itertools
 import json
 import os
 import shutil
 import subprocess
 import sys
+import threading
 import time
+from concurrent.futures import ThreadPoolExecutor
 from contextlib import contextmanager
+from datetime import datetime, timedelta
 from pathlib import Path
 
 PROJECT = Path(__file__).resolve().parent.parent
@@ -17,6 +21,11 @@ from supplier import Refused, Session
 
 PORT = int(os.environ["PORT"])
 STAMP = "202701060900000001"
+ITEM = '{"sku":"a","quantity":1}'
+
+# A Tuesday that's still to come, when Dock 1 is open whether or not it's summer.
+TODAY = datetime.now().replace(hour=7, minute=10, second=0, microsecond=0)
+ARRIVAL = TODAY + timedelta(days=8 - TODAY.weekday())
 
 
 @contextmanager
@@ -60,7 +69,7 @@ def leave(session):
 
 
 def notice(shipment, items="", rest=""):
-    return f'{{"shipment":"{shipment}","arrival":"2020-01-01T00:00:00Z","pallets":12,"items":[{items}]{rest}}}'.encode()
+    return f'{{"shipment":"{shipment}","arrival":"{ARRIVAL.isoformat()}Z","pallets":12,"items":[{items}]{rest}}}'.encode()
 
 
 def send_and_leave(code):
@@ -136,6 +145,43 @@ def check_collecting_from_a_full_store():
         assert [visit("COG") for _ in range(3)] == [["N1", "SLOT-1"], ["SLOT-1"], ["SLOT-1"]]
 
 
+def end_together(memory, contents):
+    """Sends each file as a partner of its own, and ends them all at once. Returns their replies."""
+    barrier = threading.Barrier(len(contents), timeout=60)
+
+    def send(number):
+        session, content = connect(f"S{number}"), contents[number]
+        session.start_file("LARGE", STAMP, content)
+        session.send_data(content)
+        barrier.wait()
+        session.end_file(len(content))
+        [receipt, (_, reply)] = session.finish()
+        assert receipt == ("receipt", "LARGE"), receipt
+        assert Path("data/notices", hashlib.sha256(content).hexdigest()).read_bytes() == content
+        return json.loads(reply)
+
+    with server(memory, {f"S{number}": None for number in range(len(contents))}):
+        with ThreadPoolExecutor(len(contents)) as pool:
+            return list(pool.map(send, range(len(contents))))
+
+
+def check_slots_follow_each_other(replies):
+    slots = [(reply["status"], reply["dock"], reply["start"][:19], reply["end"][:19]) for reply in replies]
+    times = [(ARRIVAL + timedelta(minutes=34 * count)).isoformat() for count in range(len(replies) + 1)]
+    assert sorted(slots) == [("booked", "Dock 1", start, end) for start, end in zip(times, times[1:])], slots
+
+
+def check_large_notices_that_end_together():
+    items = ",".join([ITEM] * 335_000)
+    for memory, count in [("240M", 5), ("512M", 10)]:
+        contents = [notice(f"A{number}", items) for number in range(count)]
+        check_slots_follow_each_other(end_together(memory, contents))
+
+        wrong, *rest = end_together(memory, [notice("A0", items[:-2] + "0}"), *contents[1:]])
+        assert wrong["reason"] == '"items[334999].quantity": must be at least 1', wrong
+        check_slots_follow_each_other(rest)
+
+
 def run(*checks):
     for check in checks:
         began = time.monotonic()
@@ -144,4 +190,7 @@ def run(*checks):
 
 
 if __name__ == "__main__":
-    run(check_collecting_from_a_full_store)
+    run(
+        check_collecting_from_a_full_store,
+        check_large_notices_that_end_together,
+    )
