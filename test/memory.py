@@ -21,6 +21,7 @@ from supplier import Refused, Session
 
 PORT = int(os.environ["PORT"])
 STAMP = "202701060900000001"
+MAX_SIZE = 8 << 20
 ITEM = '{"sku":"a","quantity":1}'
 
 # A Tuesday that's still to come, when Dock 1 is open whether or not it's summer.
@@ -182,6 +183,32 @@ def check_large_notices_that_end_together():
         check_slots_follow_each_other(rest)
 
 
+def filled(template, part):
+    """Repeats `part` in place of the template's *, until the file is as large as may be."""
+    return template.replace(b"*", part * ((MAX_SIZE - len(template)) // len(part))).ljust(MAX_SIZE)
+
+
+def check_any_largest_files_that_end_together():
+    """Each part of a notice that can be long takes a turn at filling it, in a valid and an invalid file."""
+    items = ITEM.encode() + b","
+    for status, template, part in [
+        ("booked", notice("A", "*" + ITEM), items),
+        ("canceled", notice("A", "*" + ITEM, ',"cancel":true,"revision":2'), items),
+        ("invalid", notice("A", "*"), items),
+        ("invalid", notice("A", "*0"), b"0,"),
+        ("booked", notice("A", '{"sku":"*\\n","quantity":1}'), b"a"),
+        ("invalid", notice("A", '{"sku":"a","quantity":*}'), b"1"),
+        ("invalid", notice("*"), b"\x7f"),
+        ("booked", notice("A", rest="*"), b',"":0'),
+        ("invalid", notice("A", rest=',"\\n*":[x]'), b"\x7f"),
+        ("booked", notice("A", rest=',"x":[*0]'), b"0,"),
+        ("invalid", notice("A", rest=',"x":*'), b'{"":'),
+        ("invalid", notice("A", rest=',"x":"*"'), b"\xff"),
+    ]:
+        replies = end_together("240M", [filled(template, part)] * 5)
+        assert [reply["status"] for reply in replies] == [status] * 5, (template, replies)
+
+
 def run(*checks):
     for check in checks:
         began = time.monotonic()
@@ -193,4 +220,5 @@ if __name__ == "__main__":
     run(
         check_collecting_from_a_full_store,
         check_large_notices_that_end_together,
+        check_any_largest_files_that_end_together,
     )
