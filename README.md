@@ -9,6 +9,8 @@ The server takes one session for each 48 MiB of its memory limit (`STET_MEMORY`)
 
 The store is held in memory too, and stored files have no quota. **About 1,900 files fit in each MiB,** so 120,000 at 64 MiB, if they're small and nothing has been collected for them. A file that books a slot takes more, and one whose reply has been collected takes less. After that, new files get End Session 08, "can't save", and restarting with more memory makes room. Every partner can still collect its receipts and replies, in a session in which it offers no new file first.
 
+Sessions may need half of the memory, so **raise the limit when the log says `half of memory is used`.** Past that, several very large files that arrive together can get 08, or have their connections reset, and have to be resumed.
+
 ## Running it
     stet build
     tmp/main --listen 127.0.0.1:3305 --config demo/warehouse.json --data data

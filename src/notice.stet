@@ -10,6 +10,15 @@ type Sku = Text where not it.is_blank(), "can't be blank"
 type Quantity = Int where it >= 1
 pub data Item { sku: Sku, quantity: Quantity }
 
+// Read as an Item, and then dropped. Items don't affect the slot, and keeping a large notice's
+// would take several times the memory that its session is allowed.
+pub type CheckedItem {}
+
+pub CheckedItem is StandIn {
+  fn from_stand_in(take _item: Item) -> CheckedItem? { CheckedItem {} }
+  fn stand_in(self) -> Item { panic("a notice is never written") }
+}
+
 // Orders the files about one shipment, since they can overtake each other.
 pub type Revision = Int where 1 <= it <= 1_000_000
 
@@ -17,7 +26,7 @@ pub data Notice {
   shipment: Shipment,
   arrival: Moment,
   pallets: Pallets,
-  items: List<Item>,
+  items: List<CheckedItem>,
   given_revision: Revision? = none,
   cancel: Bool? = none,
 }
