@@ -35,7 +35,7 @@ All callers that haven't signed in share one allowance of 100 lines, which is re
 ## If the store is lost
 The store is `data/state.*`. If it's missing while `data/notices` holds any file, the server says so and exits with 4 before it listens, and changes nothing. To recover, put back `data/state.*`, or restore your latest copy of `data`. If you have neither, move `data` aside to start afresh. The server then knows none of the slots that it promised, and names its replies from `SLOT-1` again, so agree that with your suppliers first. The log has those slots.
 
-If all of `data` is missing, as with a wrong path or a volume that isn't mounted, it looks like a first run. So after the first run, set `DATA_THERE=1` in the server's environment. It then exits with 2 where it would have made a new store.
+If all of `data` is missing, as with a wrong path or a volume that isn't mounted, it looks like a first run. So after the first run, set `DATA_THERE=1` in the server's environment. With no store and no received files, it then exits with 2 instead of making a new store.
 
 **A store that's an old copy, or was cut short after a crash, may go unnoticed,** and repeat slots and `SLOT-n` names. So copy `data` whole, after a clean stop.
 
@@ -150,7 +150,9 @@ These limits apply to all the proofs:
 - **The limit on offers.** A reply is only retired if its partner has `max_offers`, and has answered an offer that brought the count to that or more. Each Start File adds one at most, and a count never falls while its reply is owed. Retiring a reply changes no booking, revision, stored file, receipt or other reply. A retired reply is never owed again, and its `SLOT-n` is never reused. That every last offer retires its reply, and that later sessions aren't offered it, are only tested. A session that's partway through its offers also skips a reply that another has just retired, but no proof or test checks that.
 - **Partners.** A session starts only for a caller that gave a partner's code and exactly its password, and only that caller is answered with `our_password`. A file is recorded under that partner's code, and the partner is offered only its own receipts and replies.
 - **Sessions.** Each partner has four places for sessions. A session takes one after giving its password, and is refused a place only if all four are taken. That a place is held until its session ends, and is then freed, is only tested.
+- **A lost store.** The store is only opened, which may make a new one, after the server has found one there or found no received file. Looking for them, and exiting with 4, are only tested.
+- **Strangers in the log.** The server's own code logs nothing about a caller that hasn't signed in unless the allowance has granted it a line. The allowance's size and its refilling are only tested.
 
-**Only tested,** besides what's named above: the wire format, that a reply is sent byte for byte as it was recorded, credit and turns, that a good password or file is accepted, the limit on wrong passwords, the log's lines, what a full server says and that it makes room for a partner, and that a refusal gives away no password and nothing of another partner's files. A slot does show that earlier times were taken, and code 03 or 04 shows whether a partner's code exists.
+**Only tested,** besides what's named above: the wire format, that a reply is sent byte for byte as it was recorded, credit and turns, that a good password or file is accepted, the limit on wrong passwords, the log's lines, what a full server says and that it makes room for a partner, that partners can collect when the memory is full, that the largest files fit in the memory that's advised, and that a refusal gives away no password and nothing of another partner's files. A slot does show that earlier times were taken, and code 03 or 04 shows whether a partner's code exists.
 
-The tests include sessions that race, a crash, power failure or bad disk at each write, and the built server with 8 MiB files. The protocol was written from memory of the RFC, and has only met the two clients in this project.
+The tests include sessions that race, a crash, power failure or bad disk at each write, and the built server with 8 MiB files and with its memory full. [slow/full_store.py](slow/full_store.py) takes minutes, so it's run by hand. The protocol was written from memory of the RFC, and has only met the two clients in this project.
