@@ -5,7 +5,7 @@ Wrong passwords are limited from every address, private and local ones too: 30, 
 
 A partner may have four sessions at once. A fifth gets End Session 08, "too many sessions", which doesn't count as a wrong password. A connection that vanishes without closing keeps its place until it has been silent for two minutes.
 
-The server takes one session for each 48 MiB of its memory limit (`STET_MEMORY`). So **give it at least 240 MiB** to leave room for another partner beside one partner's four. 512 MiB leaves room for six other sessions, and 192 MiB for each partner lets them all have four.
+The server takes one session for each 48 MiB of its memory limit (`STET_MEMORY`), because a session may need 24 MiB, and sessions get half of the memory between them. So **give it at least 240 MiB** to leave room for another partner beside one partner's four. 512 MiB leaves room for six other sessions, and 192 MiB for each partner lets them all have four.
 
 The store is held in memory too, and stored files have no quota. **About 1,900 files fit in each MiB,** so 120,000 at 64 MiB, if they're small and nothing has been collected for them. A file that books a slot takes more, and one whose reply has been collected takes less. After that, new files get End Session 08, "can't save", and restarting with more memory makes room. Every partner can still collect its receipts and replies, in a session in which it offers no new file first.
 
