@@ -1,10 +1,10 @@
 import json
 import time
-import ./supplier
+import ./warehouse { sample, sample_with }
 
 // Dock Van takes 5 pallets on Tuesdays from 07:00 to 08:00 UTC. Dock Main takes 33 on Tuesdays and
 // Thursdays from 07:00 to 11:00. A truck takes 10 minutes, and 2 for each pallet.
-fn depot() -> Warehouse { json.decode<Warehouse>(supplier.config) }
+fn depot() -> Warehouse { json.decode<Warehouse>(sample) }
 
 fn at(text: Str) -> Moment { time.parse(text) else panic("that's a time") }
 
@@ -12,7 +12,7 @@ fn monday() -> Moment { at("2027-03-01T00:00:00Z") }
 
 // The depot, with one part of its config replaced.
 fn depot_with(usual: Str, other: Str) -> Warehouse {
-  json.decode<Warehouse>(supplier.config.replace(usual, other))
+  json.decode<Warehouse>(sample.replace(usual, other))
 }
 
 fn first_start(arrival: Str, now: Str, warehouse: Warehouse) -> Moment? {
@@ -79,7 +79,7 @@ test "a truck is booked after all the others, however many there are" {
 }
 
 fn depot_with_limit(limit: Int) -> Warehouse {
-  json.decode<Warehouse>(supplier.config_with_limit("{limit}"))
+  json.decode<Warehouse>(sample_with("max_bookings", "{limit}"))
 }
 
 test "a slot at any dock counts against its partner until the instant that it ends" {

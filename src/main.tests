@@ -10,20 +10,81 @@ import server/scenarios {
   write_bytes, write_bytes_until,
 }
 import ./supplier {
-  bolt_signed_in, Collected, data_buffer, eerp, efid, File, framed, is_one, notice_file, sfpa,
-  signed_in, ssid, Supplier, Taken,
+  bolt_signed_in, Collected, data_buffer, eerp, efid, File, framed, is_one, sfpa, signed_in, ssid,
+  Supplier, Taken,
 }
 
 with scenarios
 
-fn with_server(autostart: Bool = true, scene: fn()) {
+// The demo's docks and times, with two partners. The limits are ACME's, and are given as JSON.
+fn demo_config(max_bookings: Str? = none, max_offers: Str? = none) -> Text {
+  var limits = ""
+  if max_bookings is some(limit) { limits.add(", \"max_bookings\": {limit}") }
+  if max_offers is some(limit) { limits.add(", \"max_offers\": {limit}") }
+  config_without_limits.replace(`"HELLO"`, `"HELLO"` + limits)
+}
+
+const config_without_limits = `
+  {
+    "code": "DEPOT",
+    "partners": [
+      {"code": "ACME", "password": "ANVIL", "our_password": "HELLO"},
+      {"code": "BOLT", "password": "NUT", "our_password": "HOWDY"}
+    ],
+    "time_zone": "Europe/Berlin",
+    "minutes_per_truck": 10,
+    "minutes_per_pallet": 2,
+    "docks": [
+      {"name": "Van bay", "max_pallets": 6, "hours": [
+        {"days": ["mon", "tue", "wed", "thu", "fri"], "from": "08:00", "to": "16:00"}]},
+      {"name": "Dock 1", "max_pallets": 33, "hours": [
+        {"days": ["mon", "tue", "wed", "thu", "fri"], "from": "06:00", "to": "18:00"},
+        {"days": ["sun"], "from": "22:00", "to": "06:00"}]}
+    ]
+  }
+  `
+
+// A scene begins on Wednesday 6 January 2027 at 12:00 UTC, six days before its trucks come.
+fn with_server(config: Str = demo_config(), autostart: Bool = true, scene: fn()) {
   scenarios.run(
     main,
     autostart,
     settings: ["--listen", "127.0.0.1:8090", "--config", "warehouse.json", "--data", "data"],
-    files: [("warehouse.json", supplier.config)],
-    scene,
+    files: [("warehouse.json", config)],
+    () => {
+      set_clock("2027-01-06T12:00:00Z")
+      scene()
+    },
   )
+}
+
+fn set_clock(text: Str) {
+  moment = time.parse(text) else panic("that's a time")
+  scenarios.move_clock(moment - Moment.from_ms(checkpoint().at))
+}
+
+// Starts the server, after stopping it if it's running. Returns its exit code, if it ends without
+// listening.
+fn try_to_start(config: Str? = none, settings: [Text] = []) -> Int? {
+  if config is some(text) { scenarios.write_file("warehouse.json", text) }
+  since = checkpoint()
+  start(settings)
+  failure = since.exit_codes().filter(code => code != 0).first()
+  expect since.output().contains("listening") == (failure is none)
+  failure
+}
+
+fn restart_with(config: Str) { expect try_to_start(config) is none }
+
+// A notice for a truck that arrives on Tuesday 12 January, at this time.
+fn notice(shipment: Str, revision: Int? = none, pallets: Int = 12, at: Str = "07:10:00Z") -> Text {
+  field = if revision is some(number) { "\"revision\":{number}," } else { "" }
+  "\{\"shipment\":\"{shipment}\",{field}\"pallets\":{pallets},\"arrival\":\"2027-01-12T{at}\","
+    + `"items":[{"sku":"ANVIL","quantity":3}]}`
+}
+
+fn cancellation(shipment: Str, revision: Int) -> Text {
+  "\{\"shipment\": \"{shipment}\", \"revision\": {revision}, \"cancel\": true}"
 }
 
 // ## Sessions
@@ -91,14 +152,8 @@ test "only the partner's own password lets it in, letter for letter" {
 }
 
 test "a caller that isn't let in hears the same whatever the passwords are" {
-  with_server(() => {
-    (theirs, ours) = each(("ANVIL", "HELLO"), ("GUESSED", "X"))
-    scenarios.write_file(
-      "warehouse.json",
-      supplier.config.replace("ANVIL", theirs).replace("HELLO", ours),
-    )
-    start([])
-
+  (theirs, ours) = each(("ANVIL", "HELLO"), ("GUESSED", "X"))
+  with_server(demo_config().replace("ANVIL", theirs).replace("HELLO", ours), () => {
     expect Supplier { name: "stranger", code: "NOBODY" }.open()
       == ["F03026that code isn't known here\r"]
     answers = tasks.map_index(31, i => Supplier { name: "{i}", password: "GUESS" }.open()[0])
@@ -162,8 +217,6 @@ fn four_sessions(batch: Str) -> List<Supplier> { List.filled_by(4, i => signed_i
 
 test "a partner's fifth session is refused, and it has four again however the others end" {
   with_server(() => {
-    set_clock("2027-01-06T12:00:00Z")
-    restart_with_limit(2)
     held = four_sessions("first")
     for count in 0..40 {
       expect Supplier { name: "extra {count}" }.open() == [too_many_sessions]
@@ -172,7 +225,7 @@ test "a partner's fifth session is refused, and it has four again however the ot
     expect is_one(Supplier { name: "guesser", password: "GUESS" }.open(), "F04")
 
     bolt = bolt_signed_in("bolt")
-    expect bolt.send_file(january_notice("N1", "B1")) == ["4Y"]
+    expect bolt.send_file(File("N1", notice("B1"))) == ["4Y"]
     expect bolt.collect().replies.map(reply => gist(reply)) == ["booked Dock 1 07:10-07:44"]
 
     expect held[0].say("F00000\r") == []
@@ -293,9 +346,7 @@ test "each refusal within the allowance gets its own line, whatever its reason" 
 }
 
 test "an unknown code that holds a password is kept out of the log, and a partner's never is" {
-  with_server(() => {
-    scenarios.write_file("warehouse.json", supplier.config.replace("HOWDY", "BOLT"))
-    start([])
+  with_server(demo_config().replace("HOWDY", "BOLT"), () => {
     wait(5s)
     for code in ["ZANVIL", "ANVIL", "ACME ANVIL", "NUTS", "HELLO"] {
       expect logged_for(Supplier { name: code, code, password: "ACME" })
@@ -348,9 +399,9 @@ const nobody_line = "refused a sign-in as NOBODY from 127.0.0.1: unknown code"
 fn left_out(count: Int) -> Text { "left out {count} lines about callers that didn't sign in" }
 
 test "a flood of strangers gets 100 lines with none of its text, and a booking keeps its line" {
-  with_demo(() => {
+  with_server(() => {
     wait(5s)
-    (acme, file) = (signed_in("acme"), File { name: "A1", content: truck("A1") })
+    (acme, file) = (signed_in("acme"), File("A1", notice("A1")))
     expect acme.say(acme.sfid(file)) == [sfpa(0)] and acme.send_data(file.content)
     flood = checkpoint()
     expect all_hear(2000, "F01999{"\x01".repeat(999)}\r", "")
@@ -370,7 +421,7 @@ test "a flood of strangers gets 100 lines with none of its text, and a booking k
 }
 
 test "all kinds of stranger share the allowance, and are answered and counted without it" {
-  with_demo(() => {
+  with_server(() => {
     wait(5s)
     since = checkpoint()
     expect all_hear(60, offer_as("NOBODY", "X"), "F03")
@@ -527,7 +578,7 @@ fn with_digest(file: File) -> File { File { ..file, description: "sha256:{sha256
 test "a notice that reuses a stored file's name and stamp isn't told that it's already stored" {
   with_server(() => {
     acme = signed_in("acme")
-    (first, second) = (with_digest(notice_file("N", "S1")), with_digest(notice_file("N", "S2")))
+    (first, second) = (with_digest(File("N", notice("S1"))), with_digest(File("N", notice("S2"))))
     expect acme.send_file(first) == ["4Y"]
     expect acme.send_file(second) == ["399N050that name and stamp were used for a different file"]
     expect is_one(acme.send_file(first), "313N")
@@ -537,9 +588,9 @@ test "a notice that reuses a stored file's name and stamp isn't told that it's a
 test "a file that another session finishes first is a duplicate only if its bytes are the same" {
   with_server(() => {
     (shipment, answer) = each(("S1", "513"), ("S2", "599"))
-    (slow, file) = (signed_in("slow"), notice_file("N", shipment))
+    (slow, file) = (signed_in("slow"), File("N", notice(shipment)))
     expect slow.say(slow.sfid(file)) == [sfpa(0)] and slow.send_data(file.content)
-    expect signed_in("fast").send_file(notice_file("N", "S1")) == ["4Y"]
+    expect signed_in("fast").send_file(File("N", notice("S1"))) == ["4Y"]
     expect is_one(slow.say(efid(file.content.size)), answer)
   })
 }
@@ -770,7 +821,7 @@ test "a digest catches a resumed file whose start has changed, and then it start
 
 test "a digest counts however its word is written, in a resumed file and in a resend" {
   with_server(() => {
-    short = notice_file("N1", "S1")
+    short = File("N1", notice("S1"))
     plain = File { ..short, content: short.content.pad_start(3000) }
     file = File { ..plain, description: "SHA256:{sha256_of(plain)}" }
     changed = File { ..file, content: file.content.replace("S1", "S2") }
@@ -806,9 +857,9 @@ test "a session that lingers can't add to a file that another has taken over" {
 }
 
 test "a restart position past any file is accepted from the last block that both sides have" {
-  with_demo(() => {
+  with_server(() => {
     position = each(72_057_594_037_927_936, 72_057_594_037_927_937, 99_999_999_999_999_999)
-    file = File { name: "A1", content: truck("A1").pad_start(5000) }
+    file = File("A1", notice("A1").pad_start(5000))
     first = signed_in("first")
     expect first.say(first.sfid(file, position)) == [sfpa(0)]
     expect first.send_data(file.content[..3500]) and first.say("F00000\r") == []
@@ -859,7 +910,8 @@ test "a file that's interrupted anywhere, however often, is stored as it was sen
 
 // ## Slots and replies
 
-// Returns a reply's status, and its dock and times if it has them, as in "booked Main 07:00-07:30".
+// Returns a reply's status, and its dock and times if it has them, as in "booked Dock 1
+// 07:10-07:44".
 fn gist(reply: Str) -> Text {
   fields = json.parse(reply)
   status = fields.at("status").text()
@@ -876,8 +928,8 @@ fn answer_to(file: File) -> Text {
 }
 
 test "a notice is answered with a receipt and a slot, and then nothing is owed" {
-  with_server(() => {
-    file = notice_file("N1", "S1")
+  with_server(docks_named("Van", "Main"), () => {
+    file = File("N1", notice("S1"))
     since = checkpoint()
     expect answer_to(file)
       == json.object()
@@ -887,95 +939,88 @@ test "a notice is answered with a receipt and a slot, and then nothing is owed" 
           .put("shipment", "S1")
           .put("revision", 1)
           .put("dock", "Main")
-          .put("start", "2027-03-02T07:00:00.000Z")
-          .put("end", "2027-03-02T07:30:00.000Z")
+          .put("start", "2027-01-12T07:10:00.000Z")
+          .put("end", "2027-01-12T07:44:00.000Z")
           .finish()
         + "\n"
     expect signed_in("later").say("R") == ["F00000\r"]
     expect since.was_logged(
-      "SHA-256 \"{sha256_of(file)}\", shipment S1: booked at Main from 2027-03-02T07:00"
+      "SHA-256 \"{sha256_of(file)}\", shipment S1: booked at Main from 2027-01-12T07:10"
     )
   })
 }
 
 test "a shipment keeps its first slot however it's resent, and a file with no slot says why" {
   with_server(() => {
-    expect gist(answer_to(notice_file("N1", "S1"))) == "booked Main 07:00-07:30"
+    expect gist(answer_to(File("N1", notice("S1")))) == "booked Dock 1 07:10-07:44"
     power_loss()
     start([])
-    expect is_one(signed_in("same").send_file(notice_file("N1", "S1")), "313N")
-    expect gist(answer_to(notice_file("N2", "S1"))) == "booked Main 07:00-07:30"
-    expect gist(answer_to(notice_file("N3", "S1", pallets: 2))) == "conflict Main 07:00-07:30"
-    expect gist(answer_to(notice_file("N4", "S2", pallets: 34))) == "no_slot"
-    expect gist(answer_to(notice_file("N5", "S2"))) == "booked Main 07:30-08:00"
-    expect gist(answer_to(notice_file("N6", "S3", pallets: 5))) == "booked Van 07:00-07:20"
+    expect is_one(signed_in("same").send_file(File("N1", notice("S1"))), "313N")
+    expect gist(answer_to(File("N2", notice("S1")))) == "booked Dock 1 07:10-07:44"
+    expect gist(answer_to(File("N3", notice("S1", pallets: 2)))) == "conflict Dock 1 07:10-07:44"
+    expect gist(answer_to(File("N4", notice("S2", pallets: 34)))) == "no_slot"
+    expect gist(answer_to(File("N5", notice("S2")))) == "booked Dock 1 07:44-08:18"
+    expect gist(answer_to(File("N6", notice("S3", pallets: 5)))) == "booked Van bay 07:10-07:30"
 
-    invalid = answer_to(notice_file("N7", "S4", pallets: 0))
+    invalid = answer_to(File("N7", notice("S4", pallets: 0)))
     expect gist(invalid) == "invalid" and invalid.contains("pallets")
   })
 }
 
 test "a new config moves no booking, and applies to the next" {
   with_server(() => {
-    expect gist(answer_to(notice_file("N1", "S1"))) == "booked Main 07:00-07:30"
-    slower = supplier.config.replace(`"minutes_per_truck": 10`, `"minutes_per_truck": 20`)
-    scenarios.write_file("warehouse.json", slower)
-    start([])
-    expect gist(answer_to(notice_file("N2", "S1"))) == "booked Main 07:00-07:30"
-    expect gist(answer_to(notice_file("N3", "s1"))) == "booked Main 07:30-08:10"
+    expect gist(answer_to(File("N1", notice("S1")))) == "booked Dock 1 07:10-07:44"
+    restart_with(demo_config().replace(`"minutes_per_truck": 10`, `"minutes_per_truck": 20`))
+    expect gist(answer_to(File("N2", notice("S1")))) == "booked Dock 1 07:10-07:44"
+    expect gist(answer_to(File("N3", notice("s1")))) == "booked Dock 1 07:44-08:28"
   })
 }
 
-// Restarts the server with its docks under these names. Returns its exit code, if it won't run.
-fn restart_with_docks(small: Str, large: Str) -> Int? {
-  renamed = supplier.config
-    .replace(`"Van", "max_pallets": 5,`, "\"{small}\", \"max_pallets\": 5,")
-    .replace(`"Main", "max_pallets": 33,`, "\"{large}\", \"max_pallets\": 33,")
-  scenarios.write_file("warehouse.json", renamed)
-  since = checkpoint()
-  start([])
-  since.exit_codes().filter(code => code != 0).first()
+fn docks_named(small: Str, large: Str) -> Text {
+  demo_config()
+    .replace(`"Van bay", "max_pallets": 6,`, "\"{small}\", \"max_pallets\": 6,")
+    .replace(`"Dock 1", "max_pallets": 33,`, "\"{large}\", \"max_pallets\": 33,")
 }
 
 test "a dock can't be renamed while a truck is still due at it, since it would look empty" {
   with_server(() => {
-    expect gist(answer_to(notice_file("N1", "S1"))) == "booked Main 07:00-07:30"
+    expect gist(answer_to(File("N1", notice("S1")))) == "booked Dock 1 07:10-07:44"
     since = checkpoint()
-    expect restart_with_docks("Van", "MAIN") == 2
-    expect since.was_logged("dock Main")
+    expect try_to_start(docks_named("Van bay", "DOCK 1")) == 2
+    expect since.was_logged(`dock "Dock 1"`)
 
-    expect restart_with_docks("Side", "Main") is none
-    expect gist(answer_to(notice_file("N2", "S2"))) == "booked Main 07:30-08:00"
+    restart_with(docks_named("Side", "Dock 1"))
+    expect gist(answer_to(File("N2", notice("S2")))) == "booked Dock 1 07:44-08:18"
   })
 }
 
 test "a dock that's given no hours keeps its trucks, and takes no more" {
   with_server(() => {
-    expect gist(answer_to(notice_file("N1", "S1"))) == "booked Main 07:00-07:30"
-    hours = `{"days": ["tue", "thu"], "from": "08:00", "to": "12:00"}`
-    scenarios.write_file("warehouse.json", supplier.config.replace(hours, ""))
-    start([])
-    expect gist(answer_to(notice_file("N2", "S1"))) == "booked Main 07:00-07:30"
-    expect gist(answer_to(notice_file("N3", "S2"))) == "no_slot"
+    expect gist(answer_to(File("N1", notice("S1")))) == "booked Dock 1 07:10-07:44"
+    weekdays = `{"days": ["mon", "tue", "wed", "thu", "fri"], "from": "06:00", "to": "18:00"},`
+    sundays = `{"days": ["sun"], "from": "22:00", "to": "06:00"}`
+    restart_with(demo_config().replace(weekdays, "").replace(sundays, ""))
+    expect gist(answer_to(File("N2", notice("S1")))) == "booked Dock 1 07:10-07:44"
+    expect gist(answer_to(File("N3", notice("S2")))) == "no_slot"
   })
 }
 
-// The scene begins 22 hours before the slot, which lasts for 30 minutes.
 test "the server runs just if every slot that isn't over is at a dock in its config" {
   with_server(() => {
-    expect gist(answer_to(notice_file("N1", "S1"))) == "booked Main 07:00-07:30"
-    (passed, is_over) = each((0s, false), (22h + 29m, false), (22h + 30m, true))
-    (small, large) = each(("Van", "Main"), ("Main", "Big"), ("Van", "Main "), ("Van", "Mai"))
-    scenarios.move_clock(passed)
-    may_run = is_over or small == "Main" or large == "Main"
-    expect restart_with_docks(small, large) == if may_run { none } else { some(2) }
+    expect gist(answer_to(File("N1", notice("S1")))) == "booked Dock 1 07:10-07:44"
+    (now, is_over) = each(("06T12:00", false), ("12T07:43", false), ("12T07:44", true))
+    (small, large) =
+      each(("Van bay", "Dock 1"), ("Dock 1", "Big"), ("Van bay", "Dock 1 "), ("Van bay", "Dock "))
+    set_clock("2027-01-{now}:00Z")
+    may_run = is_over or small == "Dock 1" or large == "Dock 1"
+    expect try_to_start(docks_named(small, large)) == if may_run { none } else { some(2) }
   })
 }
 
 // Leaves one reply owed, and no receipt.
 fn owe_reply(name: Str) {
   acme = sender("sending {name}")
-  expect acme.send_file(notice_file(name, name)) == ["4Y"]
+  expect acme.send_file(File(name, notice(name))) == ["4Y"]
   expect acme.collect() == Collected { receipts: [name] }
 }
 
@@ -991,7 +1036,7 @@ test "a reply is sent within the credit and the buffer size that were agreed" {
   with_server(() => {
     owe_reply("N1")
     (acme, sfid) = offered("acme", "00128BNYN002N")
-    expect sfid[30..41] == "20270301090"
+    expect sfid[30..41] == "20270106120"
       and sfid[56..107] == "{"ACME".pad_end(25)}{"DEPOT".pad_end(25)}U"
 
     (first, second, end) = (acme.say(sfpa(0)), acme.say("C  "), acme.say("C  "))
@@ -1016,7 +1061,7 @@ test "a reply is offered once in each session until its receipt arrives" {
       (acme, again) = offered(answer)
       expect again == sfid and acme.read_reply() is not none
       expect acme.say(answer) == ["R"]
-      expect acme.say(eerp(sfid).replace("20270301", "20270302")) == ["P"]
+      expect acme.say(eerp(sfid).replace("20270106", "20270107")) == ["P"]
       expect acme.say(eerp(sfid).replace("DEPOT", "OTHER")) == ["P"]
       expect acme.say(eerp(sfid).replace("ACME", "BOLT")) == ["P"]
       expect acme.say(eerp(sfid).replace("SLOT-1 ", "SLOT-01")) == ["P"]
@@ -1095,8 +1140,8 @@ fn heard_by_bolt() -> List<Text> {
   bolt = bolt_signed_in("bolt")
   heard = bolt.say(bolt.sfid(long_file("PART", 9000), restart: 2))
     + bolt.say(efid(2048))
-    + bolt.say(bolt.sfid(notice_file("N1", "S1")).replace("BOLT", "ACME"))
-    + bolt.send_file(notice_file("N1", "S1", pallets: 5))
+    + bolt.say(bolt.sfid(File("N1", notice("S1"))).replace("BOLT", "ACME"))
+    + bolt.send_file(File("N1", notice("S1", pallets: 5)))
   collected = bolt.collect()
   heard + collected.receipts + collected.replies
 }
@@ -1106,18 +1151,18 @@ test "a partner hears the same whatever another has sent, and takes nothing that
     has_acme_sent = each(false, true)
     if has_acme_sent {
       _ = send_part("part", long_file("PART", 9000), 3000)
-      expect sender("whole").send_file(notice_file("N1", "S1")) == ["4Y"]
+      expect sender("whole").send_file(File("N1", notice("S1"))) == ["4Y"]
     }
 
     reply = json.object()
       .put("file", "N1")
-      .put("sha256", sha256_of(notice_file("N1", "S1", pallets: 5)))
+      .put("sha256", sha256_of(File("N1", notice("S1", pallets: 5))))
       .put("status", "booked")
       .put("shipment", "S1")
       .put("revision", 1)
-      .put("dock", "Van")
-      .put("start", "2027-03-02T07:00:00.000Z")
-      .put("end", "2027-03-02T07:20:00.000Z")
+      .put("dock", "Van bay")
+      .put("start", "2027-01-12T07:10:00.000Z")
+      .put("end", "2027-01-12T07:30:00.000Z")
       .finish()
     expect heard_by_bolt() == [
       sfpa(0),
@@ -1131,43 +1176,13 @@ test "a partner hears the same whatever another has sent, and takes nothing that
     if has_acme_sent {
       collected = signed_in("acme").collect()
       expect collected.receipts == ["N1"]
-      expect collected.replies.map(each => gist(each)) == ["booked Main 07:00-07:30"]
+      expect collected.replies.map(each => gist(each)) == ["booked Dock 1 07:10-07:44"]
       expect restart_answer("resumed", long_file("PART", 9000), 2) == [sfpa(2)]
     }
   })
 }
 
 // ## The limit on bookings
-
-// Restarts the server with the demo's docks, and this as ACME's max_bookings.
-fn restart_with_limit(limit: Int) { restart_at_demo_docks(supplier.config_with_limit("{limit}")) }
-
-fn restart_at_demo_docks(config: Str) {
-  (head, _) = config.cut_text(`"docks"`)
-  scenarios.write_file("warehouse.json", head + demo_docks)
-  start([])
-}
-
-const demo_docks = `
-  "docks": [
-    {"name": "Van bay", "max_pallets": 6, "hours": [
-      {"days": ["mon", "tue", "wed", "thu", "fri"], "from": "08:00", "to": "16:00"}]},
-    {"name": "Dock 1", "max_pallets": 33, "hours": [
-      {"days": ["mon", "tue", "wed", "thu", "fri"], "from": "06:00", "to": "18:00"},
-      {"days": ["sun"], "from": "22:00", "to": "06:00"}]}
-  ]}
-  `
-
-fn set_clock(text: Str) {
-  moment = time.parse(text) else panic("that's a time")
-  scenarios.move_clock(moment - Moment.from_ms(checkpoint().at))
-}
-
-// A notice for a truck that arrives on Tuesday 12 January at 07:10 UTC.
-fn january_notice(name: Str, shipment: Str, pallets: Int = 12) -> File {
-  content = notice_file(name, shipment, pallets).content
-  File { name, content: content.replace("2027-03-02T08:00", "2027-01-12T08:10") }
-}
 
 // Ends a file at this time, and returns the gist of its reply.
 fn gist_at(now: Str, file: File) -> Text {
@@ -1179,12 +1194,10 @@ fn gist_at(now: Str, file: File) -> Text {
 }
 
 test "a partner at its limit books nothing until a slot is over, and keeps what it has" {
-  with_server(() => {
-    set_clock("2027-01-06T12:00:00Z")
-    restart_with_limit(2)
-    expect gist(answer_to(january_notice("N1", "A1"))) == "booked Dock 1 07:10-07:44"
-    expect gist(answer_to(january_notice("N2", "A2"))) == "booked Dock 1 07:44-08:18"
-    third = january_notice("N3", "A3")
+  with_server(demo_config(max_bookings: "2"), () => {
+    expect gist(answer_to(File("N1", notice("A1")))) == "booked Dock 1 07:10-07:44"
+    expect gist(answer_to(File("N2", notice("A2")))) == "booked Dock 1 07:44-08:18"
+    third = File("N3", notice("A3"))
     expect answer_to(third)
       == json.object()
           .put("file", "N3")
@@ -1195,37 +1208,30 @@ test "a partner at its limit books nothing until a slot is over, and keeps what 
           .finish()
         + "\n"
     expect is_archived(third)
-    expect gist(answer_to(january_notice("N4", "A4", pallets: 34))) == "over_limit"
-    expect gist(answer_to(january_notice("N5", "A5", pallets: 0))) == "invalid"
+    expect gist(answer_to(File("N4", notice("A4", pallets: 34)))) == "over_limit"
+    expect gist(answer_to(File("N5", notice("A5", pallets: 0)))) == "invalid"
 
     bolt = bolt_signed_in("bolt")
-    expect bolt.send_file(january_notice("N1", "B1")) == ["4Y"]
+    expect bolt.send_file(File("N1", notice("B1"))) == ["4Y"]
     expect bolt.collect().replies.map(reply => gist(reply)) == ["booked Dock 1 08:18-08:52"]
 
-    restart_with_limit(1)
-    expect gist(answer_to(january_notice("N6", "A2"))) == "booked Dock 1 07:44-08:18"
-    expect gist(answer_to(january_notice("N7", "A1", pallets: 13))) == "conflict Dock 1 07:10-07:44"
-    expect gist(answer_to(january_notice("N8", "A3"))) == "over_limit"
-    for limit in [0, 100_001] {
-      since = checkpoint()
-      restart_with_limit(limit)
-      expect since.exit_codes().last() == 2
-    }
+    restart_with(demo_config(max_bookings: "1"))
+    expect gist(answer_to(File("N6", notice("A2")))) == "booked Dock 1 07:44-08:18"
+    expect gist(answer_to(File("N7", notice("A1", pallets: 13)))) == "conflict Dock 1 07:10-07:44"
+    expect gist(answer_to(File("N8", notice("A3")))) == "over_limit"
+    for limit in ["0", "100001"] { expect try_to_start(demo_config(max_bookings: limit)) == 2 }
 
-    restart_with_limit(2)
-    expect gist_at("2027-01-12T07:43:59Z", january_notice("N9", "A3")) == "over_limit"
-    expect gist_at("2027-01-12T07:44:00Z", january_notice("N10", "A3"))
-      == "booked Dock 1 08:52-09:26"
+    restart_with(demo_config(max_bookings: "2"))
+    expect gist_at("2027-01-12T07:43:59Z", File("N9", notice("A3"))) == "over_limit"
+    expect gist_at("2027-01-12T07:44:00Z", File("N10", notice("A3"))) == "booked Dock 1 08:52-09:26"
   })
 }
 
 test "sessions that race for a partner's last booking get one slot between them" {
-  with_server(() => {
-    set_clock("2027-01-06T12:00:00Z")
-    restart_with_limit(2)
-    expect gist(answer_to(january_notice("N1", "A1"))) == "booked Dock 1 07:10-07:44"
+  with_server(demo_config(max_bookings: "2"), () => {
+    expect gist(answer_to(File("N1", notice("A1")))) == "booked Dock 1 07:10-07:44"
 
-    files = [january_notice("N2", "A2"), january_notice("N3", "A3")]
+    files = [File("N2", notice("A2")), File("N3", notice("A3"))]
     for file in files {
       acme = signed_in(file.name)
       expect acme.say(acme.sfid(file)) == [sfpa(0)] and acme.send_data(file.content)
@@ -1244,26 +1250,6 @@ test "sessions that race for a partner's last booking get one slot between them"
 }
 
 // ## Revisions
-
-// The demo's docks, six days before the trucks come. ACME may have two slots.
-fn with_demo(scene: fn()) {
-  with_server(() => {
-    set_clock("2027-01-06T12:00:00Z")
-    restart_with_limit(2)
-    scene()
-  })
-}
-
-// A notice for a truck that arrives on 12 January, at this time in UTC.
-fn truck(shipment: Str, revision: Int? = none, pallets: Int = 12, at: Str = "07:10") -> Text {
-  field = if revision is some(number) { "\"revision\":{number}," } else { "" }
-  "\{\"shipment\":\"{shipment}\",{field}\"pallets\":{pallets},"
-    + "\"arrival\":\"2027-01-12T{at}:00Z\",\"items\":[]}"
-}
-
-fn cancellation(shipment: Str, revision: Int) -> Text {
-  "\{\"shipment\": \"{shipment}\", \"revision\": {revision}, \"cancel\": true}"
-}
 
 // Returns a reply's revision, gist and reason, as in "r2 booked Dock 1 07:10-07:44".
 fn summary(reply: Str) -> Text {
@@ -1287,85 +1273,86 @@ fn submit(content: Str, is_bolt: Bool = false, now: Str? = none) -> Text {
 }
 
 test "a lower revision is outdated, even if the higher one got no slot" {
-  with_demo(() => {
-    expect submit(truck("A1")) == "r1 booked Dock 1 07:10-07:44"
-    expect submit(truck("A1", 3)) == "r3 booked Dock 1 07:10-07:44"
-    expect submit(truck("A2", 2, pallets: 34)) == "r2 no_slot"
+  with_server(demo_config(max_bookings: "2"), () => {
+    expect submit(notice("A1")) == "r1 booked Dock 1 07:10-07:44"
+    expect submit(notice("A1", 3)) == "r3 booked Dock 1 07:10-07:44"
+    expect submit(notice("A2", 2, pallets: 34)) == "r2 no_slot"
     power_loss()
     start([])
-    expect submit(truck("A1", 2, at: "09:00")) == "r3 outdated Dock 1 07:10-07:44"
-    expect submit(truck("A2")) == "r2 outdated"
-    expect submit(truck("A2"), is_bolt: true) == "r1 booked Dock 1 07:44-08:18"
-    expect submit(truck("A2", 2)) == "r2 booked Dock 1 08:18-08:52"
+    expect submit(notice("A1", 2, at: "09:00:00Z")) == "r3 outdated Dock 1 07:10-07:44"
+    expect submit(notice("A2")) == "r2 outdated"
+    expect submit(notice("A2"), is_bolt: true) == "r1 booked Dock 1 07:44-08:18"
+    expect submit(notice("A2", 2)) == "r2 booked Dock 1 08:18-08:52"
   })
 }
 
 test "an amendment counts its own slot as free, and moves no other shipment" {
-  with_demo(() => {
-    expect submit(truck("A1")) == "r1 booked Dock 1 07:10-07:44"
-    expect submit(truck("B1"), is_bolt: true) == "r1 booked Dock 1 07:44-08:18"
-    expect submit(truck("A1", 2, pallets: 10, at: "07:14")) == "r2 booked Dock 1 07:14-07:44"
-    expect submit(truck("A1", 3, pallets: 13, at: "07:14")) == "r3 booked Dock 1 08:18-08:54"
+  with_server(demo_config(max_bookings: "2"), () => {
+    expect submit(notice("A1")) == "r1 booked Dock 1 07:10-07:44"
+    expect submit(notice("B1"), is_bolt: true) == "r1 booked Dock 1 07:44-08:18"
+    expect submit(notice("A1", 2, pallets: 10, at: "07:14:00Z")) == "r2 booked Dock 1 07:14-07:44"
+    expect submit(notice("A1", 3, pallets: 13, at: "07:14:00Z")) == "r3 booked Dock 1 08:18-08:54"
     van = "Van bay 07:14-07:32"
-    expect submit(truck("A1", 4, pallets: 4, at: "07:14")) == "r4 booked {van}"
-    expect submit(truck("B1"), is_bolt: true) == "r1 booked Dock 1 07:44-08:18"
-    other_items = truck("B1", 2).replace("[]", `[{"sku":"NUT","quantity":9}]`)
+    expect submit(notice("A1", 4, pallets: 4, at: "07:14:00Z")) == "r4 booked {van}"
+    expect submit(notice("B1"), is_bolt: true) == "r1 booked Dock 1 07:44-08:18"
+    other_items = notice("B1", 2).replace(`"ANVIL","quantity":3`, `"NUT","quantity":9`)
     expect submit(other_items, is_bolt: true) == "r2 booked Dock 1 07:44-08:18"
-    expect submit(truck("B2"), is_bolt: true) == "r1 booked Dock 1 07:10-07:44"
+    expect submit(notice("B2"), is_bolt: true) == "r1 booked Dock 1 07:10-07:44"
 
     // Nothing that's late, repeated or refused moves it.
-    expect submit(truck("A1")) == "r4 outdated {van}"
-    expect submit(truck("A1", 4, pallets: 4, at: "07:14")) == "r4 booked {van}"
-    expect submit(truck("A1", 4, pallets: 5, at: "07:14")) == "r4 conflict {van}"
+    expect submit(notice("A1")) == "r4 outdated {van}"
+    expect submit(notice("A1", 4, pallets: 4, at: "07:14:00Z")) == "r4 booked {van}"
+    expect submit(notice("A1", 4, pallets: 5, at: "07:14:00Z")) == "r4 conflict {van}"
     expect submit(cancellation("A1", 4)) == "r4 conflict {van}"
-    expect submit(truck("A1", 6, pallets: 34)) == "r6 not_amended {van} (no_slot)"
-    expect submit(truck("A1", 6, pallets: 34)) == "r6 conflict {van}"
-    expect submit(truck("A1", 5)) == "r6 outdated {van}"
+    expect submit(notice("A1", 6, pallets: 34)) == "r6 not_amended {van} (no_slot)"
+    expect submit(notice("A1", 6, pallets: 34)) == "r6 conflict {van}"
+    expect submit(notice("A1", 5)) == "r6 outdated {van}"
     expect submit(cancellation("A1", 5)) == "r6 outdated {van}"
   })
 }
 
 test "a truck that has come isn't rebooked, and one that missed its slot is, within the limit" {
-  with_demo(() => {
-    expect submit(truck("A1")) == "r1 booked Dock 1 07:10-07:44"
-    expect submit(truck("A1", 2, pallets: 13), now: "07:10:00")
+  with_server(demo_config(max_bookings: "2"), () => {
+    expect submit(notice("A1")) == "r1 booked Dock 1 07:10-07:44"
+    expect submit(notice("A1", 2, pallets: 13), now: "07:10:00")
       == "r2 not_amended Dock 1 07:10-07:44 (begun)"
-    expect submit(truck("A1", 3, at: "09:00"), now: "07:20:30") == "r3 booked Dock 1 09:00-09:34"
-    expect submit(truck("B1"), is_bolt: true, now: "07:20:30") == "r1 booked Dock 1 07:21-07:55"
+    expect submit(notice("A1", 3, at: "09:00:00Z"), now: "07:20:30")
+      == "r3 booked Dock 1 09:00-09:34"
+    expect submit(notice("B1"), is_bolt: true, now: "07:20:30") == "r1 booked Dock 1 07:21-07:55"
 
     now = "09:34:00"
-    expect submit(truck("A2", at: "12:00"), now: now) == "r1 booked Dock 1 12:00-12:34"
-    expect submit(truck("A3", at: "12:00"), now: now) == "r1 booked Dock 1 12:34-13:08"
-    expect submit(truck("A1", 4, at: "11:00"), now: now)
+    expect submit(notice("A2", at: "12:00:00Z"), now: now) == "r1 booked Dock 1 12:00-12:34"
+    expect submit(notice("A3", at: "12:00:00Z"), now: now) == "r1 booked Dock 1 12:34-13:08"
+    expect submit(notice("A1", 4, at: "11:00:00Z"), now: now)
       == "r4 not_amended Dock 1 09:00-09:34 (over_limit)"
     expect submit(cancellation("A3", 2), now: now) == "r2 canceled"
-    expect submit(truck("A1", 4, at: "11:00"), now: now) == "r4 conflict Dock 1 09:00-09:34"
-    expect submit(truck("A1", 5, at: "11:00"), now: now) == "r5 booked Dock 1 11:00-11:34"
+    expect submit(notice("A1", 4, at: "11:00:00Z"), now: now) == "r4 conflict Dock 1 09:00-09:34"
+    expect submit(notice("A1", 5, at: "11:00:00Z"), now: now) == "r5 booked Dock 1 11:00-11:34"
   })
 }
 
 test "a cancellation frees its own partner's slot at once, and lasts until a higher revision" {
-  with_demo(() => {
-    expect submit(truck("A1")) == "r1 booked Dock 1 07:10-07:44"
-    expect submit(truck("A2")) == "r1 booked Dock 1 07:44-08:18"
-    expect submit(truck("A2", 2, at: "10:00")) == "r2 booked Dock 1 10:00-10:34"
+  with_server(demo_config(max_bookings: "2"), () => {
+    expect submit(notice("A1")) == "r1 booked Dock 1 07:10-07:44"
+    expect submit(notice("A2")) == "r1 booked Dock 1 07:44-08:18"
+    expect submit(notice("A2", 2, at: "10:00:00Z")) == "r2 booked Dock 1 10:00-10:34"
     expect submit(cancellation("A1", 9), is_bolt: true) == "r9 canceled"
-    expect submit(truck("A3")) == "r1 over_limit"
+    expect submit(notice("A3")) == "r1 over_limit"
     expect submit(cancellation("A1", 2)) == "r2 canceled"
-    expect submit(truck("A3")) == "r1 booked Dock 1 07:10-07:44"
-    expect submit(truck("A1", 2)) == "r2 canceled"
-    expect submit(truck("A1", 3)) == "r3 over_limit"
+    expect submit(notice("A3")) == "r1 booked Dock 1 07:10-07:44"
+    expect submit(notice("A1", 2)) == "r2 canceled"
+    expect submit(notice("A1", 3)) == "r3 over_limit"
     expect submit(cancellation("A2", 3)) == "r3 canceled"
-    expect submit(truck("A1", 3)) == "r3 booked Dock 1 07:44-08:18"
+    expect submit(notice("A1", 3)) == "r3 booked Dock 1 07:44-08:18"
   })
 }
 
 test "a file that's resumed after a crash doesn't undo the cancellation that overtook it" {
-  with_demo(() => {
-    file = File { name: "SLOW", content: truck("A1").pad_start(3000) }
+  with_server(demo_config(max_bookings: "2"), () => {
+    file = File("SLOW", notice("A1").pad_start(3000))
     close(send_part("first", file, 2048).name)
     expect submit(cancellation("A1", 2)) == "r2 canceled"
-    expect submit(truck("A2", 2, pallets: 34)) == "r2 no_slot"
+    expect submit(notice("A2", 2, pallets: 34)) == "r2 no_slot"
     if each(false, true) { power_loss() } else { kill() }
     start([])
 
@@ -1381,16 +1368,16 @@ test "a file that's resumed after a crash doesn't undo the cancellation that ove
       .put("revision", 2)
       .finish()
     expect acme.collect() == Collected { receipts: ["SLOW"], replies: ["{reply}\n"] }
-    expect submit(truck("A2")) == "r2 outdated"
-    expect submit(truck("B1"), is_bolt: true) == "r1 booked Dock 1 07:10-07:44"
+    expect submit(notice("A2")) == "r2 outdated"
+    expect submit(notice("B1"), is_bolt: true) == "r1 booked Dock 1 07:10-07:44"
   })
 }
 
 fn with_fields(content: Str, fields: Str) -> Text { content.trim_suffix("}") + ",{fields}}" }
 
 test "an invalid file leaves its shipment's revision alone" {
-  with_demo(() => {
-    expect submit(truck("A1")) == "r1 booked Dock 1 07:10-07:44"
+  with_server(demo_config(max_bookings: "2"), () => {
+    expect submit(notice("A1")) == "r1 booked Dock 1 07:10-07:44"
     wrong_fields = [
       `"revision":0`,
       `"revision":1000001`,
@@ -1399,11 +1386,14 @@ test "an invalid file leaves its shipment's revision alone" {
       `"revision":9,"cancel":"yes"`,
       `"cancel":true`,
     ]
-    for fields in wrong_fields { expect submit(with_fields(truck("A1"), fields)) == "invalid" }
-    expect submit(truck("A1", 9, pallets: 0)) == "invalid"
+    for fields in wrong_fields {
+      expect submit(with_fields(notice("A1"), fields)) == "invalid"
+    }
+
+    expect submit(notice("A1", 9, pallets: 0)) == "invalid"
     expect submit(`{"shipment":"A1","cancel":true}`) == "invalid"
 
-    expect submit(with_fields(truck("A1", 2, at: "09:00"), `"cancel":false`))
+    expect submit(with_fields(notice("A1", 2, at: "09:00:00Z"), `"cancel":false`))
       == "r2 booked Dock 1 09:00-09:34"
     expect submit(with_fields(cancellation("A1", 1_000_000), `"pallets":0`)) == "r1000000 canceled"
   })
@@ -1420,20 +1410,20 @@ fn line_for(content: Str) -> Text {
 }
 
 test "the log gives each valid file's revision, and any slot that it gave up" {
-  with_demo(() => {
+  with_server(demo_config(max_bookings: "2"), () => {
     (first, second) = (`"Dock 1" from 07:10 to 07:44`, `"Van bay" from 07:00 to 07:18`)
-    expect line_for(truck("A1")) == "shipment A1: booked at {first}, revision 1"
-    expect line_for(truck("A1", 2, pallets: 4, at: "07:00"))
+    expect line_for(notice("A1")) == "shipment A1: booked at {first}, revision 1"
+    expect line_for(notice("A1", 2, pallets: 4, at: "07:00:00Z"))
       == "shipment A1: booked at {second}, revision 2, gave up {first}"
-    expect line_for(truck("A1", 3, pallets: 4).replace("07:10:00", "06:59:30"))
+    expect line_for(notice("A1", 3, pallets: 4, at: "06:59:30Z"))
       == "shipment A1: booked at {second}, revision 3"
-    expect line_for(truck("A1", 4, pallets: 34))
+    expect line_for(notice("A1", 4, pallets: 34))
       == "shipment A1: not_amended at {second}, revision 4"
-    expect line_for(truck("A1")) == "shipment A1: outdated at {second}, revision 4"
+    expect line_for(notice("A1")) == "shipment A1: outdated at {second}, revision 4"
     expect line_for(cancellation("A1", 4)) == "shipment A1: conflict at {second}, revision 4"
     expect line_for(cancellation("A1", 5)) == "shipment A1: canceled, revision 5, gave up {second}"
     expect line_for(cancellation("A1", 5)) == "shipment A1: canceled, revision 5"
-    expect line_for(truck("A1", 6, pallets: 0)) == ": invalid"
+    expect line_for(notice("A1", 6, pallets: 0)) == ": invalid"
   })
 }
 
@@ -1443,14 +1433,14 @@ const old_store = embed "golden/before_revisions/"
 const old_reply = `{"file":"N1","sha256":"db274029a9f881cfb43ca24c5b7c515edf09aa371d5f104877af92ab8b56dbed","status":"booked","shipment":"A1","dock":"Dock 1","start":"2027-01-12T07:10:00.000Z","end":"2027-01-12T07:44:00.000Z"}`
 
 test "a shipment from before revisions is at 1, and the reply that it's owed is unchanged" {
-  with_demo(() => {
+  with_server(demo_config(max_bookings: "2"), () => {
     send_sigterm()
     for (name, bytes) in old_store { scenarios.write_file("data/{name}", bytes) }
     start([])
 
     (acme, since) = (signed_in("acme"), checkpoint())
-    expect acme.send_file(File { name: "N2", content: truck("A1", 1, pallets: 13) }) == ["4Y"]
-    expect acme.send_file(File { name: "N3", content: truck("A1", 2, at: "09:00") }) == ["4Y"]
+    expect acme.send_file(File("N2", notice("A1", 1, pallets: 13))) == ["4Y"]
+    expect acme.send_file(File("N3", notice("A1", 2, at: "09:00:00Z"))) == ["4Y"]
     expect since.was_logged(
       `booked at "Dock 1" from 2027-01-12T09:00:00.000Z to 2027-01-12T09:34:00.000Z, revision 2, `
         + `gave up "Dock 1" from 2027-01-12T07:10:00.000Z to 2027-01-12T07:44:00.000Z`
@@ -1472,17 +1462,9 @@ fn read_data(files: [Str]) -> List<(Text, List<u8>)> {
   files.filter_map(name => (copy name, try scenarios.read_file_bytes("data/{name}")))
 }
 
-// Starts a server that isn't running. Returns its exit code, if it ends without listening.
-fn try_to_start(settings: [Text] = []) -> Int? {
-  since = checkpoint()
-  start(settings)
-  expect since.output().contains("listening") == since.exit_codes().is_empty()
-  since.exit_codes().first()
-}
-
 test "the server won't start without its store, and goes on as it was once that's back" {
-  with_demo(() => {
-    expect submit(truck("A1")) == "r1 booked Dock 1 07:10-07:44"
+  with_server(() => {
+    expect submit(notice("A1")) == "r1 booked Dock 1 07:10-07:44"
     if each(false, true) { kill() } else { send_sigterm() }
     moved = read_data(store_files[..each(2, 5)])
     for (name, _) in moved { scenarios.remove_file("data/{name}") }
@@ -1490,14 +1472,14 @@ test "the server won't start without its store, and goes on as it was once that'
 
     for settings in [List<Text>(), [], ["DATA_THERE=1"]] {
       since = checkpoint()
-      expect try_to_start(settings) == 4 and since.was_logged("the store is missing")
-      expect is_archived(File { name: "A1", content: truck("A1") })
+      expect try_to_start(settings: settings) == 4 and since.was_logged("the store is missing")
+      expect is_archived(File("A1", notice("A1")))
       expect read_data(store_files) == left
     }
 
     for (name, bytes) in moved { scenarios.write_file("data/{name}", bytes) }
     expect try_to_start() is none
-    expect submit(truck("B1"), is_bolt: true) == "r1 booked Dock 1 07:44-08:18"
+    expect submit(notice("B1"), is_bolt: true) == "r1 booked Dock 1 07:44-08:18"
   })
 }
 
@@ -1508,14 +1490,14 @@ test "with no store and no received file, the server starts unless it has DATA_T
       scenarios.remove_file("data/notices/gone")
     }
 
-    expect try_to_start(["DATA_THERE=1"]) == 2
-    expect try_to_start(["DATA_THERE=0"]) is none
+    expect try_to_start(settings: ["DATA_THERE=1"]) == 2
+    expect try_to_start(settings: ["DATA_THERE=0"]) is none
   })
 }
 
 test "the server starts after a crash between saving its first file and recording it" {
-  with_demo(() => {
-    (acme, file) = (signed_in("first"), File { name: "A1", content: truck("A1") })
+  with_server(() => {
+    (acme, file) = (signed_in("first"), File("A1", notice("A1")))
     expect acme.say(acme.sfid(file)) == [sfpa(0)] and acme.send_data(file.content)
     set_disk_fault(:slow(1s))
     _ = write_bytes(acme.name, framed(efid(file.content.size)), 10ms)
@@ -1530,16 +1512,17 @@ test "the server starts after a crash between saving its first file and recordin
 }
 
 type Loss = kept | removed | emptied
+type Restarts = Int where 0 <= it <= 2
 
 // The store's two journals take turns, so how often it has been opened decides which one matters.
 test "whichever of the store's files are lost, the server keeps its slots or exits with 4" (
   losses: [Loss; 5],
-  is_restarted: Bool,
+  restarts: Restarts,
   is_killed: Bool,
 ) {
-  with_demo(() => {
-    expect submit(truck("A1")) == "r1 booked Dock 1 07:10-07:44"
-    if is_restarted { start([]) }
+  with_server(() => {
+    expect submit(notice("A1")) == "r1 booked Dock 1 07:10-07:44"
+    for _ in 0..restarts { start([]) }
     if is_killed { kill() } else { send_sigterm() }
     for index, loss in losses {
       path = "data/{store_files[index]}"
@@ -1552,10 +1535,10 @@ test "whichever of the store's files are lost, the server keeps its slots or exi
       expect code == 4 and try_to_start() == 4
       expect losses[..2].any(loss => loss is not :kept) or losses[2..].has(:emptied)
     } else {
-      expect submit(truck("B1"), is_bolt: true) == "r1 booked Dock 1 07:44-08:18"
+      expect submit(notice("B1"), is_bolt: true) == "r1 booked Dock 1 07:44-08:18"
     }
 
-    expect is_archived(File { name: "A1", content: truck("A1") })
+    expect is_archived(File("A1", notice("A1")))
   })
 }
 
@@ -1572,24 +1555,25 @@ test "trucks that are announced at once get slots one after another" {
   with_server(() => {
     answers = simulate(
       only: [],
-      () => tasks.map_index(3, i => try_to_send("{i}", notice_file("N{i}", "S{i}"))),
+      () => tasks.map_index(3, i => try_to_send("{i}", File("N{i}", notice("S{i}")))),
     )
     expect answers == [["4Y"], ["4Y"], ["4Y"]]
     expect signed_in("collector").collect().replies.map(reply => gist(reply))
-      == ["booked Main 07:00-07:30", "booked Main 07:30-08:00", "booked Main 08:00-08:30"]
+      == ["booked Dock 1 07:10-07:44", "booked Dock 1 07:44-08:18", "booked Dock 1 08:18-08:52"]
   })
 }
 
 test "a notice that several sessions send at once books one slot, and a file is stored once" {
   with_server(() => {
-    files = [notice_file("N1", "S1"), notice_file("N1", "S1"), notice_file("N2", "S1")]
+    files = [File("N1", notice("S1")), File("N1", notice("S1")), File("N2", notice("S1"))]
     answers = simulate(only: [], () => tasks.map_index(3, i => try_to_send("{i}", files[i])))
     expect answers[2] == ["4Y"] and answers.count(answer => answer == ["4Y"]) == 2
     expect answers.count(answer => is_one(answer, "313N") or is_one(answer, "513")) == 1
 
     collected = signed_in("collector").collect()
     expect collected.receipts.sorted() == ["N1", "N2"]
-    expect collected.replies.map(reply => gist(reply)) == List.filled(2, "booked Main 07:00-07:30")
+    expect collected.replies.map(reply => gist(reply))
+      == List.filled(2, "booked Dock 1 07:10-07:44")
   })
 }
 
@@ -1612,30 +1596,30 @@ fn race(contents: [Text]) -> List<Text> {
 }
 
 test "of two revisions that race, the higher one stands, and no other slot stays blocked" {
-  with_demo(() => {
-    expect submit(truck("A1")) == "r1 booked Dock 1 07:10-07:44"
-    (second, third) = (truck("A1", 2, at: "09:00"), truck("A1", 3, at: "10:00"))
+  with_server(demo_config(max_bookings: "2"), () => {
+    expect submit(notice("A1")) == "r1 booked Dock 1 07:10-07:44"
+    (second, third) = (notice("A1", 2, at: "09:00:00Z"), notice("A1", 3, at: "10:00:00Z"))
     replies = race(if each(false, true) { [third, second] } else { [second, third] })
     expect replies == ["r2 booked Dock 1 09:00-09:34", "r3 booked Dock 1 10:00-10:34"]
       or replies == ["r3 booked Dock 1 10:00-10:34", "r3 outdated Dock 1 10:00-10:34"]
-    expect submit(truck("B1"), is_bolt: true) == "r1 booked Dock 1 07:10-07:44"
-    expect submit(truck("B2", at: "09:00"), is_bolt: true) == "r1 booked Dock 1 09:00-09:34"
+    expect submit(notice("B1"), is_bolt: true) == "r1 booked Dock 1 07:10-07:44"
+    expect submit(notice("B2", at: "09:00:00Z"), is_bolt: true) == "r1 booked Dock 1 09:00-09:34"
   })
 }
 
 test "a cancellation stands when it races with its shipment's first notice" {
-  with_demo(() => {
-    (first, second) = (truck("A1"), cancellation("A1", 2))
+  with_server(demo_config(max_bookings: "2"), () => {
+    (first, second) = (notice("A1"), cancellation("A1", 2))
     replies = race(if each(false, true) { [second, first] } else { [first, second] })
     expect replies == ["r1 booked Dock 1 07:10-07:44", "r2 canceled"]
       or replies == ["r2 canceled", "r2 outdated"]
-    expect submit(truck("B1"), is_bolt: true) == "r1 booked Dock 1 07:10-07:44"
+    expect submit(notice("B1"), is_bolt: true) == "r1 booked Dock 1 07:10-07:44"
   })
 }
 
 test "sessions that collect at once lose nothing between them" {
   with_server(() => {
-    for name in ["N1", "N2"] { expect try_to_send(name, notice_file(name, name)) == ["4Y"] }
+    for name in ["N1", "N2"] { expect try_to_send(name, File(name, notice(name))) == ["4Y"] }
     both = simulate(only: [], () => tasks.map_index(2, i => signed_in("{i}").collect()))
     expect Set.of(both[0].receipts + both[1].receipts) == Set.of(["N1", "N2"])
     expect Set.of(both[0].replies + both[1].replies).size == 2
@@ -1671,7 +1655,7 @@ test "however two sessions interleave, neither is ended until it gives up the tu
 // This runs many times, each with a crash, a power failure or a bad disk at a different point.
 test "whatever fails while a file is sent, it ends up whole, with one receipt and one slot" {
   with_server(() => {
-    short = notice_file("N1", "S1")
+    short = File("N1", notice("S1"))
     file = File { ..short, content: short.content.replace("ANVIL", long_file("", 7000).content) }
     first = simulate(() => try_to_send("first", file))
 
@@ -1686,16 +1670,16 @@ test "whatever fails while a file is sent, it ends up whole, with one receipt an
     expect is_archived(file)
     collected = signed_in("collector").collect()
     expect early + collected.receipts == ["N1"]
-    expect collected.replies.map(reply => gist(reply)) == ["booked Main 07:00-07:30"]
-    expect gist(answer_to(notice_file("N2", "S2"))) == "booked Main 07:30-08:00"
+    expect collected.replies.map(reply => gist(reply)) == ["booked Dock 1 07:10-07:44"]
+    expect gist(answer_to(File("N2", notice("S2")))) == "booked Dock 1 07:44-08:18"
   })
 }
 
 test "whatever fails while a revision is sent, it takes effect just if its file gets a receipt" {
-  with_demo(() => {
-    expect submit(truck("A1")) == "r1 booked Dock 1 07:10-07:44"
+  with_server(demo_config(max_bookings: "2"), () => {
+    expect submit(notice("A1")) == "r1 booked Dock 1 07:10-07:44"
     (content, afterward) = each(
-      (truck("A1", 2, at: "09:00"), "r2 outdated Dock 1 09:00-09:34"),
+      (notice("A1", 2, at: "09:00:00Z"), "r2 outdated Dock 1 09:00-09:34"),
       (cancellation("A1", 2), "r2 outdated"),
     )
     answer = simulate(() => try_to_send("first", File { name: "REVISED", content }))
@@ -1704,15 +1688,16 @@ test "whatever fails while a revision is sent, it takes effect just if its file 
 
     is_stored = signed_in("collector").collect().receipts == ["REVISED"]
     if answer == ["4Y"] { expect is_stored }
-    expect submit(truck("A1")) == if is_stored { afterward } else { "r1 booked Dock 1 07:10-07:44" }
-    expect submit(truck("B1"), is_bolt: true)
+    expect submit(notice("A1"))
+      == if is_stored { afterward } else { "r1 booked Dock 1 07:10-07:44" }
+    expect submit(notice("B1"), is_bolt: true)
       == if is_stored { "r1 booked Dock 1 07:10-07:44" } else { "r1 booked Dock 1 07:44-08:18" }
   })
 }
 
 test "a session only hears that a file is a duplicate once that would outlast a power failure" {
   with_server(() => {
-    file = notice_file("N1", "S1")
+    file = File("N1", notice("S1"))
     (first, second) = (sender("first"), sender("second"))
     expect first.say(first.sfid(file)) == [sfpa(0)] and first.send_data(file.content)
     set_disk_fault(:slow(1s))
@@ -1733,13 +1718,13 @@ test "a session only hears that a file is a duplicate once that would outlast a 
 
 // Whatever a first try at collecting gets, a second gets the rest.
 fn check_collecting(collect: fn(Supplier) -> Collected) {
-  expect try_to_send("sender", notice_file("N1", "S1")) == ["4Y"]
+  expect try_to_send("sender", File("N1", notice("S1"))) == ["4Y"]
   first = collect(signed_in("first"))
 
   second = signed_in("second").collect()
   expect Set.of(first.receipts + second.receipts) == Set.of(["N1"])
   expect Set.of(first.replies + second.replies).keys() is [only]
-    and gist(only) == "booked Main 07:00-07:30"
+    and gist(only) == "booked Dock 1 07:10-07:44"
   expect signed_in("third").collect() == Collected {}
 }
 
@@ -1754,36 +1739,22 @@ test "a reply is still owed if the connection is reset just behind its offer" {
 
 // ## The limit on offers
 
-// Restarts the server with the demo's docks, and this as ACME's max_offers.
-fn restart_with_offers(limit: Str) { restart_at_demo_docks(supplier.config_with_offers(limit)) }
-
 test "the server exits with 2 for a bad max_offers" {
   with_server(() => {
     for limit in ["0", "101", "1.5", `"2"`] {
-      since = checkpoint()
-      restart_with_offers(limit)
-      expect since.exit_codes().last() == 2
+      expect try_to_start(demo_config(max_offers: limit)) == 2
     }
 
     for limit in ["100", "null"] {
-      restart_with_offers(limit)
+      restart_with(demo_config(max_offers: limit))
       expect signed_in(limit).say("R") == ["F00000\r"]
     }
   })
 }
 
-// The demo's docks, six days before the trucks come.
-fn with_offers(limit: Str, scene: fn()) {
-  with_server(() => {
-    set_clock("2027-01-06T12:00:00Z")
-    restart_with_offers(limit)
-    scene()
-  })
-}
-
 test "a count rises only under max_offers, and is stored only for as long as its reply is owed" {
   (limit, count) = each(("null", 0), ("5", 1))
-  with_offers(limit, () => {
+  with_server(demo_config(max_offers: limit), () => {
     owe_reply("N1")
     (acme, sfid) = offered("acme")
     expect stored_rows("offers").map(row => row.value) == ["\{\"count\":{count}}"]
@@ -1799,9 +1770,7 @@ test "a count rises only under max_offers, and is stored only for as long as its
 
 // Sends a notice for each shipment, in a file that's named after it, and sends no receipts.
 fn visit(caller: Supplier, shipments: [Str] = []) -> List<Taken> {
-  for name in shipments {
-    expect caller.send_file(File { name, content: truck(name) }) == ["4Y"]
-  }
+  for name in shipments { expect caller.send_file(File(name, notice(name))) == ["4Y"] }
 
   caller.collect_silently()
 }
@@ -1817,7 +1786,7 @@ fn stop(number: Int, count: Int) -> Text {
 }
 
 test "each reply is offered max_offers times, and without that setting in every session" {
-  with_offers("2", () => {
+  with_server(demo_config(max_offers: "2"), () => {
     since = checkpoint()
     first = visit(signed_in("first"), ["A1"])
     second = visit(signed_in("second"), ["A2"])
@@ -1834,7 +1803,7 @@ test "each reply is offered max_offers times, and without that setting in every 
 }
 
 test "a reply's count outlasts a crash, and so does its retirement" {
-  with_offers("2", () => {
+  with_server(demo_config(max_offers: "2"), () => {
     is_power_cut = each(false, true)
     expect names(visit(signed_in("first"), ["A1"])) == ["SLOT-1"]
     if is_power_cut { power_loss() } else { kill() }
@@ -1860,7 +1829,7 @@ fn respond(caller: Supplier, response: Response) -> List<Text> {
 }
 
 test "an offer counts, and can be the last, however the partner answers it" {
-  with_offers("3", () => {
+  with_server(demo_config(max_offers: "3"), () => {
     since = checkpoint()
     owe_reply("A1")
     for index, response in [Response.asks_retry, :refuses_end, each(Response.all)] {
@@ -1875,9 +1844,9 @@ test "an offer counts, and can be the last, however the partner answers it" {
 }
 
 test "a receipt or a refusal for good ends a reply with no line, and a late receipt is answered" {
-  with_offers("2", () => {
+  with_server(demo_config(max_offers: "2"), () => {
     (first, since) = (signed_in("first"), checkpoint())
-    for name in ["A1", "A2", "A3"] { expect first.send_file(january_notice(name, name)) == ["4Y"] }
+    for name in ["A1", "A2", "A3"] { expect first.send_file(File(name, notice(name))) == ["4Y"] }
     for said in ["R", "P", "P"] { expect is_one(first.say(said), "E") }
     sfid = first.say("P")[0]
     for next in ["HSLOT-2", "HSLOT-3", "R"] { expect is_one(respond(first, :accepts), next) }
@@ -1895,7 +1864,7 @@ test "a receipt or a refusal for good ends a reply with no line, and a late rece
 }
 
 test "a session that only sends uses up no offer" {
-  with_offers("1", () => {
+  with_server(demo_config(max_offers: "1"), () => {
     owe_reply("A1")
     for name in ["second", "third"] { expect visit(sender(name)) == [] }
     expect names(visit(signed_in("fourth"))) == ["SLOT-1"]
@@ -1904,8 +1873,8 @@ test "a session that only sends uses up no offer" {
 }
 
 test "the server's own receipts have no limit" {
-  with_offers("1", () => {
-    file = january_notice("A1", "A1")
+  with_server(demo_config(max_offers: "1"), () => {
+    file = File("A1", notice("A1"))
     expect sender("sender").send_file(file) == ["4Y"]
     for name in ["first", "second", "third"] {
       acme = signed_in(name)
@@ -1916,7 +1885,7 @@ test "the server's own receipts have no limit" {
 }
 
 test "an old reply starts at 0, and a new setting neither retires it nor brings it back" {
-  with_offers("5", () => {
+  with_server(demo_config(max_offers: "5"), () => {
     send_sigterm()
     for (name, bytes) in old_store { scenarios.write_file("data/{name}", bytes) }
     start([])
@@ -1926,19 +1895,19 @@ test "an old reply starts at 0, and a new setting neither retires it nor brings 
       expect visit(signed_in(name)).map(reply => reply.content) == ["{old_reply}\n"]
     }
 
-    restart_with_offers("2")
+    restart_with(demo_config(max_offers: "2"))
     expect stops(since) == [] and names(visit(signed_in("fourth"))) == ["SLOT-1"]
-    restart_at_demo_docks(supplier.config)
+    restart_with(demo_config())
     expect visit(signed_in("fifth")) == [] and stops(since) == [stop(1, count: 4)]
   })
 }
 
 test "a count stands still while there's no max_offers" {
-  with_offers("3", () => {
+  with_server(demo_config(max_offers: "3"), () => {
     since = checkpoint()
     first = visit(signed_in("first"), ["A1"])
     for index, limit in ["null", "null", "null", "3", "3"] {
-      restart_with_offers(limit)
+      restart_with(demo_config(max_offers: limit))
       expect visit(signed_in("session {index}")) == first
     }
 
@@ -1947,8 +1916,8 @@ test "a count stands still while there's no max_offers" {
 }
 
 test "a retired reply leaves its file and its slot, and a resend gets that slot under a new name" {
-  with_offers("1", () => {
-    file = File { name: "A1", content: truck("A1") }
+  with_server(demo_config(max_offers: "1"), () => {
+    file = File("A1", notice("A1"))
     expect names(visit(signed_in("first"), ["A1"])) == ["SLOT-1"]
     second = signed_in("second")
     expect is_one(second.send_file(file), "313N") and visit(second) == [] and is_archived(file)
@@ -1958,12 +1927,12 @@ test "a retired reply leaves its file and its slot, and a resend gets that slot 
     again = visit(third)
     expect names(again) == ["SLOT-2"]
       and summary(again[0].content) == "r1 booked Dock 1 07:10-07:44"
-    expect submit(truck("B1"), is_bolt: true) == "r1 booked Dock 1 07:44-08:18"
+    expect submit(notice("B1"), is_bolt: true) == "r1 booked Dock 1 07:44-08:18"
   })
 }
 
 test "a last offer that's cut short counts, but leaves its reply owed" {
-  with_offers("1", () => {
+  with_server(demo_config(max_offers: "1"), () => {
     since = checkpoint()
     owe_reply("A1")
     has_read = each(false, true)
@@ -1983,7 +1952,7 @@ test "a last offer that's cut short counts, but leaves its reply owed" {
 }
 
 test "sessions that race may pass the limit, but lose no count and log one line" {
-  with_offers("2", () => {
+  with_server(demo_config(max_offers: "2"), () => {
     since = checkpoint()
     owe_reply("A1")
     racers = four_sessions("racer")
@@ -1996,7 +1965,7 @@ test "sessions that race may pass the limit, but lose no count and log one line"
 }
 
 test "of offers that overlap, only one that reached the limit retires the reply" {
-  with_offers("2", () => {
+  with_server(demo_config(max_offers: "2"), () => {
     since = checkpoint()
     owe_reply("A1")
     held = List.filled_by(4, i => offered("session {i}").0)
@@ -2012,7 +1981,7 @@ test "of offers that overlap, only one that reached the limit retires the reply"
 }
 
 test "a reply whose receipt overtakes its last offer gets no line, and leaves no count" {
-  with_offers("2", () => {
+  with_server(demo_config(max_offers: "2"), () => {
     since = checkpoint()
     sfid = visit(signed_in("first"), ["A1"])[0].sfid
     (last, other) = (signed_in("last"), signed_in("other"))
@@ -2031,7 +2000,7 @@ test "a reply whose receipt overtakes its last offer gets no line, and leaves no
 }
 
 test "a session ends with 08 if its offer can't be counted, and the reply is still owed" {
-  with_offers("1", () => {
+  with_server(demo_config(max_offers: "1"), () => {
     owe_reply("A1")
     acme = signed_in("acme")
     set_disk_fault(:full)
@@ -2043,9 +2012,9 @@ test "a session ends with 08 if its offer can't be counted, and the reply is sti
 }
 
 test "when memory is too full for a new file, partners still collect, and offers still count" {
-  with_offers("2", () => {
+  with_server(demo_config(max_offers: "2"), () => {
     for caller in [signed_in("acme"), bolt_signed_in("bolt")] {
-      expect caller.send_file(File { name: "N1", content: truck("S1") }) == ["4Y"]
+      expect caller.send_file(File("N1", notice("S1"))) == ["4Y"]
       expect caller.say("F00000\r") == []
     }
 
@@ -2066,7 +2035,7 @@ test "when memory is too full for a new file, partners still collect, and offers
 }
 
 test "however high its count gets, a reply can be ended in any way while memory is full" {
-  with_offers("100", () => {
+  with_server(demo_config(max_offers: "100"), () => {
     since = checkpoint()
     for name in ["A1", "A2", "A3"] { owe_reply(name) }
     runtime.simulate_memory_shortage(true)
@@ -2090,7 +2059,7 @@ fn try_to_accept(caller: Supplier) -> Progress {
 }
 
 test "whatever fails in a last offer, the reply isn't lost, and once it's retired it stays so" {
-  with_offers("1", () => {
+  with_server(demo_config(max_offers: "1"), () => {
     owe_reply("A1")
     acme = signed_in("first")
     progress = simulate(() => try_to_accept(acme))
@@ -2116,7 +2085,7 @@ test "offers and the log match a plain model, whatever the partner, config and m
   steps: OfferSteps,
   is_memory_full: Bool,
 ) {
-  with_offers("2", () => {
+  with_server(demo_config(max_offers: "2"), () => {
     since = checkpoint()
     var limit: Int? = 2, sent = 0, sfids = List<(Int, Text)>(), lines = List<Text>()
     var counts = Map<Int, Int>()  // for each reply that's owed
@@ -2154,7 +2123,9 @@ test "offers and the log match a plain model, whatever the partner, config and m
         :restarts(setting) => {
           limit = setting
           kill()
-          restart_with_offers(if setting is some(most) { "{most}" } else { "null" })
+          restart_with(
+            demo_config(max_offers: if setting is some(most) { "{most}" } else { "null" })
+          )
         }
       }
 

@@ -1,7 +1,7 @@
 // These tests break the rules in `State.rules` on purpose, which the sessions never do.
 import json
 import ./notice { Cancellation, Notice }
-import ./supplier
+import ./warehouse { sample }
 
 const first_id = FileId { name: "N1", date: 1, time: 1 }
 const second_id = FileId { name: "N2", date: 1, time: 1 }
@@ -16,7 +16,7 @@ fn is_allowed(make_edit: fn(edit State)) -> Bool {
   before.offers.insert(("ACME", 0), Offers { count: 2 })
   now = Clock.now()
   notice = Notice { shipment: "S1", arrival: now, pallets: 1, items: [], given_revision: 2 }
-  expect before.bookings.apply_notice(json.decode<Warehouse>(supplier.config), "ACME", notice, now)
+  expect before.bookings.apply_notice(json.decode<Warehouse>(sample), "ACME", notice, now)
     is :booked(_)
 
   var after = copy before, tx = saved_state.fake_tx("", now)
@@ -44,7 +44,7 @@ fn booked_afresh(revision: Int, pallets: Int) -> Bookings {
   var bookings = Bookings()
   now = Clock.now()
   notice = Notice { shipment: "S1", arrival: now, pallets, items: [], given_revision: revision }
-  _ = bookings.apply_notice(json.decode<Warehouse>(supplier.config), "ACME", notice, now)
+  _ = bookings.apply_notice(json.decode<Warehouse>(sample), "ACME", notice, now)
   bookings
 }
 

@@ -1,34 +1,6 @@
 // A supplier for the scenes. It's written from RFC 5024, and uses none of the server's code.
 import server/scenarios { write_bytes }
 
-pub const config = `
-  {
-    "code": "DEPOT",
-    "partners": [
-      {"code": "ACME", "password": "ANVIL", "our_password": "HELLO"},
-      {"code": "BOLT", "password": "NUT", "our_password": "HOWDY"}
-    ],
-    "time_zone": "Europe/Berlin",
-    "minutes_per_truck": 10,
-    "minutes_per_pallet": 2,
-    "days_ahead": 14,
-    "docks": [
-      {"name": "Van", "max_pallets": 5, "hours": [{"days": ["tue"], "from": "08:00", "to": "09:00"}]},
-      {"name": "Main", "max_pallets": 33, "hours": [{"days": ["tue", "thu"], "from": "08:00", "to": "12:00"}]}
-    ]
-  }
-  `
-
-// The same, with this as ACME's max_bookings.
-pub fn config_with_limit(limit: Str) -> Text {
-  config.replace(`"HELLO"`, "\"HELLO\", \"max_bookings\": {limit}")
-}
-
-// The same, with this as ACME's max_offers.
-pub fn config_with_offers(limit: Str) -> Text {
-  config.replace(`"HELLO"`, "\"HELLO\", \"max_offers\": {limit}")
-}
-
 // One connection, which the scene knows by its name.
 pub data Supplier { name: Text, code: Text = "ACME", password: Text = "ANVIL" }
 
@@ -97,11 +69,7 @@ pub fn is_one(buffers: [Text], start: Str) -> Bool { buffers is [only] and only.
 
 pub data File { name: Text, content: Text, description: Text = "" }
 
-// A notice for a truck that arrives on Tuesday 2 March at 07:00 UTC, when the docks open.
-pub fn notice_file(name: Str, shipment: Str, pallets: Int = 10) -> File {
-  rest = `"arrival":"2027-03-02T08:00:00+01:00","items":[{"sku":"ANVIL","quantity":3}]}`
-  File { name, content: "\{\"shipment\":\"{shipment}\",\"pallets\":{pallets},{rest}" }
-}
+pub fn File.new(name: Str, content: Str) -> File { File { name, content } }
 
 // `services` is the security level, cipher suite, compression, envelope and signed receipt.
 pub fn Supplier.sfid(self, file: File, restart: Int = 0, services: Str = "000000N") -> Text {
