@@ -11,7 +11,7 @@ import server/scenarios {
 }
 import ./supplier {
   bolt_signed_in, Collected, data_buffer, eerp, efid, File, framed, is_one, sfpa, signed_in, ssid,
-  Supplier, Taken,
+  summary, usual_terms, Supplier, Taken,
 }
 
 with scenarios
@@ -87,6 +87,33 @@ fn cancellation(shipment: Str, revision: Int) -> Text {
   "\{\"shipment\": \"{shipment}\", \"revision\": {revision}, \"cancel\": true}"
 }
 
+// Sends a file under the next name of N1, N2 and so on, takes its receipt, and returns the summary
+// of its reply. `now` is the time on 12 January at which the file ends.
+fn submit(content: Str, is_bolt: Bool = false, now: Str? = none) -> Text {
+  file = File("N{stored_rows("files").size + 1}", content)
+  caller = if is_bolt { bolt_signed_in(file.name) } else { signed_in(file.name) }
+  caller.begin_file(file)
+  if now is some(clock) { set_clock("2027-01-12T{clock}Z") }
+  expect caller.say(efid(content.size)) == ["4Y"]
+  collected = caller.collect()
+  expect collected.receipts == [file.name] and collected.replies.size == 1
+  summary(collected.replies[0])
+}
+
+// Ends each file in a session of its own, all at once. Returns the replies' summaries, in order.
+fn race(contents: [Text]) -> List<Text> {
+  files = List.filled_by(contents.size, i => File("RACER{i}", contents[i]))
+  for file in files { signed_in(file.name).begin_file(file) }
+  answers = simulate(
+    only: [],
+    () => tasks.map(files, file => Supplier { name: file.name }.say(efid(file.content.size))),
+  )
+  expect answers.all(answer => answer == ["4Y"])
+  collected = signed_in("collector").collect()
+  expect collected.receipts.sorted() == files.map(file => file.name)
+  collected.summaries()
+}
+
 // ## Sessions
 
 test "the server greets a partner, and ends the session when neither has anything to say" {
@@ -111,11 +138,11 @@ test "the answer takes the smaller limits, mirrors the direction and declines wh
 
 test "a bad start is refused with its own code, and gives no password away" {
   with_server(() => {
-    good = ssid("ACME", "ANVIL", "02000BNYN003N")
+    good = ssid("ACME", "ANVIL")
     cases = [
-      (ssid("NOBODY", "ANVIL", "02000BNYN003N"), "F03"),
-      (ssid("ACME", "NUT", "02000BNYN003N"), "F04"),
-      (ssid("ACME", "", "02000BNYN003N"), "F04"),
+      (ssid("NOBODY", "ANVIL"), "F03"),
+      (ssid("ACME", "NUT"), "F04"),
+      (ssid("ACME", ""), "F04"),
       (ssid("ACME", "ANVIL", "02000BNYN003Y"), "F12"),
       (ssid("ACME", "ANVIL", "00127BNYN003N"), "F06"),
       (ssid("ACME", "ANVIL", "02000BNYN000N"), "F06"),
@@ -147,7 +174,7 @@ test "only the partner's own password lets it in, letter for letter" {
     }
 
     expect Supplier { name: "bolt", code: "BOLT", password: "NUT" }.open()
-      == [ssid("DEPOT", "HOWDY", "02000BNYN003N")]
+      == [ssid("DEPOT", "HOWDY")]
   })
 }
 
@@ -224,13 +251,10 @@ test "a partner's fifth session is refused, and it has four again however the ot
 
     expect is_one(Supplier { name: "guesser", password: "GUESS" }.open(), "F04")
 
-    bolt = bolt_signed_in("bolt")
-    expect bolt.send_file(File("N1", notice("B1"))) == ["4Y"]
-    expect bolt.collect().replies.map(reply => gist(reply)) == ["booked Dock 1 07:10-07:44"]
+    expect submit(notice("B1"), is_bolt: true) == "r1 booked Dock 1 07:10-07:44"
 
     expect held[0].say("F00000\r") == []
-    file = long_file("F", 9000)
-    expect held[1].say(held[1].sfid(file)) == [sfpa(0)] and held[1].send_data(file.content[..2000])
+    held[1].begin_file(long_file("F", 9000), 2000)
     close(held[1].name)
     expect is_one(held[2].say("P"), "F02")
     wait(2m)
@@ -260,7 +284,7 @@ fn leave(caller: Supplier, exit: Exit) {
 }
 
 // Leaves a session with a block that the server hasn't kept yet.
-fn begin_file(caller: Supplier) {
+fn send_unkept_block(caller: Supplier) {
   file = long_file(caller.name, 9000)
   expect caller.say(caller.sfid(file)) == [sfpa(0)]
   _ = write_bytes(caller.name, framed(data_buffer(file.content[..1500])), 100ms)
@@ -269,7 +293,7 @@ fn begin_file(caller: Supplier) {
 test "a session that ends in the middle of a file frees its place before its blocks are on disk" {
   with_server(() => {
     held = four_sessions("first")
-    begin_file(held[0])
+    send_unkept_block(held[0])
     set_disk_fault(:slow(2s))
     leave(held[0], each(Exit.all))
     next = signed_in("next")
@@ -300,7 +324,7 @@ test "a partner gets in just if it has under four sessions, whoever came and wen
         :guesses => expect is_one(Supplier { ..caller, password: "GUESS" }.open(), "F04")
         :leaves(which, exit, is_in_file) => if not open.is_empty() {
           leaver = open.remove(Int(which) % open.size)
-          if is_in_file { begin_file(leaver) }
+          if is_in_file { send_unkept_block(leaver) }
           leave(leaver, exit)
         }
       }
@@ -392,8 +416,6 @@ fn all_hear(count: Size, command: Str, answer: Str) -> Bool {
   call_with(count, framed(command)).all(heard => heard == answer)
 }
 
-fn offer_as(code: Str, password: Str) -> Text { ssid(code, password, "02000BNYN003N") }
-
 const nobody_line = "refused a sign-in as NOBODY from 127.0.0.1: unknown code"
 
 fn left_out(count: Int) -> Text { "left out {count} lines about callers that didn't sign in" }
@@ -402,7 +424,7 @@ test "a flood of strangers gets 100 lines with none of its text, and a booking k
   with_server(() => {
     wait(5s)
     (acme, file) = (signed_in("acme"), File("A1", notice("A1")))
-    expect acme.say(acme.sfid(file)) == [sfpa(0)] and acme.send_data(file.content)
+    acme.begin_file(file)
     flood = checkpoint()
     expect all_hear(2000, "F01999{"\x01".repeat(999)}\r", "")
     expect checkpoint().at - flood.at < 500
@@ -415,7 +437,7 @@ test "a flood of strangers gets 100 lines with none of its text, and a booking k
 
     wait(1s)
     later = checkpoint()
-    expect all_hear(1, offer_as("NOBODY", "X"), "F03")
+    expect all_hear(1, ssid("NOBODY", "X"), "F03")
     expect later.log_lines() == [left_out(1900), nobody_line]
   })
 }
@@ -424,10 +446,10 @@ test "all kinds of stranger share the allowance, and are answered and counted wi
   with_server(() => {
     wait(5s)
     since = checkpoint()
-    expect all_hear(60, offer_as("NOBODY", "X"), "F03")
+    expect all_hear(60, ssid("NOBODY", "X"), "F03")
     expect all_hear(60, "?", "F01")
-    expect all_hear(30, offer_as("ACME", "GUESS"), "F04")
-    expect all_hear(1, offer_as("ACME", "GUESS"), "F08")
+    expect all_hear(30, ssid("ACME", "GUESS"), "F04")
+    expect all_hear(1, ssid("ACME", "GUESS"), "F08")
     malformed = `ended a session with code 1 from 127.0.0.1: "that isn't a command"`
     expect since.log_lines()
       == List<Text>.filled(60, nobody_line) + List<Text>.filled(40, malformed)
@@ -452,9 +474,9 @@ type Stranger =
 
 fn Stranger.bytes(self) -> List<u8> {
   match self {
-    :guesses => framed(offer_as("ACME", "GUESS"))
-    :is_unknown => framed(offer_as("NOBODY", "X"))
-    :is_fifth => framed(offer_as("BOLT", "NUT"))
+    :guesses => framed(ssid("ACME", "GUESS"))
+    :is_unknown => framed(ssid("NOBODY", "X"))
+    :is_fifth => framed(ssid("BOLT", "NUT"))
     :ends_session(code) => framed("F{(code % 100).zero_pad(2)}007MY TEXT\r")
     :sends_command(letter) => framed(concat([[letter], "MY TEXT"]))
     :sends_bad_header => [0x20, 0, 0, 5, 'R']
@@ -563,8 +585,7 @@ test "a file with the wrong size or digest isn't stored, and can be sent again" 
   with_server(() => {
     acme = signed_in("acme")
     file = long_file("F", 10)
-    expect acme.say(acme.sfid(file)) == [sfpa(0)]
-    expect acme.send_data(file.content.bytes[..9])
+    acme.begin_file(file, 9)
     expect is_one(acme.say(efid(10)), "511")
 
     described = File { ..file, description: "sha256:{sha256_of(file).upper_ascii()}" }
@@ -589,7 +610,7 @@ test "a file that another session finishes first is a duplicate only if its byte
   with_server(() => {
     (shipment, answer) = each(("S1", "513"), ("S2", "599"))
     (slow, file) = (signed_in("slow"), File("N", notice(shipment)))
-    expect slow.say(slow.sfid(file)) == [sfpa(0)] and slow.send_data(file.content)
+    slow.begin_file(file)
     expect signed_in("fast").send_file(File("N", notice("S1"))) == ["4Y"]
     expect is_one(slow.say(efid(file.content.size)), answer)
   })
@@ -702,8 +723,7 @@ test "a file that's unfinished, or that couldn't be saved, gets no receipt" {
   with_server(() => {
     file = long_file("F", 10)
     unfinished = sender("unfinished")
-    expect unfinished.say(unfinished.sfid(file)) == [sfpa(0)]
-    expect unfinished.send_data(file.content)
+    unfinished.begin_file(file)
     expect sender("during").say("R") == ["F00000\r"]
 
     set_disk_fault(:full)
@@ -716,14 +736,6 @@ test "a file that's unfinished, or that couldn't be saved, gets no receipt" {
 
 // ## Restarts
 
-// Opens a session, and leaves it after the first `size` bytes of a file.
-fn send_part(name: Str, file: File, size: Size) -> Supplier {
-  acme = sender(name)
-  expect acme.say(acme.sfid(file)) == [sfpa(0)]
-  expect acme.send_data(file.content.bytes[..size])
-  acme
-}
-
 fn restart_answer(name: Str, file: File, restart: Int) -> List<Text> {
   acme = sender(name)
   acme.say(acme.sfid(file, restart))
@@ -732,7 +744,9 @@ fn restart_answer(name: Str, file: File, restart: Int) -> List<Text> {
 test "a dropped file resumes from the last whole block that both sides have" {
   with_server(() => {
     file = long_file("F", 9000)
-    _ = send_part("first", file, 5000).write(framed(data_buffer("cut off"))[..9])
+    first = sender("first")
+    first.begin_file(file, 5000)
+    _ = first.write(framed(data_buffer("cut off"))[..9])
     close("first")
     wait(1s)
 
@@ -747,7 +761,7 @@ test "a dropped file resumes from the last whole block that both sides have" {
 test "what was given credit outlasts a power failure, and the rest outlasts a shutdown" {
   with_server(() => {
     file = long_file("F", 9000)
-    _ = send_part("first", file, 5000)
+    sender("first").begin_file(file, 5000)
     power_loss()
     start([])
     expect stored_rows("uploads.blocks").size == 2
@@ -763,18 +777,20 @@ test "what was given credit outlasts a power failure, and the rest outlasts a sh
 test "a partner that ends its session in the middle of a file can resume it" {
   with_server(() => {
     file = long_file("F", 9000)
-    expect send_part("first", file, 5000).say("F05000\r") == []
+    first = sender("first")
+    first.begin_file(file, 5000)
+    expect first.say("F05000\r") == []
     expect restart_answer("second", file, 8) == [sfpa(4)]
   })
 }
 
 test "a file starts again if it has changed, or if restarts weren't agreed" {
   with_server(() => {
-    _ = send_part("first", long_file("F", 9000), 3000)
+    sender("first").begin_file(long_file("F", 9000), 3000)
     expect restart_answer("longer", long_file("F", 12_000), 2) == [sfpa(0)]
 
     file = long_file("G", 9000)
-    _ = send_part("second", file, 3000)
+    sender("second").begin_file(file, 3000)
     plain = signed_in("plain", "02000SNNN003N")
     expect plain.say(plain.sfid(file, restart: 2)) == [sfpa(0)]
   })
@@ -783,7 +799,7 @@ test "a file starts again if it has changed, or if restarts weren't agreed" {
 test "a file starts again if its format has changed" {
   with_server(() => {
     file = long_file("F", 9000)
-    _ = send_part("first", file, 3000)
+    sender("first").begin_file(file, 3000)
     expect restart_answer("same", file, 2) == [sfpa(2)]
     acme = sender("text")
     expect acme.say(acme.sfid(file, restart: 2).replace(" U0", " T0")) == [sfpa(0)]
@@ -793,7 +809,7 @@ test "a file starts again if its format has changed" {
 test "a file doesn't resume from the blocks of another partner, name, date or time" {
   with_server(() => {
     file = long_file("F", 9000)
-    _ = send_part("first", file, 3000)
+    sender("first").begin_file(file, 3000)
     sfid = Supplier { name: "" }.sfid(file, restart: 2)
     for (usual, other) in [("HF ", "HF2"), ("20270301", "20270302"), ("0900000001", "0900000002")] {
       expect sender(other).say(sfid.replace(usual, other)) == [sfpa(0)]
@@ -808,9 +824,8 @@ test "a file doesn't resume from the blocks of another partner, name, date or ti
 
 test "a digest catches a resumed file whose start has changed, and then it starts again" {
   with_server(() => {
-    original = long_file("F", 9000)
-    file = File { ..original, description: "sha256:{sha256_of(original)}" }
-    _ = send_part("first", File { ..file, content: "x".repeat(9000) }, 3000)
+    file = with_digest(long_file("F", 9000))
+    sender("first").begin_file(File { ..file, content: "x".repeat(9000) }, 3000)
 
     acme = sender("second")
     expect is_one(acme.send_file(file, restart: 2), "599")
@@ -821,11 +836,11 @@ test "a digest catches a resumed file whose start has changed, and then it start
 
 test "a digest counts however its word is written, in a resumed file and in a resend" {
   with_server(() => {
-    short = File("N1", notice("S1"))
-    plain = File { ..short, content: short.content.pad_start(3000) }
+    plain = File("N1", notice("S1").pad_start(3000))
     file = File { ..plain, description: "SHA256:{sha256_of(plain)}" }
     changed = File { ..file, content: file.content.replace("S1", "S2") }
-    close(send_part("first", file, 2048).name)
+    sender("first").begin_file(file, 2048)
+    close("first")
     wait(1s)
 
     second = signed_in("second")
@@ -847,7 +862,8 @@ test "a digest counts however its word is written, in a resumed file and in a re
 test "a session that lingers can't add to a file that another has taken over" {
   with_server(() => {
     file = long_file("F", 9000)
-    lingering = send_part("lingering", file, 3000)
+    lingering = sender("lingering")
+    lingering.begin_file(file, 3000)
     expect restart_answer("second", file, 2) == [sfpa(2)]
     expect lingering.send_data("x".repeat(3000))
 
@@ -868,7 +884,7 @@ test "a restart position past any file is accepted from the last block that both
     expect second.say(second.sfid(file, position)) == [sfpa(3)]
     expect second.send_data(file.content[3072..])
     expect second.say(efid(5000)) == ["4Y"] and is_archived(file)
-    expect second.collect().replies.map(reply => gist(reply)) == ["booked Dock 1 07:10-07:44"]
+    expect second.collect().summaries() == ["r1 booked Dock 1 07:10-07:44"]
   })
 }
 
@@ -910,39 +926,23 @@ test "a file that's interrupted anywhere, however often, is stored as it was sen
 
 // ## Slots and replies
 
-// Returns a reply's status, and its dock and times if it has them, as in "booked Dock 1
-// 07:10-07:44".
-fn gist(reply: Str) -> Text {
-  fields = json.parse(reply)
-  status = fields.at("status").text()
-  dock = fields.at("dock").opt_text() else return status
-  "{status} {dock} {fields.at("start").text()[11..16]}-{fields.at("end").text()[11..16]}"
-}
-
-fn answer_to(file: File) -> Text {
-  acme = signed_in("sending {file.name}")
-  expect acme.send_file(file) == ["4Y"]
-  collected = acme.collect()
-  expect collected.receipts == [file.name] and collected.replies.size == 1
-  collected.replies[0]
-}
-
 test "a notice is answered with a receipt and a slot, and then nothing is owed" {
   with_server(docks_named("Van", "Main"), () => {
     file = File("N1", notice("S1"))
     since = checkpoint()
-    expect answer_to(file)
-      == json.object()
-          .put("file", "N1")
-          .put("sha256", sha256_of(file))
-          .put("status", "booked")
-          .put("shipment", "S1")
-          .put("revision", 1)
-          .put("dock", "Main")
-          .put("start", "2027-01-12T07:10:00.000Z")
-          .put("end", "2027-01-12T07:44:00.000Z")
-          .finish()
-        + "\n"
+    reply = json.object()
+      .put("file", "N1")
+      .put("sha256", sha256_of(file))
+      .put("status", "booked")
+      .put("shipment", "S1")
+      .put("revision", 1)
+      .put("dock", "Main")
+      .put("start", "2027-01-12T07:10:00.000Z")
+      .put("end", "2027-01-12T07:44:00.000Z")
+      .finish()
+    acme = signed_in("acme")
+    expect acme.send_file(file) == ["4Y"]
+    expect acme.collect() == Collected { receipts: ["N1"], replies: ["{reply}\n"] }
     expect signed_in("later").say("R") == ["F00000\r"]
     expect since.was_logged(
       "SHA-256 \"{sha256_of(file)}\", shipment S1: booked at Main from 2027-01-12T07:10"
@@ -952,27 +952,30 @@ test "a notice is answered with a receipt and a slot, and then nothing is owed" 
 
 test "a shipment keeps its first slot however it's resent, and a file with no slot says why" {
   with_server(() => {
-    expect gist(answer_to(File("N1", notice("S1")))) == "booked Dock 1 07:10-07:44"
+    expect submit(notice("S1")) == "r1 booked Dock 1 07:10-07:44"
     power_loss()
     start([])
     expect is_one(signed_in("same").send_file(File("N1", notice("S1"))), "313N")
-    expect gist(answer_to(File("N2", notice("S1")))) == "booked Dock 1 07:10-07:44"
-    expect gist(answer_to(File("N3", notice("S1", pallets: 2)))) == "conflict Dock 1 07:10-07:44"
-    expect gist(answer_to(File("N4", notice("S2", pallets: 34)))) == "no_slot"
-    expect gist(answer_to(File("N5", notice("S2")))) == "booked Dock 1 07:44-08:18"
-    expect gist(answer_to(File("N6", notice("S3", pallets: 5)))) == "booked Van bay 07:10-07:30"
+    expect submit(notice("S1")) == "r1 booked Dock 1 07:10-07:44"
+    expect submit(notice("S1", pallets: 2)) == "r1 conflict Dock 1 07:10-07:44"
+    expect submit(notice("S2", pallets: 34)) == "r1 no_slot"
+    expect submit(notice("S2")) == "r1 booked Dock 1 07:44-08:18"
+    expect submit(notice("S3", pallets: 5)) == "r1 booked Van bay 07:10-07:30"
 
-    invalid = answer_to(File("N7", notice("S4", pallets: 0)))
-    expect gist(invalid) == "invalid" and invalid.contains("pallets")
+    acme = signed_in("acme")
+    expect acme.send_file(File("N7", notice("S4", pallets: 0))) == ["4Y"]
+    collected = acme.collect()
+    expect collected.receipts == ["N7"] and collected.summaries() == ["invalid"]
+    expect collected.replies[0].contains("pallets")
   })
 }
 
 test "a new config moves no booking, and applies to the next" {
   with_server(() => {
-    expect gist(answer_to(File("N1", notice("S1")))) == "booked Dock 1 07:10-07:44"
+    expect submit(notice("S1")) == "r1 booked Dock 1 07:10-07:44"
     restart_with(demo_config().replace(`"minutes_per_truck": 10`, `"minutes_per_truck": 20`))
-    expect gist(answer_to(File("N2", notice("S1")))) == "booked Dock 1 07:10-07:44"
-    expect gist(answer_to(File("N3", notice("s1")))) == "booked Dock 1 07:44-08:28"
+    expect submit(notice("S1")) == "r1 booked Dock 1 07:10-07:44"
+    expect submit(notice("s1")) == "r1 booked Dock 1 07:44-08:28"
   })
 }
 
@@ -984,30 +987,30 @@ fn docks_named(small: Str, large: Str) -> Text {
 
 test "a dock can't be renamed while a truck is still due at it, since it would look empty" {
   with_server(() => {
-    expect gist(answer_to(File("N1", notice("S1")))) == "booked Dock 1 07:10-07:44"
+    expect submit(notice("S1")) == "r1 booked Dock 1 07:10-07:44"
     since = checkpoint()
     expect try_to_start(docks_named("Van bay", "DOCK 1")) == 2
     expect since.was_logged(`dock "Dock 1"`)
 
     restart_with(docks_named("Side", "Dock 1"))
-    expect gist(answer_to(File("N2", notice("S2")))) == "booked Dock 1 07:44-08:18"
+    expect submit(notice("S2")) == "r1 booked Dock 1 07:44-08:18"
   })
 }
 
 test "a dock that's given no hours keeps its trucks, and takes no more" {
   with_server(() => {
-    expect gist(answer_to(File("N1", notice("S1")))) == "booked Dock 1 07:10-07:44"
+    expect submit(notice("S1")) == "r1 booked Dock 1 07:10-07:44"
     weekdays = `{"days": ["mon", "tue", "wed", "thu", "fri"], "from": "06:00", "to": "18:00"},`
     sundays = `{"days": ["sun"], "from": "22:00", "to": "06:00"}`
     restart_with(demo_config().replace(weekdays, "").replace(sundays, ""))
-    expect gist(answer_to(File("N2", notice("S1")))) == "booked Dock 1 07:10-07:44"
-    expect gist(answer_to(File("N3", notice("S2")))) == "no_slot"
+    expect submit(notice("S1")) == "r1 booked Dock 1 07:10-07:44"
+    expect submit(notice("S2")) == "r1 no_slot"
   })
 }
 
 test "the server runs just if every slot that isn't over is at a dock in its config" {
   with_server(() => {
-    expect gist(answer_to(File("N1", notice("S1")))) == "booked Dock 1 07:10-07:44"
+    expect submit(notice("S1")) == "r1 booked Dock 1 07:10-07:44"
     (now, is_over) = each(("06T12:00", false), ("12T07:43", false), ("12T07:44", true))
     (small, large) =
       each(("Van bay", "Dock 1"), ("Dock 1", "Big"), ("Van bay", "Dock 1 "), ("Van bay", "Dock "))
@@ -1025,7 +1028,7 @@ fn owe_reply(name: Str) {
 }
 
 // Returns a session in which a reply has just been offered, and that offer.
-fn offered(name: Str, terms: Str = "02000BNYN003N") -> (Supplier, Text) {
+fn offered(name: Str, terms: Str = usual_terms) -> (Supplier, Text) {
   acme = signed_in(name, terms)
   heard = acme.say("R")
   expect is_one(heard, "HSLOT-")
@@ -1150,7 +1153,7 @@ test "a partner hears the same whatever another has sent, and takes nothing that
   with_server(() => {
     has_acme_sent = each(false, true)
     if has_acme_sent {
-      _ = send_part("part", long_file("PART", 9000), 3000)
+      sender("part").begin_file(long_file("PART", 9000), 3000)
       expect sender("whole").send_file(File("N1", notice("S1"))) == ["4Y"]
     }
 
@@ -1176,7 +1179,7 @@ test "a partner hears the same whatever another has sent, and takes nothing that
     if has_acme_sent {
       collected = signed_in("acme").collect()
       expect collected.receipts == ["N1"]
-      expect collected.replies.map(each => gist(each)) == ["booked Dock 1 07:10-07:44"]
+      expect collected.summaries() == ["r1 booked Dock 1 07:10-07:44"]
       expect restart_answer("resumed", long_file("PART", 9000), 2) == [sfpa(2)]
     }
   })
@@ -1184,93 +1187,46 @@ test "a partner hears the same whatever another has sent, and takes nothing that
 
 // ## The limit on bookings
 
-// Ends a file at this time, and returns the gist of its reply.
-fn gist_at(now: Str, file: File) -> Text {
-  acme = signed_in("sending {file.name}")
-  expect acme.say(acme.sfid(file)) == [sfpa(0)] and acme.send_data(file.content)
-  set_clock(now)
-  expect acme.say(efid(file.content.size)) == ["4Y"]
-  gist(acme.collect().replies[0])
-}
-
 test "a partner at its limit books nothing until a slot is over, and keeps what it has" {
   with_server(demo_config(max_bookings: "2"), () => {
-    expect gist(answer_to(File("N1", notice("A1")))) == "booked Dock 1 07:10-07:44"
-    expect gist(answer_to(File("N2", notice("A2")))) == "booked Dock 1 07:44-08:18"
-    third = File("N3", notice("A3"))
-    expect answer_to(third)
-      == json.object()
-          .put("file", "N3")
-          .put("sha256", sha256_of(third))
-          .put("status", "over_limit")
-          .put("shipment", "A3")
-          .put("revision", 1)
-          .finish()
-        + "\n"
+    expect submit(notice("A1")) == "r1 booked Dock 1 07:10-07:44"
+    expect submit(notice("A2")) == "r1 booked Dock 1 07:44-08:18"
+    (acme, third) = (signed_in("acme"), File("N3", notice("A3")))
+    reply = json.object()
+      .put("file", "N3")
+      .put("sha256", sha256_of(third))
+      .put("status", "over_limit")
+      .put("shipment", "A3")
+      .put("revision", 1)
+      .finish()
+    expect acme.send_file(third) == ["4Y"]
+    expect acme.collect() == Collected { receipts: ["N3"], replies: ["{reply}\n"] }
     expect is_archived(third)
-    expect gist(answer_to(File("N4", notice("A4", pallets: 34)))) == "over_limit"
-    expect gist(answer_to(File("N5", notice("A5", pallets: 0)))) == "invalid"
+    expect submit(notice("A4", pallets: 34)) == "r1 over_limit"
+    expect submit(notice("A5", pallets: 0)) == "invalid"
 
-    bolt = bolt_signed_in("bolt")
-    expect bolt.send_file(File("N1", notice("B1"))) == ["4Y"]
-    expect bolt.collect().replies.map(reply => gist(reply)) == ["booked Dock 1 08:18-08:52"]
+    expect submit(notice("B1"), is_bolt: true) == "r1 booked Dock 1 08:18-08:52"
 
     restart_with(demo_config(max_bookings: "1"))
-    expect gist(answer_to(File("N6", notice("A2")))) == "booked Dock 1 07:44-08:18"
-    expect gist(answer_to(File("N7", notice("A1", pallets: 13)))) == "conflict Dock 1 07:10-07:44"
-    expect gist(answer_to(File("N8", notice("A3")))) == "over_limit"
+    expect submit(notice("A2")) == "r1 booked Dock 1 07:44-08:18"
+    expect submit(notice("A1", pallets: 13)) == "r1 conflict Dock 1 07:10-07:44"
+    expect submit(notice("A3")) == "r1 over_limit"
     for limit in ["0", "100001"] { expect try_to_start(demo_config(max_bookings: limit)) == 2 }
 
     restart_with(demo_config(max_bookings: "2"))
-    expect gist_at("2027-01-12T07:43:59Z", File("N9", notice("A3"))) == "over_limit"
-    expect gist_at("2027-01-12T07:44:00Z", File("N10", notice("A3"))) == "booked Dock 1 08:52-09:26"
+    expect submit(notice("A3"), now: "07:43:59") == "r1 over_limit"
+    expect submit(notice("A3"), now: "07:44:00") == "r1 booked Dock 1 08:52-09:26"
   })
 }
 
 test "sessions that race for a partner's last booking get one slot between them" {
   with_server(demo_config(max_bookings: "2"), () => {
-    expect gist(answer_to(File("N1", notice("A1")))) == "booked Dock 1 07:10-07:44"
-
-    files = [File("N2", notice("A2")), File("N3", notice("A3"))]
-    for file in files {
-      acme = signed_in(file.name)
-      expect acme.say(acme.sfid(file)) == [sfpa(0)] and acme.send_data(file.content)
-    }
-
-    answers = simulate(
-      only: [],
-      () => tasks.map(files, file => Supplier { name: file.name }.say(efid(file.content.size))),
-    )
-    expect answers == [["4Y"], ["4Y"]]
-    collected = signed_in("collector").collect()
-    expect collected.receipts.sorted() == ["N2", "N3"]
-    expect collected.replies.map(reply => gist(reply))
-      == ["booked Dock 1 07:44-08:18", "over_limit"]
+    expect submit(notice("A1")) == "r1 booked Dock 1 07:10-07:44"
+    expect race([notice("A2"), notice("A3")]) == ["r1 booked Dock 1 07:44-08:18", "r1 over_limit"]
   })
 }
 
 // ## Revisions
-
-// Returns a reply's revision, gist and reason, as in "r2 booked Dock 1 07:10-07:44".
-fn summary(reply: Str) -> Text {
-  fields = json.parse(reply)
-  revision = fields.at("revision").opt_int() else return gist(reply)
-  reason = fields.at("reason").opt_text() else return "r{revision} {gist(reply)}"
-  "r{revision} {gist(reply)} ({reason})"
-}
-
-// Sends a file under a new name, takes its receipt, and returns the summary of its reply. `now` is
-// the time on 12 January at which the file ends.
-fn submit(content: Str, is_bolt: Bool = false, now: Str? = none) -> Text {
-  file = File { name: "N{stored_rows("files").size + 1}", content }
-  caller = if is_bolt { bolt_signed_in(file.name) } else { signed_in(file.name) }
-  expect caller.say(caller.sfid(file)) == [sfpa(0)] and caller.send_data(content)
-  if now is some(clock) { set_clock("2027-01-12T{clock}Z") }
-  expect caller.say(efid(content.size)) == ["4Y"]
-  collected = caller.collect()
-  expect collected.receipts == [file.name] and collected.replies.size == 1
-  summary(collected.replies[0])
-}
 
 test "a lower revision is outdated, even if the higher one got no slot" {
   with_server(demo_config(max_bookings: "2"), () => {
@@ -1350,7 +1306,8 @@ test "a cancellation frees its own partner's slot at once, and lasts until a hig
 test "a file that's resumed after a crash doesn't undo the cancellation that overtook it" {
   with_server(demo_config(max_bookings: "2"), () => {
     file = File("SLOW", notice("A1").pad_start(3000))
-    close(send_part("first", file, 2048).name)
+    sender("first").begin_file(file, 2048)
+    close("first")
     expect submit(cancellation("A1", 2)) == "r2 canceled"
     expect submit(notice("A2", 2, pallets: 34)) == "r2 no_slot"
     if each(false, true) { power_loss() } else { kill() }
@@ -1405,7 +1362,7 @@ fn line_for(content: Str) -> Text {
   _ = submit(content)
   [line] = since.log_lines().filter(each => each.starts_with("stored a file from ACME: "))
     else panic("there's one line")
-  rest = line.cut_text(sha256_of(File { name: "", content })).1 else panic("it has the digest")
+  rest = line.cut_text(sha256_of(File("", content))).1 else panic("it has the digest")
   rest.trim_prefix(`"`).trim_prefix(", ").replace("2027-01-12T", "").replace(":00.000Z", "")
 }
 
@@ -1432,12 +1389,15 @@ test "the log gives each valid file's revision, and any slot that it gave up" {
 const old_store = embed "golden/before_revisions/"
 const old_reply = `{"file":"N1","sha256":"db274029a9f881cfb43ca24c5b7c515edf09aa371d5f104877af92ab8b56dbed","status":"booked","shipment":"A1","dock":"Dock 1","start":"2027-01-12T07:10:00.000Z","end":"2027-01-12T07:44:00.000Z"}`
 
+fn restart_on_old_store() {
+  send_sigterm()
+  for (name, bytes) in old_store { scenarios.write_file("data/{name}", bytes) }
+  start([])
+}
+
 test "a shipment from before revisions is at 1, and the reply that it's owed is unchanged" {
   with_server(demo_config(max_bookings: "2"), () => {
-    send_sigterm()
-    for (name, bytes) in old_store { scenarios.write_file("data/{name}", bytes) }
-    start([])
-
+    restart_on_old_store()
     (acme, since) = (signed_in("acme"), checkpoint())
     expect acme.send_file(File("N2", notice("A1", 1, pallets: 13))) == ["4Y"]
     expect acme.send_file(File("N3", notice("A1", 2, at: "09:00:00Z"))) == ["4Y"]
@@ -1448,7 +1408,7 @@ test "a shipment from before revisions is at 1, and the reply that it's owed is 
 
     collected = acme.collect()
     expect collected.receipts == ["N1", "N2", "N3"] and collected.replies[0] == "{old_reply}\n"
-    expect collected.replies[1..].map(reply => summary(reply))
+    expect collected.summaries()[1..]
       == ["r1 conflict Dock 1 07:10-07:44", "r2 booked Dock 1 09:00-09:34"]
   })
 }
@@ -1497,8 +1457,8 @@ test "with no store and no received file, the server starts unless it has DATA_T
 
 test "the server starts after a crash between saving its first file and recording it" {
   with_server(() => {
-    (acme, file) = (signed_in("first"), File("A1", notice("A1")))
-    expect acme.say(acme.sfid(file)) == [sfpa(0)] and acme.send_data(file.content)
+    (acme, file) = (signed_in("first"), File("N1", notice("A1")))
+    acme.begin_file(file)
     set_disk_fault(:slow(1s))
     _ = write_bytes(acme.name, framed(efid(file.content.size)), 10ms)
     scenarios.wait_for(5s, () => is_archived(file))
@@ -1507,7 +1467,7 @@ test "the server starts after a crash between saving its first file and recordin
     expect is_archived(file) and stored_rows("files").is_empty()
 
     expect try_to_start() is none
-    expect gist(answer_to(file)) == "booked Dock 1 07:10-07:44"
+    expect submit(file.content) == "r1 booked Dock 1 07:10-07:44"
   })
 }
 
@@ -1558,8 +1518,11 @@ test "trucks that are announced at once get slots one after another" {
       () => tasks.map_index(3, i => try_to_send("{i}", File("N{i}", notice("S{i}")))),
     )
     expect answers == [["4Y"], ["4Y"], ["4Y"]]
-    expect signed_in("collector").collect().replies.map(reply => gist(reply))
-      == ["booked Dock 1 07:10-07:44", "booked Dock 1 07:44-08:18", "booked Dock 1 08:18-08:52"]
+    expect signed_in("collector").collect().summaries() == [
+      "r1 booked Dock 1 07:10-07:44",
+      "r1 booked Dock 1 07:44-08:18",
+      "r1 booked Dock 1 08:18-08:52",
+    ]
   })
 }
 
@@ -1572,27 +1535,8 @@ test "a notice that several sessions send at once books one slot, and a file is 
 
     collected = signed_in("collector").collect()
     expect collected.receipts.sorted() == ["N1", "N2"]
-    expect collected.replies.map(reply => gist(reply))
-      == List.filled(2, "booked Dock 1 07:10-07:44")
+    expect collected.summaries() == List.filled(2, "r1 booked Dock 1 07:10-07:44")
   })
-}
-
-// Ends each file in a session of its own, all at once. Returns the replies' summaries, in order.
-fn race(contents: [Text]) -> List<Text> {
-  files = List.filled_by(contents.size, i => File { name: "RACER{i}", content: contents[i] })
-  for file in files {
-    acme = signed_in(file.name)
-    expect acme.say(acme.sfid(file)) == [sfpa(0)] and acme.send_data(file.content)
-  }
-
-  answers = simulate(
-    only: [],
-    () => tasks.map(files, file => Supplier { name: file.name }.say(efid(file.content.size))),
-  )
-  expect answers.all(answer => answer == ["4Y"])
-  collected = signed_in("collector").collect()
-  expect collected.receipts.sorted() == files.map(file => file.name)
-  collected.replies.map(reply => summary(reply))
 }
 
 test "of two revisions that race, the higher one stands, and no other slot stays blocked" {
@@ -1655,8 +1599,7 @@ test "however two sessions interleave, neither is ended until it gives up the tu
 // This runs many times, each with a crash, a power failure or a bad disk at a different point.
 test "whatever fails while a file is sent, it ends up whole, with one receipt and one slot" {
   with_server(() => {
-    short = File("N1", notice("S1"))
-    file = File { ..short, content: short.content.replace("ANVIL", long_file("", 7000).content) }
+    file = File("N1", notice("S1").replace("ANVIL", long_file("", 7000).content))
     first = simulate(() => try_to_send("first", file))
 
     // A receipt is owed just if the file is stored, and then the file is whole.
@@ -1670,8 +1613,8 @@ test "whatever fails while a file is sent, it ends up whole, with one receipt an
     expect is_archived(file)
     collected = signed_in("collector").collect()
     expect early + collected.receipts == ["N1"]
-    expect collected.replies.map(reply => gist(reply)) == ["booked Dock 1 07:10-07:44"]
-    expect gist(answer_to(File("N2", notice("S2")))) == "booked Dock 1 07:44-08:18"
+    expect collected.summaries() == ["r1 booked Dock 1 07:10-07:44"]
+    expect submit(notice("S2")) == "r1 booked Dock 1 07:44-08:18"
   })
 }
 
@@ -1682,7 +1625,7 @@ test "whatever fails while a revision is sent, it takes effect just if its file 
       (notice("A1", 2, at: "09:00:00Z"), "r2 outdated Dock 1 09:00-09:34"),
       (cancellation("A1", 2), "r2 outdated"),
     )
-    answer = simulate(() => try_to_send("first", File { name: "REVISED", content }))
+    answer = simulate(() => try_to_send("first", File("REVISED", content)))
     power_loss()
     start([])
 
@@ -1699,7 +1642,7 @@ test "a session only hears that a file is a duplicate once that would outlast a 
   with_server(() => {
     file = File("N1", notice("S1"))
     (first, second) = (sender("first"), sender("second"))
-    expect first.say(first.sfid(file)) == [sfpa(0)] and first.send_data(file.content)
+    first.begin_file(file)
     set_disk_fault(:slow(1s))
     _ = write_bytes("first", framed(efid(file.content.size)), 10ms)
 
@@ -1724,7 +1667,7 @@ fn check_collecting(collect: fn(Supplier) -> Collected) {
   second = signed_in("second").collect()
   expect Set.of(first.receipts + second.receipts) == Set.of(["N1"])
   expect Set.of(first.replies + second.replies).keys() is [only]
-    and gist(only) == "booked Dock 1 07:10-07:44"
+    and summary(only) == "r1 booked Dock 1 07:10-07:44"
   expect signed_in("third").collect() == Collected {}
 }
 
@@ -1886,10 +1829,7 @@ test "the server's own receipts have no limit" {
 
 test "an old reply starts at 0, and a new setting neither retires it nor brings it back" {
   with_server(demo_config(max_offers: "5"), () => {
-    send_sigterm()
-    for (name, bytes) in old_store { scenarios.write_file("data/{name}", bytes) }
-    start([])
-
+    restart_on_old_store()
     since = checkpoint()
     for name in ["first", "second", "third"] {
       expect visit(signed_in(name)).map(reply => reply.content) == ["{old_reply}\n"]
@@ -2024,7 +1964,7 @@ test "when memory is too full for a new file, partners still collect, and offers
     (first, since) = (signed_in("first"), checkpoint())
     expect is_one(first.say("R"), "EN1") and is_one(first.say("P"), "HSLOT-1")
     reply = first.read_reply() else panic("the reply follows its offer")
-    expect gist(reply) == "booked Dock 1 07:10-07:44"
+    expect summary(reply) == "r1 booked Dock 1 07:10-07:44"
     expect first.say("4N") == ["R"] and visit(first) == []
     expect visit(signed_in("second")).map(taken => taken.content) == [reply]
     expect visit(signed_in("third")) == [] and stops(since) == [stop(1, count: 2)]

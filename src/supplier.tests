@@ -1,4 +1,5 @@
 // A supplier for the scenes. It's written from RFC 5024, and uses none of the server's code.
+import json
 import server/scenarios { write_bytes }
 
 // One connection, which the scene knows by its name.
@@ -37,19 +38,20 @@ pub fn Supplier.write(self, bytes: [u8]) -> List<Text> {
 
 pub fn Supplier.say(self, buffer: [u8]) -> List<Text> { @write(framed(buffer)) }
 
-// `terms` is the buffer size, direction, compression, restart, special logic, credit and
-// authentication.
-pub fn ssid(code: Str, password: Str, terms: Str) -> Text {
+// The buffer size, direction, compression, restart, special logic, credit and authentication.
+pub const usual_terms = "02000BNYN003N"
+
+pub fn ssid(code: Str, password: Str, terms: Str = usual_terms) -> Text {
   "X5{code.pad_end(25)}{password.pad_end(8)}{terms}{" ".repeat(12)}\r"
 }
 
 // Connects, and returns what follows the greeting.
-pub fn Supplier.open(self, terms: Str = "02000BNYN003N") -> List<Text> {
+pub fn Supplier.open(self, terms: Str = usual_terms) -> List<Text> {
   _ = @write([])
   @say(ssid(@code, @password, terms))
 }
 
-pub fn signed_in(name: Str, terms: Str = "02000BNYN003N") -> Supplier {
+pub fn signed_in(name: Str, terms: Str = usual_terms) -> Supplier {
   supplier = Supplier { name }
   expect supplier.open(terms) is [answer] and answer.starts_with("X5DEPOT")
   supplier
@@ -98,6 +100,13 @@ pub fn Supplier.send_data(self, content: [u8]) -> Bool {
   true
 }
 
+// Offers a file that's new to the server, and sends all of it or its first `size` bytes, but not
+// its End File.
+pub fn Supplier.begin_file(self, file: File, size: Size? = none) {
+  expect @say(@sfid(file)) == [sfpa(0)]
+  expect @send_data(file.content.bytes[..size else file.content.size])
+}
+
 // Sends a file from wherever the server asks, and returns the server's last answer.
 pub fn Supplier.send_file(self, file: File, restart: Int = 0) -> List<Text> {
   answer = @say(@sfid(file, restart))
@@ -130,6 +139,22 @@ pub fn Supplier.read_reply(self) -> Text? {
 
 // The names of the files that got receipts, and the contents of the replies.
 pub data Collected { receipts: List<Text> = [], replies: List<Text> = [] }
+
+pub fn Collected.summaries(self) -> List<Text> { @replies.map(reply => summary(reply)) }
+
+// Returns whichever of a reply's revision, status, slot and reason matter, as in
+// "r2 not_amended Dock 1 07:10-07:44 (begun)". That of an invalid file is just "invalid".
+pub fn summary(reply: Str) -> Text {
+  fields = json.parse(reply)
+  var text = copy fields.at("status").text()
+  if fields.at("dock").opt_text() is some(dock) {
+    text.add(" {dock} {fields.at("start").text()[11..16]}-{fields.at("end").text()[11..16]}")
+  }
+
+  revision = fields.at("revision").opt_int() else return text
+  if fields.at("reason").opt_text() is some(reason) { text.add(" ({reason})") }
+  "r{revision} {text}"
+}
 
 // Hands over the turn, and takes all that's owed until the session ends, however it does.
 pub fn Supplier.collect(self) -> Collected {
