@@ -4,115 +4,22 @@ import json
 import runtime
 import sha256
 import tasks
-import time
 import server/scenarios {
   checkpoint, close, kill, power_loss, send_sigterm, set_disk_fault, start, stored_rows, wait,
   write_bytes, write_bytes_until,
 }
-import ./supplier {
+import ./scenes/helpers {
+  cancellation, demo_config, docks_named, Exit, four_sessions, is_archived, leave, long_file, names,
+  notice, offered, old_reply, owe_reply, race, respond, Response, ask_to_resume,
+  restart_on_old_store, restart_with, retirement, retirements, sender, set_clock, sha256_of, submit,
+  try_at_once, try_to_send, try_to_start, visit, with_digest, with_server,
+}
+import ./scenes/supplier {
   bolt_signed_in, Collected, data_buffer, eerp, efid, File, framed, is_one, sfpa, signed_in, ssid,
-  summary, usual_terms, Supplier, Taken,
+  summary, Supplier,
 }
 
 with scenarios
-
-// The demo's docks and times, with two partners. The limits are ACME's, and are given as JSON.
-fn demo_config(max_bookings: Str? = none, max_offers: Str? = none) -> Text {
-  var limits = ""
-  if max_bookings is some(limit) { limits.add(", \"max_bookings\": {limit}") }
-  if max_offers is some(limit) { limits.add(", \"max_offers\": {limit}") }
-  config_without_limits.replace(`"HELLO"`, `"HELLO"` + limits)
-}
-
-const config_without_limits = `
-  {
-    "code": "DEPOT",
-    "partners": [
-      {"code": "ACME", "password": "ANVIL", "our_password": "HELLO"},
-      {"code": "BOLT", "password": "NUT", "our_password": "HOWDY"}
-    ],
-    "time_zone": "Europe/Berlin",
-    "minutes_per_truck": 10,
-    "minutes_per_pallet": 2,
-    "docks": [
-      {"name": "Van bay", "max_pallets": 6, "hours": [
-        {"days": ["mon", "tue", "wed", "thu", "fri"], "from": "08:00", "to": "16:00"}]},
-      {"name": "Dock 1", "max_pallets": 33, "hours": [
-        {"days": ["mon", "tue", "wed", "thu", "fri"], "from": "06:00", "to": "18:00"},
-        {"days": ["sun"], "from": "22:00", "to": "06:00"}]}
-    ]
-  }
-  `
-
-// A scene begins on Wednesday 6 January 2027 at 12:00 UTC, six days before its trucks come.
-fn with_server(config: Str = demo_config(), autostart: Bool = true, scene: fn()) {
-  scenarios.run(
-    main,
-    autostart,
-    settings: ["--listen", "127.0.0.1:8090", "--config", "warehouse.json", "--data", "data"],
-    files: [("warehouse.json", config)],
-    () => {
-      set_clock("2027-01-06T12:00:00Z")
-      scene()
-    },
-  )
-}
-
-fn set_clock(text: Str) {
-  moment = time.parse(text) else panic("that's a time")
-  scenarios.move_clock(moment - Moment.from_ms(checkpoint().at))
-}
-
-// Starts the server, after stopping it if it's running. Returns its exit code, if it ends without
-// listening.
-fn try_to_start(config: Str? = none, settings: [Text] = []) -> Int? {
-  if config is some(text) { scenarios.write_file("warehouse.json", text) }
-  since = checkpoint()
-  start(settings)
-  failure = since.exit_codes().filter(code => code != 0).first()
-  expect since.output().contains("listening") == (failure is none)
-  failure
-}
-
-fn restart_with(config: Str) { expect try_to_start(config) is none }
-
-// A notice for a truck that arrives on Tuesday 12 January, at this time.
-fn notice(shipment: Str, revision: Int? = none, pallets: Int = 12, at: Str = "07:10:00Z") -> Text {
-  field = if revision is some(number) { "\"revision\":{number}," } else { "" }
-  "\{\"shipment\":\"{shipment}\",{field}\"pallets\":{pallets},\"arrival\":\"2027-01-12T{at}\","
-    + `"items":[{"sku":"ANVIL","quantity":3}]}`
-}
-
-fn cancellation(shipment: Str, revision: Int) -> Text {
-  "\{\"shipment\": \"{shipment}\", \"revision\": {revision}, \"cancel\": true}"
-}
-
-// Sends a file under the next name of N1, N2 and so on, takes its receipt, and returns the summary
-// of its reply. `now` is the time on 12 January at which the file ends.
-fn submit(content: Str, is_bolt: Bool = false, now: Str? = none) -> Text {
-  file = File("N{stored_rows("files").size + 1}", content)
-  caller = if is_bolt { bolt_signed_in(file.name) } else { signed_in(file.name) }
-  caller.begin_file(file)
-  if now is some(clock) { set_clock("2027-01-12T{clock}Z") }
-  expect caller.say(efid(content.size)) == ["4Y"]
-  collected = caller.collect()
-  expect collected.receipts == [file.name] and collected.replies.size == 1
-  summary(collected.replies[0])
-}
-
-// Ends each file in a session of its own, all at once. Returns the replies' summaries, in order.
-fn race(contents: [Text]) -> List<Text> {
-  files = List.filled_by(contents.size, i => File("RACER{i}", contents[i]))
-  for file in files { signed_in(file.name).begin_file(file) }
-  answers = simulate(
-    only: [],
-    () => tasks.map(files, file => Supplier { name: file.name }.say(efid(file.content.size))),
-  )
-  expect answers.all(answer => answer == ["4Y"])
-  collected = signed_in("collector").collect()
-  expect collected.receipts.sorted() == files.map(file => file.name)
-  collected.summaries()
-}
 
 // ## Sessions
 
@@ -189,11 +96,6 @@ test "a caller that isn't let in hears the same whatever the passwords are" {
   })
 }
 
-// Makes that many calls at once as ACME, and returns the first three characters of each answer.
-fn try_at_once(batch: Str, count: Size, password: Str) -> List<Text> {
-  tasks.map_index(count, i => Supplier { name: "{batch} {i}", password }.open()[0][..3])
-}
-
 test "after 30 wrong passwords even the right one is refused, until a try comes back in 2 s" {
   with_server(() => {
     for _ in 0..10 {
@@ -240,8 +142,6 @@ test "a silent partner is timed out, and a shutdown doesn't wait for one" {
 
 const too_many_sessions = "F08017too many sessions\r"
 
-fn four_sessions(batch: Str) -> List<Supplier> { List.filled_by(4, i => signed_in("{batch} {i}")) }
-
 test "a partner's fifth session is refused, and it has four again however the others end" {
   with_server(() => {
     held = four_sessions("first")
@@ -270,17 +170,6 @@ test "of sign-ins that race, just four get in" {
     answers = simulate(only: [], () => try_at_once("racer", 6, "ANVIL"))
     expect answers.sorted() == ["F08", "F08", "X5D", "X5D", "X5D", "X5D"]
   })
-}
-
-type Exit = says_goodbye | hangs_up | gives_up_turn | breaks_protocol
-
-fn leave(caller: Supplier, exit: Exit) {
-  match exit {
-    :says_goodbye => { _ = write_bytes(caller.name, framed("F00000\r"), 100ms) }
-    :hangs_up => close(caller.name)
-    :gives_up_turn => expect is_one(caller.say("R"), "F")
-    :breaks_protocol => expect is_one(caller.say("?"), "F01")
-  }
 }
 
 // Leaves a session with a block that the server hasn't kept yet.
@@ -520,17 +409,6 @@ test "whatever strangers send and when, the log has just the lines that a plain 
 
 // ## Receiving files
 
-// A file in which no two blocks are alike.
-fn long_file(name: Str, size: Size) -> File {
-  File { name, content: List.filled_by(size, n => "{n},").join("").first_bytes(size) }
-}
-
-fn sha256_of(file: File) -> Text { codec.hex(sha256.sha256(file.content)) }
-
-fn is_archived(file: File) -> Bool {
-  scenarios.read_file("data/notices/{sha256_of(file)}") == file.content
-}
-
 test "a file of any size is stored as it was sent, and outlasts a power failure" {
   with_server(() => {
     files = [0, 1, 3000, 7001].map(size => long_file("F{size}", size))
@@ -593,8 +471,6 @@ test "a file with the wrong size or digest isn't stored, and can be sent again" 
     expect is_one(acme.send_file(described), "4")
   })
 }
-
-fn with_digest(file: File) -> File { File { ..file, description: "sha256:{sha256_of(file)}" } }
 
 test "a notice that reuses a stored file's name and stamp isn't told that it's already stored" {
   with_server(() => {
@@ -671,9 +547,6 @@ test "whatever numbers a partner gives for a file, it's answered" (digits: Digit
 
 // ## Receipts
 
-// A supplier that only sends, and so is given receipts and no files.
-fn sender(name: Str) -> Supplier { signed_in(name, "02000SNYN003N") }
-
 test "the server asks for the turn, sends the receipt, and hands the turn back" {
   with_server(() => {
     acme = sender("acme")
@@ -736,11 +609,6 @@ test "a file that's unfinished, or that couldn't be saved, gets no receipt" {
 
 // ## Restarts
 
-fn restart_answer(name: Str, file: File, restart: Int) -> List<Text> {
-  acme = sender(name)
-  acme.say(acme.sfid(file, restart))
-}
-
 test "a dropped file resumes from the last whole block that both sides have" {
   with_server(() => {
     file = long_file("F", 9000)
@@ -750,8 +618,8 @@ test "a dropped file resumes from the last whole block that both sides have" {
     close("first")
     wait(1s)
 
-    expect restart_answer("ahead", file, 8) == [sfpa(4)]
-    expect restart_answer("behind", file, 3) == [sfpa(3)]
+    expect ask_to_resume("ahead", file, 8) == [sfpa(4)]
+    expect ask_to_resume("behind", file, 3) == [sfpa(3)]
     expect sender("last").send_file(file, restart: 8) == ["4Y"]
     expect is_archived(file)
     expect stored_rows("uploads.blocks").is_empty()
@@ -765,12 +633,12 @@ test "what was given credit outlasts a power failure, and the rest outlasts a sh
     power_loss()
     start([])
     expect stored_rows("uploads.blocks").size == 2
-    expect restart_answer("second", file, 8) == [sfpa(2)]
+    expect ask_to_resume("second", file, 8) == [sfpa(2)]
 
     expect Supplier { name: "second" }.send_data(file.content.bytes[2048..4048])
     send_sigterm()
     start([])
-    expect restart_answer("third", file, 8) == [sfpa(3)]
+    expect ask_to_resume("third", file, 8) == [sfpa(3)]
   })
 }
 
@@ -780,14 +648,14 @@ test "a partner that ends its session in the middle of a file can resume it" {
     first = sender("first")
     first.begin_file(file, 5000)
     expect first.say("F05000\r") == []
-    expect restart_answer("second", file, 8) == [sfpa(4)]
+    expect ask_to_resume("second", file, 8) == [sfpa(4)]
   })
 }
 
 test "a file starts again if it has changed, or if restarts weren't agreed" {
   with_server(() => {
     sender("first").begin_file(long_file("F", 9000), 3000)
-    expect restart_answer("longer", long_file("F", 12_000), 2) == [sfpa(0)]
+    expect ask_to_resume("longer", long_file("F", 12_000), 2) == [sfpa(0)]
 
     file = long_file("G", 9000)
     sender("second").begin_file(file, 3000)
@@ -800,7 +668,7 @@ test "a file starts again if its format has changed" {
   with_server(() => {
     file = long_file("F", 9000)
     sender("first").begin_file(file, 3000)
-    expect restart_answer("same", file, 2) == [sfpa(2)]
+    expect ask_to_resume("same", file, 2) == [sfpa(2)]
     acme = sender("text")
     expect acme.say(acme.sfid(file, restart: 2).replace(" U0", " T0")) == [sfpa(0)]
   })
@@ -818,7 +686,7 @@ test "a file doesn't resume from the blocks of another partner, name, date or ti
 
     bolt = bolt_signed_in("bolt")
     expect bolt.say(bolt.sfid(file, restart: 2)) == [sfpa(0)]
-    expect restart_answer("same", file, 2) == [sfpa(2)]
+    expect ask_to_resume("same", file, 2) == [sfpa(2)]
   })
 }
 
@@ -864,7 +732,7 @@ test "a session that lingers can't add to a file that another has taken over" {
     file = long_file("F", 9000)
     lingering = sender("lingering")
     lingering.begin_file(file, 3000)
-    expect restart_answer("second", file, 2) == [sfpa(2)]
+    expect ask_to_resume("second", file, 2) == [sfpa(2)]
     expect lingering.send_data("x".repeat(3000))
 
     expect sender("third").send_file(file, restart: 8) == ["4Y"]
@@ -979,12 +847,6 @@ test "a new config moves no booking, and applies to the next" {
   })
 }
 
-fn docks_named(small: Str, large: Str) -> Text {
-  demo_config()
-    .replace(`"Van bay", "max_pallets": 6,`, "\"{small}\", \"max_pallets\": 6,")
-    .replace(`"Dock 1", "max_pallets": 33,`, "\"{large}\", \"max_pallets\": 33,")
-}
-
 test "a dock can't be renamed while a truck is still due at it, since it would look empty" {
   with_server(() => {
     expect submit(notice("S1")) == "r1 booked Dock 1 07:10-07:44"
@@ -1018,21 +880,6 @@ test "the server runs just if every slot that isn't over is at a dock in its con
     may_run = is_over or small == "Dock 1" or large == "Dock 1"
     expect try_to_start(docks_named(small, large)) == if may_run { none } else { some(2) }
   })
-}
-
-// Leaves one reply owed, and no receipt.
-fn owe_reply(name: Str) {
-  acme = sender("sending {name}")
-  expect acme.send_file(File(name, notice(name))) == ["4Y"]
-  expect acme.collect() == Collected { receipts: [name] }
-}
-
-// Returns a session in which a reply has just been offered, and that offer.
-fn offered(name: Str, terms: Str = usual_terms) -> (Supplier, Text) {
-  acme = signed_in(name, terms)
-  heard = acme.say("R")
-  expect is_one(heard, "HSLOT-")
-  (acme, heard[0])
 }
 
 test "a reply is sent within the credit and the buffer size that were agreed" {
@@ -1180,7 +1027,7 @@ test "a partner hears the same whatever another has sent, and takes nothing that
       collected = signed_in("acme").collect()
       expect collected.receipts == ["N1"]
       expect collected.summaries() == ["r1 booked Dock 1 07:10-07:44"]
-      expect restart_answer("resumed", long_file("PART", 9000), 2) == [sfpa(2)]
+      expect ask_to_resume("resumed", long_file("PART", 9000), 2) == [sfpa(2)]
     }
   })
 }
@@ -1384,17 +1231,6 @@ test "the log gives each valid file's revision, and any slot that it gave up" {
   })
 }
 
-// The last build without revisions wrote this store. It booked A1 for the file N1, and still owes
-// the receipt and this reply.
-const old_store = embed "golden/before_revisions/"
-const old_reply = `{"file":"N1","sha256":"db274029a9f881cfb43ca24c5b7c515edf09aa371d5f104877af92ab8b56dbed","status":"booked","shipment":"A1","dock":"Dock 1","start":"2027-01-12T07:10:00.000Z","end":"2027-01-12T07:44:00.000Z"}`
-
-fn restart_on_old_store() {
-  send_sigterm()
-  for (name, bytes) in old_store { scenarios.write_file("data/{name}", bytes) }
-  start([])
-}
-
 test "a shipment from before revisions is at 1, and the reply that it's owed is unchanged" {
   with_server(demo_config(max_bookings: "2"), () => {
     restart_on_old_store()
@@ -1503,13 +1339,6 @@ test "whichever of the store's files are lost, the server keeps its slots or exi
 }
 
 // ## Races and faults
-
-// Signs in and sends a file, as far as the server lets it. Returns the server's last answer.
-fn try_to_send(name: Str, file: File, restart: Int = 0) -> List<Text> {
-  acme = Supplier { name }
-  answer = acme.open()
-  if is_one(answer, "X") { acme.send_file(file, restart) } else { answer }
-}
 
 test "trucks that are announced at once get slots one after another" {
   with_server(() => {
@@ -1711,23 +1540,6 @@ test "a count rises only under max_offers, and is stored only for as long as its
   })
 }
 
-// Sends a notice for each shipment, in a file that's named after it, and sends no receipts.
-fn visit(caller: Supplier, shipments: [Str] = []) -> List<Taken> {
-  for name in shipments { expect caller.send_file(File(name, notice(name))) == ["4Y"] }
-
-  caller.collect_silently()
-}
-
-fn names(taken: [Taken]) -> List<Text> { taken.map(reply => reply.name) }
-
-fn stops(since: scenarios.Checkpoint) -> List<Text> {
-  since.log_lines().filter(line => line.contains("stopped offering"))
-}
-
-fn stop(number: Int, count: Int) -> Text {
-  "stopped offering SLOT-{number} to ACME after offer {count}"
-}
-
 test "each reply is offered max_offers times, and without that setting in every session" {
   with_server(demo_config(max_offers: "2"), () => {
     since = checkpoint()
@@ -1741,7 +1553,7 @@ test "each reply is offered max_offers times, and without that setting in every 
     bolts = visit(bolt_signed_in("bolt 1"), ["B1"])
     expect names(bolts) == ["SLOT-1"] and bolts[0].content.contains("B1")
     for count in 2..=5 { expect visit(bolt_signed_in("bolt {count}")) == bolts }
-    expect stops(since) == [stop(1, count: 2), stop(2, count: 2)]
+    expect retirements(since) == [retirement(1, count: 2), retirement(2, count: 2)]
   })
 }
 
@@ -1758,31 +1570,18 @@ test "a reply's count outlasts a crash, and so does its retirement" {
   })
 }
 
-type Response = accepts | takes_turn | asks_retry | refuses_end
-
-// Answers the offer that was just made, and returns what the server says next.
-fn respond(caller: Supplier, response: Response) -> List<Text> {
-  if response is not :asks_retry { expect caller.read_reply() is not none }
-  caller.say(match response {
-    :accepts => "4N"
-    :takes_turn => "4Y"
-    :asks_retry => "312Y000"
-    :refuses_end => "511000"
-  })
-}
-
 test "an offer counts, and can be the last, however the partner answers it" {
   with_server(demo_config(max_offers: "3"), () => {
     since = checkpoint()
     owe_reply("A1")
     for index, response in [Response.asks_retry, :refuses_end, each(Response.all)] {
-      expect stops(since) == []
+      expect retirements(since) == []
       (acme, _) = offered("session {index}")
       expect respond(acme, response) == ["R"] and acme.say("R") == ["F00000\r"]
     }
 
     expect visit(signed_in("fourth")) == []
-    expect stops(since) == [stop(1, count: 3)] and stored_rows("offers").is_empty()
+    expect retirements(since) == [retirement(1, count: 3)] and stored_rows("offers").is_empty()
   })
 }
 
@@ -1802,7 +1601,7 @@ test "a receipt or a refusal for good ends a reply with no line, and a late rece
 
     third = signed_in("third")
     expect third.say(eerp(last)) == ["P"] and visit(third) == []
-    expect stops(since) == [stop(3, count: 2)]
+    expect retirements(since) == [retirement(3, count: 2)]
   })
 }
 
@@ -1836,9 +1635,9 @@ test "an old reply starts at 0, and a new setting neither retires it nor brings 
     }
 
     restart_with(demo_config(max_offers: "2"))
-    expect stops(since) == [] and names(visit(signed_in("fourth"))) == ["SLOT-1"]
+    expect retirements(since) == [] and names(visit(signed_in("fourth"))) == ["SLOT-1"]
     restart_with(demo_config())
-    expect visit(signed_in("fifth")) == [] and stops(since) == [stop(1, count: 4)]
+    expect visit(signed_in("fifth")) == [] and retirements(since) == [retirement(1, count: 4)]
   })
 }
 
@@ -1851,7 +1650,7 @@ test "a count stands still while there's no max_offers" {
       expect visit(signed_in("session {index}")) == first
     }
 
-    expect visit(signed_in("last")) == [] and stops(since) == [stop(1, count: 3)]
+    expect visit(signed_in("last")) == [] and retirements(since) == [retirement(1, count: 3)]
   })
 }
 
@@ -1886,8 +1685,8 @@ test "a last offer that's cut short counts, but leaves its reply owed" {
     if has_read { expect crashed.read_reply() is not none }
     if each(false, true) { power_loss() } else { send_sigterm() }
     start([])
-    expect stops(since) == [] and names(visit(signed_in("whole"))) == ["SLOT-1"]
-    expect visit(signed_in("later")) == [] and stops(since) == [stop(1, count: 6)]
+    expect retirements(since) == [] and names(visit(signed_in("whole"))) == ["SLOT-1"]
+    expect visit(signed_in("later")) == [] and retirements(since) == [retirement(1, count: 6)]
   })
 }
 
@@ -1899,7 +1698,7 @@ test "sessions that race may pass the limit, but lose no count and log one line"
     taken = simulate(only: [], () => tasks.map(racers, racer => visit(racer)))
     count = taken.sum(replies => replies.size)
     expect taken.all(replies => replies.size <= 1) and count >= 2
-    expect visit(signed_in("later")) == [] and stops(since) == [stop(1, count)]
+    expect visit(signed_in("later")) == [] and retirements(since) == [retirement(1, count)]
     expect stored_rows("offers").is_empty()
   })
 }
@@ -1911,12 +1710,12 @@ test "of offers that overlap, only one that reached the limit retires the reply"
     held = List.filled_by(4, i => offered("session {i}").0)
     expect respond(held[0], :asks_retry) == ["R"]
     close(held[1].name)
-    expect stops(since) == []
-    expect respond(held[2], :accepts) == ["R"] and stops(since) == [stop(1, count: 4)]
+    expect retirements(since) == []
+    expect respond(held[2], :accepts) == ["R"] and retirements(since) == [retirement(1, count: 4)]
     expect visit(signed_in("later")) == []
 
     // An offer that was already made is still carried through.
-    expect respond(held[3], :accepts) == ["R"] and stops(since) == [stop(1, count: 4)]
+    expect respond(held[3], :accepts) == ["R"] and retirements(since) == [retirement(1, count: 4)]
   })
 }
 
@@ -1935,7 +1734,7 @@ test "a reply whose receipt overtakes its last offer gets no line, and leaves no
     }
 
     expect respond(last, :accepts) == ["R"] and visit(signed_in("later")) == []
-    expect stops(since) == [] and stored_rows("offers").is_empty()
+    expect retirements(since) == [] and stored_rows("offers").is_empty()
   })
 }
 
@@ -1967,7 +1766,7 @@ test "when memory is too full for a new file, partners still collect, and offers
     expect summary(reply) == "r1 booked Dock 1 07:10-07:44"
     expect first.say("4N") == ["R"] and visit(first) == []
     expect visit(signed_in("second")).map(taken => taken.content) == [reply]
-    expect visit(signed_in("third")) == [] and stops(since) == [stop(1, count: 2)]
+    expect visit(signed_in("third")) == [] and retirements(since) == [retirement(1, count: 2)]
     for count in 1..=3 {
       expect names(visit(bolt_signed_in("bolt {count}"))) == ["SLOT-1"]
     }
@@ -1983,7 +1782,7 @@ test "however high its count gets, a reply can be ended in any way while memory 
 
     (acme, _) = offered("last")
     second = respond(acme, :accepts)[0]
-    expect second.starts_with("HSLOT-2") and stops(since) == [stop(1, count: 131)]
+    expect second.starts_with("HSLOT-2") and retirements(since) == [retirement(1, count: 131)]
     expect is_one(respond(acme, :accepts), "HSLOT-3")
     expect acme.say("399N000") == ["R"] and acme.say(eerp(second)) == ["P"]
     expect visit(signed_in("later")) == [] and stored_rows("offers").is_empty()
@@ -2048,7 +1847,7 @@ test "offers and the log match a plain model, whatever the partner, config and m
             heard = respond(acme, response)
             if heard == ["R"] { heard = acme.say("R") }
             if limit is some(most) and counts.get(number) is some(count) and count >= most {
-              lines.push(stop(number, count))
+              lines.push(retirement(number, count))
               counts.retain((owed, _) => owed != number)
             }
           }
@@ -2070,7 +1869,7 @@ test "offers and the log match a plain model, whatever the partner, config and m
       }
 
       close(acme.name)
-      expect stops(since) == lines
+      expect retirements(since) == lines
     }
   })
 }
