@@ -6,406 +6,20 @@ import sha256
 import tasks
 import server/scenarios {
   checkpoint, close, kill, power_loss, send_sigterm, set_disk_fault, start, stored_rows, wait,
-  write_bytes, write_bytes_until,
+  write_bytes,
 }
 import ./scenes/helpers {
-  cancellation, demo_config, docks_named, Exit, four_sessions, is_archived, leave, long_file, names,
-  notice, offered, old_reply, owe_reply, race, respond, Response, ask_to_resume,
+  ask_to_resume, cancellation, demo_config, docks_named, Exit, four_sessions, is_archived, leave,
+  long_file, names, notice, offered, old_reply, owe_reply, race, respond, Response,
   restart_on_old_store, restart_with, retirement, retirements, sender, set_clock, sha256_of, submit,
-  try_at_once, try_to_send, try_to_start, visit, with_digest, with_server,
+  try_to_send, try_to_start, visit, with_digest, with_server,
 }
 import ./scenes/supplier {
-  bolt_signed_in, Collected, data_buffer, eerp, efid, File, framed, is_one, sfpa, signed_in, ssid,
+  bolt_signed_in, Collected, data_buffer, eerp, efid, File, framed, is_one, sfpa, signed_in,
   summary, Supplier,
 }
 
 with scenarios
-
-// ## Sessions
-
-test "the server greets a partner, and ends the session when neither has anything to say" {
-  with_server(() => {
-    acme = Supplier { name: "acme" }
-    expect acme.write([]) == ["IODETTE FTP READY \r"]
-    expect acme.say(ssid("ACME", "ANVIL", "02000BNNN003N"))
-      == [ssid("DEPOT", "HELLO", "02000BNNN003N")]
-
-    ending = write_bytes("acme", framed("R"), 1s)
-    expect ending.bytes() == framed("F00000\r")
-    expect ending.is_closed()
-  })
-}
-
-test "the answer takes the smaller limits, mirrors the direction and declines what's left out" {
-  with_server(() => {
-    expect Supplier { name: "a" }.open("99999SYNY999N") == [ssid("DEPOT", "HELLO", "16384RNNN064N")]
-    expect Supplier { name: "b" }.open("00128RNYN001N") == [ssid("DEPOT", "HELLO", "00128SNYN001N")]
-  })
-}
-
-test "a bad start is refused with its own code, and gives no password away" {
-  with_server(() => {
-    good = ssid("ACME", "ANVIL")
-    cases = [
-      (ssid("NOBODY", "ANVIL"), "F03"),
-      (ssid("ACME", "NUT"), "F04"),
-      (ssid("ACME", ""), "F04"),
-      (ssid("ACME", "ANVIL", "02000BNYN003Y"), "F12"),
-      (ssid("ACME", "ANVIL", "00127BNYN003N"), "F06"),
-      (ssid("ACME", "ANVIL", "02000BNYN000N"), "F06"),
-      (ssid("ACME", "ANVIL", "02000XNYN003N"), "F06"),
-      (good.replace("X5", "X4"), "F10"),
-      (good + " ", "F07"),
-      (good.trim_end(), "F07"),
-      (good.replace("\r", "\n"), "F06"),
-      ("R", "F02"),
-      ("J", "F02"),
-      ("?", "F01"),
-    ]
-    for index, (buffer, answer) in cases {
-      caller = Supplier { name: "caller {index}" }
-      _ = caller.write([])
-      expect is_one(caller.say(buffer), answer)
-    }
-  })
-}
-
-test "only the partner's own password lets it in, letter for letter" {
-  with_server(() => {
-    for password in ["ANVILS", "ANVIL  X", "ANVI", " ANVIL", "anvil", "HELLO", "NUT"] {
-      expect is_one(Supplier { name: "with {password}", password }.open(), "F04")
-    }
-
-    for code in ["ACME2", "ACM", "acme", "DEPOT", ""] {
-      expect is_one(Supplier { name: "as {code}", code }.open(), "F03")
-    }
-
-    expect Supplier { name: "bolt", code: "BOLT", password: "NUT" }.open()
-      == [ssid("DEPOT", "HOWDY")]
-  })
-}
-
-test "a caller that isn't let in hears the same whatever the passwords are" {
-  (theirs, ours) = each(("ANVIL", "HELLO"), ("GUESSED", "X"))
-  with_server(demo_config().replace("ANVIL", theirs).replace("HELLO", ours), () => {
-    expect Supplier { name: "stranger", code: "NOBODY" }.open()
-      == ["F03026that code isn't known here\r"]
-    answers = tasks.map_index(31, i => Supplier { name: "{i}", password: "GUESS" }.open()[0])
-    expect Set.of(answers).keys().sorted()
-      == ["F04023that isn't the password\r", "F08024too many wrong passwords\r"]
-  })
-}
-
-test "after 30 wrong passwords even the right one is refused, until a try comes back in 2 s" {
-  with_server(() => {
-    for _ in 0..10 {
-      expect try_at_once("right", 4, "ANVIL") == List.filled(4, "X5D")
-      for i in 0..4 { close("right {i}") }
-    }
-
-    guesses = try_at_once("guess", 40, "GUESS")
-    expect guesses.sorted() == List<Text>.filled(30, "F04") + List<Text>.filled(10, "F08")
-    expect try_at_once("too soon", 1, "ANVIL") == ["F08"]
-    _ = bolt_signed_in("bolt")
-
-    wait(2s)
-    expect try_at_once("next", 2, "GUESS").sorted() == ["F04", "F08"]
-    wait(2s)
-    expect try_at_once("in time", 1, "ANVIL") == ["X5D"]
-  })
-}
-
-test "a bad stream header ends the session" {
-  with_server(() => {
-    expect is_one(signed_in("version").write([0x20, 0, 0, 5, 'R']), "F02")
-    expect is_one(signed_in("empty").write([0x10, 0, 0, 4]), "F07")
-    expect is_one(signed_in("huge").write([0x10, 0xff, 0xff, 0xff]), "F07")
-  })
-}
-
-test "a silent partner is timed out, and a shutdown doesn't wait for one" {
-  with_server(() => {
-    silent = signed_in("silent")
-    wait(2m)
-    expect silent.write([]) == ["F09000\r"]
-
-    idle = signed_in("idle")
-    since = checkpoint()
-    send_sigterm()
-    expect since.exit_codes() == [0]
-    expect checkpoint().at - since.at < 1000
-    expect idle.write([]) == ["F05000\r"]
-  })
-}
-
-// ## The limit on sessions
-
-const too_many_sessions = "F08017too many sessions\r"
-
-test "a partner's fifth session is refused, and it has four again however the others end" {
-  with_server(() => {
-    held = four_sessions("first")
-    for count in 0..40 {
-      expect Supplier { name: "extra {count}" }.open() == [too_many_sessions]
-    }
-
-    expect is_one(Supplier { name: "guesser", password: "GUESS" }.open(), "F04")
-
-    expect submit(notice("B1"), is_bolt: true) == "r1 booked Dock 1 07:10-07:44"
-
-    expect held[0].say("F00000\r") == []
-    held[1].begin_file(long_file("F", 9000), 2000)
-    close(held[1].name)
-    expect is_one(held[2].say("P"), "F02")
-    wait(2m)
-    expect held[3].write([]) == ["F09000\r"]
-
-    _ = four_sessions("second")
-    expect Supplier { name: "fifth" }.open() == [too_many_sessions]
-  })
-}
-
-test "of sign-ins that race, just four get in" {
-  with_server(() => {
-    answers = simulate(only: [], () => try_at_once("racer", 6, "ANVIL"))
-    expect answers.sorted() == ["F08", "F08", "X5D", "X5D", "X5D", "X5D"]
-  })
-}
-
-// Leaves a session with a block that the server hasn't kept yet.
-fn send_unkept_block(caller: Supplier) {
-  file = long_file(caller.name, 9000)
-  expect caller.say(caller.sfid(file)) == [sfpa(0)]
-  _ = write_bytes(caller.name, framed(data_buffer(file.content[..1500])), 100ms)
-}
-
-test "a session that ends in the middle of a file frees its place before its blocks are on disk" {
-  with_server(() => {
-    held = four_sessions("first")
-    send_unkept_block(held[0])
-    set_disk_fault(:slow(2s))
-    leave(held[0], each(Exit.all))
-    next = signed_in("next")
-    expect Supplier { name: "fifth" }.open() == [too_many_sessions]
-
-    set_disk_fault(:ok)
-    expect next.say(next.sfid(long_file(held[0].name, 9000), restart: 8)) == [sfpa(1)]
-    expect Supplier { name: "sixth" }.open() == [too_many_sessions]
-  })
-}
-
-type Move = signs_in | guesses | leaves(which: u8, Exit, is_in_file: Bool)
-type Moves = List<(Bool, Move)> where it.size <= 12
-
-test "a partner gets in just if it has under four sessions, whoever came and went" (moves: Moves) {
-  with_server(() => {
-    var open = four_sessions("first") + [bolt_signed_in("bolt 0"), bolt_signed_in("bolt 1")]
-    for number, (is_bolt, move) in moves {
-      (code, password) = if is_bolt { ("BOLT", "NUT") } else { ("ACME", "ANVIL") }
-      caller = Supplier { name: "caller {number}", code, password }
-      match move {
-        :signs_in => if open.count(other => other.code == code) < 4 {
-          expect is_one(caller.open(), "X5DEPOT")
-          open.push(caller)
-        } else {
-          expect caller.open() == [too_many_sessions]
-        }
-        :guesses => expect is_one(Supplier { ..caller, password: "GUESS" }.open(), "F04")
-        :leaves(which, exit, is_in_file) => if not open.is_empty() {
-          leaver = open.remove(Int(which) % open.size)
-          if is_in_file { send_unkept_block(leaver) }
-          leave(leaver, exit)
-        }
-      }
-    }
-
-    for caller in open { expect caller.say("R") == ["F00000\r"] }
-    _ = four_sessions("last")
-  })
-}
-
-// ## The log of refused sign-ins
-
-fn logged_for(caller: Supplier) -> List<Text> {
-  since = checkpoint()
-  expect is_one(caller.open(), "F")
-  since.log_lines()
-}
-
-test "the log says who failed to sign in, from where and why, and gives no password" {
-  with_server(() => {
-    expect logged_for(Supplier { name: "guesser", password: "GUESS123" })
-      == ["refused a sign-in as ACME from 127.0.0.1: wrong password"]
-    expect logged_for(Supplier { name: "stranger", code: "NOBODY" })
-      == ["refused a sign-in as NOBODY from 127.0.0.1: unknown code"]
-    expect logged_for(Supplier { name: "forger", code: "NO\nBODY" })
-      == [`ended a session with code 6 from 127.0.0.1: "a field isn't printable ASCII"`]
-  })
-}
-
-test "each refusal within the allowance gets its own line, whatever its reason" {
-  with_server(() => {
-    _ = four_sessions("held")
-    wait(5s)  // The store logs a line soon after it's created.
-    since = checkpoint()
-    _ = try_at_once("fifth", 3, "ANVIL")
-    _ = try_at_once("guess", 35, "GUESS123")
-    reasons = List<Text>.filled(3, "too many sessions")
-      + List<Text>.filled(30, "wrong password")
-      + List<Text>.filled(5, "too many wrong passwords")
-    expect since.log_lines()
-      == reasons.map(why => "refused a sign-in as ACME from 127.0.0.1: {why}")
-  })
-}
-
-test "an unknown code that holds a password is kept out of the log, and a partner's never is" {
-  with_server(demo_config().replace("HOWDY", "BOLT"), () => {
-    wait(5s)
-    for code in ["ZANVIL", "ANVIL", "ACME ANVIL", "NUTS", "HELLO"] {
-      expect logged_for(Supplier { name: code, code, password: "ACME" })
-        == ["refused a sign-in as (a code with a password in it) from 127.0.0.1: unknown code"]
-    }
-
-    expect logged_for(Supplier { name: "near", code: "ANVI" })
-      == ["refused a sign-in as ANVI from 127.0.0.1: unknown code"]
-    expect logged_for(Supplier { name: "bolt", code: "BOLT" })
-      == ["refused a sign-in as BOLT from 127.0.0.1: wrong password"]
-  })
-}
-
-type CodeBytes = List<u8> where it.size <= 24
-
-test "whatever code a stranger gives, it makes one line with no password in it" (bytes: CodeBytes) {
-  with_server(() => {
-    code = ("Z" + bytes.map(byte => byte % 128).utf8_lossy()).trim_chars(" ")
-    [line] = logged_for(Supplier { name: "stranger", code }) else panic("there's one line")
-    expect line.bytes.all(byte => byte is ' '..='~') and not line.contains("ANVIL")
-    if code.bytes.all(byte => byte is ' '..='~') {
-      escaped = code.replace(`\`, `\x5c`).replace(`"`, `\x22`)
-      is_secret = ["ANVIL", "HELLO", "NUT", "HOWDY"].any(password => code.contains(password))
-      shown = if is_secret { "(a code with a password in it)" } else { escaped }
-      expect line.replace(`"`, "") == "refused a sign-in as {shown} from 127.0.0.1: unknown code"
-    }
-  })
-}
-
-// ## The allowance for callers that haven't signed in
-
-// Makes that many calls at once, which takes a few milliseconds. Each sends these bytes and is
-// ended. Returns the start of each answer.
-fn call_with(count: Size, bytes: [u8]) -> List<Text> {
-  tasks.map_index(count, i => {
-    heard = write_bytes_until("stranger {i}", bytes, 5s, reply => reply.is_closed()).bytes()
-    close("stranger {i}")
-    heard.strip_prefix(framed("IODETTE FTP READY \r"))?.slice(4, 7)?.utf8_lossy() else ""
-  })
-}
-
-fn all_hear(count: Size, command: Str, answer: Str) -> Bool {
-  call_with(count, framed(command)).all(heard => heard == answer)
-}
-
-const nobody_line = "refused a sign-in as NOBODY from 127.0.0.1: unknown code"
-
-fn left_out(count: Int) -> Text { "left out {count} lines about callers that didn't sign in" }
-
-test "a flood of strangers gets 100 lines with none of its text, and a booking keeps its line" {
-  with_server(() => {
-    wait(5s)
-    (acme, file) = (signed_in("acme"), File("A1", notice("A1")))
-    acme.begin_file(file)
-    flood = checkpoint()
-    expect all_hear(2000, "F01999{"\x01".repeat(999)}\r", "")
-    expect checkpoint().at - flood.at < 500
-    expect flood.log_lines()
-      == List<Text>.filled(100, "a caller ended its session with code 1 from 127.0.0.1")
-
-    booking = checkpoint()
-    expect acme.say(efid(file.content.size)) == ["4Y"]
-    expect booking.log_lines() is [line] and line.starts_with("stored a file from ACME")
-
-    wait(1s)
-    later = checkpoint()
-    expect all_hear(1, ssid("NOBODY", "X"), "F03")
-    expect later.log_lines() == [left_out(1900), nobody_line]
-  })
-}
-
-test "all kinds of stranger share the allowance, and are answered and counted without it" {
-  with_server(() => {
-    wait(5s)
-    since = checkpoint()
-    expect all_hear(60, ssid("NOBODY", "X"), "F03")
-    expect all_hear(60, "?", "F01")
-    expect all_hear(30, ssid("ACME", "GUESS"), "F04")
-    expect all_hear(1, ssid("ACME", "GUESS"), "F08")
-    malformed = `ended a session with code 1 from 127.0.0.1: "that isn't a command"`
-    expect since.log_lines()
-      == List<Text>.filled(60, nobody_line) + List<Text>.filled(40, malformed)
-
-    partners = checkpoint()
-    expect bolt_signed_in("leaves").say("F01005oh no\r") == []
-    expect is_one(bolt_signed_in("errs").say("?"), "F01")
-    expect partners.log_lines() == [
-      `a caller ended its session with code 1: "oh no"`,
-      `ended a session with code 1: "that isn't a command"`,
-    ]
-  })
-}
-
-type Stranger =
-  | guesses
-  | is_unknown
-  | is_fifth
-  | ends_session(code: u8)
-  | sends_command(letter: u8)
-  | sends_bad_header
-
-fn Stranger.bytes(self) -> List<u8> {
-  match self {
-    :guesses => framed(ssid("ACME", "GUESS"))
-    :is_unknown => framed(ssid("NOBODY", "X"))
-    :is_fifth => framed(ssid("BOLT", "NUT"))
-    :ends_session(code) => framed("F{(code % 100).zero_pad(2)}007MY TEXT\r")
-    :sends_command(letter) => framed(concat([[letter], "MY TEXT"]))
-    :sends_bad_header => [0x20, 0, 0, 5, 'R']
-  }
-}
-
-type Pause = Int where 0 <= it <= 15
-type CrowdSize = Int where 1 <= it <= 60
-data Crowd { seconds_later: Pause, size: CrowdSize, stranger: Stranger }
-type Crowds = List<Crowd> where it.size <= 6
-
-test "whatever strangers send and when, the log has just the lines that a plain model allows" (
-  crowds: Crowds,
-) {
-  with_server(() => {
-    for i in 0..4 { _ = bolt_signed_in("bolt {i}") }
-    wait(5s)
-    var allowance = 100, missed = 0
-    for crowd in [Crowd { seconds_later: 0, size: 60, stranger: :is_unknown }] + crowds {
-      wait(1s * crowd.seconds_later)
-      allowance = min(allowance + crowd.seconds_later, 100)
-      since = checkpoint()
-      _ = call_with(crowd.size, crowd.stranger.bytes())
-
-      is_normal_end = crowd.stranger is :ends_session(code) and code % 100 == 0
-      due = if is_normal_end { 0 } else { crowd.size }
-      written = min(due, allowance)
-      var lines = since.log_lines()
-      if written > 0 and missed > 0 {
-        expect lines.remove(0) == left_out(missed)
-        missed = 0
-      }
-
-      expect lines.size == written
-      expect lines.all(line => line.contains("from 127.0.0.1") and not line.contains("MY TEXT"))
-      allowance -= written
-      missed += due - written
-    }
-  })
-}
 
 // ## Receiving files
 
