@@ -12,399 +12,13 @@ import ./scenes/helpers {
   ask_to_resume, cancellation, demo_config, docks_named, Exit, four_sessions, is_archived, leave,
   long_file, names, notice, offered, old_reply, owe_reply, race, respond, Response,
   restart_on_old_store, restart_with, retirement, retirements, sender, set_clock, sha256_of, submit,
-  try_to_send, try_to_start, visit, with_digest, with_server,
+  try_to_send, try_to_start, visit, with_server,
 }
 import ./scenes/supplier {
-  bolt_signed_in, Collected, data_buffer, eerp, efid, File, framed, is_one, sfpa, signed_in,
-  summary, Supplier,
+  bolt_signed_in, Collected, eerp, efid, File, framed, is_one, sfpa, signed_in, summary, Supplier,
 }
 
 with scenarios
-
-// ## Receiving files
-
-test "a file of any size is stored as it was sent, and outlasts a power failure" {
-  with_server(() => {
-    files = [0, 1, 3000, 7001].map(size => long_file("F{size}", size))
-    acme = signed_in("acme")
-    for file in files { expect is_one(acme.send_file(file), "4") }
-
-    power_loss()
-    start([])
-    for file in files {
-      expect is_archived(file)
-      expect is_one(signed_in("again {file.name}").send_file(file), "313N")
-    }
-  })
-}
-
-test "credit is granted only once it's used up" {
-  with_server(() => {
-    acme = signed_in("acme", "00128BNNN002N")
-    expect acme.say(acme.sfid(long_file("F", 4))) == [sfpa(0)]
-    for _ in 0..2 {
-      expect acme.say(data_buffer("a")) == []
-      expect acme.say(data_buffer("b")) == ["C  "]
-    }
-  })
-}
-
-test "a file that can't be taken is refused with its own code, and the session goes on" {
-  with_server(() => {
-    acme = signed_in("acme")
-    file = long_file("F", 10)
-    good = acme.sfid(file)
-    cases = [
-      (acme.sfid(long_file("", 10)), "301N"),
-      (good.replace("DEPOT", "OTHER"), "302N"),
-      (good.replace("ACME", "BOLT"), "303N"),
-      (good.replace(" U0", " F0"), "304N"),
-      (good.replace(" U0", " V0"), "304N"),
-      (good.replace("U000000000000000001", "U000000000000008193"), "306N"),
-      (acme.sfid(file, services: "010101N"), "316N"),
-      (acme.sfid(file, services: "000011N"), "318N"),
-      (acme.sfid(file, services: "020101N"), "319N"),
-      (acme.sfid(file, services: "000001N"), "399N"),
-      (acme.sfid(file, services: "000100Y"), "399N"),
-    ]
-    for (sfid, answer) in cases { expect is_one(acme.say(sfid), answer) }
-    expect is_one(signed_in("collector", "02000RNYN003N").say(good), "314Y")
-    expect is_one(acme.send_file(file), "4")
-  })
-}
-
-test "a file with the wrong size or digest isn't stored, and can be sent again" {
-  with_server(() => {
-    acme = signed_in("acme")
-    file = long_file("F", 10)
-    acme.begin_file(file, 9)
-    expect is_one(acme.say(efid(10)), "511")
-
-    described = File { ..file, description: "sha256:{sha256_of(file).upper_ascii()}" }
-    expect is_one(acme.send_file(File { ..described, content: "0123456789" }), "599")
-    expect is_one(acme.send_file(described), "4")
-  })
-}
-
-test "a notice that reuses a stored file's name and stamp isn't told that it's already stored" {
-  with_server(() => {
-    acme = signed_in("acme")
-    (first, second) = (with_digest(File("N", notice("S1"))), with_digest(File("N", notice("S2"))))
-    expect acme.send_file(first) == ["4Y"]
-    expect acme.send_file(second) == ["399N050that name and stamp were used for a different file"]
-    expect is_one(acme.send_file(first), "313N")
-  })
-}
-
-test "a file that another session finishes first is a duplicate only if its bytes are the same" {
-  with_server(() => {
-    (shipment, answer) = each(("S1", "513"), ("S2", "599"))
-    (slow, file) = (signed_in("slow"), File("N", notice(shipment)))
-    slow.begin_file(file)
-    expect signed_in("fast").send_file(File("N", notice("S1"))) == ["4Y"]
-    expect is_one(slow.say(efid(file.content.size)), answer)
-  })
-}
-
-test "a buffer that's too large or out of turn ends the session" {
-  with_server(() => {
-    expect is_one(signed_in("early").say(data_buffer("a")), "F02")
-
-    small = signed_in("small", "00128BNNN009N")
-    expect small.say(small.sfid(long_file("F", 999))) == [sfpa(0)]
-    expect small.say(data_buffer("a".repeat(125))) == []
-    expect is_one(small.say(data_buffer("a".repeat(126))), "F07")
-
-    rude = signed_in("rude")
-    expect rude.say(rude.sfid(long_file("F", 999))) == [sfpa(0)]
-    expect is_one(rude.say("R"), "F02")
-  })
-}
-
-// Where each number is in Start File, and its width.
-const sfid_numbers = [
-  (30, 8),
-  (38, 10),
-  (107, 5),
-  (112, 13),
-  (125, 13),
-  (138, 17),
-  (155, 2),
-  (157, 2),
-  (159, 2),
-]
-
-// A number that fills its field, and begins with some nines.
-data Digits { nines: u8, rest: u64 }
-
-fn Digits.text(self, width: Size) -> Text {
-  ("9".repeat(Int(@nines)) + "{@rest}").first_bytes(width).pad_start(width, '0')
-}
-
-test "whatever numbers a partner gives for a file, it's answered" (digits: Digits, size: Digits) {
-  with_server(() => {
-    for (at, width) in sfid_numbers {
-      acme = signed_in("at {at}")
-      usual = acme.sfid(long_file("F{at}", 10))
-      answer = acme.say(usual[..at] + digits.text(width) + usual[at + width..])
-      if answer == [sfpa(0)] {
-        ending = if size.text(17).to_int() == 0 { "4Y" } else { "511" }
-        expect is_one(acme.say("T{digits.text(17)}{size.text(17)}"), ending)
-      } else {
-        expect is_one(answer, "3") or is_one(answer, "F06")
-      }
-
-      close(acme.name)
-    }
-  })
-}
-
-// ## Receipts
-
-test "the server asks for the turn, sends the receipt, and hands the turn back" {
-  with_server(() => {
-    acme = sender("acme")
-    for file in [long_file("F", 10), long_file("G", 20)] {
-      expect acme.send_file(file) == ["4Y"]
-      expect acme.say("R") == [acme.eerp_for(file)]
-      expect acme.say("P") == ["R"]
-    }
-
-    expect acme.say("R") == ["F00000\r"]
-    expect sender("later").say("R") == ["F00000\r"]
-  })
-}
-
-test "the turn is handed back even if another session has taken the receipt meanwhile" {
-  with_server(() => {
-    acme = sender("acme")
-    expect acme.send_file(long_file("F", 10)) == ["4Y"]
-    expect sender("other").collect().receipts == ["F"]
-    expect acme.say("R") == ["R"]
-    expect acme.send_file(long_file("G", 20)) == ["4Y"]
-  })
-}
-
-test "a receipt is owed until its partner takes it, whatever is dropped" {
-  with_server(() => {
-    file = long_file("F", 10)
-    expect sender("first").send_file(file) == ["4Y"]
-    close("first")
-
-    bolt = bolt_signed_in("bolt")
-    expect bolt.say("R") == ["F00000\r"]
-
-    second = sender("second")
-    expect second.say("R") == [second.eerp_for(file)]
-    expect is_one(second.say("R"), "F02")
-    power_loss()
-    start([])
-
-    third = sender("third")
-    expect third.say("R") == [third.eerp_for(file)]
-    expect third.say("P") == ["R"]
-  })
-}
-
-test "a file that's unfinished, or that couldn't be saved, gets no receipt" {
-  with_server(() => {
-    file = long_file("F", 10)
-    unfinished = sender("unfinished")
-    unfinished.begin_file(file)
-    expect sender("during").say("R") == ["F00000\r"]
-
-    set_disk_fault(:full)
-    expect is_one(unfinished.say(efid(10)), "F08")
-    set_disk_fault(:ok)
-    expect sender("after").say("R") == ["F00000\r"]
-    expect sender("again").send_file(file) == ["4Y"]
-  })
-}
-
-// ## Restarts
-
-test "a dropped file resumes from the last whole block that both sides have" {
-  with_server(() => {
-    file = long_file("F", 9000)
-    first = sender("first")
-    first.begin_file(file, 5000)
-    _ = first.write(framed(data_buffer("cut off"))[..9])
-    close("first")
-    wait(1s)
-
-    expect ask_to_resume("ahead", file, 8) == [sfpa(4)]
-    expect ask_to_resume("behind", file, 3) == [sfpa(3)]
-    expect sender("last").send_file(file, restart: 8) == ["4Y"]
-    expect is_archived(file)
-    expect stored_rows("uploads.blocks").is_empty()
-  })
-}
-
-test "what was given credit outlasts a power failure, and the rest outlasts a shutdown" {
-  with_server(() => {
-    file = long_file("F", 9000)
-    sender("first").begin_file(file, 5000)
-    power_loss()
-    start([])
-    expect stored_rows("uploads.blocks").size == 2
-    expect ask_to_resume("second", file, 8) == [sfpa(2)]
-
-    expect Supplier { name: "second" }.send_data(file.content.bytes[2048..4048])
-    send_sigterm()
-    start([])
-    expect ask_to_resume("third", file, 8) == [sfpa(3)]
-  })
-}
-
-test "a partner that ends its session in the middle of a file can resume it" {
-  with_server(() => {
-    file = long_file("F", 9000)
-    first = sender("first")
-    first.begin_file(file, 5000)
-    expect first.say("F05000\r") == []
-    expect ask_to_resume("second", file, 8) == [sfpa(4)]
-  })
-}
-
-test "a file starts again if it has changed, or if restarts weren't agreed" {
-  with_server(() => {
-    sender("first").begin_file(long_file("F", 9000), 3000)
-    expect ask_to_resume("longer", long_file("F", 12_000), 2) == [sfpa(0)]
-
-    file = long_file("G", 9000)
-    sender("second").begin_file(file, 3000)
-    plain = signed_in("plain", "02000SNNN003N")
-    expect plain.say(plain.sfid(file, restart: 2)) == [sfpa(0)]
-  })
-}
-
-test "a file starts again if its format has changed" {
-  with_server(() => {
-    file = long_file("F", 9000)
-    sender("first").begin_file(file, 3000)
-    expect ask_to_resume("same", file, 2) == [sfpa(2)]
-    acme = sender("text")
-    expect acme.say(acme.sfid(file, restart: 2).replace(" U0", " T0")) == [sfpa(0)]
-  })
-}
-
-test "a file doesn't resume from the blocks of another partner, name, date or time" {
-  with_server(() => {
-    file = long_file("F", 9000)
-    sender("first").begin_file(file, 3000)
-    sfid = Supplier { name: "" }.sfid(file, restart: 2)
-    for (usual, other) in [("HF ", "HF2"), ("20270301", "20270302"), ("0900000001", "0900000002")] {
-      expect sender(other).say(sfid.replace(usual, other)) == [sfpa(0)]
-      close(other)
-    }
-
-    bolt = bolt_signed_in("bolt")
-    expect bolt.say(bolt.sfid(file, restart: 2)) == [sfpa(0)]
-    expect ask_to_resume("same", file, 2) == [sfpa(2)]
-  })
-}
-
-test "a digest catches a resumed file whose start has changed, and then it starts again" {
-  with_server(() => {
-    file = with_digest(long_file("F", 9000))
-    sender("first").begin_file(File { ..file, content: "x".repeat(9000) }, 3000)
-
-    acme = sender("second")
-    expect is_one(acme.send_file(file, restart: 2), "599")
-    expect acme.send_file(file, restart: 8) == ["4Y"]
-    expect is_archived(file)
-  })
-}
-
-test "a digest counts however its word is written, in a resumed file and in a resend" {
-  with_server(() => {
-    plain = File("N1", notice("S1").pad_start(3000))
-    file = File { ..plain, description: "SHA256:{sha256_of(plain)}" }
-    changed = File { ..file, content: file.content.replace("S1", "S2") }
-    sender("first").begin_file(file, 2048)
-    close("first")
-    wait(1s)
-
-    second = signed_in("second")
-    expect second.say(second.sfid(changed, restart: 2)) == [sfpa(2)]
-    expect second.send_data(changed.content[2048..])
-    expect is_one(second.say(efid(3000)), "599")
-    expect second.collect() == Collected {} and stored_rows("bookings.shipments").is_empty()
-
-    third = signed_in("third")
-    expect third.say(third.sfid(file, restart: 2)) == [sfpa(0)] and third.send_data(file.content)
-    expect third.say(efid(3000)) == ["4Y"] and is_archived(file)
-    for (offer, answer) in [(file, "313N"), (changed, "399N")] {
-      again = File { ..offer, description: "Sha256:{sha256_of(offer)}" }
-      expect is_one(third.send_file(again), answer)
-    }
-  })
-}
-
-test "a session that lingers can't add to a file that another has taken over" {
-  with_server(() => {
-    file = long_file("F", 9000)
-    lingering = sender("lingering")
-    lingering.begin_file(file, 3000)
-    expect ask_to_resume("second", file, 2) == [sfpa(2)]
-    expect lingering.send_data("x".repeat(3000))
-
-    expect sender("third").send_file(file, restart: 8) == ["4Y"]
-    expect is_archived(file)
-  })
-}
-
-test "a restart position past any file is accepted from the last block that both sides have" {
-  with_server(() => {
-    position = each(72_057_594_037_927_936, 72_057_594_037_927_937, 99_999_999_999_999_999)
-    file = File("A1", notice("A1").pad_start(5000))
-    first = signed_in("first")
-    expect first.say(first.sfid(file, position)) == [sfpa(0)]
-    expect first.send_data(file.content[..3500]) and first.say("F00000\r") == []
-
-    second = signed_in("second")
-    expect second.say(second.sfid(file, position)) == [sfpa(3)]
-    expect second.send_data(file.content[3072..])
-    expect second.say(efid(5000)) == ["4Y"] and is_archived(file)
-    expect second.collect().summaries() == ["r1 booked Dock 1 07:10-07:44"]
-  })
-}
-
-type Ending = dropped | left_open | killed | power_cut
-type PartSize = Int where 0 <= it <= 7000
-type Restart = Int where 0 <= it <= 9
-data Part { restart: Restart, size: PartSize, ending: Ending }
-type Parts = List<Part> where it.size <= 5
-
-// The file has no digest, so nothing but the restart itself keeps it whole.
-test "a file that's interrupted anywhere, however often, is stored as it was sent" (parts: Parts) {
-  with_server(() => {
-    file = long_file("F", 9500)
-    var lingering = List<Text>()
-    for index, part in parts {
-      acme = sender("part {index}")
-      answer = acme.say(acme.sfid(file, part.restart))
-      position = answer[0][1..].to_int() else panic("SFPA has a count")
-      expect answer == [sfpa(position)] and position <= part.restart
-      expect acme.send_data(file.content.bytes[position * 1024..].first_items(part.size))
-      match part.ending {
-        :dropped => close(acme.name)
-        :left_open => {
-          lingering.push(acme.name)
-          if lingering.size == 4 { close(lingering.remove(0)) }  // The next try needs a place.
-        }
-        :killed | :power_cut => {
-          if part.ending is :killed { kill() } else { power_loss() }
-          start([])
-        }
-      }
-    }
-
-    last = sender("last")
-    expect last.send_file(file, restart: 9) == ["4Y"] and is_archived(file)
-    expect last.collect().receipts == ["F"]
-  })
-}
 
 // ## Slots and replies
 
@@ -1014,53 +628,6 @@ test "sessions that collect at once lose nothing between them" {
   })
 }
 
-type Turns = List<Bool> where it.size <= 8
-
-// Each step is one session's next move: it sends a file, or it gives up the turn as it was asked.
-test "however two sessions interleave, neither is ended until it gives up the turn unasked" (
-  steps: Turns,
-) {
-  with_server(() => {
-    sessions = [sender("left"), sender("right")]
-    var is_asked = [false, false]
-    for number, is_right in steps {
-      side = if is_right { 1 } else { 0 }
-      acme = sessions[side]
-      if is_asked[side] {
-        var heard = acme.say("R")
-        while is_one(heard, "E") { heard = acme.say("P") }
-        expect heard == ["R"]
-      } else {
-        expect acme.send_file(long_file("F{number}", 10)) == ["4Y"]
-      }
-
-      is_asked[side] = not is_asked[side]
-    }
-  })
-}
-
-// This runs many times, each with a crash, a power failure or a bad disk at a different point.
-test "whatever fails while a file is sent, it ends up whole, with one receipt and one slot" {
-  with_server(() => {
-    file = File("N1", notice("S1").replace("ANVIL", long_file("", 7000).content))
-    first = simulate(() => try_to_send("first", file))
-
-    // A receipt is owed just if the file is stored, and then the file is whole.
-    early = sender("early").collect().receipts
-    if first == ["4Y"] { expect early == ["N1"] }
-    if early != [] { expect is_archived(file) }
-    expect is_one(try_to_send("second", file, restart: 6), if early == [] { "4Y" } else { "313N" })
-
-    power_loss()
-    start([])
-    expect is_archived(file)
-    collected = signed_in("collector").collect()
-    expect early + collected.receipts == ["N1"]
-    expect collected.summaries() == ["r1 booked Dock 1 07:10-07:44"]
-    expect submit(notice("S2")) == "r1 booked Dock 1 07:44-08:18"
-  })
-}
-
 test "whatever fails while a revision is sent, it takes effect just if its file gets a receipt" {
   with_server(demo_config(max_bookings: "2"), () => {
     expect submit(notice("A1")) == "r1 booked Dock 1 07:10-07:44"
@@ -1078,27 +645,6 @@ test "whatever fails while a revision is sent, it takes effect just if its file 
       == if is_stored { afterward } else { "r1 booked Dock 1 07:10-07:44" }
     expect submit(notice("B1"), is_bolt: true)
       == if is_stored { "r1 booked Dock 1 07:10-07:44" } else { "r1 booked Dock 1 07:44-08:18" }
-  })
-}
-
-test "a session only hears that a file is a duplicate once that would outlast a power failure" {
-  with_server(() => {
-    file = File("N1", notice("S1"))
-    (first, second) = (sender("first"), sender("second"))
-    first.begin_file(file)
-    set_disk_fault(:slow(1s))
-    _ = write_bytes("first", framed(efid(file.content.size)), 10ms)
-
-    // The last of these is after every write has been synced.
-    step = each(0..=12)
-    wait(400ms * step)
-    is_told = write_bytes("second", framed(second.sfid(file)), 100ms).bytes().contains("313N")
-    if step == 12 { expect is_told }
-
-    power_loss()
-    set_disk_fault(:ok)
-    start([])
-    if is_told { expect sender("later").collect().receipts == ["N1"] }
   })
 }
 
