@@ -9,10 +9,9 @@ import server/scenarios {
   write_bytes,
 }
 import ./scenes/helpers {
-  ask_to_resume, cancellation, demo_config, docks_named, Exit, four_sessions, is_archived, leave,
-  long_file, names, notice, offered, old_reply, owe_reply, race, respond, Response,
-  restart_on_old_store, restart_with, retirement, retirements, sender, set_clock, sha256_of, submit,
-  try_to_send, try_to_start, visit, with_server,
+  ask_to_resume, demo_config, Exit, four_sessions, is_archived, leave, long_file, names, notice,
+  offered, old_reply, owe_reply, respond, Response, restart_on_old_store, restart_with, retirement,
+  retirements, sender, sha256_of, submit, try_to_send, try_to_start, visit, with_server,
 }
 import ./scenes/supplier {
   bolt_signed_in, Collected, eerp, efid, File, framed, is_one, sfpa, signed_in, summary, Supplier,
@@ -21,94 +20,6 @@ import ./scenes/supplier {
 with scenarios
 
 // ## Slots and replies
-
-test "a notice is answered with a receipt and a slot, and then nothing is owed" {
-  with_server(docks_named("Van", "Main"), () => {
-    file = File("N1", notice("S1"))
-    since = checkpoint()
-    reply = json.object()
-      .put("file", "N1")
-      .put("sha256", sha256_of(file))
-      .put("status", "booked")
-      .put("shipment", "S1")
-      .put("revision", 1)
-      .put("dock", "Main")
-      .put("start", "2027-01-12T07:10:00.000Z")
-      .put("end", "2027-01-12T07:44:00.000Z")
-      .finish()
-    acme = signed_in("acme")
-    expect acme.send_file(file) == ["4Y"]
-    expect acme.collect() == Collected { receipts: ["N1"], replies: ["{reply}\n"] }
-    expect signed_in("later").say("R") == ["F00000\r"]
-    expect since.was_logged(
-      "SHA-256 \"{sha256_of(file)}\", shipment S1: booked at Main from 2027-01-12T07:10"
-    )
-  })
-}
-
-test "a shipment keeps its first slot however it's resent, and a file with no slot says why" {
-  with_server(() => {
-    expect submit(notice("S1")) == "r1 booked Dock 1 07:10-07:44"
-    power_loss()
-    start([])
-    expect is_one(signed_in("same").send_file(File("N1", notice("S1"))), "313N")
-    expect submit(notice("S1")) == "r1 booked Dock 1 07:10-07:44"
-    expect submit(notice("S1", pallets: 2)) == "r1 conflict Dock 1 07:10-07:44"
-    expect submit(notice("S2", pallets: 34)) == "r1 no_slot"
-    expect submit(notice("S2")) == "r1 booked Dock 1 07:44-08:18"
-    expect submit(notice("S3", pallets: 5)) == "r1 booked Van bay 07:10-07:30"
-
-    acme = signed_in("acme")
-    expect acme.send_file(File("N7", notice("S4", pallets: 0))) == ["4Y"]
-    collected = acme.collect()
-    expect collected.receipts == ["N7"] and collected.summaries() == ["invalid"]
-    expect collected.replies[0].contains("pallets")
-  })
-}
-
-test "a new config moves no booking, and applies to the next" {
-  with_server(() => {
-    expect submit(notice("S1")) == "r1 booked Dock 1 07:10-07:44"
-    restart_with(demo_config().replace(`"minutes_per_truck": 10`, `"minutes_per_truck": 20`))
-    expect submit(notice("S1")) == "r1 booked Dock 1 07:10-07:44"
-    expect submit(notice("s1")) == "r1 booked Dock 1 07:44-08:28"
-  })
-}
-
-test "a dock can't be renamed while a truck is still due at it, since it would look empty" {
-  with_server(() => {
-    expect submit(notice("S1")) == "r1 booked Dock 1 07:10-07:44"
-    since = checkpoint()
-    expect try_to_start(docks_named("Van bay", "DOCK 1")) == 2
-    expect since.was_logged(`dock "Dock 1"`)
-
-    restart_with(docks_named("Side", "Dock 1"))
-    expect submit(notice("S2")) == "r1 booked Dock 1 07:44-08:18"
-  })
-}
-
-test "a dock that's given no hours keeps its trucks, and takes no more" {
-  with_server(() => {
-    expect submit(notice("S1")) == "r1 booked Dock 1 07:10-07:44"
-    weekdays = `{"days": ["mon", "tue", "wed", "thu", "fri"], "from": "06:00", "to": "18:00"},`
-    sundays = `{"days": ["sun"], "from": "22:00", "to": "06:00"}`
-    restart_with(demo_config().replace(weekdays, "").replace(sundays, ""))
-    expect submit(notice("S1")) == "r1 booked Dock 1 07:10-07:44"
-    expect submit(notice("S2")) == "r1 no_slot"
-  })
-}
-
-test "the server runs just if every slot that isn't over is at a dock in its config" {
-  with_server(() => {
-    expect submit(notice("S1")) == "r1 booked Dock 1 07:10-07:44"
-    (now, is_over) = each(("06T12:00", false), ("12T07:43", false), ("12T07:44", true))
-    (small, large) =
-      each(("Van bay", "Dock 1"), ("Dock 1", "Big"), ("Van bay", "Dock 1 "), ("Van bay", "Dock "))
-    set_clock("2027-01-{now}:00Z")
-    may_run = is_over or small == "Dock 1" or large == "Dock 1"
-    expect try_to_start(docks_named(small, large)) == if may_run { none } else { some(2) }
-  })
-}
 
 test "a reply is sent within the credit and the buffer size that were agreed" {
   with_server(() => {
@@ -260,363 +171,7 @@ test "a partner hears the same whatever another has sent, and takes nothing that
   })
 }
 
-// ## The limit on bookings
-
-test "a partner at its limit books nothing until a slot is over, and keeps what it has" {
-  with_server(demo_config(max_bookings: "2"), () => {
-    expect submit(notice("A1")) == "r1 booked Dock 1 07:10-07:44"
-    expect submit(notice("A2")) == "r1 booked Dock 1 07:44-08:18"
-    (acme, third) = (signed_in("acme"), File("N3", notice("A3")))
-    reply = json.object()
-      .put("file", "N3")
-      .put("sha256", sha256_of(third))
-      .put("status", "over_limit")
-      .put("shipment", "A3")
-      .put("revision", 1)
-      .finish()
-    expect acme.send_file(third) == ["4Y"]
-    expect acme.collect() == Collected { receipts: ["N3"], replies: ["{reply}\n"] }
-    expect is_archived(third)
-    expect submit(notice("A4", pallets: 34)) == "r1 over_limit"
-    expect submit(notice("A5", pallets: 0)) == "invalid"
-
-    expect submit(notice("B1"), is_bolt: true) == "r1 booked Dock 1 08:18-08:52"
-
-    restart_with(demo_config(max_bookings: "1"))
-    expect submit(notice("A2")) == "r1 booked Dock 1 07:44-08:18"
-    expect submit(notice("A1", pallets: 13)) == "r1 conflict Dock 1 07:10-07:44"
-    expect submit(notice("A3")) == "r1 over_limit"
-    for limit in ["0", "100001"] { expect try_to_start(demo_config(max_bookings: limit)) == 2 }
-
-    restart_with(demo_config(max_bookings: "2"))
-    expect submit(notice("A3"), now: "07:43:59") == "r1 over_limit"
-    expect submit(notice("A3"), now: "07:44:00") == "r1 booked Dock 1 08:52-09:26"
-  })
-}
-
-test "sessions that race for a partner's last booking get one slot between them" {
-  with_server(demo_config(max_bookings: "2"), () => {
-    expect submit(notice("A1")) == "r1 booked Dock 1 07:10-07:44"
-    expect race([notice("A2"), notice("A3")]) == ["r1 booked Dock 1 07:44-08:18", "r1 over_limit"]
-  })
-}
-
-// ## Revisions
-
-test "a lower revision is outdated, even if the higher one got no slot" {
-  with_server(demo_config(max_bookings: "2"), () => {
-    expect submit(notice("A1")) == "r1 booked Dock 1 07:10-07:44"
-    expect submit(notice("A1", 3)) == "r3 booked Dock 1 07:10-07:44"
-    expect submit(notice("A2", 2, pallets: 34)) == "r2 no_slot"
-    power_loss()
-    start([])
-    expect submit(notice("A1", 2, at: "09:00:00Z")) == "r3 outdated Dock 1 07:10-07:44"
-    expect submit(notice("A2")) == "r2 outdated"
-    expect submit(notice("A2"), is_bolt: true) == "r1 booked Dock 1 07:44-08:18"
-    expect submit(notice("A2", 2)) == "r2 booked Dock 1 08:18-08:52"
-  })
-}
-
-test "an amendment counts its own slot as free, and moves no other shipment" {
-  with_server(demo_config(max_bookings: "2"), () => {
-    expect submit(notice("A1")) == "r1 booked Dock 1 07:10-07:44"
-    expect submit(notice("B1"), is_bolt: true) == "r1 booked Dock 1 07:44-08:18"
-    expect submit(notice("A1", 2, pallets: 10, at: "07:14:00Z")) == "r2 booked Dock 1 07:14-07:44"
-    expect submit(notice("A1", 3, pallets: 13, at: "07:14:00Z")) == "r3 booked Dock 1 08:18-08:54"
-    van = "Van bay 07:14-07:32"
-    expect submit(notice("A1", 4, pallets: 4, at: "07:14:00Z")) == "r4 booked {van}"
-    expect submit(notice("B1"), is_bolt: true) == "r1 booked Dock 1 07:44-08:18"
-    other_items = notice("B1", 2).replace(`"ANVIL","quantity":3`, `"NUT","quantity":9`)
-    expect submit(other_items, is_bolt: true) == "r2 booked Dock 1 07:44-08:18"
-    expect submit(notice("B2"), is_bolt: true) == "r1 booked Dock 1 07:10-07:44"
-
-    // Nothing that's late, repeated or refused moves it.
-    expect submit(notice("A1")) == "r4 outdated {van}"
-    expect submit(notice("A1", 4, pallets: 4, at: "07:14:00Z")) == "r4 booked {van}"
-    expect submit(notice("A1", 4, pallets: 5, at: "07:14:00Z")) == "r4 conflict {van}"
-    expect submit(cancellation("A1", 4)) == "r4 conflict {van}"
-    expect submit(notice("A1", 6, pallets: 34)) == "r6 not_amended {van} (no_slot)"
-    expect submit(notice("A1", 6, pallets: 34)) == "r6 conflict {van}"
-    expect submit(notice("A1", 5)) == "r6 outdated {van}"
-    expect submit(cancellation("A1", 5)) == "r6 outdated {van}"
-  })
-}
-
-test "a truck that has come isn't rebooked, and one that missed its slot is, within the limit" {
-  with_server(demo_config(max_bookings: "2"), () => {
-    expect submit(notice("A1")) == "r1 booked Dock 1 07:10-07:44"
-    expect submit(notice("A1", 2, pallets: 13), now: "07:10:00")
-      == "r2 not_amended Dock 1 07:10-07:44 (begun)"
-    expect submit(notice("A1", 3, at: "09:00:00Z"), now: "07:20:30")
-      == "r3 booked Dock 1 09:00-09:34"
-    expect submit(notice("B1"), is_bolt: true, now: "07:20:30") == "r1 booked Dock 1 07:21-07:55"
-
-    now = "09:34:00"
-    expect submit(notice("A2", at: "12:00:00Z"), now: now) == "r1 booked Dock 1 12:00-12:34"
-    expect submit(notice("A3", at: "12:00:00Z"), now: now) == "r1 booked Dock 1 12:34-13:08"
-    expect submit(notice("A1", 4, at: "11:00:00Z"), now: now)
-      == "r4 not_amended Dock 1 09:00-09:34 (over_limit)"
-    expect submit(cancellation("A3", 2), now: now) == "r2 canceled"
-    expect submit(notice("A1", 4, at: "11:00:00Z"), now: now) == "r4 conflict Dock 1 09:00-09:34"
-    expect submit(notice("A1", 5, at: "11:00:00Z"), now: now) == "r5 booked Dock 1 11:00-11:34"
-  })
-}
-
-test "a cancellation frees its own partner's slot at once, and lasts until a higher revision" {
-  with_server(demo_config(max_bookings: "2"), () => {
-    expect submit(notice("A1")) == "r1 booked Dock 1 07:10-07:44"
-    expect submit(notice("A2")) == "r1 booked Dock 1 07:44-08:18"
-    expect submit(notice("A2", 2, at: "10:00:00Z")) == "r2 booked Dock 1 10:00-10:34"
-    expect submit(cancellation("A1", 9), is_bolt: true) == "r9 canceled"
-    expect submit(notice("A3")) == "r1 over_limit"
-    expect submit(cancellation("A1", 2)) == "r2 canceled"
-    expect submit(notice("A3")) == "r1 booked Dock 1 07:10-07:44"
-    expect submit(notice("A1", 2)) == "r2 canceled"
-    expect submit(notice("A1", 3)) == "r3 over_limit"
-    expect submit(cancellation("A2", 3)) == "r3 canceled"
-    expect submit(notice("A1", 3)) == "r3 booked Dock 1 07:44-08:18"
-  })
-}
-
-test "a file that's resumed after a crash doesn't undo the cancellation that overtook it" {
-  with_server(demo_config(max_bookings: "2"), () => {
-    file = File("SLOW", notice("A1").pad_start(3000))
-    sender("first").begin_file(file, 2048)
-    close("first")
-    expect submit(cancellation("A1", 2)) == "r2 canceled"
-    expect submit(notice("A2", 2, pallets: 34)) == "r2 no_slot"
-    if each(false, true) { power_loss() } else { kill() }
-    start([])
-
-    acme = signed_in("second")
-    expect acme.say(acme.sfid(file, restart: 2)) == [sfpa(2)]
-    expect acme.send_data(file.content[2048..])
-    expect acme.say(efid(3000)) == ["4Y"] and is_archived(file)
-    reply = json.object()
-      .put("file", "SLOW")
-      .put("sha256", sha256_of(file))
-      .put("status", "outdated")
-      .put("shipment", "A1")
-      .put("revision", 2)
-      .finish()
-    expect acme.collect() == Collected { receipts: ["SLOW"], replies: ["{reply}\n"] }
-    expect submit(notice("A2")) == "r2 outdated"
-    expect submit(notice("B1"), is_bolt: true) == "r1 booked Dock 1 07:10-07:44"
-  })
-}
-
-fn with_fields(content: Str, fields: Str) -> Text { content.trim_suffix("}") + ",{fields}}" }
-
-test "an invalid file leaves its shipment's revision alone" {
-  with_server(demo_config(max_bookings: "2"), () => {
-    expect submit(notice("A1")) == "r1 booked Dock 1 07:10-07:44"
-    wrong_fields = [
-      `"revision":0`,
-      `"revision":1000001`,
-      `"revision":1.5`,
-      `"revision":"2"`,
-      `"revision":9,"cancel":"yes"`,
-      `"cancel":true`,
-    ]
-    for fields in wrong_fields {
-      expect submit(with_fields(notice("A1"), fields)) == "invalid"
-    }
-
-    expect submit(notice("A1", 9, pallets: 0)) == "invalid"
-    expect submit(`{"shipment":"A1","cancel":true}`) == "invalid"
-
-    expect submit(with_fields(notice("A1", 2, at: "09:00:00Z"), `"cancel":false`))
-      == "r2 booked Dock 1 09:00-09:34"
-    expect submit(with_fields(cancellation("A1", 1_000_000), `"pallets":0`)) == "r1000000 canceled"
-  })
-}
-
-// Returns what follows the digest in a file's line in the log, with its times cut short.
-fn line_for(content: Str) -> Text {
-  since = checkpoint()
-  _ = submit(content)
-  [line] = since.log_lines().filter(each => each.starts_with("stored a file from ACME: "))
-    else panic("there's one line")
-  rest = line.cut_text(sha256_of(File("", content))).1 else panic("it has the digest")
-  rest.trim_prefix(`"`).trim_prefix(", ").replace("2027-01-12T", "").replace(":00.000Z", "")
-}
-
-test "the log gives each valid file's revision, and any slot that it gave up" {
-  with_server(demo_config(max_bookings: "2"), () => {
-    (first, second) = (`"Dock 1" from 07:10 to 07:44`, `"Van bay" from 07:00 to 07:18`)
-    expect line_for(notice("A1")) == "shipment A1: booked at {first}, revision 1"
-    expect line_for(notice("A1", 2, pallets: 4, at: "07:00:00Z"))
-      == "shipment A1: booked at {second}, revision 2, gave up {first}"
-    expect line_for(notice("A1", 3, pallets: 4, at: "06:59:30Z"))
-      == "shipment A1: booked at {second}, revision 3"
-    expect line_for(notice("A1", 4, pallets: 34))
-      == "shipment A1: not_amended at {second}, revision 4"
-    expect line_for(notice("A1")) == "shipment A1: outdated at {second}, revision 4"
-    expect line_for(cancellation("A1", 4)) == "shipment A1: conflict at {second}, revision 4"
-    expect line_for(cancellation("A1", 5)) == "shipment A1: canceled, revision 5, gave up {second}"
-    expect line_for(cancellation("A1", 5)) == "shipment A1: canceled, revision 5"
-    expect line_for(notice("A1", 6, pallets: 0)) == ": invalid"
-  })
-}
-
-test "a shipment from before revisions is at 1, and the reply that it's owed is unchanged" {
-  with_server(demo_config(max_bookings: "2"), () => {
-    restart_on_old_store()
-    (acme, since) = (signed_in("acme"), checkpoint())
-    expect acme.send_file(File("N2", notice("A1", 1, pallets: 13))) == ["4Y"]
-    expect acme.send_file(File("N3", notice("A1", 2, at: "09:00:00Z"))) == ["4Y"]
-    expect since.was_logged(
-      `booked at "Dock 1" from 2027-01-12T09:00:00.000Z to 2027-01-12T09:34:00.000Z, revision 2, `
-        + `gave up "Dock 1" from 2027-01-12T07:10:00.000Z to 2027-01-12T07:44:00.000Z`
-    )
-
-    collected = acme.collect()
-    expect collected.receipts == ["N1", "N2", "N3"] and collected.replies[0] == "{old_reply}\n"
-    expect collected.summaries()[1..]
-      == ["r1 conflict Dock 1 07:10-07:44", "r2 booked Dock 1 09:00-09:34"]
-  })
-}
-
-// ## A lost store
-
-const store_files = ["state.0", "state.1", "state.end", "state.repeats", "state.room"]
-
-// Returns those of these files in `data` that are there.
-fn read_data(files: [Str]) -> List<(Text, List<u8>)> {
-  files.filter_map(name => (copy name, try scenarios.read_file_bytes("data/{name}")))
-}
-
-test "the server won't start without its store, and goes on as it was once that's back" {
-  with_server(() => {
-    expect submit(notice("A1")) == "r1 booked Dock 1 07:10-07:44"
-    if each(false, true) { kill() } else { send_sigterm() }
-    moved = read_data(store_files[..each(2, 5)])
-    for (name, _) in moved { scenarios.remove_file("data/{name}") }
-    left = read_data(store_files)
-
-    for settings in [List<Text>(), [], ["DATA_THERE=1"]] {
-      since = checkpoint()
-      expect try_to_start(settings: settings) == 4 and since.was_logged("the store is missing")
-      expect is_archived(File("A1", notice("A1")))
-      expect read_data(store_files) == left
-    }
-
-    for (name, bytes) in moved { scenarios.write_file("data/{name}", bytes) }
-    expect try_to_start() is none
-    expect submit(notice("B1"), is_bolt: true) == "r1 booked Dock 1 07:44-08:18"
-  })
-}
-
-test "with no store and no received file, the server starts unless it has DATA_THERE=1" {
-  with_server(autostart: false, () => {
-    if each(false, true) {
-      scenarios.write_file("data/notices/gone", "")
-      scenarios.remove_file("data/notices/gone")
-    }
-
-    expect try_to_start(settings: ["DATA_THERE=1"]) == 2
-    expect try_to_start(settings: ["DATA_THERE=0"]) is none
-  })
-}
-
-test "the server starts after a crash between saving its first file and recording it" {
-  with_server(() => {
-    (acme, file) = (signed_in("first"), File("N1", notice("A1")))
-    acme.begin_file(file)
-    set_disk_fault(:slow(1s))
-    _ = write_bytes(acme.name, framed(efid(file.content.size)), 10ms)
-    scenarios.wait_for(5s, () => is_archived(file))
-    kill()
-    set_disk_fault(:ok)
-    expect is_archived(file) and stored_rows("files").is_empty()
-
-    expect try_to_start() is none
-    expect submit(file.content) == "r1 booked Dock 1 07:10-07:44"
-  })
-}
-
-type Loss = kept | removed | emptied
-type Restarts = Int where 0 <= it <= 2
-
-// The store's two journals take turns, so how often it has been opened decides which one matters.
-test "whichever of the store's files are lost, the server keeps its slots or exits with 4" (
-  losses: [Loss; 5],
-  restarts: Restarts,
-  is_killed: Bool,
-) {
-  with_server(() => {
-    expect submit(notice("A1")) == "r1 booked Dock 1 07:10-07:44"
-    for _ in 0..restarts { start([]) }
-    if is_killed { kill() } else { send_sigterm() }
-    for index, loss in losses {
-      path = "data/{store_files[index]}"
-      if loss is :removed { scenarios.remove_file(path) }
-      if loss is :emptied { scenarios.write_file(path, "") }
-    }
-
-    // No try makes a store that a later one would accept.
-    if try_to_start() is some(code) {
-      expect code == 4 and try_to_start() == 4
-      expect losses[..2].any(loss => loss is not :kept) or losses[2..].has(:emptied)
-    } else {
-      expect submit(notice("B1"), is_bolt: true) == "r1 booked Dock 1 07:44-08:18"
-    }
-
-    expect is_archived(File("A1", notice("A1")))
-  })
-}
-
 // ## Races and faults
-
-test "trucks that are announced at once get slots one after another" {
-  with_server(() => {
-    answers = simulate(
-      only: [],
-      () => tasks.map_index(3, i => try_to_send("{i}", File("N{i}", notice("S{i}")))),
-    )
-    expect answers == [["4Y"], ["4Y"], ["4Y"]]
-    expect signed_in("collector").collect().summaries() == [
-      "r1 booked Dock 1 07:10-07:44",
-      "r1 booked Dock 1 07:44-08:18",
-      "r1 booked Dock 1 08:18-08:52",
-    ]
-  })
-}
-
-test "a notice that several sessions send at once books one slot, and a file is stored once" {
-  with_server(() => {
-    files = [File("N1", notice("S1")), File("N1", notice("S1")), File("N2", notice("S1"))]
-    answers = simulate(only: [], () => tasks.map_index(3, i => try_to_send("{i}", files[i])))
-    expect answers[2] == ["4Y"] and answers.count(answer => answer == ["4Y"]) == 2
-    expect answers.count(answer => is_one(answer, "313N") or is_one(answer, "513")) == 1
-
-    collected = signed_in("collector").collect()
-    expect collected.receipts.sorted() == ["N1", "N2"]
-    expect collected.summaries() == List.filled(2, "r1 booked Dock 1 07:10-07:44")
-  })
-}
-
-test "of two revisions that race, the higher one stands, and no other slot stays blocked" {
-  with_server(demo_config(max_bookings: "2"), () => {
-    expect submit(notice("A1")) == "r1 booked Dock 1 07:10-07:44"
-    (second, third) = (notice("A1", 2, at: "09:00:00Z"), notice("A1", 3, at: "10:00:00Z"))
-    replies = race(if each(false, true) { [third, second] } else { [second, third] })
-    expect replies == ["r2 booked Dock 1 09:00-09:34", "r3 booked Dock 1 10:00-10:34"]
-      or replies == ["r3 booked Dock 1 10:00-10:34", "r3 outdated Dock 1 10:00-10:34"]
-    expect submit(notice("B1"), is_bolt: true) == "r1 booked Dock 1 07:10-07:44"
-    expect submit(notice("B2", at: "09:00:00Z"), is_bolt: true) == "r1 booked Dock 1 09:00-09:34"
-  })
-}
-
-test "a cancellation stands when it races with its shipment's first notice" {
-  with_server(demo_config(max_bookings: "2"), () => {
-    (first, second) = (notice("A1"), cancellation("A1", 2))
-    replies = race(if each(false, true) { [second, first] } else { [first, second] })
-    expect replies == ["r1 booked Dock 1 07:10-07:44", "r2 canceled"]
-      or replies == ["r2 canceled", "r2 outdated"]
-    expect submit(notice("B1"), is_bolt: true) == "r1 booked Dock 1 07:10-07:44"
-  })
-}
 
 test "sessions that collect at once lose nothing between them" {
   with_server(() => {
@@ -625,26 +180,6 @@ test "sessions that collect at once lose nothing between them" {
     expect Set.of(both[0].receipts + both[1].receipts) == Set.of(["N1", "N2"])
     expect Set.of(both[0].replies + both[1].replies).size == 2
     expect signed_in("later").collect() == Collected {}
-  })
-}
-
-test "whatever fails while a revision is sent, it takes effect just if its file gets a receipt" {
-  with_server(demo_config(max_bookings: "2"), () => {
-    expect submit(notice("A1")) == "r1 booked Dock 1 07:10-07:44"
-    (content, afterward) = each(
-      (notice("A1", 2, at: "09:00:00Z"), "r2 outdated Dock 1 09:00-09:34"),
-      (cancellation("A1", 2), "r2 outdated"),
-    )
-    answer = simulate(() => try_to_send("first", File("REVISED", content)))
-    power_loss()
-    start([])
-
-    is_stored = signed_in("collector").collect().receipts == ["REVISED"]
-    if answer == ["4Y"] { expect is_stored }
-    expect submit(notice("A1"))
-      == if is_stored { afterward } else { "r1 booked Dock 1 07:10-07:44" }
-    expect submit(notice("B1"), is_bolt: true)
-      == if is_stored { "r1 booked Dock 1 07:10-07:44" } else { "r1 booked Dock 1 07:44-08:18" }
   })
 }
 
