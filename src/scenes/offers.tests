@@ -226,6 +226,19 @@ test "of offers that overlap, only one that reached the limit retires the reply"
   })
 }
 
+test "a session that's partway through its offers skips a reply that another has retired" {
+  with_server(demo_config(max_offers: "1"), () => {
+    since = checkpoint()
+    for name in ["A1", "A2"] { owe_reply(name) }
+    (first, sfid) = offered("first")
+    expect sfid.starts_with("HSLOT-1 ")
+    expect names(visit(signed_in("second"))) == ["SLOT-1", "SLOT-2"]
+
+    expect respond(first, :asks_retry) == ["R"] and first.say("R") == ["F00000\r"]
+    expect retirements(since) == [retirement(1, count: 2), retirement(2, count: 1)]
+  })
+}
+
 test "a reply whose receipt overtakes its last offer gets no line, and leaves no count" {
   with_server(demo_config(max_offers: "2"), () => {
     since = checkpoint()

@@ -3,12 +3,13 @@ import codec
 import json
 import sha256
 import tasks
-import server/scenarios { close, power_loss, start }
+import server/scenarios { checkpoint, close, power_loss, start }
 import ./helpers {
-  ask_to_resume, long_file, notice, offered, owe_reply, sender, sha256_of, try_to_send, with_server,
+  ask_to_resume, long_file, names, notice, offered, owe_reply, respond, sender, sha256_of,
+  try_to_send, visit, with_server,
 }
 import ./supplier {
-  bolt_signed_in, Collected, eerp, efid, File, is_one, sfpa, signed_in, summary, Supplier,
+  bolt_signed_in, Collected, eerp, efid, File, is_one, nerp, sfpa, signed_in, summary, Supplier,
 }
 
 with scenarios
@@ -75,9 +76,28 @@ test "a reply that's refused for good, or gets a negative receipt, is no longer 
     third = acme.say("399N002no")[0]
     expect acme.read_reply() is not none
     expect acme.say("4N") == ["R"]
-    (us, them) = (third[56..81], third[81..106])
-    expect acme.say("N{third[1..30]}   {third[30..48]}{them}{us}{us}34000\0\0\0\0") == ["P"]
+    expect acme.say(nerp(third, code: 34)) == ["P"]
     expect signed_in("later").collect() == Collected {}
+  })
+}
+
+test "the log says why a partner didn't take a reply, and one that's put off is still owed" {
+  with_server(() => {
+    for name in ["N1", "N2", "N3"] { owe_reply(name) }
+    (acme, _) = offered("acme")
+    since = checkpoint()
+    expect is_one(acme.say("312Y008too busy"), "HSLOT-2")
+    expect acme.read_reply() is not none
+    third = acme.say("511009bad count")[0]
+    expect third.starts_with("HSLOT-3") and respond(acme, :accepts) == ["R"]
+    expect acme.say(nerp(third, code: 34, reason: "not JSON")) == ["P"]
+
+    expect names(visit(signed_in("next"))) == ["SLOT-1", "SLOT-2"]
+    expect since.log_lines() == [
+      `"ACME" refused SLOT-1 with code 12: "too busy"`,
+      `"ACME" didn't keep SLOT-2, with code 11: "bad count"`,
+      `"ACME" couldn't use SLOT-3, with code 34: "not JSON"`,
+    ]
   })
 }
 

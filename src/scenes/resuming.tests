@@ -74,6 +74,23 @@ test "a file starts again if its format has changed" {
   })
 }
 
+test "a file starts again if its description has changed, even in a letter's case" {
+  with_server(() => {
+    file = with_digest(File("A1", notice("A1").pad_start(5000)))
+    first = signed_in("first")
+    first.begin_file(file, 3500)
+    expect first.say("F00000\r") == []
+    second = signed_in("second")
+    expect second.say(second.sfid(file, restart: 4)) == [sfpa(3)] and second.say("F00000\r") == []
+
+    (third, changed) =
+      (signed_in("third"), File { ..file, description: "SHA256:{sha256_of(file)}" })
+    expect third.say(third.sfid(changed, restart: 4)) == [sfpa(0)]
+    expect third.send_data(file.content) and third.say(efid(5000)) == ["4Y"] and is_archived(file)
+    expect third.collect().summaries() == ["r1 booked Dock 1 07:10-07:44"]
+  })
+}
+
 test "a file doesn't resume from the blocks of another partner, name, date or time" {
   with_server(() => {
     file = long_file("F", 9000)

@@ -50,6 +50,17 @@ test "an amendment counts its own slot as free, and moves no other shipment" {
   })
 }
 
+test "a revision keeps its slot if it has the very instant and load that the slot was booked for" {
+  with_server(() => {
+    expect submit(notice("A1")) == "r1 booked Dock 1 07:10-07:44"
+    expect submit(notice("A2")) == "r1 booked Dock 1 07:44-08:18"
+    expect submit(cancellation("A1", 2)) == "r2 canceled"
+    expect submit(notice("A2", 2, pallets: 34)) == "r2 not_amended Dock 1 07:44-08:18 (no_slot)"
+    expect submit(notice("A2", 3, at: "02:10:00-05:00")) == "r3 booked Dock 1 07:44-08:18"
+    expect submit(notice("A2", 4, at: "07:10:01Z")) == "r4 booked Dock 1 07:11-07:45"
+  })
+}
+
 test "a truck that has come isn't rebooked, and one that missed its slot is, within the limit" {
   with_server(demo_config(max_bookings: "2"), () => {
     expect submit(notice("A1")) == "r1 booked Dock 1 07:10-07:44"

@@ -1,6 +1,6 @@
 // What the log says about callers that haven't signed in.
 import tasks
-import server/scenarios { checkpoint, close, wait, write_bytes_until }
+import server/scenarios { checkpoint, close, start, wait, write_bytes_until }
 import ./helpers { demo_config, four_sessions, notice, try_at_once, with_server }
 import ./supplier { bolt_signed_in, efid, File, framed, is_one, signed_in, ssid, Supplier }
 
@@ -132,6 +132,25 @@ test "all kinds of stranger share the allowance, and are answered and counted wi
       `a caller ended its session with code 1: "oh no"`,
       `ended a session with code 1: "that isn't a command"`,
     ]
+  })
+}
+
+test "a restart forgets the wrong passwords and the lines left out, and refills the allowance" {
+  with_server(() => {
+    wait(5s)
+    (guess, refused) = (ssid("ACME", "GUESS"), "refused a sign-in as ACME from 127.0.0.1")
+    before_restart = checkpoint()
+    expect all_hear(30, guess, "F04") and all_hear(71, guess, "F08")
+    expect before_restart.log_lines()
+      == List<Text>.filled(30, "{refused}: wrong password")
+        + List<Text>.filled(70, "{refused}: too many wrong passwords")
+
+    restarting = checkpoint()
+    start([])
+    expect all_hear(1, guess, "F04")
+    expect restarting.log_lines().filter(line => line.contains("sign"))
+      == ["{refused}: wrong password"]
+    _ = signed_in("acme")
   })
 }
 

@@ -127,6 +127,13 @@ pub fn Supplier.eerp_for(self, file: File) -> Text {
 // The receipt for the file that this SFID offered.
 pub fn eerp(sfid: Str) -> Text { "E{sfid[1..56]}{sfid[81..106]}{sfid[56..81]}\0\0\0\0" }
 
+// The negative receipt for the file that this SFID offered.
+pub fn nerp(sfid: Str, code: Int, reason: Str = "") -> Text {
+  (us, them) = (sfid[56..81], sfid[81..106])
+  "N{sfid[1..30]}   {sfid[30..48]}{them}{us}{us}{code.zero_pad(2)}{reason.size.zero_pad(3)}{reason}"
+    + "\0\0\0\0"
+}
+
 // Receives the reply that was just offered, up to its EFID. It has to fit in one buffer.
 pub fn Supplier.read_reply(self) -> Text? {
   [content, end] = @say(sfpa(0)) else return none
