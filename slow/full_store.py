@@ -8,14 +8,14 @@ from pathlib import Path
 
 sys.dont_write_bytecode = True
 sys.path.insert(0, str(Path(__file__).resolve().parent.parent / "test"))
-from memory import check_collects_twice, fill_with_files, run, send_and_leave, server, visit
+from harness import Server, collect_twice, count_replies, fill_with_files, run, send_and_leave, visit
 
 # The longer a code, the more memory each of its counts takes.
 HOG = "O0013".ljust(25, "X")
 
 
 def check_counts_of_the_partner_that_filled_the_store():
-    with server("64M", {HOG: 100, "O0013BOLT": 2}):
+    with Server(max_offers={HOG: 100, "O0013BOLT": 2}, memory="64M"):
         send_and_leave("O0013BOLT")
         stored = fill_with_files(HOG)
         print(f"{stored} files fitted")
@@ -25,8 +25,8 @@ def check_counts_of_the_partner_that_filled_the_store():
         for prefix in "GHI":
             visit(HOG, takes_replies=False)
             stored += fill_with_files(HOG, prefix)
-        assert sum(name.startswith("SLOT-") for name in visit(HOG)) == stored
-        check_collects_twice("O0013BOLT")
+        assert count_replies(visit(HOG)) == stored
+        collect_twice("O0013BOLT")
 
 
 run(check_counts_of_the_partner_that_filled_the_store)
