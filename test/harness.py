@@ -75,6 +75,15 @@ class Server:
             self.kill()
             raise AssertionError(f"the server didn't start: {logged('')}")
 
+    def fail_to_start(self, data="data", port=PORT):
+        """Runs a copy that mustn't get as far as listening, and returns its exit code."""
+        process = self.launch(data, port)
+        try:
+            assert b"listening" not in process.communicate(timeout=60)[0]
+        finally:
+            process.kill()
+        return process.returncode
+
     def stop(self):
         self.process.terminate()
         assert self.process.wait(20) == 0, "the server didn't stop cleanly"
