@@ -58,15 +58,21 @@ pub fn Bookings.slot(self, key: (Code, Shipment)) -> Slot? { @shipments.get(key)
 // Why an amendment was refused.
 pub type Obstacle = begun | over_limit | no_slot
 
-// A conflict is a notice whose shipment already has this slot, for another arrival or load.
+// What came of a notice or a cancellation.
 pub type Outcome =
   | booked(Slot)
-  | conflict(Slot)
+  | conflict(Slot)  // Either kind of file would change this slot, but its revision isn't higher.
   | no_slot
   | over_limit
   | outdated(Slot?)
   | not_amended(Slot, Obstacle)
   | canceled
+
+// ## Terms for claims
+//
+// These restate the rules apart from the code below, so that one slip can't change both. That's
+// also why claims spell out a minute as 60_000_000 microseconds, and never use
+// `hours.micros_per_minute`.
 
 // Whether no booking at this dock has any of the minutes from `start` up to `end`.
 spec fn Bookings.is_free(self, dock: Str, start: Int, end: Int) -> Bool {
@@ -142,21 +148,17 @@ pub spec fn Bookings.is_earliest(
   }
 }
 
+// Whether this shipment has a slot that isn't over.
+pub spec fn Bookings.is_due(self, key: (Code, Shipment), now: Moment) -> Bool {
+  @shipments.row(key) is some(booking) and booking.slot.span.end * 60_000_000 > now.micros()
+}
+
 // The shipments of this partner's whose slots aren't over, at any dock.
 spec fn Bookings.shipments_due(self, partner: Code, now: Moment) -> [(Code, Shipment)] {
   claim result.all_distinct(key => key)
-  claim every key: (Code, Shipment) {
-    result.has(key)
-      == (key.0 == partner
-        and @shipments.row(key) is some(booking)
-        and booking.slot.span.end * 60_000_000 > now.micros())
-  }
+  claim every key: (Code, Shipment) { result.has(key) == (key.0 == partner and @is_due(key, now)) }
 
-  @shipments.contents()
-    .filter(
-      (key, booking) => key.0 == partner and booking.slot.span.end * 60_000_000 > now.micros()
-    )
-    .keys()
+  @shipments.contents().filter((key, _) => key.0 == partner and @is_due(key, now)).keys()
 }
 
 // Whether the config gives this partner a limit, and it has that many slots or more.
@@ -173,10 +175,7 @@ pub spec fn Bookings.without(self, key: (Code, Shipment)) -> Bookings {
   rest
 }
 
-// Whether this shipment has a slot that isn't over.
-pub spec fn Bookings.is_due(self, key: (Code, Shipment), now: Moment) -> Bool {
-  @shipments.row(key) is some(booking) and booking.slot.span.end * 60_000_000 > now.micros()
-}
+// ## Applying a file
 
 pub fn Bookings.apply_notice(
   edit self,
@@ -186,20 +185,40 @@ pub fn Bookings.apply_notice(
   now: Moment,
 ) -> Outcome {
   key = (partner, notice.shipment)
-  (standing, held) = (@standing(key), @shipments.get(key))
-  if notice.revision() < standing.revision { return :outdated(held?.slot) }
-  if notice.revision() == standing.revision and held is none and standing.is_canceled {
-    return :canceled
+  highest = @standing(key).revision
+  if notice.revision() < highest { return :outdated(@slot(key)) }
+  if notice.revision() == highest { return @apply_resend(warehouse, partner, notice, now) }
+
+  @standings.put(key, Standing { revision: notice.revision(), is_canceled: false })
+  held = @shipments.get(key) else return @book(warehouse, partner, notice, now)
+  if held.is_for(notice) { return :booked(held.slot) }
+  @amend(warehouse, partner, notice, held, now)
+}
+
+// A resend has the revision that its shipment already has. It never amends a booking or ends a
+// cancellation, and a shipment that has neither is tried afresh. An unknown shipment is at
+// revision 1, so most first notices come here too.
+fn Bookings.apply_resend(
+  edit self,
+  warehouse: Warehouse,
+  partner: Code,
+  notice: Notice,
+  now: Moment,
+) -> Outcome {
+  // A shipment that has a slot is told of that slot, and nothing changes. It's only told of a
+  // conflict if the notice has another arrival or load.
+  claim if (old @shipments).row((partner, notice.shipment)) is some(earlier) {
+    is_same = earlier.arrival == notice.arrival and earlier.pallets == notice.pallets
+    identical(self, old self)
+      and result == if is_same { :booked(earlier.slot) } else { :conflict(earlier.slot) }
   }
 
-  if notice.revision() > standing.revision {
-    @standings.put(key, Standing { revision: notice.revision(), is_canceled: false })
-    if held is some(booking) and not booking.is_for(notice) {
-      return @amend(warehouse, partner, notice, booking, now)
-    }
+  key = (partner, notice.shipment)
+  if @shipments.get(key) is some(held) {
+    return if held.is_for(notice) { :booked(held.slot) } else { :conflict(held.slot) }
   }
 
-  @book(warehouse, partner, notice, now)
+  if @standing(key).is_canceled { :canceled } else { @book(warehouse, partner, notice, now) }
 }
 
 pub fn Bookings.cancel(edit self, partner: Code, cancellation: Cancellation) -> Outcome {
@@ -215,7 +234,7 @@ pub fn Bookings.cancel(edit self, partner: Code, cancellation: Cancellation) -> 
   :canceled
 }
 
-// Gives a shipment a slot, unless it has one.
+// Gives a slot to a shipment that has none.
 fn Bookings.book(
   edit self,
   warehouse: Warehouse,
@@ -223,43 +242,31 @@ fn Bookings.book(
   notice: Notice,
   now: Moment,
 ) -> Outcome {
-  // A notice for a shipment that has a slot changes nothing, and is told of that slot.
-  claim if (old @shipments).row((partner, notice.shipment)) is some(earlier) {
-    identical(self, old self) and result is :booked(slot) | :conflict(slot) and slot == earlier.slot
-  }
+  spec key = (partner, notice.shipment)
+  proved require @shipments.row(key) is none
 
-  // A new shipment is over the limit just if its partner is at it, whether or not a slot fits.
-  claim if (old @shipments).row((partner, notice.shipment)) is none {
-    (result is :over_limit) == (old self).is_at_limit(warehouse, partner, now)
-  }
+  // It's over the limit just if its partner is at it, whether or not a slot fits.
+  claim (result is :over_limit) == (old self).is_at_limit(warehouse, partner, now)
 
-  // Otherwise it gets the earliest free slot that fits, and is turned away only if none does.
-  claim if (old @shipments).row((partner, notice.shipment)) is none {
-    match result {
-      :booked(slot) => (old self).is_earliest(warehouse, notice, now, slot)
-      :no_slot => (old self).is_earliest(warehouse, notice, now, none)
-      :over_limit => true
-      else => false
-    }
+  // Below the limit it gets the earliest free slot that fits, and is turned away only if none does.
+  claim match result {
+    :booked(slot) => (old self).is_earliest(warehouse, notice, now, slot)
+    :no_slot => (old self).is_earliest(warehouse, notice, now, none)
+    :over_limit => true
+    else => false
   }
 
   // No booking puts two trucks at one dock at once.
   claim if (old self).are_apart() { @are_apart() }
 
-  // It's only told of a conflict if its arrival or its load has changed.
-  claim if @shipments.row((partner, notice.shipment)) is some(booking) {
-    (result is :booked(_))
-      == (booking.arrival == notice.arrival and booking.pallets == notice.pallets)
+  // The slot that it's told of is recorded for this notice, and no other shipment is touched.
+  claim if result is :booked(slot) {
+    @shipments.row(key) == Booking { arrival: notice.arrival, pallets: notice.pallets, slot }
+  } else {
+    identical(self, old self)
   }
 
-  // The slot that a notice is told of is the one that's recorded, and no other shipment is touched.
-  claim if result is :booked(slot) { @shipments.row((partner, notice.shipment))?.slot == slot }
-  claim if result is :no_slot | :over_limit { identical(self, old self) }
-  claim @shipments.differs_only_at(old @shipments, (partner, notice.shipment))
-
-  if @shipments.get((partner, notice.shipment)) is some(earlier) {
-    return if earlier.is_for(notice) { :booked(earlier.slot) } else { :conflict(earlier.slot) }
-  }
+  claim @shipments.differs_only_at(old @shipments, key)
 
   if not @has_room(warehouse, partner, now) { return :over_limit }
 
@@ -287,8 +294,7 @@ fn Bookings.amend(
   if has_begun and notice.arrival == held.arrival { return :not_amended(held.slot, :begun) }
 
   // A slot that's over no longer counts, so trading it would add one that does.
-  is_over = hours.moment_at(held.slot.span.end) <= now
-  if is_over and not @has_room(warehouse, partner, now) {
+  if is_over(held.slot, now) and not @has_room(warehouse, partner, now) {
     return :not_amended(held.slot, :over_limit)
   }
 
@@ -303,7 +309,17 @@ fn Bookings.amend(
   :booked(slot)
 }
 
-pub fn Bookings.free_slot(edit self, key: (Code, Shipment)) { @shipments.remove(key) }
+// This is the only way that a booking is removed. It's a function of its own so that the
+// `claim never uses` lines in main.stet and receiving.stet can name it.
+fn Bookings.free_slot(edit self, key: (Code, Shipment)) { @shipments.remove(key) }
+
+// ## Searching the bookings
+
+// A slot is over from the instant of its end, so it's over just if it ends at this minute or
+// before.
+fn last_minute_reached(now: Moment) -> Int { now.micros().floor_div(hours.micros_per_minute) }
+
+fn is_over(slot: Slot, now: Moment) -> Bool { slot.span.end <= last_minute_reached(now) }
 
 // Returns whether this partner may have one more slot.
 fn Bookings.has_room(self, warehouse: Warehouse, partner: Code, now: Moment) -> Bool {
@@ -318,8 +334,7 @@ fn Bookings.count_due(self, partner: Code, now: Moment) -> Size {
   claim result == @shipments_due(partner, now).size
 
   // The index has each shipment once, but a proof only knows that of a Set.
-  this_minute = now.micros().floor_div(hours.micros_per_minute)
-  due = Set.of(@shipments_ending_after(partner, this_minute))
+  due = Set.of(@shipments_ending_after(partner, last_minute_reached(now)))
 
   // Each list has all of the other's shipments, and none twice.
   prove every key in due.keys() { @shipments_due(partner, now).has(key) }
@@ -398,8 +413,7 @@ fn Bookings.spans_ending_after(
 pub fn Bookings.stranded_slot(self, warehouse: Warehouse, now: Moment) -> Slot? {
   claim if result is none {
     every key: (Code, Shipment) {
-      if @shipments.row(key) is some(booking)
-          and booking.slot.span.end * 60_000_000 > now.micros() {
+      if @is_due(key, now) and @shipments.row(key) is some(booking) {
         any dock in warehouse.docks { dock.name == booking.slot.dock }
       }
     }
@@ -407,8 +421,9 @@ pub fn Bookings.stranded_slot(self, warehouse: Warehouse, now: Moment) -> Slot? 
 
   for booking in @shipments.all().values() {
     slot = booking.slot
-    is_over = hours.moment_at(slot.span.end) <= now
-    if not is_over and not warehouse.docks.any(dock => dock.name == slot.dock) { return slot }
+    if not is_over(slot, now) and not warehouse.docks.any(dock => dock.name == slot.dock) {
+      return slot
+    }
   }
 
   none

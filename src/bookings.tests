@@ -164,8 +164,8 @@ test "bookings agree with a search of every minute" (requests: List<Request>, li
       items: [],
     }
 
-    outcome =
-      bookings.book(warehouse, if request.is_bolt { "BOLT" } else { "ACME" }, notice, monday())
+    partner = if request.is_bolt { "BOLT" } else { "ACME" }
+    outcome = bookings.apply_notice(warehouse, partner, notice, monday())
 
     earlier = firsts.find_where(
       first => first.is_bolt == request.is_bolt and first.shipment == request.shipment
