@@ -184,6 +184,8 @@ pub fn Bookings.apply_notice(
   notice: Notice,
   now: Moment,
 ) -> Outcome {
+  claim @shipments.differs_only_at(old @shipments, (partner, notice.shipment))
+
   key = (partner, notice.shipment)
   highest = @standing(key).revision
   if notice.revision() < highest { return :outdated(@slot(key)) }
@@ -289,6 +291,8 @@ fn Bookings.amend(
   held: Booking,
   now: Moment,
 ) -> Outcome {
+  claim @shipments.differs_only_at(old @shipments, (partner, notice.shipment))
+
   // Correcting a count mustn't rebook a truck that has come.
   has_begun = hours.moment_at(held.slot.span.start) <= now
   if has_begun and notice.arrival == held.arrival { return :not_amended(held.slot, :begun) }

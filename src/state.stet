@@ -5,6 +5,7 @@ import server/store
 import ./archive { Saved }
 import ./bookings { Bookings, Outcome }
 import ./commands { Code, FileId, FileStart, Position }
+import ./filing { Filing }
 import ./incoming { Refusal }
 import ./notice { Reading, Shipment }
 import ./reply { ReplyFile, Report }
@@ -167,20 +168,38 @@ pub data Delivery { partner: Code, id: FileId, saved: Saved, reading: Reading }
 // or none. It fails if another session finished a file with that name and stamp first.
 pub fn State.accept(edit self, warehouse: Warehouse, delivery: Delivery, now: Moment) -> Report
     fails Refusal {
-  claim fails == ((old @files).row((delivery.partner, delivery.id)) is not none)
-
-  // The partner only hears that its file is already stored if these very bytes are.
-  claim if fails :duplicate {
-    @files.row((delivery.partner, delivery.id))?.digest == delivery.saved.digest
+  spec file = (delivery.partner, delivery.id)
+  spec debt = (delivery.partner, (old @files).count_in(:under(delivery.partner)) + 1)
+  spec filing = Filing {
+    partner: delivery.partner,
+    reading: delivery.reading,
+    before: old @bookings,
+    warehouse,
+    now,
   }
 
-  // The file is recorded, and is owed a receipt and a reply whose JSON is the result's.
+  // A file is refused just if its name and stamp are taken, and then no booking or count changes.
+  claim fails == ((old @files).row(file) is not none)
+  claim if fails {
+    identical(@bookings, old @bookings) and identical(@offers, old @offers)
+  }
+
+  // The partner only hears that its file is stored, now or before, if these very bytes are.
+  claim if succeeds or fails :duplicate { @files.row(file)?.digest == delivery.saved.digest }
+
+  // A stored file is the partner's latest, and is owed a receipt and the result's reply about it.
   claim if succeeds {
-    key = (delivery.partner, @files.count_in(:under(delivery.partner)))
-    @files.row((delivery.partner, delivery.id))?.digest == delivery.saved.digest
-      and @receipts.row(key) == delivery.id
-      and @replies.row(key) is some(file)
-      and json.means(file.content, result.reply)
+    debt.1 == @files.count_in(:under(delivery.partner))
+      and @receipts.row(debt) == delivery.id
+      and @replies.row(debt) is some(owed)
+      and json.means(owed.content, result.reply)
+      and result.reply.file == delivery.id.name
+      and result.reply.sha256 == delivery.saved.digest
+  }
+
+  // A new reply's count of offers has its row, at 0, and no other count changes.
+  claim if succeeds {
+    @offers.row(debt)?.count == 0 and @offers.differs_only_at(old @offers, debt)
   }
 
   // Nothing that was owed is struck off.
@@ -189,137 +208,18 @@ pub fn State.accept(edit self, warehouse: Warehouse, delivery: Delivery, now: Mo
       and ((old @replies).row(key) is none or @replies.row(key) is not none)
   }
 
-  // The new reply's count has its row, at 0, and no other count changes.
-  claim if succeeds {
-    key = (delivery.partner, @files.count_in(:under(delivery.partner)))
-    @offers.row(key)?.count == 0 and @offers.differs_only_at(old @offers, key)
-  } else {
-    identical(@offers, old @offers)
-  }
-
-  // The reply is about that file, and gives its shipment's revision and slot as they now stand.
-  claim if succeeds {
-    answer = result.reply
-    answer.file == delivery.id.name
-      and answer.sha256 == delivery.saved.digest
-      and match delivery.reading.subject() {
-        none => answer.status is :invalid and answer.revision is none and answer.names(none)
-        some((shipment, _)) => answer.status is not :invalid
-          and answer.shipment == shipment
-          and answer.revision == @bookings.standing((delivery.partner, shipment)).revision
-          and answer.names(@bookings.shipments.row((delivery.partner, shipment))?.slot)
-      }
-  }
-
-  // A file touches no shipment but its own, and one that's refused or invalid touches none.
-  claim if succeeds and delivery.reading.subject() is some((shipment, _)) {
-    @bookings.shipments.differs_only_at((old @bookings).shipments, (delivery.partner, shipment))
-      and @bookings.standings.differs_only_at(
-        (old @bookings).standings,
-        (delivery.partner, shipment),
-      )
-  } else {
-    identical(@bookings, old @bookings)
-  }
-
-  // A shipment keeps its highest revision. Just a lower one is "outdated", and it changes nothing.
-  // Nor does a resend for a shipment that has a slot.
-  claim if succeeds and delivery.reading.subject() is some((shipment, revision)) {
-    key = (delivery.partner, shipment)
-    highest = (old @bookings).standing(key).revision
-    has_slot = (old @bookings).shipments.row(key) is not none
-    @bookings.standing(key).revision == max(highest, revision)
-      and (result.reply.status is :outdated) == (revision < highest)
-      and if revision < highest or (revision == highest and has_slot) {
-        identical(@bookings, old @bookings)
-      }
-  }
-
-  // Any other cancellation frees the slot, but a resend that would is a "conflict".
-  claim if succeeds
-      and delivery.reading is :cancellation(cancellation)
-      and result.reply.status is not :outdated {
-    key = (delivery.partner, cancellation.shipment)
-    is_resend = cancellation.revision == (old @bookings).standing(key).revision
-    if is_resend and (old @bookings).shipments.row(key) is not none {
-      result.reply.status is :conflict
-    } else {
-      result.reply.status is :canceled
-        and @bookings.standing(key).is_canceled
-        and @bookings.shipments.row(key) is none
-    }
-  }
-
-  // Any other notice is "booked" just if the shipment's slot is for this arrival and this load.
-  claim if succeeds
-      and delivery.reading is :notice(notice)
-      and result.reply.status is not :outdated {
-    booking = @bookings.shipments.row((delivery.partner, notice.shipment))
-    (result.reply.status is :booked)
-      == (booking?.arrival == notice.arrival and booking?.pallets == notice.pallets)
-  }
-
-  // With no slot, a shipment stays canceled if it's resent. Otherwise it's "over_limit" just if its
-  // partner is at its limit, and below that its slot is the earliest.
-  claim if succeeds
-      and delivery.reading is :notice(notice)
-      and result.reply.status is not :outdated
-      and (old @bookings).shipments.row((delivery.partner, notice.shipment)) is none {
-    key = (delivery.partner, notice.shipment)
-    was = (old @bookings).standing(key)
-    slot = @bookings.shipments.row(key)?.slot
-    is_at_limit = (old @bookings).is_at_limit(warehouse, delivery.partner, now)
-    if was.is_canceled and notice.revision() == was.revision {
-      result.reply.status is :canceled and identical(@bookings, old @bookings)
-    } else {
-      not @bookings.standing(key).is_canceled
-        and result.reply.status is :booked | :no_slot | :over_limit
-        and (result.reply.status is :over_limit) == is_at_limit
-        and (is_at_limit or (old @bookings).is_earliest(warehouse, notice, now, slot))
-    }
-  }
-
-  // With a slot, it keeps that unless a higher revision amends it, and nothing stands in the way.
-  // Then it gets the earliest, counting its own as free.
-  claim if succeeds
-      and delivery.reading is :notice(notice)
-      and result.reply.status is not :outdated
-      and (old @bookings).shipments.row((delivery.partner, notice.shipment)) is some(held) {
-    key = (delivery.partner, notice.shipment)
-    (answer, booking) = (result.reply, @bookings.shipments.row(key))
-    others = (old @bookings).without(key)
-    if notice.arrival == held.arrival and notice.pallets == held.pallets {
-      booking == held
-    } else if notice.revision() == (old @bookings).standing(key).revision {
-      booking == held and answer.status is :conflict
-    } else if notice.arrival == held.arrival and held.slot.span.start * 60_000_000 <= now.micros() {
-      booking == held and answer.refuses("begun")
-    } else if not (old @bookings).is_due(key, now)
-        and (old @bookings).is_at_limit(warehouse, delivery.partner, now) {
-      booking == held and answer.refuses("over_limit")
-    } else if answer.status is :booked {
-      others.is_earliest(warehouse, notice, now, booking?.slot)
-    } else {
-      booking == held
-        and answer.refuses("no_slot")
-        and others.is_earliest(warehouse, notice, now, none)
-    }
-  }
-
-  // A shipment is only left without its slot by its own partner's cancellation of it.
-  claim every key: (Code, Shipment) {
-    if (old @bookings).shipments.row(key) is not none and @bookings.shipments.row(key) is none {
-      delivery.reading is :cancellation(cancellation)
-        and key == (delivery.partner, cancellation.shipment)
-    }
-  }
-
-  // Whatever its file holds, a partner at its limit has no truck due that wasn't before.
-  claim if (old @bookings).is_at_limit(warehouse, delivery.partner, now) {
-    every key: (Code, Shipment) {
-      if @bookings.is_due(key, now) { (old @bookings).is_due(key, now) }
-    }
-  }
+  // filing.stet states each of these rules about the bookings.
+  claim filing.only_cancellation_drops_slot(@bookings)
+  claim filing.adds_no_truck_at_limit(@bookings)
+  claim if succeeds { filing.touches_no_other_shipment(@bookings) }
+  claim if succeeds { filing.reply_tells_how_it_stands(@bookings, result.reply) }
+  claim if succeeds { filing.keeps_highest_revision(@bookings) }
+  claim if succeeds { filing.lower_revision_is_outdated(@bookings, result.reply) }
+  claim if succeeds { filing.resend_keeps_slot(@bookings) }
+  claim if succeeds { filing.cancellation_frees_slot(@bookings, result.reply) }
+  claim if succeeds { filing.booked_means_this_notice(@bookings, result.reply) }
+  claim if succeeds { filing.new_slot_is_earliest(@bookings, result.reply) }
+  claim if succeeds { filing.amended_slot_is_earliest(@bookings, result.reply) }
 
   Delivery { partner, id, saved, reading } = delivery
   if @files.get((partner, id)) is some(stored) {
