@@ -1,4 +1,6 @@
-// The stored data, and the rules that every change to it has to follow.
+// The stored data, and the changes that sessions make to it.
+part state_rules
+
 import json
 import server/saved_state
 import server/store
@@ -40,102 +42,7 @@ pub State is store.Tables
 
 pub const database = saved_state.Database<State>.new()
 
-pub State is saved_state.Stored {
-  // This runs after every change, and nothing is saved if a rule is broken.
-  fn rules(before: State, after: State, edit tx: saved_state.Tx) {
-    files_are_fixed = after.files.all_old_rows(before.files, _ => false)
-    kept_files_are_fixed =
-      tx.keeps_rule("a stored file is never replaced or forgotten", files_are_fixed)
-    proved require kept_files_are_fixed
-
-    receipts_are_true = after.receipts.all_changes(before.receipts, (key, _, receipt) => {
-      if receipt is some(id) { after.files.has((key.0, id)) } else { true }
-    })
-
-    kept_receipts_are_true =
-      tx.keeps_rule("a receipt is owed only for a stored file", receipts_are_true)
-    proved require kept_receipts_are_true
-
-    new_files_are_answered = after.files.all_changes(before.files, ((partner, id), _, _) => {
-      key = (partner, after.files.count_under(partner))
-      after.receipts.get(key) == id and after.replies.has(key)
-    })
-
-    kept_new_files_are_answered =
-      tx.keeps_rule("a file is stored with its receipt and its reply", new_files_are_answered)
-    proved require kept_new_files_are_answered
-
-    replies_are_for_files = after.replies.all_changes(
-      before.replies,
-      ((partner, number), was, _) => {
-        was is not none
-          or before.files.count_under(partner) < number <= after.files.count_under(partner)
-      },
-    )
-
-    kept_replies_are_for_files =
-      tx.keeps_rule("a reply is only written as its file is stored", replies_are_for_files)
-    proved require kept_replies_are_for_files
-
-    debts_are_fixed = after.receipts.all_changes(
-      before.receipts,
-      (_, was, now) => was is none or now is none,
-    ) and after.replies.all_changes(before.replies, (_, was, now) => was is none or now is none)
-    kept_debts_are_fixed = tx.keeps_rule("what's owed is never rewritten", debts_are_fixed)
-    proved require kept_debts_are_fixed
-
-    counts_only_rise = after.offers.all_changes(before.offers, (key, was, now) => {
-      if after.replies.has(key) {
-        now is some(next)
-          and if before.replies.has(key) {
-            next.count > (was?.count else 0)
-          } else {
-            next.count == 0
-          }
-      } else {
-        now is none
-      }
-    })
-
-    kept_counts_only_rise =
-      tx.keeps_rule("a count of offers only rises, until it goes with its reply", counts_only_rise)
-    proved require kept_counts_only_rise
-
-    standings = after.bookings.standings
-    revisions_stand = standings.all_changes(before.bookings.standings, (key, _, _) => {
-      (was, now) = (before.bookings.standing(key), after.bookings.standing(key))
-      now.revision > was.revision or (now.revision == was.revision and now.is_canceled)
-    })
-
-    kept_revisions_stand = tx.keeps_rule("a revision is never undone", revisions_stand)
-    proved require kept_revisions_stand
-
-    (earlier, later) = (before.bookings.shipments, after.bookings.shipments)
-    moves_are_revisions = later.all_changes(earlier, (key, was, _) => {
-      was is none or after.bookings.standing(key).revision > before.bookings.standing(key).revision
-    })
-
-    kept_moves_are_revisions =
-      tx.keeps_rule("only a higher revision changes a booking", moves_are_revisions)
-    proved require kept_moves_are_revisions
-
-    slots_are_kept = later.all_changes(earlier, (key, _, booking) => {
-      booking is not none or after.bookings.standing(key).is_canceled
-    })
-
-    kept_slots_are_kept = tx.keeps_rule("only a cancellation drops a slot", slots_are_kept)
-    proved require kept_slots_are_kept
-
-    slots_are_apart =
-      later.all_new_values(earlier, booking => booking.slot, slot => after.bookings.is_alone(slot))
-    tx.guard_rule("no two trucks are at one dock at once", slots_are_apart)
-    if not tx.skips_proof {
-      proved require if before.bookings.are_apart() { after.bookings.are_apart() }
-    }
-  }
-}
-
-pub proof fn new_bookings_are_apart() { claim State {}.bookings.are_apart() }
+// ## Receiving files
 
 // Begins a try at a file, unless one with its name and stamp is stored.
 pub fn State.begin_upload(
