@@ -75,15 +75,15 @@ pub fn take_turn(
 
     last_offered = number
     offer_reply(edit connection, our_code, session, file)
-    is_last = session.max_offers is some(limit)
-      and count_offer(session.partner, number) is some(count)
-      and count >= limit
+
+    // The count is saved before the answer is read, so an offer that's cut short counts too.
+    count = if session.max_offers is none { none } else { count_offer(session.partner, number) }
 
     // This fails if the session is cut short, and then even a last offer leaves its reply owed.
     answer = carry_through(edit connection, session, file)
     if answer is :unwanted {
       settle_reply(session.partner, file.id)
-    } else if is_last {
+    } else if is_last_offer(count, session.max_offers) {
       retire_reply(session.partner, number, file.id)
     }
 
@@ -91,6 +91,11 @@ pub fn take_turn(
   }
 
   has_sent_receipts or last_offered != offered_before
+}
+
+// An offer has no count if there's no limit, or if another session has ended its reply.
+fn is_last_offer(count: Int?, max_offers: Int?) -> Bool {
+  count is some(offers) and max_offers is some(limit) and offers >= limit
 }
 
 // ## Receipts
@@ -243,6 +248,7 @@ fn settle_reply(partner: Code, id: FileId) {
   database.change(rules.no_caller(), (state, _) => state.settle_reply(partner, id))
 }
 
+// Saves the reply's new count and returns it, or none if another session has ended the reply.
 fn count_offer(partner: Code, number: FileNumber) -> Int? {
   claim before State.count_offer(_, owner, counted) { owner == partner and counted == number }
   claim saved_state.Database.change.calls.size <= 1
