@@ -11,6 +11,7 @@ import server/listener
 import server/saved_state
 import ./archive
 import ./bookings { Bookings }
+import ./ending
 import ./log_allowance { Allowance, Tally }
 import ./places { Places, Register }
 import ./receiving { Site }
@@ -84,7 +85,7 @@ fn serve(address: net.Address, site: Site) {
     session.options,
     port => Console.line("listening on {address.line_with_port(port)}"),
     connection => session.handle_connection(edit connection, site),
-    session.send_goodbye,
+    ending.send_goodbye,
   )
   if not has_listened { tasks.quit(1) }
 }

@@ -1,18 +1,17 @@
 // Runs one session, from its greeting to its End Session.
 import error
 import io
-import net
 import server/listener { Connection, EndReason }
 import server/saved_state
-import ./abort { Abort, EndCode }
+import ./abort { Abort }
 import ./archive { Archive }
-import ./commands
+import ./ending { end_with_partner, end_with_stranger, NotSignedIn }
 import ./incoming
 import ./link { PartnerLeft }
 import ./log_allowance { Allowance }
 import ./receiving { Site }
 import ./sending
-import ./sign_in { NotSignedIn, Session }
+import ./sign_in { Session }
 import ./state { State }
 
 pub const options: listener.Options = listener.Options {
@@ -33,21 +32,11 @@ pub fn handle_connection(edit connection: Connection, site: Site) {
 
   converse(edit connection, site) catch e {
     match e {
-      Abort(abort) => {
-        Log.line("ended a session with code {abort.code.number}: {abort.detail}")
-        link.send(edit connection, :end_session(abort.code.number, abort.detail))
-      }
-      NotSignedIn(caller) => {
-        if caller.entry_for_log() is some(line) { log_allowance.log(line) }
-        if caller.answer() is some(abort) {
-          link.send(edit connection, :end_session(abort.code.number, abort.detail))
-        }
-      }
-      PartnerLeft(left) => if left.code != 0 {
-        Log.line("a caller ended its session with code {left.code}: {left.detail}")
-      }
-      io.Error(cause) => end_without_storage(edit connection, "{cause}")
-      error.Error(cause) => end_without_storage(edit connection, "{cause}")
+      NotSignedIn(stranger) => end_with_stranger(edit connection, stranger)
+      Abort(abort) => end_with_partner(edit connection, :aborted(abort))
+      PartnerLeft(left) => end_with_partner(edit connection, :caller_left(left.code, left.detail))
+      io.Error(cause) => end_with_partner(edit connection, :cant_save("{cause}"))
+      error.Error(cause) => end_with_partner(edit connection, :cant_save("{cause}"))
       EndReason(reason) => fail reason
     }
   }
@@ -84,7 +73,7 @@ fn converse(edit connection: Connection, site: Site) {
   }
 
   // A side that's given the turn unasked and has nothing to say ends the session.
-  link.send(edit connection, :end_session(EndCode.normal.number, ""))
+  end_with_partner(edit connection, :normal)
 }
 
 // Answers the partner's commands until it hands over the turn. Returns whether we asked for it.
@@ -113,23 +102,4 @@ fn listen(edit connection: Connection, site: Site, session: Session) -> Bool {
       else => fail link.out_of_turn("SFID, EERP, NERP or CD")
     }
   }
-}
-
-// A write that failed may still have been saved, so the partner gets neither a yes nor a no. It
-// finds out by offering the file again.
-fn end_without_storage(edit connection: Connection, cause: LogLine) {
-  Log.line("can't save: {cause}")
-  link.send(edit connection, :end_session(EndCode.no_resources.number, "can't save, try later"))
-}
-
-// The listener calls this whenever a connection ends, unless handle_connection returned normally.
-pub fn send_goodbye(socket: net.Conn, reason: EndReason) {
-  code: EndCode = match reason {
-    :full | :too_long => :no_resources
-    :idle => :time_out
-    :draining => :closing_down
-    :stopped(_) | :closed | :aborted => return
-  }
-
-  _ = Net.write(socket, link.frame(commands.encode(:end_session(code.number, ""))))
 }

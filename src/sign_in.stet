@@ -1,10 +1,10 @@
 // Starts a session: finds out which partner is calling, and agrees on its terms.
-import addr
 import net
 import server/listener { Connection, EndReason }
 import server/rate
-import ./abort { Abort, EndCode }
+import ./abort { Abort }
 import ./commands { BufferSize, Code, Credit, Direction, SessionStart }
+import ./ending { Denial, NotSignedIn }
 import ./link { PartnerLeft }
 import ./places { Place, Places }
 import ./warehouse { OfferLimit, Partner, Warehouse }
@@ -30,49 +30,6 @@ pub unique type Session {
   pub readonly our_direction: Direction,
   pub readonly can_restart: Bool,
   pub readonly max_offers: OfferLimit?,
-}
-
-// The log gives the summary, and the caller is told the code and the detail.
-table Reason     | summary: LogLine           | code: EndCode    | detail: Str {
-  unknown_code   | "unknown code"             | :unknown_partner | "that code isn't known here"
-  wrong_password | "wrong password"           | :wrong_password  | "that isn't the password"
-  out_of_tries   | "too many wrong passwords" | :no_resources    | "too many wrong passwords"
-  no_place       | "too many sessions"        | :no_resources    | "too many sessions"
-}
-
-// The only failure of a sign-in, apart from its connection's. It's logged, so it holds nothing that
-// the caller sent but a code.
-pub type NotSignedIn { cause: Cause, address: addr.Addr? }
-
-type Cause = refused(Reason, given_code: Code?) | malformed(Abort) | left(code: Int)
-
-// A caller may have sent a password in place of its code, and then that's left out too.
-fn refused(reason: Reason, code: Code, address: addr.Addr?, warehouse: Warehouse) -> NotSignedIn {
-  is_secret = reason is :unknown_code and warehouse.has_password_in(code)
-  NotSignedIn { cause: :refused(reason, if is_secret { none } else { code }), address }
-}
-
-// A caller that ends its session normally gets no line.
-pub fn NotSignedIn.entry_for_log(self) -> LogLine? {
-  source = if @address is some(known) { "{known}" } else { "an unknown address" }
-  match @cause {
-    :refused(reason, some(code)) => "refused a sign-in as {code} from {source}: {reason.summary}"
-    :refused(reason, none) =>
-      "refused a sign-in as (a code with a password in it) from {source}: {reason.summary}"
-    :malformed(abort) =>
-      "ended a session with code {abort.code.number} from {source}: {abort.detail}"
-    :left(0) => none
-    :left(code) => "a caller ended its session with code {code} from {source}"
-  }
-}
-
-// What the caller is told, unless it has left.
-pub fn NotSignedIn.answer(self) -> Abort? {
-  match @cause {
-    :refused(reason, _) => Abort { code: reason.code, detail: reason.detail }
-    :malformed(abort) => abort
-    :left(_) => none
-  }
 }
 
 // Whether the caller has given this partner's code and password.
@@ -112,17 +69,19 @@ pub fn sign_in(edit connection: Connection, warehouse: Warehouse) -> Session
   connection.send(link.frame(commands.ready_message))
   offer = receive_offer(edit connection) catch e {
     match e {
-      Abort(abort) => fail NotSignedIn { cause: :malformed(abort), address }
-      PartnerLeft(left) => fail NotSignedIn { cause: :left(left.code), address }
+      Abort(abort) => fail NotSignedIn { ending: :aborted(abort), address }
+      PartnerLeft(left) => fail NotSignedIn { ending: :caller_left(left.code, text: none), address }
       EndReason(reason) => fail reason
     }
   }
 
-  partner = identify(connection, warehouse, offer) catch reason {
-    fail refused(reason, offer.code, address, warehouse)
+  partner = identify(connection, warehouse, offer) catch denial {
+    fail NotSignedIn { ending: denial.ending_for(offer.code, warehouse), address }
   }
 
-  place = Places.enter(partner.code) else fail refused(:no_place, offer.code, address, warehouse)
+  place = Places.enter(partner.code)
+    else fail NotSignedIn { ending: :denied(:no_place, offer.code), address }
+
   answer = SessionStart {
     code: warehouse.code,
     password: partner.our_password,
@@ -160,14 +119,14 @@ fn identify(connection: Connection, warehouse: Warehouse, offer: SessionStart) -
   // No password is checked unless the try was within the limit.
   claim before Partner.has_password(_, _) { rate.try_charge returned some(_) }
 
-  partner = warehouse.partner(offer.code) else fail Reason.unknown_code
+  partner = warehouse.partner(offer.code) else fail Denial.unknown_code
 
   // A try is counted before it's checked, so that a right guess is refused like any other.
   key = guesser(Net.peer_key(connection.socket), partner.code)
-  charge = rate.try_charge(wrong_passwords, key, 1) else fail Reason.out_of_tries
+  charge = rate.try_charge(wrong_passwords, key, 1) else fail Denial.out_of_tries
   if not partner.has_password(offer.password) {
     rate.commit(charge)
-    fail Reason.wrong_password
+    fail Denial.wrong_password
   }
 
   rate.refund(wrong_passwords, charge)
