@@ -1,10 +1,10 @@
 // Starts a session: finds out which partner is calling, and agrees on its terms.
-import net
 import server/listener { Connection, EndReason }
 import server/rate
 import ./abort { Abort }
 import ./commands { BufferSize, Code, Credit, Direction, SessionStart }
 import ./ending { Denial, NotSignedIn }
+import ./guesses
 import ./link { PartnerLeft }
 import ./places { Place, Places }
 import ./warehouse { OfferLimit, Partner, Warehouse }
@@ -16,10 +16,6 @@ const max_credit = 64
 // Start Session and End Session both fit. A full listener wouldn't end a caller that's slowly
 // sending something much larger.
 const max_first_command_size = 1024
-
-// A password has only 8 characters, so guesses are limited on private networks too, which
-// server/auth_throttle leaves out.
-const wrong_passwords = rate.Rate { name: "wrong passwords", burst: 30, n: 1, per: 2s }
 
 // Only `sign_in` can make one, so code that has a Session knows who the partner is.
 pub unique type Session {
@@ -120,24 +116,6 @@ fn identify(connection: Connection, warehouse: Warehouse, offer: SessionStart) -
   claim before Partner.has_password(_, _) { rate.try_charge returned some(_) }
 
   partner = warehouse.partner(offer.code) else fail Denial.unknown_code
-
-  // A try is counted before it's checked, so that a right guess is refused like any other.
-  key = guesser(Net.peer_key(connection.socket), partner.code)
-  charge = rate.try_charge(wrong_passwords, key, 1) else fail Denial.out_of_tries
-  if not partner.has_password(offer.password) {
-    rate.commit(charge)
-    fail Denial.wrong_password
-  }
-
-  rate.refund(wrong_passwords, charge)
+  guesses.check_password(Net.peer_key(connection.socket), partner, offer.password)
   partner
-}
-
-// Returns whose wrong passwords are counted together. A private address may be a VPN's or a
-// proxy's that all partners share, so there one partner's mistakes don't lock out the others.
-fn guesser(peer: net.PeerKey?, code: Code) -> Text {
-  match peer {
-    some(address) if address.is_public => "{address.network}"
-    else => "{peer?.network else 0} {code}"
-  }
 }
