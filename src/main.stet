@@ -8,16 +8,20 @@ import settings
 import system
 import tasks
 import server/listener
+import server/rules
 import server/saved_state
+import server/store
 import ./archive
 import ./bookings { Bookings }
 import ./ending
 import ./log_allowance { Allowance, Tally }
 import ./places { Places, Register }
-import ./receiving { Site }
+import ./receiving
 import ./sending
 import ./session
+import ./site { Site }
 import ./state { database, State }
+import ./uploads { Uploads }
 import ./warehouse { Warehouse }
 
 // Nothing else books or frees a slot, strikes off what's owed, or changes the store. Each of these
@@ -38,7 +42,7 @@ claim never uses State.retire_reply except [sending.retire_reply]
 claim never uses State.strike_off_reply except [State.settle_reply, State.retire_reply]
 
 claim never uses saved_state.Database.change except [
-  receiving.fit_uploads_in_memory,
+  fit_uploads_in_memory,
   receiving.receive_file,
   sending.count_offer,
   sending.retire_reply,
@@ -78,6 +82,18 @@ fn check_docks(warehouse: Warehouse) {
   tasks.quit(2)
 }
 
+// The memory limit may be lower than when the blocks were kept, and a store that's too full refuses
+// to begin a file.
+fn fit_uploads_in_memory() {
+  claim never uses store.Table.remove except [Uploads.forget, saved_state.Store]
+  claim never uses store.Table.remove_range except [Uploads.forget, saved_state.Store]
+  claim never uses store.Table.clear except [saved_state.Store]
+
+  while database.state().uploads.is_over(uploads.room()) {
+    database.change(rules.no_caller(), (state, _) => state.uploads.forget_oldest())
+  }
+}
+
 fn serve(address: net.Address, site: Site) {
   has_listened = listener.serve(
     address.host,
@@ -102,7 +118,7 @@ fn main() {
   with saved_state.Store = database.open_in(folder), Places = Register(), Allowance = Tally() {
     check_docks(warehouse)
     site = Site { warehouse, archive: archive.open(notices) }
-    receiving.fit_uploads_in_memory()
+    fit_uploads_in_memory()
     database.upkeep().run(() => serve(options.listen, site))
   }
 }

@@ -13,13 +13,10 @@ import ./incoming { Incoming, Refusal }
 import ./link
 import ./notice
 import ./sign_in { Session }
+import ./site { Site }
 import ./state { database, Delivery, State }
 import ./subrecords
 import ./uploads { Attempt, Uploads }
-import ./warehouse { Warehouse }
-
-// What every session works with.
-pub data Site { warehouse: Warehouse, archive: Archive }
 
 spec fn data_in(command: Command?) -> [u8] {
   if command is some(:subrecords(bytes)) { subrecords.carried(bytes) } else { [] }
@@ -205,18 +202,6 @@ fn keep_new_blocks(attempt: Attempt, file: Incoming, kept: Size) {
     rules.no_caller(),
     (state, _) => state.uploads.keep_within(room, attempt, file.content),
   )
-}
-
-// The memory limit may be lower than when the blocks were kept, and a store that's too full refuses
-// to begin a file.
-pub fn fit_uploads_in_memory() {
-  claim never uses store.Table.remove except [Uploads.forget, saved_state.Store]
-  claim never uses store.Table.remove_range except [Uploads.forget, saved_state.Store]
-  claim never uses store.Table.clear except [saved_state.Store]
-
-  while database.state().uploads.is_over(uploads.room()) {
-    database.change(rules.no_caller(), (state, _) => state.uploads.forget_oldest())
-  }
 }
 
 // The file is saved before it's recorded, so a crash between the two only means that it's resent.

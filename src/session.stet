@@ -9,9 +9,10 @@ import ./ending { end_with_partner, end_with_stranger, NotSignedIn }
 import ./incoming
 import ./link { PartnerLeft }
 import ./log_allowance { Allowance }
-import ./receiving { Site }
+import ./receiving
 import ./sending
 import ./sign_in { Session }
+import ./site { Site }
 import ./state { State }
 
 pub const options: listener.Options = listener.Options {
