@@ -33,6 +33,7 @@ def check_demo():
             output = run_demo(name)
             reply = json.loads(output.removeprefix(f"receipt {name.upper()}.JSON\nreply "))
             assert (reply["status"], reply["revision"]) == (status, revision), output
+        assert run_demo("notice") == "refused NOTICE.JSON 313N027that file is already stored\n"
 
 
 def largest_notice(**fields):
