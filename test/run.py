@@ -29,7 +29,11 @@ def run_demo(name):
 
 def check_demo():
     with Server():
-        for name, status, revision in [("notice", "booked", 1), ("amendment", "booked", 2), ("cancellation", "canceled", 3)]:
+        for name, status, revision in [
+            ("notice", "booked", 1),
+            ("amendment", "booked", 2),
+            ("cancellation", "canceled", 3),
+        ]:
             output = run_demo(name)
             reply = json.loads(output.removeprefix(f"receipt {name.upper()}.JSON\nreply "))
             assert (reply["status"], reply["revision"]) == (status, revision), output
